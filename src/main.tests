@@ -1,0 +1,72 @@
+// These tests run the real main on a simulated network and clock.
+import server/scenarios { checkpoint, send_sigterm, wait, write_bytes }
+
+with scenarios
+
+fn with_server(scenario: fn()) {
+  scenarios.run(main, settings: ["--listen", "127.0.0.1:8090"], scenario)
+}
+
+// Sends a line on the named connection, which stays open, and returns the lines that arrive.
+fn send(connection: Str, line: Str) -> List<Text> { exchange(connection, "{line}\n") }
+
+fn receive(connection: Str) -> List<Text> { exchange(connection, "") }
+
+fn exchange(connection: Str, text: Str) -> List<Text> {
+  write_bytes(connection, text, 1s).bytes().utf8_lossy().lines().map(line => copy line)
+}
+
+fn plan_empty(school: Str) -> Text {
+  `{"call":"plan","id":1,"points":[],"school":"` + school + `"}`
+}
+
+test "a misspelled field is refused, and the connection carries on" {
+  with_server(() => {
+    point = `{"name":"a","band":"5","channel":36,"pined":true}`
+    [refusal] = send("a", `{"call":"plan","id":7,"school":"elm","points":[` + point + "]}")
+      else panic("there should be one reply")
+    expect refusal.starts_with(`{"reply":"error","id":7,"code":"invalid"`)
+    expect refusal.contains("points[0]") and refusal.contains("pined isn't allowed")
+    expect send("a", plan_empty("elm"))[0].starts_with(`{"reply":"opened","id":1,`)
+  })
+}
+
+test "a line that isn't a call closes the connection" {
+  with_server(() => {
+    reply = write_bytes("a", "hello\n{plan_empty("elm")}\n", 1s)
+    expect reply.bytes().starts_with(`{"reply":"error","code":"invalid"`)
+    expect not reply.bytes().contains("opened")
+    expect reply.is_closed()
+  })
+}
+
+test "each connection can have 64 schools open" {
+  with_server(() => {
+    for i in 0..64 { expect send("a", plan_empty("s{i}"))[0].contains("opened") }
+    expect send("a", plan_empty("extra"))[0].contains("too_many_schools")
+    expect send("a", plan_empty("s0"))[0].contains("opened")
+    expect send("b", plan_empty("extra"))[0].contains("opened")
+  })
+}
+
+test "a silent client is told why it's dropped" {
+  with_server(() => {
+    _ = send("a", plan_empty("elm"))
+    wait(29m, jumps: 5)
+    expect receive("a") == []
+    wait(2m, jumps: 5)
+    expect receive("a")[0].contains(`"code":"idle"`)
+  })
+}
+
+test "a shutdown doesn't wait for an idle client" {
+  with_server(() => {
+    _ = send("a", plan_empty("elm"))
+    since = checkpoint()
+    send_sigterm()
+    expect since.exit_codes() == [0]
+    elapsed_ms = checkpoint().at - since.at
+    expect elapsed_ms < 1000
+    expect receive("a")[0].contains(`"code":"shutting_down"`)
+  })
+}

@@ -1,0 +1,32 @@
+// The calls and the replies. Each is one line of JSON, and a reply has the id of its call.
+import format
+import json { Json }
+import ./school { Description, Name }
+
+pub type Call = plan(PlanCall)
+pub Call is Json { tag = :member("call") }
+
+pub data PlanCall { id: Int, school: Name, description: format.Flat<Description> }
+
+pub type Reply = opened(Opened) | error(Refusal)
+pub Reply is Json { tag = :member("reply") }
+
+pub data Opened { id: Int, points: Int }
+
+// A refusal with no id ends the connection.
+pub data Refusal { id: Int?, code: Code, message: Text }
+
+pub type Code = invalid | too_many_schools | too_long | full | idle | shutting_down
+
+data Envelope is Json { id: Int }
+
+// Unknown fields are refused, or a misspelled "pinned" would leave its point free to change.
+pub fn parse(line: [u8]) -> Call fails Refusal {
+  json.decode_strict<Call>(line) catch e {
+    fail Refusal { id: find_id(line), code: :invalid, message: "{e}" }
+  }
+}
+
+fn find_id(line: [u8]) -> Int? { json.try_decode<Envelope>(try line.utf8())?.id }
+
+pub fn Reply.line(self) -> Text { "{json.encode(self)}\n" }

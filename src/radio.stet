@@ -1,0 +1,37 @@
+// The channels that exist in each Wi-Fi band.
+import json { Json }
+
+pub type Band = ghz_2_4 | ghz_5 | ghz_6
+
+pub Band is Json {
+  ghz_2_4 as "2.4"
+  ghz_5 as "5"
+  ghz_6 as "6"
+}
+
+pub type Channel = Int where 1 <= it <= 233
+pub type Width = Int where it is 20 | 40 | 80 | 160, "must be 20, 40, 80 or 160"
+
+// What a radio is tuned to. A wide setting is named by its center channel, so 36 and 40 together
+// are channel 38 at 40 MHz.
+pub data Setting { band: Band, channel: Channel, width: Width }
+
+// The 20 MHz channels that this setting joins. Channel numbers are 5 MHz apart.
+pub fn Setting.parts(self) -> List<Int> {
+  count = @width / 20
+  List.filled_by(count, i => @channel - 2 * (count - 1) + 4 * i)
+}
+
+pub fn Setting.exists(self) -> Bool {
+  match @band {
+    :ghz_2_4 => @width <= 40 and @parts().all(part => 1 <= part <= 13)
+    :ghz_5 => @tiles(36, 64) or @tiles(100, 144) or @tiles(149, 177)
+    :ghz_6 => @tiles(1, 233)
+  }
+}
+
+// Whether this is one of the blocks that the channels from `first` to `last` divide into.
+fn Setting.tiles(self, first: Channel, last: Channel) -> Bool {
+  parts = @parts()
+  parts.all(part => first <= part <= last) and (parts[0] - first) % (4 * parts.size) == 0
+}

@@ -1,0 +1,29 @@
+// The schools that one connection has open, and what each call does to them. Nothing here waits.
+import ./protocol { Call, Opened, PlanCall, Refusal, Reply }
+import ./school { School }
+
+const max_schools = 64
+
+pub type Session { schools: Map<Text, School> = Map() }
+
+pub fn Session.new() -> Session { Session {} }
+
+pub fn Session.answer(edit self, call: Call) -> List<Reply> fails Refusal {
+  match call {
+    :plan(plan_call) => @open(plan_call)
+  }
+}
+
+fn Session.open(edit self, call: PlanCall) -> List<Reply> fails Refusal {
+  if @schools.size >= max_schools and not @schools.has(call.school) {
+    message = "a connection can have at most {max_schools} schools open"
+    fail Refusal { id: call.id, code: :too_many_schools, message }
+  }
+
+  opened = School(call.description.value) catch e {
+    fail Refusal { id: call.id, code: :invalid, message: e.reason }
+  }
+
+  @schools[call.school] = opened
+  [:opened(Opened { id: call.id, points: opened.points.size })]
+}
