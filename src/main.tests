@@ -17,7 +17,7 @@ fn exchange(connection: Str, text: Str) -> List<Text> {
 }
 
 fn plan_empty(school: Str) -> Text {
-  `{"call":"plan","id":1,"points":[],"school":"` + school + `"}`
+  `{"call":"plan","id":1,"points":[],"measurements":[],"school":"` + school + `"}`
 }
 
 test "a misspelled field is refused, and the connection carries on" {

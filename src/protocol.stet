@@ -11,7 +11,7 @@ pub data PlanCall { id: Int, school: Name, description: format.Flat<Description>
 pub type Reply = opened(Opened) | error(Refusal)
 pub Reply is Json { tag = :member("reply") }
 
-pub data Opened { id: Int, points: Int }
+pub data Opened { id: Int, score: Int }
 
 // A refusal with no id ends the connection.
 pub data Refusal { id: Int?, code: Code, message: Text }

@@ -1,4 +1,4 @@
-// The channels that exist in each Wi-Fi band.
+// The channels that exist in each Wi-Fi band, and how much they overlap.
 import json { Json }
 
 pub type Band = ghz_2_4 | ghz_5 | ghz_6
@@ -34,4 +34,39 @@ pub fn Setting.exists(self) -> Bool {
 fn Setting.tiles(self, first: Channel, last: Channel) -> Bool {
   parts = @parts()
   parts.all(part => first <= part <= last) and (parts[0] - first) % (4 * parts.size) == 0
+}
+
+// The spectrum that a setting takes up, in MHz.
+pub data Span { low: Int, high: Int }
+
+// A 2.4 GHz signal spills 1 MHz past each edge, which is why 1 and 5 overlap and 1 and 6 don't.
+pub fn Setting.span(self) -> Span {
+  (base, spill) = match @band {
+    :ghz_2_4 => (2407, 1)
+    :ghz_5 => (5000, 0)
+    :ghz_6 => (5950, 0)
+  }
+
+  center = base + 5 * @channel
+  reach = @width / 2 + spill
+  Span { low: center - reach, high: center + reach }
+}
+
+pub type Overlap = Int where 0 <= it <= 162
+
+// How many MHz two settings have in common.
+pub fn overlap(a: Setting, b: Setting) -> Overlap {
+  claim result == overlap(b, a)
+
+  // Settings overlap whenever their centers are closer than their widths need.
+  claim if a.band == b.band and 10 * (a.channel - b.channel).abs() < a.width + b.width {
+    result > 0
+  }
+
+  claim if a.band == :ghz_2_4 and b.band == :ghz_2_4 and a.width == 20 and b.width == 20 {
+    (result > 0) == ((a.channel - b.channel).abs() < 5)
+  }
+
+  if a.band != b.band { return 0 }
+  max(0, min(a.span().high, b.span().high) - max(a.span().low, b.span().low))
 }

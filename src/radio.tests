@@ -20,3 +20,23 @@ test "the channels are those of 802.11" {
 }
 
 expect Setting { band: :ghz_5, channel: 42, width: 80 }.parts() == [36, 40, 44, 48]
+
+fn in_2_4(channel: Channel, width: Width = 20) -> Setting {
+  Setting { band: :ghz_2_4, channel, width }
+}
+
+fn in_5(channel: Channel, width: Width = 20) -> Setting { Setting { band: :ghz_5, channel, width } }
+
+test "2.4 GHz channels overlap less as they move apart" {
+  expect List.filled_by(7, i => overlap(in_2_4(1), in_2_4(1 + i))) == [22, 17, 12, 7, 2, 0, 0]
+  expect overlap(in_2_4(3, 40), in_2_4(6)) == 17
+}
+
+test "a wide channel overlaps its parts and nothing beside them" {
+  expect overlap(in_5(42, 80), in_5(48)) == 20
+  expect overlap(in_5(42, 80), in_5(38, 40)) == 40
+  expect overlap(in_5(42, 80), in_5(52)) == 0
+  expect overlap(in_5(36), in_5(40)) == 0
+}
+
+expect overlap(in_2_4(1), Setting { band: :ghz_6, channel: 1, width: 20 }) == 0

@@ -3,6 +3,8 @@ import json { Json }
 import ./radio { Band, Channel, Setting, Width }
 
 pub const max_points = 2_000
+const max_measurements = 100_000
+const noise_floor_dbm = -95
 
 pub type Name = Text where 1 <= it.size <= 64
 
@@ -22,25 +24,97 @@ pub data Point is Json {
 
 pub fn Point.setting(self) -> Setting { Setting { band: @band, channel: @channel, width: @width } }
 
-pub data Description is Json { points: List<Point> }
+pub type Dbm = Int where -127 <= it <= 0
+
+// How loudly one point hears another. The other direction is a measurement of its own.
+pub data Measurement is Json { point: Name, hears: Name, dbm: Dbm }
+
+pub data Description is Json { points: List<Point>, measurements: List<Measurement> }
 
 pub data Invalid { reason: Text }
 
-pub type School { pub readonly points: List<Point>, positions: Map<Text, Size> }
+pub type Weight = Int where 0 <= it <= 95 * 2_001
+
+// A measurement between two positions in a school's points. Each MHz that they share adds `weight`
+// to the score.
+pub data Link { listener: Size, source: Size, weight: Weight }
+
+// Empty rooms still count, since their points send beacons.
+fn weigh(dbm: Dbm, listener: Load, source: Load) -> Weight {
+  claim (result > 0) == (dbm > -95)
+
+  max(dbm - noise_floor_dbm, 0) * (1 + listener + source)
+}
+
+pub fn Link.cost(self, settings: [Setting]) -> Int {
+  @weight * radio.overlap(settings[@listener], settings[@source])
+}
+
+pub type School {
+  pub readonly points: List<Point>,
+  pub readonly links: List<Link>,
+  positions: Map<Text, Size>,
+}
 
 pub fn School.new(description: Description) -> School fails Invalid {
-  if description.points.size > max_points {
+  Description { points, measurements } = description
+  positions = index_points(points)
+  School { points, links: link_points(points, positions, measurements), positions }
+}
+
+pub fn School.current_settings(self) -> List<Setting> { @points.map(point => point.setting()) }
+
+// The interference that the school would have with these settings. Lower is better.
+pub fn School.score(self, settings: [Setting]) -> Int { @links.sum(link => link.cost(settings)) }
+
+fn index_points(points: [Point]) -> Map<Text, Size> fails Invalid {
+  if points.size > max_points {
     fail Invalid { reason: "a school can have at most {max_points} points" }
   }
 
   var positions = Map<Text, Size>()
-  for at, point in description.points {
+  for at, point in points {
     if positions.has(point.name) { fail Invalid { reason: "two points are named {point.name}" } }
     check_setting(point.name, point.setting())
     positions[point.name] = at
   }
 
-  School { points: description.points, positions }
+  positions
+}
+
+// Leaves out what can never interfere, which is a signal from another band or below the noise.
+fn link_points(
+  points: [Point],
+  positions: Map<Text, Size>,
+  measurements: [Measurement],
+) -> List<Link> fails Invalid {
+  if measurements.size > max_measurements {
+    fail Invalid { reason: "a school can have at most {max_measurements} measurements" }
+  }
+
+  var links = List<Link>(), seen = Set<(Size, Size)>()
+  for measurement in measurements {
+    listener = find_point(positions, measurement.point)
+    source = find_point(positions, measurement.hears)
+    if listener == source {
+      fail Invalid { reason: "{measurement.point} can't hear itself" }
+    }
+
+    if not seen.add((listener, source)) {
+      fail Invalid { reason: "{measurement.point} hears {measurement.hears} twice" }
+    }
+
+    weight = weigh(measurement.dbm, points[listener].load, points[source].load)
+    if weight > 0 and points[listener].band == points[source].band {
+      links.push(Link { listener, source, weight })
+    }
+  }
+
+  links
+}
+
+fn find_point(positions: Map<Text, Size>, name: Str) -> Size fails Invalid {
+  positions.get(name) else fail Invalid { reason: "no point is named {name}" }
 }
 
 fn check_setting(name: Str, setting: Setting) fails Invalid {

@@ -1,20 +1,46 @@
-fn point(name: Name, channel: Channel) -> Point { Point { name, band: :ghz_2_4, channel } }
+import ./samples { describe, hears, point }
+
+fn score_of(points: [Point], measurements: [Measurement]) -> Int {
+  school = School(describe(points, measurements))
+  school.score(school.current_settings())
+}
 
 test "a name is used once" {
-  expect School(Description { points: [point("a", 1), point("a", 6)] }) fails Invalid {
+  expect School(describe([point("a", 1), point("a", 6)], [])) fails Invalid {
     reason: "two points are named a",
   }
 }
 
 test "a wide channel has to be named by its center" {
   wide = Point { name: "a", band: :ghz_5, channel: 36, width: 40 }
-  expect School(Description { points: [wide] }) fails Invalid {
+  expect School(describe([wide], [])) fails Invalid {
     reason: "a's band has no 40 MHz channel centered on 36",
   }
 }
 
 test "a school can have 2,000 points and no more" {
   points = List.filled_by(2_001, i => point("p{i}", 1))
-  expect School(Description { points: points[1..] }).points.size == 2_000
-  expect School(Description { points }) fails Invalid { .. }
+  expect School(describe(points[1..], [])).points.size == 2_000
+  expect School(describe(points, [])) fails Invalid { .. }
+}
+
+test "a measurement is between two known points, and is given once" {
+  points = [point("a", 1), point("b", 1)]
+  expect score_of(points, [hears("a", "c")]) fails Invalid { reason: "no point is named c" }
+  expect score_of(points, [hears("a", "a")]) fails Invalid { reason: "a can't hear itself" }
+  expect score_of(points, [hears("a", "b"), hears("a", "b", -120)]) fails Invalid {
+    reason: "a hears b twice",
+  }
+}
+
+test "the score multiplies loudness, load and shared MHz, in each direction" {
+  points = [point("a", 1, load: 30), point("b", 3, load: 9)]
+  expect score_of(points, [hears("a", "b", -60)]) == 35 * 40 * 12
+  expect score_of(points, [hears("a", "b", -60), hears("b", "a", -70)]) == (35 + 25) * 40 * 12
+}
+
+test "the faintest overlap between empty rooms counts, and noise doesn't" {
+  points = [point("a", 1), point("b", 5)]
+  expect score_of(points, [hears("a", "b", -94)]) == 2
+  expect score_of(points, [hears("a", "b", -95), hears("b", "a", -127)]) == 0
 }

@@ -25,5 +25,5 @@ fn Session.open(edit self, call: PlanCall) -> List<Reply> fails Refusal {
   }
 
   @schools[call.school] = opened
-  [:opened(Opened { id: call.id, points: opened.points.size })]
+  [:opened(Opened { id: call.id, score: opened.score(opened.current_settings()) })]
 }
