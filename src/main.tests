@@ -17,7 +17,40 @@ fn exchange(connection: Str, text: Str) -> List<Text> {
 }
 
 fn plan_empty(school: Str) -> Text {
-  `{"call":"plan","id":1,"points":[],"measurements":[],"school":"` + school + `"}`
+  `{"call":"plan","id":1,"allowed":[],"points":[],"measurements":[],"school":"` + school + `"}`
+}
+
+// The office is pinned, and it partly overlaps the lab.
+fn plan_elm(id: Int) -> Text {
+  `{"call":"plan","school":"elm","allowed":[{"band":"2.4","channels":[1,6]}],"points":[`
+    + `{"name":"office","band":"2.4","channel":1,"load":4,"pinned":true},`
+    + `{"name":"lab","band":"2.4","channel":3,"load":25}],`
+    + `"measurements":[{"point":"lab","hears":"office","dbm":-65}],"id":`
+    + "{id}}"
+}
+
+fn score_elm(point: Str, channel: Int) -> Text {
+  `{"call":"score","id":9,"school":"elm","point":"` + point + `","channel":` + "{channel}}"
+}
+
+test "a quick call scores one change, and says if no plan could make it" {
+  with_server(() => {
+    expect send("a", plan_elm(1))[0] == `{"reply":"opened","id":1,"score":10800}`
+    expect send("a", score_elm("lab", 6)) == [`{"reply":"scored","id":9,"before":10800,"after":0}`]
+    expect send("a", score_elm("lab", 2))
+      == [`{"reply":"scored","id":9,"before":10800,"after":15300,"objection":"not_allowed"}`]
+    expect send("a", score_elm("office", 6))
+      == [`{"reply":"scored","id":9,"before":10800,"after":6300,"objection":"pinned"}`]
+    expect send("a", score_elm("lab", 14))[0].contains(`"code":"invalid"`)
+    expect send("a", score_elm("gym", 6))[0].contains("no point is named gym")
+  })
+}
+
+test "a connection can't see another's school" {
+  with_server(() => {
+    _ = send("a", plan_elm(1))
+    expect send("b", score_elm("lab", 6))[0].contains(`"code":"unknown_school"`)
+  })
 }
 
 test "a misspelled field is refused, and the connection carries on" {

@@ -1,22 +1,25 @@
 // The calls and the replies. Each is one line of JSON, and a reply has the id of its call.
 import format
 import json { Json }
-import ./school { Description, Name }
+import ./radio { Channel, Width }
+import ./school { Description, Name, Objection }
 
-pub type Call = plan(PlanCall)
+pub type Call = plan(PlanCall) | score(ScoreCall)
 pub Call is Json { tag = :member("call") }
 
 pub data PlanCall { id: Int, school: Name, description: format.Flat<Description> }
+pub data ScoreCall { id: Int, school: Name, point: Name, channel: Channel, width: Width? }
 
-pub type Reply = opened(Opened) | error(Refusal)
+pub type Reply = opened(Opened) | scored(Scored) | error(Refusal)
 pub Reply is Json { tag = :member("reply") }
 
 pub data Opened { id: Int, score: Int }
+pub data Scored { id: Int, before: Int, after: Int, objection: Objection? }
 
 // A refusal with no id ends the connection.
 pub data Refusal { id: Int?, code: Code, message: Text }
 
-pub type Code = invalid | too_many_schools | too_long | full | idle | shutting_down
+pub type Code = invalid | unknown_school | too_many_schools | too_long | full | idle | shutting_down
 
 data Envelope is Json { id: Int }
 

@@ -9,7 +9,10 @@ pub Band is Json {
   ghz_6 as "6"
 }
 
-pub type Channel = Int where 1 <= it <= 233
+const max_channel = 233
+const all_widths: List<Width> = [20, 40, 80, 160]
+
+pub type Channel = Int where 1 <= it <= max_channel
 pub type Width = Int where it is 20 | 40 | 80 | 160, "must be 20, 40, 80 or 160"
 
 // What a radio is tuned to. A wide setting is named by its center channel, so 36 and 40 together
@@ -34,6 +37,22 @@ pub fn Setting.exists(self) -> Bool {
 fn Setting.tiles(self, first: Channel, last: Channel) -> Bool {
   parts = @parts()
   parts.all(part => first <= part <= last) and (parts[0] - first) % (4 * parts.size) == 0
+}
+
+// Every setting that has one of these widths and joins only these channels.
+pub fn settings_from(band: Band, channels: Set<Int>, widths: Set<Int>) -> List<Setting> {
+  var settings = List<Setting>()
+  for width in all_widths {
+    if not widths.has(width) { continue }
+    for channel in 1..=max_channel {
+      setting = Setting { band, channel, width }
+      if setting.exists() and setting.parts().all(part => channels.has(part)) {
+        settings.push(setting)
+      }
+    }
+  }
+
+  settings
 }
 
 // The spectrum that a setting takes up, in MHz.

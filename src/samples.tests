@@ -1,6 +1,6 @@
 // Schools for the other tests to use.
 import ./radio { Channel }
-import ./school { Dbm, Description, Load, Measurement, Name, Point }
+import ./school { Allowance, Dbm, Description, Load, Measurement, Name, Point }
 
 pub fn point(name: Name, channel: Channel, load: Load = 0, pinned: Bool = false) -> Point {
   Point { name, band: :ghz_2_4, channel, load, pinned }
@@ -11,5 +11,6 @@ pub fn hears(listener: Name, source: Name, dbm: Dbm = -60) -> Measurement {
 }
 
 pub fn describe(points: [Point], measurements: [Measurement]) -> Description {
-  Description { points, measurements }
+  allowed = [Allowance { band: :ghz_2_4, channels: [1, 6, 11] }]
+  Description { allowed, points, measurements }
 }

@@ -29,7 +29,14 @@ pub type Dbm = Int where -127 <= it <= 0
 // How loudly one point hears another. The other direction is a measurement of its own.
 pub data Measurement is Json { point: Name, hears: Name, dbm: Dbm }
 
-pub data Description is Json { points: List<Point>, measurements: List<Measurement> }
+// The 20 MHz channels and the widths that points in one band may be moved to.
+pub data Allowance is Json { band: Band, channels: List<Channel>, widths: List<Width> = [20] }
+
+pub data Description is Json {
+  allowed: List<Allowance>,
+  points: List<Point>,
+  measurements: List<Measurement>,
+}
 
 pub data Invalid { reason: Text }
 
@@ -53,19 +60,71 @@ pub fn Link.cost(self, settings: [Setting]) -> Int {
 pub type School {
   pub readonly points: List<Point>,
   pub readonly links: List<Link>,
+  pub readonly allowed: List<Setting>,
   positions: Map<Text, Size>,
 }
 
 pub fn School.new(description: Description) -> School fails Invalid {
-  Description { points, measurements } = description
+  Description { allowed, points, measurements } = description
   positions = index_points(points)
-  School { points, links: link_points(points, positions, measurements), positions }
+  links = link_points(points, positions, measurements)
+  School { points, links, allowed: list_settings(allowed), positions }
+}
+
+// Whether a setting is one that the technician allowed for this point. Its current one may not be.
+pub fn School.allows(self, point: Point, setting: Setting) -> Bool {
+  setting.band == point.band and setting.width >= point.min_width and @allowed.has(setting)
+}
+
+// A new setting for the point at this position in a school's points.
+pub data Change { point: Size, setting: Setting }
+
+// Leaving out the width keeps the point's own.
+pub fn School.parse_change(self, name: Str, channel: Channel, width: Width?) -> Change
+    fails Invalid {
+  at = find_point(@positions, name)
+  setting = Setting { band: @points[at].band, channel, width: width else @points[at].width }
+  check_setting(name, setting)
+  Change { point: at, setting }
+}
+
+pub type Objection = pinned | not_allowed
+pub Objection is Json
+
+// Why no plan may make this change, if there's a reason.
+pub fn School.objection(self, change: Change) -> Objection? {
+  point = @points[change.point]
+  if point.pinned { return :pinned }
+  if @allows(point, change.setting) { none } else { :not_allowed }
 }
 
 pub fn School.current_settings(self) -> List<Setting> { @points.map(point => point.setting()) }
 
 // The interference that the school would have with these settings. Lower is better.
 pub fn School.score(self, settings: [Setting]) -> Int { @links.sum(link => link.cost(settings)) }
+
+pub fn School.score_with(self, change: Change) -> Int {
+  var settings = @current_settings()
+  settings[change.point] = change.setting
+  @score(settings)
+}
+
+fn list_settings(allowances: [Allowance]) -> List<Setting> fails Invalid {
+  var settings = List<Setting>(), bands = Set<Band>()
+  for allowance in allowances {
+    band = allowance.band
+    if not bands.add(band) { fail Invalid { reason: "a band is listed twice in allowed" } }
+    for channel in allowance.channels {
+      if not Setting { band, channel, width: 20 }.exists() {
+        fail Invalid { reason: "allowed channel {channel} isn't a 20 MHz channel of its band" }
+      }
+    }
+
+    settings.append(radio.settings_from(band, Set.of(allowance.channels), Set.of(allowance.widths)))
+  }
+
+  settings
+}
 
 fn index_points(points: [Point]) -> Map<Text, Size> fails Invalid {
   if points.size > max_points {

@@ -44,3 +44,33 @@ test "the faintest overlap between empty rooms counts, and noise doesn't" {
   expect score_of(points, [hears("a", "b", -94)]) == 2
   expect score_of(points, [hears("a", "b", -95), hears("b", "a", -127)]) == 0
 }
+
+fn allowing(allowed: [Allowance]) -> School { School(Description { ..describe([], []), allowed }) }
+
+test "a wide setting is allowed only if all of its channels are" {
+  school = allowing([Allowance { band: :ghz_5, channels: [36, 40, 44, 52], widths: [20, 40, 80] }])
+  expect school.allowed.map(setting => (setting.channel, setting.width))
+    == [(36, 20), (40, 20), (44, 20), (52, 20), (38, 40)]
+}
+
+test "the allowed channels have to exist, and each band is listed once" {
+  expect allowing([Allowance { band: :ghz_5, channels: [38] }]) fails Invalid { .. }
+  once = Allowance { band: :ghz_5, channels: [36] }
+  expect allowing([once, once]) fails Invalid { reason: "a band is listed twice in allowed" }
+}
+
+test "a change can't leave its point's band, or go below its least width" {
+  school = School(Description {
+    allowed: [
+      Allowance { band: :ghz_5, channels: [36, 40], widths: [20, 40] },
+      Allowance { band: :ghz_6, channels: [1, 5], widths: [40] },
+    ],
+    points: [Point { name: "hall", band: :ghz_5, channel: 46, width: 40, min_width: 40 }],
+    measurements: [],
+  })
+
+  expect school.objection(school.parse_change("hall", 38, none)) is none
+  expect school.objection(school.parse_change("hall", 36, 20)) == :not_allowed
+  other_band = Setting { band: :ghz_6, channel: 3, width: 40 }
+  expect school.objection(Change { point: 0, setting: other_band }) == :not_allowed
+}

@@ -1,5 +1,5 @@
 // The schools that one connection has open, and what each call does to them. Nothing here waits.
-import ./protocol { Call, Opened, PlanCall, Refusal, Reply }
+import ./protocol { Call, Opened, PlanCall, Refusal, Reply, ScoreCall, Scored }
 import ./school { School }
 
 const max_schools = 64
@@ -11,6 +11,7 @@ pub fn Session.new() -> Session { Session {} }
 pub fn Session.answer(edit self, call: Call) -> List<Reply> fails Refusal {
   match call {
     :plan(plan_call) => @open(plan_call)
+    :score(score_call) => [:scored(@score(score_call))]
   }
 }
 
@@ -26,4 +27,22 @@ fn Session.open(edit self, call: PlanCall) -> List<Reply> fails Refusal {
 
   @schools[call.school] = opened
   [:opened(Opened { id: call.id, score: opened.score(opened.current_settings()) })]
+}
+
+fn Session.score(self, call: ScoreCall) -> Scored fails Refusal {
+  opened = @schools.get(call.school) else fail unknown_school(call.id, call.school)
+  change = opened.parse_change(call.point, call.channel, call.width) catch e {
+    fail Refusal { id: call.id, code: :invalid, message: e.reason }
+  }
+
+  Scored {
+    id: call.id,
+    before: opened.score(opened.current_settings()),
+    after: opened.score_with(change),
+    objection: opened.objection(change),
+  }
+}
+
+fn unknown_school(id: Int, name: Str) -> Refusal {
+  Refusal { id, code: :unknown_school, message: "this connection has no school named {name}" }
 }
