@@ -17,7 +17,9 @@ fn exchange(connection: Str, text: Str) -> List<Text> {
 }
 
 fn plan_empty(school: Str) -> Text {
-  `{"call":"plan","id":1,"allowed":[],"points":[],"measurements":[],"school":"` + school + `"}`
+  `{"call":"plan","id":1,"max_changes":0,"allowed":[],"points":[],"measurements":[],"school":"`
+    + school
+    + `"}`
 }
 
 // The office is pinned, and it partly overlaps the lab.
@@ -25,7 +27,7 @@ fn plan_elm(id: Int) -> Text {
   `{"call":"plan","school":"elm","allowed":[{"band":"2.4","channels":[1,6]}],"points":[`
     + `{"name":"office","band":"2.4","channel":1,"load":4,"pinned":true},`
     + `{"name":"lab","band":"2.4","channel":3,"load":25}],`
-    + `"measurements":[{"point":"lab","hears":"office","dbm":-65}],"id":`
+    + `"measurements":[{"point":"lab","hears":"office","dbm":-65}],"max_changes":1,"id":`
     + "{id}}"
 }
 

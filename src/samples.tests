@@ -10,7 +10,11 @@ pub fn hears(listener: Name, source: Name, dbm: Dbm = -60) -> Measurement {
   Measurement { point: listener, hears: source, dbm }
 }
 
-pub fn describe(points: [Point], measurements: [Measurement]) -> Description {
+pub fn describe(
+  points: [Point],
+  measurements: [Measurement],
+  max_changes: Size = 99,
+) -> Description {
   allowed = [Allowance { band: :ghz_2_4, channels: [1, 6, 11] }]
-  Description { allowed, points, measurements }
+  Description { max_changes, allowed, points, measurements }
 }

@@ -32,7 +32,10 @@ pub data Measurement is Json { point: Name, hears: Name, dbm: Dbm }
 // The 20 MHz channels and the widths that points in one band may be moved to.
 pub data Allowance is Json { band: Band, channels: List<Channel>, widths: List<Width> = [20] }
 
+pub type ChangeLimit = Int where 0 <= it
+
 pub data Description is Json {
+  max_changes: ChangeLimit,
   allowed: List<Allowance>,
   points: List<Point>,
   measurements: List<Measurement>,
@@ -61,14 +64,19 @@ pub type School {
   pub readonly points: List<Point>,
   pub readonly links: List<Link>,
   pub readonly allowed: List<Setting>,
+  pub readonly max_changes: ChangeLimit,
   positions: Map<Text, Size>,
 }
 
 pub fn School.new(description: Description) -> School fails Invalid {
-  Description { allowed, points, measurements } = description
+  claim if succeeds {
+    result.points == description.points and result.max_changes == description.max_changes
+  }
+
+  Description { max_changes, allowed, points, measurements } = description
   positions = index_points(points)
   links = link_points(points, positions, measurements)
-  School { points, links, allowed: list_settings(allowed), positions }
+  School { points, links, allowed: list_settings(allowed), max_changes, positions }
 }
 
 // Whether a setting is one that the technician allowed for this point. Its current one may not be.

@@ -61,6 +61,7 @@ test "the allowed channels have to exist, and each band is listed once" {
 
 test "a change can't leave its point's band, or go below its least width" {
   school = School(Description {
+    max_changes: 1,
     allowed: [
       Allowance { band: :ghz_5, channels: [36, 40], widths: [20, 40] },
       Allowance { band: :ghz_6, channels: [1, 5], widths: [40] },

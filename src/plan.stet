@@ -1,0 +1,80 @@
+// The changes that have been handed out for one school. The search only proposes changes. Each one
+// has to get through `Plan.adopt` before it's sent, so a bug in the search can't break these rules.
+import ./radio { Setting }
+import ./school { Change, School }
+
+pub type Plan {
+  pub readonly school: Frozen<School>,
+  pub readonly settings: List<Setting>,
+  pub readonly change_count: Size,
+  pub readonly score: Int,
+}
+  claim @settings.size == @school.points.size
+
+  // A pinned point never changes.
+  claim every at, point in @school.points {
+    if point.pinned { @settings[at] == point.setting() }
+  }
+
+  // A point either stays as it is, or moves to a setting that's allowed for it.
+  claim every at, point in @school.points {
+    @settings[at] == point.setting()
+      or (@school.allowed.has(@settings[at])
+        and @settings[at].band == point.band
+        and @settings[at].width >= point.min_width)
+  }
+
+  // No more points change than the school allows.
+  claim @change_count == count_differences(@settings, @school.current_settings())
+  claim @change_count <= @school.max_changes
+
+  // The plan never scores worse than what the school has now.
+  claim @score == @school.score(@settings)
+  claim @score <= @school.score(@school.current_settings())
+
+spec fn count_differences(a: [Setting], b: [Setting]) -> Int {
+  range_list(0, min(a.size, b.size)).count(at => a[at] != b[at])
+}
+
+// The plan that changes nothing.
+pub fn Plan.new(take school: Frozen<School>) -> Plan {
+  settings = school.current_settings()
+  Plan { score: school.score(settings), school, settings, change_count: 0 }
+}
+
+pub type Violation = forbidden | changed_twice | no_change | too_many_changes | scores_worse
+
+// Adds all of these changes to the plan, or none of them.
+pub fn Plan.adopt(edit self, changes: [Change]) fails Violation {
+  claim identical(@school, old @school)
+  claim if fails { identical(self, old self) }
+  claim if succeeds {
+    @score <= old @score and @change_count == old @change_count + changes.size
+  }
+
+  claim if succeeds {
+    every change in changes { @settings[change.point] == change.setting }
+  }
+
+  claim every at, setting in @settings {
+    setting == (old @settings)[at] or changes.has(Change { point: at, setting })
+  }
+
+  if changes.size > @school.max_changes - @change_count { fail :too_many_changes }
+  var settings = @settings
+  for done, change in changes {
+    invariant count_differences(settings, @school.current_settings()) == @change_count + done
+
+    current = @school.points[change.point].setting()
+    if @school.objection(change) is not none { fail :forbidden }
+    if settings[change.point] != current { fail :changed_twice }
+    if change.setting == current { fail :no_change }
+    settings[change.point] = change.setting
+  }
+
+  score = @school.score(settings)
+  if score > @score { fail :scores_worse }
+  @settings = settings
+  @change_count += changes.size
+  @score = score
+}
