@@ -37,7 +37,7 @@ fn score_elm(point: Str, channel: Int) -> Text {
 
 test "a quick call scores one change, and says if no plan could make it" {
   with_server(() => {
-    expect send("a", plan_elm(1))[0] == `{"reply":"opened","id":1,"score":10800}`
+    expect send("a", plan_elm(1))[0] == `{"reply":"opened","id":1,"score":10800,"clusters":1}`
     expect send("a", score_elm("lab", 6)) == [`{"reply":"scored","id":9,"before":10800,"after":0}`]
     expect send("a", score_elm("lab", 2))
       == [`{"reply":"scored","id":9,"before":10800,"after":15300,"objection":"not_allowed"}`]

@@ -13,7 +13,7 @@ pub data ScoreCall { id: Int, school: Name, point: Name, channel: Channel, width
 pub type Reply = opened(Opened) | scored(Scored) | error(Refusal)
 pub Reply is Json { tag = :member("reply") }
 
-pub data Opened { id: Int, score: Int }
+pub data Opened { id: Int, score: Int, clusters: Int }
 pub data Scored { id: Int, before: Int, after: Int, objection: Objection? }
 
 // A refusal with no id ends the connection.

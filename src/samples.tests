@@ -1,5 +1,6 @@
 // Schools for the other tests to use.
-import ./radio { Channel }
+import random
+import ./radio { Band, Channel, Setting, Width }
 import ./school { Allowance, Dbm, Description, Load, Measurement, Name, Point }
 
 pub fn point(name: Name, channel: Channel, load: Load = 0, pinned: Bool = false) -> Point {
@@ -17,4 +18,52 @@ pub fn describe(
 ) -> Description {
   allowed = [Allowance { band: :ghz_2_4, channels: [1, 6, 11] }]
   Description { max_changes, allowed, points, measurements }
+}
+
+fn setting(band: Band, channel: Channel, width: Width) -> Setting {
+  Setting { band, channel, width }
+}
+
+// A school of up to `max_size` points in two bands. Some are pinned, some have to stay wide, and
+// some are on settings that aren't allowed. The limit on changes is often tight.
+pub fn random_school(seed: Int, max_size: Size) -> Description {
+  var rng = random.new(seed)
+  starts = [
+    setting(:ghz_2_4, 1, 20),
+    setting(:ghz_2_4, 3, 20),
+    setting(:ghz_2_4, 6, 20),
+    setting(:ghz_2_4, 3, 40),
+    setting(:ghz_5, 36, 20),
+    setting(:ghz_5, 38, 40),
+    setting(:ghz_5, 42, 80),
+  ]
+
+  var points = List<Point>(), measurements = List<Measurement>()
+  for at in 0..rng.below(max_size + 1) {
+    start = starts[rng.below(starts.size)]
+    points.push(Point {
+      name: "p{at}",
+      band: start.band,
+      channel: start.channel,
+      width: start.width,
+      min_width: if rng.chance(0.15) { 40 } else { 20 },
+      load: rng.below(40),
+      pinned: rng.chance(0.2),
+    })
+  }
+
+  density = rng.float() * rng.float()
+  for a in points {
+    for b in points {
+      if a.name != b.name and rng.chance(density) {
+        measurements.push(hears(a.name, b.name, -40 - rng.below(60)))
+      }
+    }
+  }
+
+  allowed = [
+    Allowance { band: :ghz_2_4, channels: [1, 6, 11] },
+    Allowance { band: :ghz_5, channels: [36, 40, 44], widths: [20, 40] },
+  ]
+  Description { max_changes: rng.below(points.size + 2), allowed, points, measurements }
 }

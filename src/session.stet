@@ -1,4 +1,5 @@
 // The schools that one connection has open, and what each call does to them. Nothing here waits.
+import ./cluster
 import ./protocol { Call, Opened, PlanCall, Refusal, Reply, ScoreCall, Scored }
 import ./school { School }
 
@@ -26,7 +27,8 @@ fn Session.open(edit self, call: PlanCall) -> List<Reply> fails Refusal {
   }
 
   @schools[call.school] = opened
-  [:opened(Opened { id: call.id, score: opened.score(opened.current_settings()) })]
+  score = opened.score(opened.current_settings())
+  [:opened(Opened { id: call.id, score, clusters: cluster.split(opened).size })]
 }
 
 fn Session.score(self, call: ScoreCall) -> Scored fails Refusal {
