@@ -14,7 +14,7 @@ pub fn hears(listener: Name, source: Name, dbm: Dbm = -60) -> Measurement {
 pub fn describe(
   points: [Point],
   measurements: [Measurement],
-  max_changes: Size = 99,
+  max_changes: Int = 99,
 ) -> Description {
   allowed = [Allowance { band: :ghz_2_4, channels: [1, 6, 11] }]
   Description { max_changes, allowed, points, measurements }

@@ -1,0 +1,70 @@
+import ./plan { Plan }
+import ./radio
+import ./samples { describe, hears, point }
+import ./school { Allowance, Description, Point }
+
+// Fails if the plan refuses one of the search's proposals.
+fn plan_for(description: Description) -> Plan {
+  school = School(description)
+  var plan = Plan(Frozen.of(school))
+  for assignment in survey(school) { plan.adopt(solve(school, assignment)) }
+  plan
+}
+
+fn Plan.channels(self) -> List<Int> { @settings.map(setting => Int(setting.channel)) }
+
+test "three rooms that hear each other get a channel each, with the fewest changes" {
+  points = [point("a", 6, pinned: true), point("b", 6), point("c", 11)]
+  measurements = [hears("a", "b"), hears("b", "c"), hears("c", "a")]
+  expect plan_for(describe(points, measurements, Int.max_value())).channels() == [6, 1, 11]
+}
+
+test "a single change goes to the cluster with the fuller rooms" {
+  points = [point("a", 1, pinned: true), point("store", 1), point("exam", 1, load: 60)]
+  plan = plan_for(describe(points, [hears("a", "store"), hears("a", "exam")], max_changes: 1))
+  expect plan.channels()[1] == 1 and plan.channels()[2] != 1
+}
+
+test "a point leaves a channel that isn't allowed, unless that's worse or there's no change to spare" {
+  expect plan_for(describe([point("a", 3)], [])).channels()[0] is 1 | 6 | 11
+  expect plan_for(describe([point("a", 3)], [], max_changes: 0)).channels() == [3]
+
+  points = [
+    point("a", 13),
+    point("x", 1, pinned: true),
+    point("y", 6, pinned: true),
+    point("z", 11, pinned: true),
+  ]
+  expect plan_for(describe(points, [hears("a", "x"), hears("a", "y"), hears("a", "z")]))
+      .channels()[0]
+    == 13
+}
+
+// Two rooms that hear each other, and that both use all of channels 36 to 48.
+fn two_wide_rooms(min_width: radio.Width) -> Description {
+  room = Point { name: "a", band: :ghz_5, channel: 42, width: 80, min_width }
+  Description {
+    max_changes: 2,
+    allowed: [Allowance { band: :ghz_5, channels: [36, 40, 44, 48], widths: [20, 40, 80] }],
+    points: [room, Point { ..room, name: "b" }],
+    measurements: [hears("a", "b")],
+  }
+}
+
+test "rooms are narrowed as far as they have to be, and never below their least width" {
+  plan = plan_for(two_wide_rooms(20))
+  expect plan.score == 0 and plan.settings.all(setting => setting.width == 40)
+  expect plan_for(two_wide_rooms(80)).change_count == 0
+}
+
+test "each cluster's changes are safe alone, and with any of the others" (seed: u32, picks: u16) {
+  school = School(samples.random_school(seed, 12))
+  var all = Plan(Frozen.of(school)), picked = Plan(Frozen.of(school))
+  for at, assignment in survey(school) {
+    changes = solve(school, assignment)
+    all.adopt(changes)
+    if ((picks >> at) & 1) == 1 { picked.adopt(changes) }
+  }
+
+  expect all.score <= picked.score
+}

@@ -1,0 +1,73 @@
+// Looks for good settings in one cluster.
+import ./board { Board, Move }
+
+// A quick first plan. `gains[k]` is what its first k moves gain.
+pub data Sketch { moves: List<Move>, gains: List<Int> }
+
+// Changes up to `max_changes` members, each once and the most rewarding first. It carries on
+// through moves that lose, since one may clear the way for a later one, and then drops any that
+// didn't pay.
+pub fn sketch(take board: Board, max_changes: Size) -> Sketch {
+  var moves = List<Move>(), gains: List<Int> = [0], best_count = 0
+  for _ in 0..max_changes {
+    move = best_new_change(board) else break
+    board.play(move)
+    moves.push(move)
+    gains.push(board.gain)
+    if board.gain > gains[best_count] { best_count = moves.size }
+  }
+
+  Sketch { moves: moves[..best_count], gains: gains[..best_count + 1] }
+}
+
+// The first moves, stopping where they have gained most.
+pub fn Sketch.best_opening(self, max_changes: Size) -> [Move] {
+  count =
+    @gains.first_items(max_changes + 1).find_max_by(gain => gain) else panic("gains starts with 0")
+  @moves[..count]
+}
+
+fn best_new_change(board: Board) -> Move? {
+  var best: Move? = none, best_gain = Int.min_value()
+  for at, member in board.members {
+    if member.is_changed() { continue }
+    move = board.best_move(at) else continue
+    gain = board.gain_of(move)
+    if gain > best_gain { (best, best_gain) = (move, gain) }
+  }
+
+  best
+}
+
+// Improves the board, with at most `max_changes` members changed.
+pub fn improve(edit board: Board, max_changes: Size) {
+  require board.change_count <= max_changes
+
+  settle(edit board, max_changes)
+  widen(edit board)
+}
+
+// Makes moves that gain until none is left, which also undoes any change that does no good.
+fn settle(edit board: Board, max_changes: Size) {
+  loop {
+    gain_before = board.gain
+    for at in 0..board.members.size {
+      if board.change_count == max_changes and not board.members[at].is_changed() { continue }
+      move = board.best_move(at) else continue
+      if board.gain_of(move) > 0 { board.play(move) }
+    }
+
+    if board.gain == gain_before { return }
+  }
+}
+
+// A point that's changing anyway gets the widest setting that costs nothing more.
+fn widen(edit board: Board) {
+  for at in 0..board.members.size {
+    if not board.members[at].is_changed() { continue }
+    free =
+      board.members[at].options.filter(option => board.gain_of(Move { member: at, option }) >= 0)
+    widest = free.max_by(option => board.settings[option].width) else panic("staying put is free")
+    board.play(Move { member: at, option: widest })
+  }
+}
