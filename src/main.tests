@@ -35,6 +35,34 @@ fn score_elm(point: Str, channel: Int) -> Text {
   `{"call":"score","id":9,"school":"elm","point":"` + point + `","channel":` + "{channel}}"
 }
 
+test "a plan call streams each cluster, and then the totals" {
+  with_server(() => {
+    expect send("a", plan_elm(1)) == [
+      `{"reply":"opened","id":1,"score":10800,"clusters":1}`,
+      `{"reply":"cluster","id":1,"points":["lab"],"before":10800,"after":0,`
+        + `"changes":[{"point":"lab","channel":6,"width":20}]}`,
+      `{"reply":"done","id":1,"before":10800,"after":0,"changed":1,"not_allowed":[]}`,
+    ]
+  })
+}
+
+test "a plan names the points that it leaves on channels that aren't allowed" {
+  with_server(() => {
+    replies = send("a", plan_elm(1).replace(`"max_changes":1`, `"max_changes":0`))
+    expect replies[2]
+      == `{"reply":"done","id":1,"before":10800,"after":10800,"changed":0,"not_allowed":["lab"]}`
+  })
+}
+
+test "a school with no points is done at once" {
+  with_server(() => {
+    expect send("a", plan_empty("elm")) == [
+      `{"reply":"opened","id":1,"score":0,"clusters":0}`,
+      `{"reply":"done","id":1,"before":0,"after":0,"changed":0,"not_allowed":[]}`,
+    ]
+  })
+}
+
 test "a quick call scores one change, and says if no plan could make it" {
   with_server(() => {
     expect send("a", plan_elm(1))[0] == `{"reply":"opened","id":1,"score":10800,"clusters":1}`

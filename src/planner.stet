@@ -9,10 +9,9 @@ import ./search
 // A cluster, the most changes that it may make, and the moves that its search starts from.
 pub data Assignment { cluster: Cluster, share: Size, opening: List<Move> }
 
-pub fn survey(school: School) -> List<Assignment> {
+pub fn survey(school: School, clusters: [Cluster]) -> List<Assignment> {
   max_changes = min(school.max_changes, school.points.size)
   current = school.current_settings()
-  clusters = cluster.split(school)
   sketches = clusters.map(part => search.sketch(Board(school, part), max_changes))
   bids = List.filled_by(clusters.size, at => Bid {
     gains: sketches[at].gains,

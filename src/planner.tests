@@ -7,7 +7,7 @@ import ./school { Allowance, Description, Point }
 fn plan_for(description: Description) -> Plan {
   school = School(description)
   var plan = Plan(Frozen.of(school))
-  for assignment in survey(school) { plan.adopt(solve(school, assignment)) }
+  for assignment in survey(school, cluster.split(school)) { plan.adopt(solve(school, assignment)) }
   plan
 }
 
@@ -60,7 +60,7 @@ test "rooms are narrowed as far as they have to be, and never below their least 
 test "each cluster's changes are safe alone, and with any of the others" (seed: u32, picks: u16) {
   school = School(samples.random_school(seed, 12))
   var all = Plan(Frozen.of(school)), picked = Plan(Frozen.of(school))
-  for at, assignment in survey(school) {
+  for at, assignment in survey(school, cluster.split(school)) {
     changes = solve(school, assignment)
     all.adopt(changes)
     if ((picks >> at) & 1) == 1 { picked.adopt(changes) }

@@ -10,10 +10,31 @@ pub Call is Json { tag = :member("call") }
 pub data PlanCall { id: Int, school: Name, description: format.Flat<Description> }
 pub data ScoreCall { id: Int, school: Name, point: Name, channel: Channel, width: Width? }
 
-pub type Reply = opened(Opened) | scored(Scored) | error(Refusal)
+pub type Reply =
+  | opened(Opened)
+  | cluster(ClusterPlan)
+  | done(Done)
+  | scored(Scored)
+  | error(Refusal)
+
 pub Reply is Json { tag = :member("reply") }
 
 pub data Opened { id: Int, score: Int, clusters: Int }
+
+// `before` and `after` count the measurements that involve the cluster's points.
+pub data ClusterPlan {
+  id: Int,
+  points: List<Name>,
+  before: Int,
+  after: Int,
+  changes: List<NewSetting>,
+}
+
+pub data NewSetting { point: Name, channel: Channel, width: Width }
+
+// `not_allowed` names the unpinned points that are left on settings that aren't allowed.
+pub data Done { id: Int, before: Int, after: Int, changed: Int, not_allowed: List<Text> }
+
 pub data Scored { id: Int, before: Int, after: Int, objection: Objection? }
 
 // A refusal with no id ends the connection.

@@ -29,6 +29,9 @@ pub fn handle_connection(edit connection: listener.Connection) {
     }
 
     for reply in replies { connection.send(reply.line()) }
+    while session.start_job() is some(job) {
+      for reply in session.finish_job(job.run()) { connection.send(reply.line()) }
+    }
   }
 }
 
