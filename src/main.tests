@@ -1,5 +1,10 @@
 // These tests run the real main on a simulated network and clock.
+import format
+import json
+import tasks
 import server/scenarios { checkpoint, send_sigterm, wait, write_bytes }
+import ./protocol
+import ./samples
 
 with scenarios
 
@@ -73,6 +78,60 @@ test "a quick call scores one change, and says if no plan could make it" {
       == [`{"reply":"scored","id":9,"before":10800,"after":6300,"objection":"pinned"}`]
     expect send("a", score_elm("lab", 14))[0].contains(`"code":"invalid"`)
     expect send("a", score_elm("gym", 6))[0].contains("no point is named gym")
+  })
+}
+
+const close_elm = `{"call":"close","id":5,"school":"elm"}`
+
+// The kind and the id of each reply, as in "done 1".
+fn outline(replies: [Text]) -> List<Text> {
+  replies.map(line => {
+    reply = json.parse(line)
+    "{reply.at("reply").text()} {reply.at("id").int()}"
+  })
+}
+
+test "a quick call is answered while a plan is being made" {
+  with_server(() => {
+    expect outline(send("a", "{plan_elm(1)}\n{score_elm("lab", 6)}"))
+      == ["opened 1", "scored 9", "cluster 1", "done 1"]
+  })
+}
+
+test "closing a school cancels its plan and forgets it" {
+  with_server(() => {
+    replies = send("a", "{plan_elm(1)}\n{close_elm}")
+    expect outline(replies) == ["opened 1", "error 1", "closed 5"]
+    expect replies[1].contains(`"code":"canceled"`)
+    expect send("a", score_elm("lab", 6))[0].contains(`"code":"unknown_school"`)
+    expect send("a", close_elm)[0].contains(`"code":"unknown_school"`)
+  })
+}
+
+test "a school that's sent again gets nothing from its earlier plan" {
+  with_server(() => {
+    replies =
+      send("a", "{plan_elm(1)}\n{plan_elm(2).replace(`"max_changes":1`, `"max_changes":0`)}")
+    expect outline(replies) == ["opened 1", "error 1", "opened 2", "cluster 2", "done 2"]
+    expect replies[4].contains(`"changed":0`)
+  })
+}
+
+test "clients that plan several schools at once get the plans that they'd get alone" {
+  with_server(() => {
+    calls = List.filled_by(3, i => protocol.Call.plan(protocol.PlanCall {
+      id: i,
+      school: "s{i}",
+      description: format.Flat(samples.random_school(i, 12)),
+    }))
+
+    lines = calls.map(call => json.encode(call))
+    alone = lines.flat_map(line => send("alone", line)).sorted()
+    expect alone.count(line => line.contains(`"point":`)) >= 3
+
+    together =
+      simulate(only: [], () => tasks.map_index(2, i => send("client-{i}", lines.join("\n"))))
+    for replies in together { expect replies.sorted() == alone }
   })
 }
 

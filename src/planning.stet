@@ -38,8 +38,8 @@ pub fn Planning.has_step_waiting(self) -> Bool { not @waiting.is_empty() }
 
 pub fn Planning.is_done(self) -> Bool { @waiting.is_empty() and @running == 0 }
 
-pub fn Planning.start_step(edit self) -> Step? {
-  step = try @waiting.pop_front()
+pub fn Planning.start_step(edit self) -> Step {
+  step = @waiting.pop_front() else panic("no step is waiting")
   @running += 1
   step
 }

@@ -4,17 +4,19 @@ import json { Json }
 import ./radio { Channel, Width }
 import ./school { Description, Name, Objection }
 
-pub type Call = plan(PlanCall) | score(ScoreCall)
+pub type Call = plan(PlanCall) | score(ScoreCall) | close(CloseCall)
 pub Call is Json { tag = :member("call") }
 
 pub data PlanCall { id: Int, school: Name, description: format.Flat<Description> }
 pub data ScoreCall { id: Int, school: Name, point: Name, channel: Channel, width: Width? }
+pub data CloseCall { id: Int, school: Name }
 
 pub type Reply =
   | opened(Opened)
   | cluster(ClusterPlan)
   | done(Done)
   | scored(Scored)
+  | closed(Closed)
   | error(Refusal)
 
 pub Reply is Json { tag = :member("reply") }
@@ -36,11 +38,20 @@ pub data NewSetting { point: Name, channel: Channel, width: Width }
 pub data Done { id: Int, before: Int, after: Int, changed: Int, not_allowed: List<Text> }
 
 pub data Scored { id: Int, before: Int, after: Int, objection: Objection? }
+pub data Closed { id: Int }
 
 // A refusal with no id ends the connection.
 pub data Refusal { id: Int?, code: Code, message: Text }
 
-pub type Code = invalid | unknown_school | too_many_schools | too_long | full | idle | shutting_down
+pub type Code =
+  | invalid
+  | unknown_school
+  | too_many_schools
+  | canceled
+  | too_long
+  | full
+  | idle
+  | shutting_down
 
 data Envelope is Json { id: Int }
 

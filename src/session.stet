@@ -1,16 +1,21 @@
 // The schools that one connection has open, and what each call does to them. Nothing here waits.
 import ./planning { Finding, Planning, Step }
-import ./protocol { Call, PlanCall, Refusal, Reply, ScoreCall, Scored }
+import ./protocol { Call, CloseCall, Closed, PlanCall, Refusal, Reply, ScoreCall, Scored }
 import ./school { School }
 
 const max_schools = 64
 
-pub data Job { name: Text, school: Frozen<School>, step: Step }
-pub data Outcome { name: Text, finding: Finding }
+// Each plan call gets a new ticket, so a job that outlives its call can't be taken for a later
+// one's.
+pub data Job { ticket: Int, school: Frozen<School>, step: Step }
+pub data Outcome { ticket: Int, finding: Finding }
 
-pub fn Job.run(self) -> Outcome { Outcome { name: @name, finding: @step.run(@school) } }
+pub fn Job.run(self) -> Outcome { Outcome { ticket: @ticket, finding: @step.run(@school) } }
 
-pub type Session { schools: Map<Text, Planning> = Map() }
+data OpenSchool { name: Text, ticket: Int, planning: Planning }
+
+// `schools` is in the order of their next turns with the workers.
+pub type Session { schools: List<OpenSchool> = [], next_ticket: Int = 0 }
 
 pub fn Session.new() -> Session { Session {} }
 
@@ -18,24 +23,32 @@ pub fn Session.answer(edit self, call: Call) -> List<Reply> fails Refusal {
   match call {
     :plan(plan_call) => @open(plan_call)
     :score(score_call) => [:scored(@score(score_call))]
+    :close(close_call) => @close(close_call)
   }
 }
 
-pub fn Session.start_job(edit self) -> Job? {
-  for name, edit open in @schools {
-    if open.start_step() is some(step) { return Job { name, school: open.plan.school, step } }
-  }
+pub fn Session.is_planning(self) -> Bool { @schools.any(open => not open.planning.is_done()) }
 
-  none
+// Schools take turns, so a large one doesn't hold up the rest.
+pub fn Session.start_job(edit self) -> Job? {
+  var open = @schools.remove(try @schools.find_where(each => each.planning.has_step_waiting()))
+  step = open.planning.start_step()
+  job = Job { ticket: open.ticket, school: open.planning.plan.school, step }
+  @schools.push(open)
+  job
 }
 
 pub fn Session.finish_job(edit self, take outcome: Outcome) -> List<Reply> {
-  edit open = @schools.get(outcome.name) else panic("a job's school stays open")
-  open.finish_step(take outcome.finding)
+  // It was canceled.
+  at = @schools.find_where(open => open.ticket == outcome.ticket) else return []
+  @schools[at].planning.finish_step(take outcome.finding)
 }
 
+fn Session.find(self, name: Str) -> Size? { @schools.find_where(open => open.name == name) }
+
+// A new plan call for a school replaces the earlier one.
 fn Session.open(edit self, call: PlanCall) -> List<Reply> fails Refusal {
-  if @schools.size >= max_schools and not @schools.has(call.school) {
+  if @schools.size >= max_schools and @find(call.school) is none {
     message = "a connection can have at most {max_schools} schools open"
     fail Refusal { id: call.id, code: :too_many_schools, message }
   }
@@ -44,14 +57,36 @@ fn Session.open(edit self, call: PlanCall) -> List<Reply> fails Refusal {
     fail Refusal { id: call.id, code: :invalid, message: e.reason }
   }
 
+  var replies = if @find(call.school) is some(at) { @forget(at) } else { List<Reply>() }
   (started, opened) = planning.start(call.id, checked)
-  @schools[call.school] = started
-  [opened]
+  @schools.push(OpenSchool { name: call.school, ticket: @next_ticket, planning: started })
+  @next_ticket += 1
+  replies.push(opened)
+  replies
+}
+
+fn Session.close(edit self, call: CloseCall) -> List<Reply> fails Refusal {
+  var replies = @forget(@find(call.school) else fail unknown_school(call.id, call.school))
+  replies.push(:closed(Closed { id: call.id }))
+  replies
+}
+
+// Returns the last reply to the school's plan call, if that hadn't finished.
+fn Session.forget(edit self, at: Size) -> List<Reply> {
+  open = @schools.remove(at)
+  if open.planning.is_done() { return [] }
+  [
+    :error(Refusal {
+      id: open.planning.call_id,
+      code: :canceled,
+      message: "the plan was stopped early",
+    }),
+  ]
 }
 
 // A change is scored against the school as it is now, however far its plan has got.
 fn Session.score(self, call: ScoreCall) -> Scored fails Refusal {
-  open = @schools.get(call.school) else fail unknown_school(call.id, call.school)
+  open = @schools[@find(call.school) else fail unknown_school(call.id, call.school)].planning
   change = open.plan.school.parse_change(call.point, call.channel, call.width) catch e {
     fail Refusal { id: call.id, code: :invalid, message: e.reason }
   }

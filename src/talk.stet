@@ -1,9 +1,10 @@
-// Handles one connection: it reads each call, and sends the replies.
+// Handles one connection: it answers each call, and sends each cluster's plan when it's ready.
 import net
 import tasks
 import server/listener
 import ./protocol { Code, Refusal, Reply }
 import ./session { Session }
+import ./workers { Bench, Workers }
 
 const max_line_size = 16 << 20
 
@@ -18,21 +19,68 @@ pub const options: listener.Options = listener.Options {
 }
 
 pub fn handle_connection(edit connection: listener.Connection) {
+  with Workers = Bench() {
+    tasks.cancel_when(() => converse(edit connection), workers.run)
+  }
+}
+
+fn converse(edit connection: listener.Connection) {
   var session = Session()
   loop {
-    connection.mark_idle()
-    line = connection.read_line(max_line_size)
-    replies = session.answer(protocol.parse(line)) catch Refusal(refusal) {
-      // Without an id the line isn't a call at all, and the client may speak some other protocol.
-      if refusal.id is none { return connection.send(Reply.error(refusal).line()) }
-      [Reply.error(refusal)]
+    advance_plans(edit connection, edit session)
+
+    // A client that's waiting for a plan has no reason to speak.
+    connection.idle_timeout = if session.is_planning() { forever } else { options.idle_timeout }
+    line = connection.read_line_or(
+      max_line_size,
+      Workers.changed(),
+      () => Workers.has_outcome(),
+    ) catch :closed {
+      return finish_plans(edit connection, edit session)
     }
 
-    for reply in replies { connection.send(reply.line()) }
-    while session.start_job() is some(job) {
-      for reply in session.finish_job(job.run()) { connection.send(reply.line()) }
-    }
+    if not answer(edit connection, edit session, line else continue) { return }
   }
+}
+
+// A client that has closed its sending side, as netcat does, still gets the rest of its replies.
+fn finish_plans(edit connection: listener.Connection, edit session: Session) {
+  last_line = copy connection.buffered()  // It may have no newline.
+  connection.skip(last_line.size)
+  if not last_line.is_empty() and not answer(edit connection, edit session, last_line) { return }
+
+  loop {
+    advance_plans(edit connection, edit session)
+    if not session.is_planning() { return }
+    _ = connection.wait_for(Workers.changed(), forever, () => Workers.has_outcome())
+  }
+}
+
+// Returns false if the line isn't a call at all, since the client may speak some other protocol.
+fn answer(edit connection: listener.Connection, edit session: Session, line: [u8]) -> Bool {
+  replies = session.answer(protocol.parse(line)) catch Refusal(refusal) {
+    send(edit connection, [:error(refusal)])
+    return refusal.id is not none
+  }
+
+  send(edit connection, replies)
+  true
+}
+
+// Sends what the workers have found, and gives them more to do.
+fn advance_plans(edit connection: listener.Connection, edit session: Session) {
+  while Workers.next_outcome() is some(outcome) {
+    send(edit connection, session.finish_job(outcome))
+  }
+
+  while Workers.has_room() { Workers.assign(session.start_job() else break) }
+  connection.mark_idle()
+}
+
+// A client may send a whole district's calls before it reads a reply, so this goes on reading.
+fn send(edit connection: listener.Connection, replies: [Reply]) {
+  if replies.is_empty() { return }
+  connection.send_while_reading(replies.map(reply => reply.line()).join(""), max_line_size)
 }
 
 pub fn send_goodbye(socket: net.Conn, reason: listener.EndReason) {
