@@ -29,10 +29,10 @@ pub data Neighbor { member: Size, weight: Int }
 pub type Board {
   pub readonly settings: List<Setting>,
   pub readonly members: List<Member>,
-  pub readonly change_count: Int = 0,
+  pub readonly changed: List<Size> = [],  // the members that are away from home
   pub readonly gain: Int = 0,  // how far the cost has fallen since the start
-  overlaps: List<List<Int>>,   // by option and option
-  costs: List<List<Int>>,      // by member and option, with the other members where they are now
+  overlaps: List<List<Int>>,  // by option and option
+  costs: List<List<Int>>,  // by member and option, with the other members where they are now
 }
 
 pub fn Board.new(school: School, cluster: Cluster) -> Board {
@@ -95,6 +95,20 @@ pub fn Board.gain_of(self, move: Move) -> Int {
   costs[@members[move.member].option] - costs[move.option]
 }
 
+// How far two moves of different members would lower the cost together.
+pub fn Board.gain_of_pair(self, a: Move, b: Move) -> Int {
+  apart = @gain_of(a) + @gain_of(b)
+  neighbors = @members[a.member].neighbors
+  neighbor =
+    neighbors.get(neighbors.partition_point(each => each.member < b.member)) else return apart
+  if neighbor.member != b.member { return apart }
+
+  // Each of those gains assumed that the other member stays where it is.
+  (old_a, old_b) = (@members[a.member].option, @members[b.member].option)
+  assumed = @overlaps[a.option][old_b] + @overlaps[old_a][b.option] - @overlaps[old_a][old_b]
+  apart + neighbor.weight * (assumed - @overlaps[a.option][b.option])
+}
+
 // The member's best move to an option other than the one that it's on.
 pub fn Board.best_move(self, member: Size) -> Move? {
   costs = @costs[member]
@@ -119,8 +133,18 @@ pub fn Board.play(edit self, move: Move) {
     }
   }
 
-  @change_count += Int(move.option != member.home) - Int(member.is_changed())
+  if member.is_changed() and move.option == member.home { @changed.retain(at => at != move.member) }
+  if not member.is_changed() and move.option != member.home { @changed.push(move.member) }
   member.option = move.option
+}
+
+pub fn Board.change_count(self) -> Size { @changed.size }
+
+// Each member's option.
+pub fn Board.position(self) -> List<Size> { @members.map(member => member.option) }
+
+pub fn Board.restore(edit self, position: [Size]) {
+  for member, option in position { @play(Move { member, option }) }
 }
 
 pub fn Board.changes(self) -> List<Change> {

@@ -24,7 +24,7 @@ test "after any moves, the gain is what the school's own score says" (seed: u32)
       board.play(Move { member, option })
       changes = board.changes()
       expect board.gain == plain_cost(school, []) - plain_cost(school, changes)
-      expect board.change_count == changes.size
+      expect board.change_count() == changes.size
       expect changes.all(change => school.objection(change) is none)
     }
   }
@@ -38,6 +38,22 @@ test "the best move is the one that gains most" (seed: u32) {
       others = member.options.filter(option => option != member.option)
       best = others.map(option => board.gain_of(Move { member: at, option })).max()
       expect board.best_move(at).map(move => board.gain_of(move)) == best
+    }
+  }
+}
+
+test "a pair's gain is what playing both moves gains" (seed: u32) {
+  school = School(samples.random_school(seed, 10))
+  var rng = random.new(seed)
+  for part in cluster.split(school) {
+    var board = Board(school, part)
+    for member in 1..board.members.size {
+      a = Move { member, option: rng.below(board.settings.size) }
+      b = Move { member: rng.below(member), option: rng.below(board.settings.size) }
+      expected = board.gain + board.gain_of_pair(a, b)
+      board.play(a)
+      board.play(b)
+      expect board.gain == expected
     }
   }
 }

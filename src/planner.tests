@@ -1,5 +1,5 @@
 import ./plan { Plan }
-import ./radio
+import ./radio { Setting }
 import ./samples { describe, hears, point }
 import ./school { Allowance, Description, Point }
 
@@ -67,4 +67,45 @@ test "each cluster's changes are safe alone, and with any of the others" (seed: 
   }
 
   expect all.score <= picked.score
+}
+
+// The lowest score of any plan that keeps the rules, found by trying them all from point `at` on.
+fn best_possible(school: School, edit settings: List<Setting>, at: Size, changes_left: Int) -> Int {
+  if at == settings.size or changes_left == 0 { return school.score(settings) }
+  var best = best_possible(school, edit settings, at + 1, changes_left)
+  each = school.points[at]
+  for setting in school.allowed {
+    if each.pinned or setting.band != each.band or setting.width < each.min_width { continue }
+    settings[at] = setting
+    best = min(best, best_possible(school, edit settings, at + 1, changes_left - 1))
+  }
+
+  settings[at] = each.setting()
+  best
+}
+
+fn best_score(description: Description) -> Int {
+  school = School(description)
+  var settings = school.current_settings()
+  best_possible(school, edit settings, 0, school.max_changes)
+}
+
+test "a small cluster gets the best plan there is for its share" {
+  for seed in 0..3_000 {
+    description = samples.random_school(seed, 8)
+    school = School(description)
+    for assignment in survey(school, cluster.split(school)) {
+      var plan = Plan(Frozen.of(school)), alone = copy description
+      plan.adopt(solve(school, assignment))
+      alone.max_changes = assignment.share
+      for at, edit each in alone.points { each.pinned = not assignment.cluster.members.has(at) }
+      expect plan.score == best_score(alone)
+    }
+  }
+}
+
+// The shares come from the survey's greedy sketches, so now and then another division is better.
+test "nearly every small school gets the best plan there is" {
+  schools = List.filled_by(3_000, seed => samples.random_school(seed, 8))
+  expect schools.count(each => plan_for(each).score != best_score(each)) <= 6
 }

@@ -1,5 +1,8 @@
 // Looks for good settings in one cluster.
+import ./anneal
 import ./board { Board, Move }
+
+const max_effort = 30_000_000  // a second or two
 
 // A quick first plan. `gains[k]` is what its first k moves gain.
 pub data Sketch { moves: List<Move>, gains: List<Int> }
@@ -41,10 +44,33 @@ fn best_new_change(board: Board) -> Move? {
 
 // Improves the board, with at most `max_changes` members changed.
 pub fn improve(edit board: Board, max_changes: Size) {
-  require board.change_count <= max_changes
+  require board.change_count() <= max_changes
+
+  if max_changes == 0 { return }
+  if typical_clash(board) is some(clash) {
+    effort = effort_for(board)
+    anneal.run(edit board, max_changes, clash, clash / 100.0, effort)
+
+    // This is too cold to give up any score, so it looks for the same score with fewer changes.
+    anneal.run(edit board, max_changes, 0.5, 0.1, effort / 4)
+  }
 
   settle(edit board, max_changes)
   widen(edit board)
+}
+
+// Each option is tried more often in a larger cluster, where more depends on it.
+fn effort_for(board: Board) -> Int {
+  tries_per_option = 250 * min(board.members.size, 20)
+  min(tries_per_option * board.members.sum(member => member.options.size), max_effort)
+}
+
+// The average cost of two neighbors sharing 20 MHz. A lone member has none, and needs no annealing.
+fn typical_clash(board: Board) -> F64? {
+  count = board.members.sum(member => member.neighbors.size)
+  if count == 0 { return none }
+  total = board.members.sum(member => member.neighbors.sum(neighbor => neighbor.weight))
+  20.0 * F64(total) / F64(count)
 }
 
 // Makes moves that gain until none is left, which also undoes any change that does no good.
@@ -52,7 +78,7 @@ fn settle(edit board: Board, max_changes: Size) {
   loop {
     gain_before = board.gain
     for at in 0..board.members.size {
-      if board.change_count == max_changes and not board.members[at].is_changed() { continue }
+      if board.change_count() == max_changes and not board.members[at].is_changed() { continue }
       move = board.best_move(at) else continue
       if board.gain_of(move) > 0 { board.play(move) }
     }

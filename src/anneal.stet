@@ -1,0 +1,55 @@
+// Simulated annealing. It makes random moves, and accepts fewer of those that lose as it cools,
+// which gets it out of plans that no single move improves.
+import random { Rng }
+import ./board { Board, Move }
+
+const stage_count = 40
+
+// Leaves the board on the best plan that it saw, which may be the one that it started from.
+// `effort` is about the number of moves to try. It isn't a time, so the same call always gets the
+// same plan.
+pub fn run(edit board: Board, max_changes: Size, hot: F64, cold: F64, effort: Int) {
+  require max_changes > 0, board.change_count() <= max_changes
+
+  var rng = random.new(1), best = board.position(), best_gain = board.gain
+  for stage in 0..stage_count {
+    temperature = hot * (cold / hot).pow(F64(stage) / F64(stage_count - 1))
+    var effort_left = effort / stage_count
+    while effort_left > 0 {
+      effort_left -= 1
+      (move, undo) = propose(board, max_changes, edit rng) else continue
+      gain = if undo is some(other) { board.gain_of_pair(move, other) } else { board.gain_of(move) }
+      if not accepts(gain, temperature, edit rng) { continue }
+
+      if gain < 0 and board.gain > best_gain { (best, best_gain) = (board.position(), board.gain) }
+      if undo is some(other) { effort_left -= play(edit board, other) }
+      effort_left -= play(edit board, move)
+    }
+  }
+
+  if board.gain < best_gain { board.restore(best) }
+}
+
+// Once all the changes are in use, a new one comes with a move that undoes another.
+fn propose(board: Board, max_changes: Size, edit rng: Rng) -> (Move, Move?)? {
+  at = rng.below(board.members.size)
+  member = board.members[at]
+  move = Move { member: at, option: member.options[rng.below(member.options.size)] }
+  if move.option == member.option { return none }
+  if member.is_changed() or board.change_count() < max_changes { return (move, none) }
+
+  other = board.changed[rng.below(board.changed.size)]
+  (move, Move { member: other, option: board.members[other].home })
+}
+
+fn accepts(gain: Int, temperature: F64, edit rng: Rng) -> Bool {
+  if gain >= 0 { return true }
+  exponent = F64(gain) / temperature
+  exponent > -20.0 and rng.float() < exponent.exp()  // The first test only saves time.
+}
+
+// Returns how many tries take as long as this move did.
+fn play(edit board: Board, move: Move) -> Int {
+  board.play(move)
+  board.members[move.member].neighbors.size * board.settings.size / 16
+}
