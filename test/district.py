@@ -1,0 +1,154 @@
+#!/usr/bin/env python3
+"""Runs the built server on real sockets, with a whole district and with the largest schools.
+
+Every plan is checked against the measure and the rules as README.md words them.
+"""
+import concurrent.futures
+import json
+import os
+import random
+import socket
+import subprocess
+
+PORT = int(os.environ["PORT"])
+ALLOWED = [
+    {"band": "2.4", "channels": [1, 6, 11], "widths": [20]},
+    {"band": "5", "channels": [36, 40, 44, 48, 149, 153, 157, 161], "widths": [20, 40, 80]},
+    {"band": "6", "channels": list(range(1, 234, 4)), "widths": [20, 40, 80, 160]},
+]
+STARTS = {"2.4": [(1, 20), (3, 20), (6, 40)], "5": [(42, 80), (54, 40)], "6": [(15, 160), (39, 80)]}
+
+
+def make_school(call_id, wings, max_changes):
+    """Each wing is (band, number of points, how many others each of them hears)."""
+    rng = random.Random(call_id)
+    points, measurements = [], []
+    for wing, (band, size, heard) in enumerate(wings):
+        for at in range(size):
+            channel, width = rng.choice(STARTS[band])
+            points.append({"name": f"{wing}-{at}", "band": band, "channel": channel, "width": width,
+                           "load": rng.randrange(35), "pinned": at % 20 == 19})
+            measurements += [{"point": f"{wing}-{at}", "hears": f"{wing}-{(at + step) % size}",
+                              "dbm": rng.randrange(-94, -40)} for step in range(1, heard + 1)]
+    return {"call": "plan", "id": call_id, "school": f"school {call_id}", "allowed": ALLOWED,
+            "max_changes": max_changes, "points": points, "measurements": measurements}
+
+
+def score(school, changes):
+    points = {point["name"]: dict(point) for point in school["points"]}
+    for change in changes:
+        points[change["point"]].update(channel=change["channel"], width=change["width"])
+    for point in points.values():
+        reach = point["width"] // 2 + (point["band"] == "2.4")
+        point["edges"] = (5 * point["channel"] - reach, 5 * point["channel"] + reach)
+
+    total = 0
+    for measurement in school["measurements"]:
+        a, b = points[measurement["point"]], points[measurement["hears"]]
+        shared = min(a["edges"][1], b["edges"][1]) - max(a["edges"][0], b["edges"][0])
+        if a["band"] == b["band"] and shared > 0:
+            total += max(measurement["dbm"] + 95, 0) * (1 + a["load"] + b["load"]) * shared
+    return total
+
+
+def check_plan(school, replies):
+    opened, *clusters, done = [reply for reply in replies if reply["id"] == school["id"]]
+    assert (opened["reply"], done["reply"]) == ("opened", "done"), (opened, done)
+    assert opened["clusters"] == len(clusters)
+
+    free = {point["name"]: point for point in school["points"] if not point["pinned"]}
+    assert sorted(name for cluster in clusters for name in cluster["points"]) == sorted(free)
+    changes = [change for cluster in clusters for change in cluster["changes"]]
+    assert len(changes) == done["changed"] <= school["max_changes"]
+    for change in changes:
+        [allowed] = [each for each in ALLOWED if each["band"] == free[change["point"]]["band"]]
+        reach = change["width"] // 10 - 2
+        parts = range(change["channel"] - reach, change["channel"] + reach + 1, 4)
+        assert change["width"] in allowed["widths"] and set(parts) <= set(allowed["channels"])
+
+    assert opened["score"] == done["before"] == score(school, [])
+    assert done["after"] == score(school, changes) < done["before"]
+    gains = [cluster["before"] - cluster["after"] for cluster in clusters]
+    assert min(gains) >= 0 and sum(gains) == done["before"] - done["after"]
+
+
+def connect():
+    return socket.create_connection(("127.0.0.1", PORT), timeout=120)
+
+
+def encode(call):
+    return json.dumps(call).encode() + b"\n"
+
+
+def send_all(calls):
+    """Sends everything before reading, leaves off the last newline, and closes the sending side."""
+    with connect() as client:
+        client.sendall(b"".join(map(encode, calls))[:-1])
+        client.shutdown(socket.SHUT_WR)
+        return [json.loads(line) for line in client.makefile()]
+
+
+def test_several_technicians_plan_a_district_at_once():
+    wings = [("2.4", 25, 5), ("5", 25, 8), ("5", 6, 3), ("6", 3, 1)]
+    batches = [[make_school(100 * n + i, wings, 1 + i) for i in range(40)] for n in range(4)]
+    with concurrent.futures.ThreadPoolExecutor(4) as pool:
+        for schools, replies in zip(batches, pool.map(send_all, batches)):
+            for school in schools:
+                check_plan(school, replies)
+
+
+def test_the_largest_schools():
+    shapes = [[("6", 2000, 50)], [("6", 316, 315)], [("6", 2, 1)] * 1000]
+    schools = [make_school(i, wings, 2**63 - 1) for i, wings in enumerate(shapes)]
+    replies = send_all(schools)
+    for school in schools:
+        check_plan(school, replies)
+
+
+def test_anything_larger_is_refused():
+    [refusal] = send_all([make_school(1, [("6", 2000, 51)], 1)])
+    assert "at most 100000 measurements" in refusal["message"], refusal
+    with connect() as client:
+        client.sendall(b" " * (16 * 2**20 + 2))
+        assert json.loads(client.makefile().readline())["code"] == "too_long"
+
+
+def test_a_long_search_holds_up_neither_a_small_cluster_nor_a_quick_call():
+    school = make_school(1, [("5", 1990, 50), ("2.4", 3, 2)], 200)
+    change = {"point": "0-0", "channel": 149, "width": 20}
+    with connect() as client:
+        replies = map(json.loads, client.makefile())
+        client.sendall(encode(school))
+        assert next(replies)["reply"] == "opened"
+        assert next(replies)["points"] == ["1-0", "1-1", "1-2"]
+        client.sendall(encode({"call": "score", "id": 2, "school": school["school"], **change}))
+        scored = next(replies)
+        assert scored["reply"] == "scored" and scored["after"] == score(school, [change])
+        assert [next(replies)["reply"] for _ in range(2)] == ["cluster", "done"]
+
+
+def test_a_shutdown_interrupts_a_search(server):
+    with connect() as client:
+        replies = map(json.loads, client.makefile())
+        client.sendall(encode(make_school(1, [("5", 2000, 50)], 200)))
+        assert next(replies)["reply"] == "opened"
+        server.terminate()
+        assert [reply.get("code") for reply in replies] == ["shutting_down"]
+    assert server.wait(10) == 0
+
+
+def main():
+    command = [os.environ["PROGRAM"], "--listen", f"127.0.0.1:{PORT}"]
+    with subprocess.Popen(command, stdout=subprocess.PIPE) as server:
+        try:
+            assert server.stdout.readline().startswith(b"listening on")
+            test_several_technicians_plan_a_district_at_once()
+            test_the_largest_schools()
+            test_anything_larger_is_refused()
+            test_a_long_search_holds_up_neither_a_small_cluster_nor_a_quick_call()
+            test_a_shutdown_interrupts_a_search(server)
+        finally:
+            server.kill()
+
+
+main()
