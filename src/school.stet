@@ -122,13 +122,14 @@ fn list_settings(allowances: [Allowance]) -> List<Setting> fails Invalid {
   for allowance in allowances {
     band = allowance.band
     if not bands.add(band) { fail Invalid { reason: "a band is listed twice in allowed" } }
-    for channel in allowance.channels {
+    channels = Set<Int>.of(allowance.channels)
+    for channel in channels {
       if not Setting { band, channel, width: 20 }.exists() {
         fail Invalid { reason: "allowed channel {channel} isn't a 20 MHz channel of its band" }
       }
     }
 
-    settings.append(radio.settings_from(band, Set.of(allowance.channels), Set.of(allowance.widths)))
+    settings.append(radio.settings_from(band, channels, Set.of(allowance.widths)))
   }
 
   settings

@@ -1,12 +1,15 @@
 // Handles one connection: it answers each call, and sends each cluster's plan when it's ready.
+import cores
 import net
 import tasks
+import server/config
 import server/listener
-import ./protocol { Code, Refusal, Reply }
+import ./protocol { Call, Code, Refusal, Reply }
 import ./session { Session }
 import ./workers { Bench, Workers }
 
 const max_line_size = 16 << 20
+const max_quick_line_size = 64 << 10
 
 pub const options: listener.Options = listener.Options {
   idle_timeout: 30m,  // A technician may think for a while between quick calls.
@@ -58,13 +61,30 @@ fn finish_plans(edit connection: listener.Connection, edit session: Session) {
 
 // Returns false if the line isn't a call at all, since the client may speak some other protocol.
 fn answer(edit connection: listener.Connection, edit session: Session, line: [u8]) -> Bool {
-  replies = session.answer(protocol.parse(line)) catch Refusal(refusal) {
+  replies = session.answer(admit(line)) catch Refusal(refusal) {
     send(edit connection, [:error(refusal)])
     return refusal.id is not none
   }
 
   send(edit connection, replies)
   true
+}
+
+// A large call is parsed on a helper thread, so that other clients' quick calls don't wait for it.
+fn admit(line: [u8]) -> Call {
+  call = if line.size <= max_quick_line_size {
+    protocol.parse(line)
+  } else {
+    // Only a shutdown cancels a connection's task.
+    cores.compute(() => protocol.parse(line)) else fail listener.EndReason.draining
+  }
+
+  // Open schools must leave room to parse the next call, which takes about 12 times its size.
+  if call is :plan(plan_call) and not config.has_memory_for_growth(12 * line.size) {
+    fail Refusal { id: plan_call.id, code: :full, message: "the server is short of memory" }
+  }
+
+  call
 }
 
 // Sends what the workers have found, and gives them more to do.
