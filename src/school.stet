@@ -109,7 +109,14 @@ pub fn School.objection(self, change: Change) -> Objection? {
 pub fn School.current_settings(self) -> List<Setting> { @points.map(point => point.setting()) }
 
 // The interference that the school would have with these settings. Lower is better.
-pub fn School.score(self, settings: [Setting]) -> Int { @links.sum(link => link.cost(settings)) }
+pub fn School.score(self, settings: [Setting]) -> Int {
+  // No overlap between neighbors goes uncounted, and none can cancel another.
+  claim every link in @links {
+    result >= link.weight * radio.overlap(settings[link.listener], settings[link.source])
+  }
+
+  @links.sum(link => link.cost(settings))
+}
 
 pub fn School.score_with(self, change: Change) -> Int {
   var settings = @current_settings()
