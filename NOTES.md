@@ -19,3 +19,20 @@
 5. A point is only ever moved to a channel and a width that I allowed.
 6. A quick call and a plan use the same measure, so their numbers agree.
 7. I get each cluster's plan when it's ready, and my quick calls don't wait for a search.
+
+## Other rules
+- Between plans with the same score, the search prefers fewer changes. But it spends a spare change to
+  get a point off a setting that isn't allowed, if the score is no worse for it.
+- A point that changes gets the widest allowed setting that adds no interference. No point is changed
+  just to widen it.
+- A point never changes band, and stays as it is if its band has nothing allowed.
+- Pinned points don't join clusters together. Interference between two of them is in the school's score,
+  but in no cluster's.
+- A cluster's unused share of the changes isn't passed on, so a plan may use fewer than it could.
+- A repeated measurement, a point that hears itself and a channel that doesn't exist are refused.
+  Channel 14 and 320 MHz channels count as not existing.
+- A `score` call with no `width` keeps the point's own.
+- A `plan` call that's refused leaves an earlier school of that name open.
+- A connection's schools take turns, and each starts its smallest clusters first.
+- A client that closes its sending side still gets its plans. A shutdown doesn't wait for a plan to finish.
+- A client that stops for a minute partway through a line, or in reading its replies, is dropped.

@@ -39,7 +39,7 @@ pub fn Session.start_job(edit self) -> Job? {
 }
 
 pub fn Session.finish_job(edit self, take outcome: Outcome) -> List<Reply> {
-  // It was canceled.
+  // The outcome is dropped if its plan has been canceled.
   at = @schools.find_where(open => open.ticket == outcome.ticket) else return []
   @schools[at].planning.finish_step(take outcome.finding)
 }
