@@ -135,6 +135,17 @@ test "clients that plan several schools at once get the plans that they'd get al
   })
 }
 
+test "two clients that use the same school name at once each get their own plan" {
+  with_server(() => {
+    lines = [plan_elm(1), plan_elm(1).replace(`"max_changes":1`, `"max_changes":0`)]
+    together = simulate(only: [], () => tasks.map_index(2, i => send("client-{i}", lines[i])))
+    for i, replies in together {
+      expect outline(replies) == ["opened 1", "cluster 1", "done 1"]
+      expect replies[2].contains(`"changed":` + "{1 - i}")
+    }
+  })
+}
+
 test "a connection can't see another's school" {
   with_server(() => {
     _ = send("a", plan_elm(1))
