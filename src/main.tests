@@ -59,6 +59,14 @@ test "a plan names the points that it leaves on channels that aren't allowed" {
   })
 }
 
+test "a pinned point isn't named, even on a channel that isn't allowed" {
+  with_server(() => {
+    replies = send("a", plan_elm(1).replace("[1,6]", "[11]"))
+    expect replies[2]
+      == `{"reply":"done","id":1,"before":10800,"after":0,"changed":1,"not_allowed":[]}`
+  })
+}
+
 test "a school with no points is done at once" {
   with_server(() => {
     expect send("a", plan_empty("elm")) == [
@@ -78,6 +86,26 @@ test "a quick call scores one change, and says if no plan could make it" {
       == [`{"reply":"scored","id":9,"before":10800,"after":6300,"objection":"pinned"}`]
     expect send("a", score_elm("lab", 14))[0].contains(`"code":"invalid"`)
     expect send("a", score_elm("gym", 6))[0].contains("no point is named gym")
+  })
+}
+
+test "a quick call scores the width that it names, or else the point's own" {
+  with_server(() => {
+    _ = send(
+      "a",
+      `{"call":"plan","id":1,"school":"elm","max_changes":0,"allowed":[],"points":[`
+        + `{"name":"hall","band":"6","channel":15,"width":160},`
+        + `{"name":"stage","band":"6","channel":47,"width":160}],`
+        + `"measurements":[{"point":"hall","hears":"stage","dbm":-94}]}`,
+    )
+
+    // Each MHz that the two share adds 1.
+    for (channel, width) in [(1, 20), (3, 40), (7, 80), (15, 160)] {
+      call = score_elm("stage", channel).replace("}", `,"width":` + "{width}}")
+      expect send("a", call)[0].contains(`"before":0,"after":` + "{width},")
+    }
+
+    expect send("a", score_elm("stage", 15))[0].contains(`"before":0,"after":160,`)
   })
 }
 
@@ -117,6 +145,19 @@ test "a school that's sent again gets nothing from its earlier plan" {
   })
 }
 
+test "a plan call that's refused leaves the earlier school open, and its plan running" {
+  with_server(() => {
+    // The first is refused as it's parsed, and the second as its school is checked.
+    for mistake in [`"channel":0`, `"channel":14`] {
+      replies = send("a", "{plan_elm(1)}\n{plan_elm(2).replace(`"channel":3`, mistake)}")
+      expect outline(replies) == ["opened 1", "error 2", "cluster 1", "done 1"]
+      expect replies[1].contains(`"code":"invalid"`)
+      expect send("a", score_elm("lab", 6))
+        == [`{"reply":"scored","id":9,"before":10800,"after":0}`]
+    }
+  })
+}
+
 test "clients that plan several schools at once get the plans that they'd get alone" {
   with_server(() => {
     calls = List.filled_by(3, i => protocol.Call.plan(protocol.PlanCall {
@@ -150,6 +191,16 @@ test "a connection can't see another's school" {
   with_server(() => {
     _ = send("a", plan_elm(1))
     expect send("b", score_elm("lab", 6))[0].contains(`"code":"unknown_school"`)
+  })
+}
+
+test "another connection can't close or replace a school, or tell that it exists" {
+  with_server(() => {
+    calls = [score_elm("lab", 6), close_elm, plan_empty("elm"), score_elm("lab", 6), close_elm]
+    unaware = calls.flat_map(call => send("b", call))
+    _ = send("a", plan_elm(1))
+    expect calls.flat_map(call => send("c", call)) == unaware
+    expect send("a", score_elm("lab", 6)) == [`{"reply":"scored","id":9,"before":10800,"after":0}`]
   })
 }
 
@@ -189,6 +240,33 @@ test "a silent client is told why it's dropped" {
     expect receive("a") == []
     wait(2m, jumps: 5)
     expect receive("a")[0].contains(`"code":"idle"`)
+  })
+}
+
+test "a client that stops partway through a line is dropped after a minute" {
+  with_server(() => {
+    _ = send("a", plan_empty("elm"))
+    _ = exchange("a", `{"call":`)
+    wait(55s)
+    expect not write_bytes("a", "", 1s).is_closed()
+    wait(10s)
+    expect write_bytes("a", "", 1s).is_closed()
+  })
+}
+
+test "a client that stops reading is dropped after a minute" {
+  with_server(() => {
+    // The replies to this are more than the network holds.
+    points = List.filled_by(1_000, i => samples.point("{i}".pad_start(64), 1))
+    description = format.Flat(samples.describe(points, []))
+    call = json.encode(protocol.Call.plan(protocol.PlanCall { id: 1, school: "elm", description }))
+    for (pause, gets_plan) in [(55s, true), (65s, false)] {
+      first = write_bytes("{pause}", "{call}\n", 0s)
+      wait(pause)
+      rest = write_bytes("{pause}", "", 1s)
+      expect concat([first.bytes(), rest.bytes()]).contains(`"reply":"done"`) == gets_plan
+      expect rest.is_closed() != gets_plan
+    }
   })
 }
 
