@@ -57,6 +57,32 @@ test "rooms are narrowed as far as they have to be, and never below their least 
   expect plan_for(two_wide_rooms(80)).change_count == 0
 }
 
+// The plan's score if the point at `at` had this setting instead.
+fn Plan.score_if(self, at: Size, setting: Setting) -> Int {
+  var settings = copy @settings
+  settings[at] = setting
+  @school.score(settings)
+}
+
+// With room to spare, one point's move often frees a wider channel for another, as in school 87.
+test "every change is needed, and is as wide as it can be without adding interference" {
+  for seed in 0..1_500 {
+    var description = samples.random_school(seed, 10)
+    description.allowed[1].channels = [36, 40, 44, 48, 52, 56, 60, 64]
+    description.allowed[1].widths = [20, 40, 80]
+    plan = plan_for(description)
+    for at, each in description.points {
+      if plan.settings[at] == each.setting() { continue }
+      for other in plan.school.allowed {
+        is_preferred = other == each.setting() or other.width > plan.settings[at].width
+        if is_preferred and plan.school.allows(each, other) {
+          expect plan.score_if(at, other) > plan.score
+        }
+      }
+    }
+  }
+}
+
 test "each cluster's changes are safe alone, and with any of the others" (seed: u32, picks: u16) {
   school = School(samples.random_school(seed, 12))
   var all = Plan(Frozen.of(school)), picked = Plan(Frozen.of(school))

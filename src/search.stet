@@ -55,8 +55,14 @@ pub fn improve(edit board: Board, max_changes: Size) {
     anneal.run(edit board, max_changes, 0.5, 0.1, effort / 4)
   }
 
-  settle(edit board, max_changes)
-  widen(edit board)
+  // Widening moves points, which can make room for one that has already had its turn. This ends,
+  // since each move gains, widens, or takes an earlier option that's just as good.
+  loop {
+    before = board.position()
+    settle(edit board, max_changes)
+    widen(edit board)
+    if board.position() == before { return }
+  }
 }
 
 // Each option is tried more often in a larger cluster, where more depends on it.
