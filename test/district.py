@@ -105,6 +105,14 @@ def test_the_largest_schools():
         check_plan(school, replies)
 
 
+def test_the_largest_cluster_is_annealed():
+    """Greedy moves alone take this ring's score down to 2.1 million, and annealing to 0.8."""
+    school = make_school(1, [("5", 2000, 7)], 2000)
+    replies = send_all([school])
+    check_plan(school, replies)
+    assert replies[-1]["after"] < 1_300_000, replies[-1]["after"]
+
+
 def test_anything_larger_is_refused():
     [refusal] = send_all([make_school(1, [("6", 2000, 51)], 1)])
     assert "at most 100000 measurements" in refusal["message"], refusal
@@ -144,6 +152,7 @@ def main():
             assert server.stdout.readline().startswith(b"listening on")
             test_several_technicians_plan_a_district_at_once()
             test_the_largest_schools()
+            test_the_largest_cluster_is_annealed()
             test_anything_larger_is_refused()
             test_a_long_search_holds_up_neither_a_small_cluster_nor_a_quick_call()
             test_a_shutdown_interrupts_a_search(server)

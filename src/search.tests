@@ -1,0 +1,77 @@
+import random
+import ./cluster
+import ./radio { Channel }
+import ./samples
+import ./school { Allowance, Description, Measurement, Point, School }
+
+// These five channels keep each room apart from all those that it hears.
+fn clear_channel(room: Size) -> Channel { 36 + 4 * ((room % 12 + 2 * (room / 12)) % 5) }
+
+// A floor of 96 rooms in rows of 12, in which each hears those up to two rooms away. They're on
+// their clear channels, apart from `strays` of them that get a random one.
+fn floor(seed: Int, channels: [Channel], strays: Size) -> School {
+  var rng = random.new(seed)
+  var points = List.filled_by(96, at => Point {
+    name: "p{at}",
+    band: :ghz_5,
+    channel: clear_channel(at),
+    load: rng.below(35),
+  })
+
+  var rooms = List.filled_by(96, at => at)
+  rng.shuffle(edit rooms)
+  for at in rooms[..strays] { points[at].channel = channels[rng.below(channels.size)] }
+
+  var measurements = List<Measurement>()
+  for a in 0..96 {
+    for b in 0..96 {
+      distance = (a / 12 - b / 12).abs() + (a % 12 - b % 12).abs()
+      if 1 <= distance <= 2 {
+        measurements.push(samples.hears("p{a}", "p{b}", -35 - 18 * distance - rng.below(15)))
+      }
+    }
+  }
+
+  allowed = [Allowance { band: :ghz_5, channels }]
+  School(Description { max_changes: 96, allowed, points, measurements })
+}
+
+// The board that a search starts from.
+fn opened(school: School, share: Size) -> Board {
+  var board = Board(school, cluster.split(school)[0])
+  for move in sketch(board, share).best_opening(share) { board.play(move) }
+  board
+}
+
+fn score_of(school: School, board: Board) -> Int {
+  var settings = school.current_settings()
+  for change in board.changes() { settings[change.point] = change.setting }
+  school.score(settings)
+}
+
+test "annealing takes a crowded floor well past where greedy moves stop" {
+  for (share, least_percent) in [(24, 3), (96, 15)] {
+    var greedy_total = 0, total = 0
+    for seed in 0..2 {
+      school = floor(seed, [36, 40, 44, 48], strays: 96)
+      var greedy = opened(school, share), board = copy greedy
+      settle(edit greedy, share)
+      improve(edit board, share)
+      greedy_total += score_of(school, greedy)
+      total += score_of(school, board)
+    }
+
+    expect 100 * total <= (100 - least_percent) * greedy_total
+  }
+}
+
+// Putting the strays back would clear the floor, so it never takes more changes than that.
+test "a floor is cleared with few changes, however many are allowed" {
+  for seed in 0..4 {
+    school = floor(seed, [36, 40, 44, 48, 52, 56, 60], strays: 64)
+    var board = opened(school, 96)
+    improve(edit board, 96)
+    astray = List.filled_by(96, at => school.points[at].channel != clear_channel(at))
+    expect score_of(school, board) == 0 and board.change_count() <= astray.count(each => each)
+  }
+}
