@@ -4,6 +4,7 @@
 Every plan is checked against the measure and the rules as README.md words them.
 """
 import concurrent.futures
+import contextlib
 import json
 import os
 import random
@@ -145,19 +146,51 @@ def test_a_shutdown_interrupts_a_search(server):
     assert server.wait(10) == 0
 
 
-def main():
+def test_a_school_is_refused_when_memory_is_short():
+    """The refusal costs the connection nothing, and closing schools makes room again."""
+    school = make_school(1, [("6", 2000, 10)], 0)
+    change = {"point": "0-0", "channel": 1, "width": 20}
+    with connect() as client:
+        replies = map(json.loads, client.makefile())
+
+        def last_reply(call):
+            client.sendall(encode(call))
+            return next(reply for reply in replies if reply["reply"] not in ("opened", "cluster"))
+
+        count = 0
+        while (reply := last_reply({**school, "school": f"s{count}"}))["reply"] == "done":
+            count += 1
+        assert (reply["id"], reply["code"]) == (1, "full") and count >= 4, (count, reply)
+
+        quick_call = {"call": "score", "id": 2, **change}
+        assert last_reply({**quick_call, "school": f"s{count}"})["code"] == "unknown_school"
+        for at in range(count):
+            assert last_reply({**quick_call, "school": f"s{at}"})["after"] == score(school, [change])
+            assert last_reply({"call": "close", "id": 3, "school": f"s{at}"})["reply"] == "closed"
+        assert last_reply(school)["reply"] == "done"
+
+
+@contextlib.contextmanager
+def running_server(**settings):
     command = [os.environ["PROGRAM"], "--listen", f"127.0.0.1:{PORT}"]
-    with subprocess.Popen(command, stdout=subprocess.PIPE) as server:
+    with subprocess.Popen(command, stdout=subprocess.PIPE, env={**os.environ, **settings}) as server:
         try:
             assert server.stdout.readline().startswith(b"listening on")
-            test_several_technicians_plan_a_district_at_once()
-            test_the_largest_schools()
-            test_the_largest_cluster_is_annealed()
-            test_anything_larger_is_refused()
-            test_a_long_search_holds_up_neither_a_small_cluster_nor_a_quick_call()
-            test_a_shutdown_interrupts_a_search(server)
+            yield server
         finally:
             server.kill()
+
+
+def main():
+    with running_server() as server:
+        test_several_technicians_plan_a_district_at_once()
+        test_the_largest_schools()
+        test_the_largest_cluster_is_annealed()
+        test_anything_larger_is_refused()
+        test_a_long_search_holds_up_neither_a_small_cluster_nor_a_quick_call()
+        test_a_shutdown_interrupts_a_search(server)
+    with running_server(STET_MEMORY="48M"):
+        test_a_school_is_refused_when_memory_is_short()
 
 
 main()
