@@ -1,5 +1,6 @@
 // The channels that exist in each Wi-Fi band, and how much they overlap.
 import json { Json }
+import ./terms
 
 pub type Band = ghz_2_4 | ghz_5 | ghz_6
 
@@ -75,6 +76,7 @@ pub type Overlap = Int where 0 <= it <= 162
 
 // How many MHz two settings have in common.
 pub fn overlap(a: Setting, b: Setting) -> Overlap {
+  claim result == terms.shared_mhz(a, b)
   claim result == overlap(b, a)
 
   // Settings overlap whenever their centers are closer than their widths need.

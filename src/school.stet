@@ -1,6 +1,7 @@
 // A school as its technician describes it, and the checked form that planning works on.
 import json { Json }
 import ./radio { Band, Channel, Setting, Width }
+import ./terms { fits, interference, measure, position, shared_mhz }
 
 pub const max_points = 2_000
 const max_measurements = 100_000
@@ -56,7 +57,21 @@ fn weigh(dbm: Dbm, listener: Load, source: Load) -> Weight {
   max(dbm - noise_floor_dbm, 0) * (1 + listener + source)
 }
 
+// What `Link.cost` returns, in a form that proofs can add up.
+pub spec fn link_cost(link: Link, settings: [Setting]) -> Int {
+  claim result >= 0
+
+  if link.listener >= settings.size or link.source >= settings.size { return 0 }
+  link.weight * shared_mhz(settings[link.listener], settings[link.source])
+}
+
+pub spec fn total_cost(links: [Link], settings: [Setting]) -> Int {
+  links.sum(link => link_cost(link, settings))
+}
+
 pub fn Link.cost(self, settings: [Setting]) -> Int {
+  claim result == link_cost(self, settings)
+
   @weight * radio.overlap(settings[@listener], settings[@source])
 }
 
@@ -65,10 +80,37 @@ pub type School {
   pub readonly links: List<Link>,
   pub readonly allowed: List<Setting>,
   pub readonly max_changes: ChangeLimit,
+  pub readonly sent: ProofOnly<Description>,
   positions: Map<Text, Size>,
+}
+  claim @points == @sent.points and @max_changes == @sent.max_changes
+  claim @points.size <= max_points
+  claim is_index(@positions, @points)
+  claim every link in @links { joins_two(link, @points) }
+
+  // On any settings, the links add up to just what the measurements do.
+  claim stand_for(@links, @sent.points, @sent.measurements)
+
+// Whether the points have different names, and `positions` has just those.
+spec fn is_index(positions: Map<Text, Size>, points: [Point]) -> Bool {
+  (every at, point in points { positions.get(point.name) == at })
+    and every name, at in positions { at < points.size and points[at].name == name }
+}
+
+pub spec fn joins_two(link: Link, points: [Point]) -> Bool {
+  link.listener < points.size and link.source < points.size and link.listener != link.source
+}
+
+spec fn stand_for(links: [Link], points: [Point], measurements: [Measurement]) -> Bool {
+  every settings: List<Setting> {
+    if fits(points, settings) {
+      total_cost(links, settings) == measurements.sum(each => interference(points, settings, each))
+    }
+  }
 }
 
 pub fn School.new(description: Description) -> School fails Invalid {
+  claim if succeeds { result.sent == description }
   claim if succeeds {
     result.points == description.points and result.max_changes == description.max_changes
   }
@@ -76,7 +118,14 @@ pub fn School.new(description: Description) -> School fails Invalid {
   Description { max_changes, allowed, points, measurements } = description
   positions = index_points(points)
   links = link_points(points, positions, measurements)
-  School { points, links, allowed: list_settings(allowed), max_changes, positions }
+  School {
+    points,
+    links,
+    allowed: list_settings(allowed),
+    max_changes,
+    sent: proof_only(description),
+    positions,
+  }
 }
 
 // Whether a setting is one that the technician allowed for this point. Its current one may not be.
@@ -110,12 +159,30 @@ pub fn School.current_settings(self) -> List<Setting> { @points.map(point => poi
 
 // The interference that the school would have with these settings. Lower is better.
 pub fn School.score(self, settings: [Setting]) -> Int {
+  claim result == total_cost(@links, settings)
+
+  // It's README.md's formula, added up over the measurements that were sent.
+  claim if fits(@points, settings) { result == measure(@sent, settings) }
+
   // No overlap between neighbors goes uncounted, and none can cancel another.
   claim every link in @links {
     result >= link.weight * radio.overlap(settings[link.listener], settings[link.source])
   }
 
   @links.sum(link => link.cost(settings))
+}
+
+// Any overlap between two points, one of which hears the other above the noise, adds to the score.
+pub proof fn overlaps_count(
+  school: School,
+  settings: [Setting],
+  heard: Measurement,
+  a: Size,
+  b: Size,
+) {
+  require fits(school.points, settings), school.sent.measurements.has(heard), heard.dbm > -95
+  require position(school.points, heard.point) == a, position(school.points, heard.hears) == b
+  claim if school.score(settings) returns score { score >= shared_mhz(settings[a], settings[b]) }
 }
 
 pub fn School.score_with(self, change: Change) -> Int {
@@ -143,12 +210,16 @@ fn list_settings(allowances: [Allowance]) -> List<Setting> fails Invalid {
 }
 
 fn index_points(points: [Point]) -> Map<Text, Size> fails Invalid {
+  claim if succeeds { points.size <= max_points and is_index(result, points) }
+
   if points.size > max_points {
     fail Invalid { reason: "a school can have at most {max_points} points" }
   }
 
   var positions = Map<Text, Size>()
   for at, point in points {
+    invariant is_index(positions, points[..at])
+
     if positions.has(point.name) { fail Invalid { reason: "two points are named {point.name}" } }
     check_setting(point.name, point.setting())
     positions[point.name] = at
@@ -163,14 +234,25 @@ fn link_points(
   positions: Map<Text, Size>,
   measurements: [Measurement],
 ) -> List<Link> fails Invalid {
+  proved require is_index(positions, points)
+  claim if succeeds { stand_for(result, points, measurements) }
+  claim if succeeds {
+    every link in result { joins_two(link, points) }
+  }
+
   if measurements.size > max_measurements {
     fail Invalid { reason: "a school can have at most {max_measurements} measurements" }
   }
 
   var links = List<Link>(), seen = Set<(Size, Size)>()
-  for measurement in measurements {
+  for done, measurement in measurements {
+    invariant stand_for(links, points, measurements[..done])
+    invariant every link in links { joins_two(link, points) }
+
     listener = find_point(positions, measurement.point)
     source = find_point(positions, measurement.hears)
+    prove position(points, measurement.point) == listener
+    prove position(points, measurement.hears) == source
     if listener == source {
       fail Invalid { reason: "{measurement.point} can't hear itself" }
     }

@@ -1,0 +1,40 @@
+// The words that the claims use, defined as README.md defines them, on what the technician sent.
+// None of this is built. Don't share it with the code that it judges, or one slip would change
+// both.
+import ./radio { Setting }
+import ./school { Description, Measurement, Point }
+
+// A 2.4 GHz channel counts as 2 MHz wider than its width. Channel numbers are 5 MHz apart.
+pub spec fn shared_mhz(a: Setting, b: Setting) -> Int {
+  claim 0 <= result <= 162
+
+  if a.band != b.band { return 0 }
+  top = min(5 * a.channel + a.width / 2, 5 * b.channel + b.width / 2)
+  bottom = max(5 * a.channel - a.width / 2, 5 * b.channel - b.width / 2)
+  max(top - bottom + if a.band == :ghz_2_4 { 2 } else { 0 }, 0)
+}
+
+pub spec fn position(points: [Point], name: Str) -> Int? {
+  points.find_where(point => point.name == name)
+}
+
+// Whether there's a setting for each point, in that point's band.
+pub spec fn fits(points: [Point], settings: [Setting]) -> Bool {
+  settings.size == points.size and every at, point in points { settings[at].band == point.band }
+}
+
+// What one measurement adds to the score, if the points have these settings.
+pub spec fn interference(points: [Point], settings: [Setting], measurement: Measurement) -> Int {
+  claim result >= 0
+
+  a = position(points, measurement.point) else return 0
+  b = position(points, measurement.hears) else return 0
+  if settings.size != points.size { return 0 }
+  max(measurement.dbm + 95, 0) * (1 + points[a].load + points[b].load)
+    * shared_mhz(settings[a], settings[b])
+}
+
+// The score that the school would have with these settings.
+pub spec fn measure(sent: Description, settings: [Setting]) -> Int {
+  sent.measurements.sum(measurement => interference(sent.points, settings, measurement))
+}
