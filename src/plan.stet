@@ -2,6 +2,7 @@
 // has to get through `Plan.adopt` before it's sent, so a bug in the search can't break these rules.
 import ./radio { Setting }
 import ./school { Change, School }
+import ./terms
 
 pub type Plan {
   pub readonly school: Frozen<School>,
@@ -22,6 +23,10 @@ pub type Plan {
       or (@school.allowed.has(@settings[at])
         and @settings[at].band == point.band
         and @settings[at].width >= point.min_width)
+  }
+
+  claim every at, point in @school.points {
+    @settings[at] == point.setting() or terms.permits(@school.sent, point, @settings[at])
   }
 
   // No more points change than the school allows.

@@ -40,12 +40,35 @@ fn Setting.tiles(self, first: Channel, last: Channel) -> Bool {
   parts.all(part => first <= part <= last) and (parts[0] - first) % (4 * parts.size) == 0
 }
 
+pub spec fn is_made_of(setting: Setting, band: Band, channels: Set<Int>) -> Bool {
+  setting.band == band and setting.exists() and every part in setting.parts() { channels.has(part) }
+}
+
 // Every setting that has one of these widths and joins only these channels.
 pub fn settings_from(band: Band, channels: Set<Int>, widths: Set<Int>) -> List<Setting> {
+  claim every setting: Setting {
+    result.has(setting) == (is_made_of(setting, band, channels) and widths.has(setting.width))
+  }
+
   var settings = List<Setting>()
-  for width in all_widths {
+  for done, width in all_widths {
+    invariant every setting: Setting {
+      settings.has(setting)
+        == (is_made_of(setting, band, channels)
+          and widths.has(setting.width)
+          and all_widths[..done].has(setting.width))
+    }
+
     if not widths.has(width) { continue }
-    for channel in 1..=max_channel {
+    for channel in 1..max_channel + 1 {
+      invariant every setting: Setting {
+        settings.has(setting)
+          == (is_made_of(setting, band, channels)
+            and widths.has(setting.width)
+            and (all_widths[..done].has(setting.width)
+              or (setting.width == width and setting.channel < channel)))
+      }
+
       setting = Setting { band, channel, width }
       if setting.exists() and setting.parts().all(part => channels.has(part)) {
         settings.push(setting)

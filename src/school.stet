@@ -1,7 +1,7 @@
 // A school as its technician describes it, and the checked form that planning works on.
 import json { Json }
 import ./radio { Band, Channel, Setting, Width }
-import ./terms { fits, interference, measure, position, shared_mhz }
+import ./terms { fits, interference, is_listed, measure, permits, position, shared_mhz }
 
 pub const max_points = 2_000
 const max_measurements = 100_000
@@ -91,6 +91,9 @@ pub type School {
   // On any settings, the links add up to just what the measurements do.
   claim stand_for(@links, @sent.points, @sent.measurements)
 
+  // The list has every setting that the technician allowed, and no other.
+  claim every setting: Setting { @allowed.has(setting) == is_listed(@sent.allowed, setting) }
+
 // Whether the points have different names, and `positions` has just those.
 spec fn is_index(positions: Map<Text, Size>, points: [Point]) -> Bool {
   (every at, point in points { positions.get(point.name) == at })
@@ -130,6 +133,8 @@ pub fn School.new(description: Description) -> School fails Invalid {
 
 // Whether a setting is one that the technician allowed for this point. Its current one may not be.
 pub fn School.allows(self, point: Point, setting: Setting) -> Bool {
+  claim result == permits(@sent, point, setting)
+
   setting.band == point.band and setting.width >= point.min_width and @allowed.has(setting)
 }
 
@@ -192,8 +197,16 @@ pub fn School.score_with(self, change: Change) -> Int {
 }
 
 fn list_settings(allowances: [Allowance]) -> List<Setting> fails Invalid {
+  claim if succeeds {
+    every setting: Setting { result.has(setting) == is_listed(allowances, setting) }
+  }
+
   var settings = List<Setting>(), bands = Set<Band>()
-  for allowance in allowances {
+  for done, allowance in allowances {
+    invariant every setting: Setting {
+      settings.has(setting) == is_listed(allowances[..done], setting)
+    }
+
     band = allowance.band
     if not bands.add(band) { fail Invalid { reason: "a band is listed twice in allowed" } }
     channels = Set<Int>.of(allowance.channels)

@@ -2,7 +2,7 @@
 // None of this is built. Don't share it with the code that it judges, or one slip would change
 // both.
 import ./radio { Setting }
-import ./school { Description, Measurement, Point }
+import ./school { Allowance, Description, Measurement, Point }
 
 // A 2.4 GHz channel counts as 2 MHz wider than its width. Channel numbers are 5 MHz apart.
 pub spec fn shared_mhz(a: Setting, b: Setting) -> Int {
@@ -37,4 +37,25 @@ pub spec fn interference(points: [Point], settings: [Setting], measurement: Meas
 // The score that the school would have with these settings.
 pub spec fn measure(sent: Description, settings: [Setting]) -> Int {
   sent.measurements.sum(measurement => interference(sent.points, settings, measurement))
+}
+
+// Whether this names the setting's band, its width and all of its 20 MHz parts.
+pub spec fn covers(allowance: Allowance, setting: Setting) -> Bool {
+  lowest = setting.channel - setting.width / 10 + 2
+  allowance.band == setting.band
+    and allowance.widths.has(setting.width)
+    and every part in 0..setting.width / 20 {
+      any channel in allowance.channels { channel == lowest + 4 * part }
+    }
+}
+
+pub spec fn is_listed(allowed: [Allowance], setting: Setting) -> Bool {
+  setting.exists() and any allowance in allowed { covers(allowance, setting) }
+}
+
+// Whether the technician allowed this setting for this point.
+pub spec fn permits(sent: Description, point: Point, setting: Setting) -> Bool {
+  setting.band == point.band
+    and setting.width >= point.min_width
+    and is_listed(sent.allowed, setting)
 }
