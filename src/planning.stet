@@ -4,6 +4,7 @@ import ./plan { Plan }
 import ./planner { Assignment }
 import ./protocol { ClusterPlan, Done, NewSetting, Opened, Reply }
 import ./school { Change, School }
+import ./terms { score_after }
 
 // The slow steps. They need nothing but the school, so they can run anywhere.
 pub type Step = survey(List<Cluster>) | solve(Assignment)
@@ -23,9 +24,15 @@ pub type Planning {
   waiting: Deque<Step>,
   running: Size = 0,
 }
+  claim @current_score == score_after(@plan.school.sent, [])
 
 // Returns the call's first reply too.
 pub fn start(call_id: Int, take school: School) -> (Planning, Reply) {
+  claim result.0.call_id == call_id and result.0.plan.school.sent == school.sent
+  claim result.1 is :opened(opened)
+    and opened.id == call_id
+    and opened.score == score_after(school.sent, [])
+
   clusters = cluster.split(school)
   plan = Plan(Frozen.of(school))
   opened = Opened { id: call_id, score: plan.score, clusters: clusters.size }

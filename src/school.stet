@@ -1,7 +1,9 @@
 // A school as its technician describes it, and the checked form that planning works on.
 import json { Json }
 import ./radio { Band, Channel, Setting, Width }
-import ./terms { fits, interference, is_listed, measure, permits, position, shared_mhz }
+import ./terms {
+  fits, interference, is_listed, measure, permits, position, settings_after, shared_mhz,
+}
 
 pub const max_points = 2_000
 const max_measurements = 100_000
@@ -144,6 +146,15 @@ pub data Change { point: Size, setting: Setting }
 // Leaving out the width keeps the point's own.
 pub fn School.parse_change(self, name: Str, channel: Channel, width: Width?) -> Change
     fails Invalid {
+  claim if succeeds {
+    position(@points, name) == result.point
+      and result.setting == Setting {
+        band: @points[result.point].band,
+        channel,
+        width: width else @points[result.point].width,
+      }
+  }
+
   at = find_point(@positions, name)
   setting = Setting { band: @points[at].band, channel, width: width else @points[at].width }
   check_setting(name, setting)
@@ -160,7 +171,11 @@ pub fn School.objection(self, change: Change) -> Objection? {
   if @allows(point, change.setting) { none } else { :not_allowed }
 }
 
-pub fn School.current_settings(self) -> List<Setting> { @points.map(point => point.setting()) }
+pub fn School.current_settings(self) -> List<Setting> {
+  claim result == settings_after(@points, [])
+
+  @points.map(point => point.setting())
+}
 
 // The interference that the school would have with these settings. Lower is better.
 pub fn School.score(self, settings: [Setting]) -> Int {
@@ -191,6 +206,10 @@ pub proof fn overlaps_count(
 }
 
 pub fn School.score_with(self, change: Change) -> Int {
+  claim if change.setting.band == @points[change.point].band {
+    result == measure(@sent, settings_after(@points, []).with_item_at(change.point, change.setting))
+  }
+
   var settings = @current_settings()
   settings[change.point] = change.setting
   @score(settings)

@@ -1,7 +1,11 @@
 // The schools that one connection has open, and what each call does to them. Nothing here waits.
 import ./planning { Finding, Planning, Step }
-import ./protocol { Call, CloseCall, Closed, PlanCall, Refusal, Reply, ScoreCall, Scored }
-import ./school { School }
+import ./protocol {
+  Call, CloseCall, Closed, NewSetting, PlanCall, Refusal, Reply, ScoreCall, Scored,
+}
+import ./radio { Setting }
+import ./school { Description, School }
+import ./terms { permits, position, score_after }
 
 const max_schools = 64
 
@@ -16,10 +20,64 @@ data OpenSchool { name: Text, ticket: Int, planning: Planning }
 
 // `schools` is in the order of their next turns with the workers.
 pub type Session { schools: List<OpenSchool> = [], next_ticket: Int = 0 }
+  claim every j in 0..@schools.size {
+    every i in 0..j {
+      @schools[i].name != @schools[j].name and @schools[i].ticket != @schools[j].ticket
+    }
+  }
+  claim every open in @schools { open.ticket < @next_ticket }
+
+// What was sent for the school that's open under this name.
+pub spec fn Session.sent(self, name: Str) -> Description? {
+  at = @schools.find_where(open => open.name == name) else return none
+  @schools[at].planning.plan.school.sent
+}
+
+spec fn school_named(call: Call) -> Str {
+  match call {
+    :plan(plan_call) => plan_call.school
+    :score(score_call) => score_call.school
+    :close(close_call) => close_call.school
+  }
+}
+
+// Whether this is the reply that README.md promises for this call.
+pub spec fn is_scored(reply: Scored, call: ScoreCall, sent: Description) -> Bool {
+  at = position(sent.points, call.point) else return false
+  point = sent.points[at]
+  width = call.width else point.width
+  setting = Setting { band: point.band, channel: call.channel, width }
+  reply.id == call.id
+    and reply.before == score_after(sent, [])
+    and reply.after
+      == score_after(sent, [NewSetting { point: call.point, channel: call.channel, width }])
+    and (reply.objection == :pinned) == point.pinned
+    and (reply.objection is none) == (not point.pinned and permits(sent, point, setting))
+}
 
 pub fn Session.new() -> Session { Session {} }
 
 pub fn Session.answer(edit self, call: Call) -> List<Reply> fails Refusal {
+  // A call that's refused changes nothing, and nor does a quick call.
+  claim if fails or call is :score(_) { identical(self, old self) }
+
+  // A plan call opens its school just as it was sent.
+  claim if succeeds and call is :plan(plan_call) {
+    @sent(plan_call.school) == plan_call.description.value
+  }
+
+  // No call touches a school other than the one that it names.
+  claim every open in old @schools {
+    open.name == school_named(call) or any kept in @schools { identical(kept, open) }
+  }
+
+  // A quick call reports the measure of the school that was sent, without and with its change.
+  claim if succeeds and call is :score(score_call) {
+    @sent(score_call.school) is some(sent)
+      and result is [:scored(reply)]
+      and is_scored(reply, score_call, sent)
+  }
+
   match call {
     :plan(plan_call) => @open(plan_call)
     :score(score_call) => [:scored(@score(score_call))]
@@ -86,6 +144,10 @@ fn Session.forget(edit self, at: Size) -> List<Reply> {
 
 // A change is scored against the school as it is now, however far its plan has got.
 fn Session.score(self, call: ScoreCall) -> Scored fails Refusal {
+  claim if succeeds {
+    @sent(call.school) is some(sent) and is_scored(result, call, sent)
+  }
+
   open = @schools[@find(call.school) else fail unknown_school(call.id, call.school)].planning
   change = open.plan.school.parse_change(call.point, call.channel, call.width) catch e {
     fail Refusal { id: call.id, code: :invalid, message: e.reason }

@@ -1,6 +1,7 @@
 // The words that the claims use, defined as README.md defines them, on what the technician sent.
 // None of this is built. Don't share it with the code that it judges, or one slip would change
 // both.
+import ./protocol { NewSetting }
 import ./radio { Setting }
 import ./school { Allowance, Description, Measurement, Point }
 
@@ -37,6 +38,30 @@ pub spec fn interference(points: [Point], settings: [Setting], measurement: Meas
 // The score that the school would have with these settings.
 pub spec fn measure(sent: Description, settings: [Setting]) -> Int {
   sent.measurements.sum(measurement => interference(sent.points, settings, measurement))
+}
+
+// The points' settings once these changes have been made, in order.
+pub spec fn settings_after(points: [Point], changes: [NewSetting]) -> [Setting] {
+  claim fits(points, result)
+
+  last = changes.last() else return points.map(point => Setting {
+    band: point.band,
+    channel: point.channel,
+    width: point.width,
+  })
+
+  earlier = settings_after(points, changes[..changes.size - 1])
+  at = position(points, last.point) else return earlier
+  earlier.with_item_at(at, Setting {
+    band: points[at].band,
+    channel: last.channel,
+    width: last.width,
+  })
+}
+
+// The one measure that both quick calls and plans report.
+pub spec fn score_after(sent: Description, changes: [NewSetting]) -> Int {
+  measure(sent, settings_after(sent.points, changes))
 }
 
 // Whether this names the setting's band, its width and all of its 20 MHz parts.
