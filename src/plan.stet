@@ -1,7 +1,7 @@
 // The changes that have been handed out for one school. The search only proposes changes. Each one
 // has to get through `Plan.adopt` before it's sent, so a bug in the search can't break these rules.
 import ./radio { Setting }
-import ./school { Change, School }
+import ./school { Change, School, applied }
 import ./terms
 
 pub type Plan {
@@ -10,7 +10,7 @@ pub type Plan {
   pub readonly change_count: Size,
   pub readonly score: Int,
 }
-  claim @settings.size == @school.points.size
+  claim terms.fits(@school.points, @settings)
 
   // A pinned point never changes.
   claim every at, point in @school.points {
@@ -34,11 +34,17 @@ pub type Plan {
   claim @change_count <= @school.max_changes
 
   // The plan never scores worse than what the school has now.
-  claim @score == @school.score(@settings)
-  claim @score <= @school.score(@school.current_settings())
+  claim @score == terms.measure(@school.sent, @settings)
+  claim @score <= terms.score_after(@school.sent, [])
 
 spec fn count_differences(a: [Setting], b: [Setting]) -> Int {
+  opaque
   range_list(0, min(a.size, b.size)).count(at => a[at] != b[at])
+}
+
+proof fn one_more_difference(a: [Setting], b: [Setting], at: Int, setting: Setting) {
+  require 0 <= at < a.size, a.size == b.size, a[at] == b[at], setting != b[at]
+  claim count_differences(a.with_item_at(at, setting), b) == count_differences(a, b) + 1
 }
 
 // The plan that changes nothing.
@@ -61,6 +67,11 @@ pub fn Plan.adopt(edit self, changes: [Change]) fails Violation {
     every change in changes { @settings[change.point] == change.setting }
   }
 
+  claim if succeeds {
+    @settings == applied(old @settings, changes)
+      and every change in changes { @school.accepts(change) }
+  }
+
   claim every at, setting in @settings {
     setting == (old @settings)[at] or changes.has(Change { point: at, setting })
   }
@@ -69,11 +80,13 @@ pub fn Plan.adopt(edit self, changes: [Change]) fails Violation {
   var settings = @settings
   for done, change in changes {
     invariant count_differences(settings, @school.current_settings()) == @change_count + done
+    invariant settings == applied(@settings, changes[..done])
 
     current = @school.points[change.point].setting()
     if @school.objection(change) is not none { fail :forbidden }
     if settings[change.point] != current { fail :changed_twice }
     if change.setting == current { fail :no_change }
+    proof one_more_difference(settings, @school.current_settings(), change.point, change.setting)
     settings[change.point] = change.setting
   }
 

@@ -3,8 +3,9 @@ import ./cluster { Cluster }
 import ./plan { Plan }
 import ./planner { Assignment }
 import ./protocol { ClusterPlan, Done, NewSetting, Opened, Reply }
-import ./school { Change, School }
-import ./terms { score_after }
+import ./radio { Setting }
+import ./school { Change, Description, Point, School, applied }
+import ./terms { is_permitted, keeps_the_rules, permits, score_after, settings_after }
 
 // The slow steps. They need nothing but the school, so they can run anywhere.
 pub type Step = survey(List<Cluster>) | solve(Assignment)
@@ -21,14 +22,23 @@ pub type Planning {
   pub readonly call_id: Int,
   pub readonly plan: Plan,
   pub readonly current_score: Int,
+  pub readonly announced: ProofOnly<List<NewSetting>> = proof_only([]),  // in its replies so far
   waiting: Deque<Step>,
   running: Size = 0,
 }
   claim @current_score == score_after(@plan.school.sent, [])
 
+  // The changes in the replies are the ones that the plan has adopted.
+  claim @plan.settings == settings_after(@plan.school.points, @announced)
+  claim @plan.change_count == @announced.size
+
+  // So after any reply, a technician who has applied them all is within the rules.
+  claim keeps_the_rules(@plan.school.sent, @announced)
+
 // Returns the call's first reply too.
 pub fn start(call_id: Int, take school: School) -> (Planning, Reply) {
   claim result.0.call_id == call_id and result.0.plan.school.sent == school.sent
+  claim result.0.announced.is_empty()
   claim result.1 is :opened(opened)
     and opened.id == call_id
     and opened.score == score_after(school.sent, [])
@@ -51,7 +61,48 @@ pub fn Planning.start_step(edit self) -> Step {
   step
 }
 
+pub spec fn changes_in(reply: Reply) -> [NewSetting] {
+  if reply is :cluster(part) { part.changes } else { [] }
+}
+
+// Whether these are the totals of the changes in the replies.
+pub spec fn Planning.is_summed_up_by(self, totals: Done) -> Bool {
+  sent = @plan.school.sent
+  totals.id == @call_id
+    and totals.before == score_after(sent, [])
+    and totals.after == score_after(sent, @announced)
+    and totals.changed == @announced.size
+    and totals.not_allowed
+      == stranded(sent, settings_after(sent.points, @announced), sent.points.size)
+}
+
+// The names of the unpinned points, of the first `count`, whose settings aren't allowed.
+spec fn stranded(sent: Description, settings: [Setting], count: Int) -> [Text] {
+  if not 0 < count <= min(sent.points.size, settings.size) { return [] }
+  point = sent.points[count - 1]
+  earlier = stranded(sent, settings, count - 1)
+  if point.pinned or permits(sent, point, settings[count - 1]) {
+    earlier
+  } else {
+    earlier + [point.name]
+  }
+}
+
 pub fn Planning.finish_step(edit self, take finding: Finding) -> List<Reply> {
+  claim @call_id == old @call_id and identical(@plan.school, old @plan.school)
+  claim @announced == old @announced + result.flat_map(reply => changes_in(reply))
+  claim every reply in result {
+    match reply {
+      :cluster(part) => part.id == @call_id
+      :done(totals) => @is_summed_up_by(totals)
+      else => false
+    }
+  }
+
+  // A cluster is sent in the step that solves it, and the totals when no step is left.
+  claim (result.first() is some(:cluster(_))) == (finding is :solved(_, _))
+  claim (result.last() is some(:done(_))) == @is_done()
+
   @running -= 1
   var replies = List<Reply>()
   match take finding {
@@ -66,10 +117,14 @@ pub fn Planning.finish_step(edit self, take finding: Finding) -> List<Reply> {
 }
 
 fn Planning.adopt(edit self, solved: Cluster, changes: [Change]) -> ClusterPlan {
+  claim @call_id == old @call_id and identical(@plan.school, old @plan.school)
+  claim result.id == @call_id and spell(result.changes, changes, @plan.school.points)
+  claim @announced == old @announced + result.changes
+
   before = solved.score(@plan.settings)
   @plan.adopt(changes) catch violation { panic("the search broke a rule: {violation}") }
   points = @plan.school.points
-  ClusterPlan {
+  reply = ClusterPlan {
     id: @call_id,
     points: solved.members.map(at => points[at].name),
     before,
@@ -80,11 +135,46 @@ fn Planning.adopt(edit self, solved: Cluster, changes: [Change]) -> ClusterPlan 
       width: change.setting.width,
     }),
   }
+
+  proof names_are_faithful(@plan.school, @announced, reply.changes, changes)
+  @announced = proof_only(@announced + reply.changes)
+  reply
+}
+
+// Whether these say the same as the changes, with names in place of positions.
+pub spec fn spell(named: [NewSetting], changes: [Change], points: [Point]) -> Bool {
+  named.size == changes.size and every i, change in changes {
+    change.point < points.size
+      and named[i].point == points[change.point].name
+      and named[i].channel == change.setting.channel
+      and named[i].width == change.setting.width
+  }
+}
+
+pub proof fn names_are_faithful(
+  school: School,
+  earlier: [NewSetting],
+  named: [NewSetting],
+  changes: [Change],
+) {
+  require spell(named, changes, school.points), every change in changes { school.accepts(change) }
+  claim every change in named { is_permitted(school.sent, change) }
+  claim settings_after(school.points, earlier + named)
+    == applied(settings_after(school.points, earlier), changes)
+
+  if changes.size > 0 {
+    names_are_faithful(school, earlier, named[..named.size - 1], changes[..changes.size - 1])
+    prove (earlier + named)[..earlier.size + named.size - 1] == earlier + named[..named.size - 1]
+  }
 }
 
 fn Planning.summary(self) -> Done {
+  claim @is_summed_up_by(result)
+
   var not_allowed = List<Text>()
   for at, point in @plan.school.points {
+    invariant not_allowed == stranded(@plan.school.sent, @plan.settings, at)
+
     if not point.pinned and not @plan.school.allows(point, @plan.settings[at]) {
       not_allowed.push(point.name)
     }

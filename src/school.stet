@@ -143,6 +143,22 @@ pub fn School.allows(self, point: Point, setting: Setting) -> Bool {
 // A new setting for the point at this position in a school's points.
 pub data Change { point: Size, setting: Setting }
 
+// The settings once these changes have been made, in order.
+pub spec fn applied(settings: [Setting], changes: [Change]) -> [Setting] {
+  claim result.size == settings.size
+
+  last = changes.last() else return settings
+  earlier = applied(settings, changes[..changes.size - 1])
+  if last.point < earlier.size { earlier.with_item_at(last.point, last.setting) } else { earlier }
+}
+
+// Whether this moves an unpinned point to a setting that's allowed for it.
+pub spec fn School.accepts(self, change: Change) -> Bool {
+  change.point < @points.size
+    and not @points[change.point].pinned
+    and permits(@sent, @points[change.point], change.setting)
+}
+
 // Leaving out the width keeps the point's own.
 pub fn School.parse_change(self, name: Str, channel: Channel, width: Width?) -> Change
     fails Invalid {

@@ -84,3 +84,22 @@ pub spec fn permits(sent: Description, point: Point, setting: Setting) -> Bool {
     and setting.width >= point.min_width
     and is_listed(sent.allowed, setting)
 }
+
+// Whether this moves an unpinned point to a setting that's allowed for it.
+pub spec fn is_permitted(sent: Description, change: NewSetting) -> Bool {
+  at = position(sent.points, change.point) else return false
+  point = sent.points[at]
+  not point.pinned and permits(sent, point, Setting {
+    band: point.band,
+    channel: change.channel,
+    width: change.width,
+  })
+}
+
+// Whether a plan with these changes keeps the pins, the allowed settings and the limit, and scores
+// no worse.
+pub spec fn keeps_the_rules(sent: Description, changes: [NewSetting]) -> Bool {
+  (every change in changes { is_permitted(sent, change) })
+    and changes.size <= sent.max_changes
+    and score_after(sent, changes) <= score_after(sent, [])
+}
