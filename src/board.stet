@@ -1,8 +1,10 @@
 // One cluster in the middle of a search. It keeps what each member would cost on each setting, so
 // trying a move is one lookup, and making it only touches the member's neighbors.
 import ./cluster { Cluster }
+import ./model { Model, bond, exposure, is_table, one_way, placed, weight_to }
 import ./radio { Setting }
 import ./school { Change, Point, School, max_points }
+import ./terms { settings_after, shared_mhz }
 
 // Between plans with the same score, the search prefers fewer changes, though it will spend one to
 // get a point off a setting that isn't allowed.
@@ -33,18 +35,50 @@ pub type Board {
   pub readonly gain: Int = 0,  // how far the cost has fallen since the start
   overlaps: List<List<Int>>,  // by option and option
   costs: List<List<Int>>,  // by member and option, with the other members where they are now
+  pub readonly model: ProofOnly<Model>,
 }
+  claim @model.is_sound() and @settings == @model.settings and @model.has_position(placed(@members))
+  claim model.are_laid_out(@members, @model)
+    and model.are_bonded(@members, @model.points, @model.links)
+  claim model.are_overlaps(@overlaps, @settings)
+
+  // After any moves, the running totals are what the school's own links say.
+  claim @gain == @model.gain(placed(@members))
+  claim model.are_costs(@costs, @model, placed(@members))
+  claim @changed.size == @model.change_count(placed(@members))
+  claim model.lists_the_changed(@changed, @members)
 
 pub fn Board.new(school: School, cluster: Cluster) -> Board {
+  claim result.model.start == settings_after(school.points, [])
+  claim result.model.links == cluster.links and result.model.points == cluster.members
+  claim placed(result.members) == result.model.homes
+    and result.gain == 0
+    and result.changed.is_empty()
+
   points = cluster.members.map(at => school.points[at])
   var settings = school.allowed.filter(setting => setting.band == points[0].band)
   for point in points { settings.push_unique(point.setting()) }
 
   var members = List<Member>(), costs = List<List<Int>>()
   for at, point in points {
+    invariant members.size == at and is_table(costs, at, settings.size)
+    invariant every i, member in members {
+      member.point == cluster.members[i]
+        and member.option == member.home
+        and member.home < settings.size
+        and settings[member.home] == points[i].setting()
+        and member.options.has(member.home)
+    }
+
+    invariant every row in costs {
+      every cost in row { 0 <= cost <= 2 }
+    }
+
     home = settings.find(point.setting()) else panic("every member's setting was just added")
     var options = List<Size>()
     for option, setting in settings {
+      invariant home >= option or options.has(home)
+
       if option == home or school.allows(point, setting) { options.push(option) }
     }
 
@@ -53,9 +87,21 @@ pub fn Board.new(school: School, cluster: Cluster) -> Board {
   }
 
   overlaps = settings.map(a => settings.map(b => Int(radio.overlap(a, b))))
-  var board = Board { settings, members, overlaps, costs }
-  board.add_links(school, cluster)
-  board
+  spec ideal = Model {
+    start: settings_after(school.points, []),
+    links: cluster.links,
+    settings,
+    points: cluster.members,
+    homes: placed(members),
+    options: members.map(member => member.options),
+    preferences: costs,
+  }
+
+  prove ideal.is_sound()
+  prove ideal.tuning(ideal.homes) == ideal.start
+  add_links(edit members, edit costs, settings, school, cluster)
+  prove placed(members) == ideal.homes
+  Board { settings, members, overlaps, costs, model: proof_only(ideal) }
 }
 
 fn preference(school: School, point: Point, setting: Setting) -> Int {
@@ -63,28 +109,145 @@ fn preference(school: School, point: Point, setting: Setting) -> Int {
   if school.allows(point, setting) { 0 } else { stranded_cost }
 }
 
-fn Board.add_links(edit self, school: School, cluster: Cluster) {
-  var member_at = Map<Size, Size>()
-  for member, point in cluster.members { member_at[point] = member }
+fn add_links(
+  edit members: List<Member>,
+  edit costs: List<List<Int>>,
+  settings: [Setting],
+  school: School,
+  cluster: Cluster,
+) {
+  proved require members.size == cluster.members.size
+    and is_table(costs, members.size, settings.size)
+  spec start = settings_after(school.points, [])
+  spec points = cluster.members
+  claim model.are_bonded(members, points, cluster.links)
+  claim every at, member in members {
+    member == Member { ..(old members)[at], neighbors: member.neighbors }
+  }
 
-  var weights = List.filled(@members.size, Map<Size, Int>())
-  for link in cluster.links {
-    weight = link.weight * score_cost
-    for (near, far) in [(link.listener, link.source), (link.source, link.listener)] {
-      member = member_at.get(near) else continue
-      far_setting = school.points[far].setting()
-      for option, edit cost in @costs[member] {
-        cost += weight * radio.overlap(@settings[option], far_setting)
-      }
-
-      if member_at.get(far) is some(other) { weights[member].get_or_insert(other, 0) += weight }
+  claim is_table(costs, members.size, settings.size)
+  claim every at, row in costs {
+    every option, cost in row {
+      cost
+        == (old costs)[at][option]
+          + score_cost * exposure(cluster.links, start, points[at], settings[option])
     }
   }
 
-  for at, edit member in @members {
-    neighbors = weights[at].map((other, weight) => Neighbor { member: other, weight })
-    member.neighbors = neighbors.sorted_by(neighbor => neighbor.member)
+  var member_at = Map<Size, Size>()
+  for member, point in cluster.members {
+    invariant every at in 0..member { member_at.get(points[at]) == at }
+    invariant every each, at in member_at { at < member and points[at] == each }
+
+    member_at[point] = member
   }
+
+  var weights = List.filled(members.size, Map<Size, Int>())
+  for done, link in cluster.links {
+    invariant is_table(costs, members.size, settings.size) and weights.size == members.size
+    invariant every at, row in costs {
+      every option, cost in row {
+        cost
+          == (old costs)[at][option]
+            + score_cost * exposure(cluster.links[..done], start, points[at], settings[option])
+      }
+    }
+
+    invariant every a, row in weights {
+      every b, point in points {
+        (row.get(b) else 0) == score_cost * bond(cluster.links[..done], points[a], point)
+      }
+    }
+
+    add_one_way(
+      edit costs,
+      edit weights,
+      link.listener,
+      link.source,
+      link.weight,
+      member_at,
+      settings,
+      school,
+      proof_only(points),
+    )
+    add_one_way(
+      edit costs,
+      edit weights,
+      link.source,
+      link.listener,
+      link.weight,
+      member_at,
+      settings,
+      school,
+      proof_only(points),
+    )
+    prove cluster.links[..done + 1][..done] == cluster.links[..done]
+  }
+
+  for at, edit member in members { member.neighbors = list_neighbors(weights[at]) }
+}
+
+inline fn add_one_way(
+  edit costs: List<List<Int>>,
+  edit weights: List<Map<Size, Int>>,
+  near: Size,
+  far: Size,
+  link_weight: Int,
+  member_at: Map<Size, Size>,
+  settings: [Setting],
+  school: School,
+  points: ProofOnly<List<Size>>,
+) {
+  proved require is_table(costs, points.size, settings.size) and weights.size == points.size
+  proved require every at, point in points { member_at.get(point) == at }
+  proved require every point, at in member_at { at < points.size and points[at] == point }
+  spec start = settings_after(school.points, [])
+  claim is_table(costs, points.size, settings.size) and weights.size == points.size
+  claim every at, row in costs {
+    every option, cost in row {
+      cost
+        == (old costs)[at][option]
+          + score_cost * one_way(near, far, link_weight, start, points[at], settings[option])
+    }
+  }
+
+  claim every a, row in weights {
+    every b, point in points {
+      (row.get(b) else 0)
+        == ((old weights)[a].get(b) else 0)
+          + if points[a] == near and point == far { score_cost * link_weight } else { 0 }
+    }
+  }
+
+  member = member_at.get(near) else return
+  weight = link_weight * score_cost
+  far_setting = school.points[far].setting()
+  for option, edit cost in costs[member] {
+    invariant is_table(costs, points.size, settings.size)
+    invariant every at, row in costs {
+      every each, total in row {
+        total
+          == (old costs)[at][each]
+            + if at == member and each < option {
+              weight * shared_mhz(settings[each], far_setting)
+            } else {
+              0
+            }
+      }
+    }
+
+    cost += weight * radio.overlap(settings[option], far_setting)
+  }
+
+  if member_at.get(far) is some(other) { weights[member].get_or_insert(other, 0) += weight }
+}
+
+fn list_neighbors(weights: Map<Size, Int>) -> List<Neighbor> {
+  claim every member: Size { weight_to(result, member) == (weights.get(member) else 0) }
+
+  weights
+    .map((member, weight) => Neighbor { member, weight })
+    .sorted_by(neighbor => neighbor.member)
 }
 
 pub fn Member.is_changed(self) -> Bool { @option != @home }
@@ -123,19 +286,66 @@ pub fn Board.best_move(self, member: Size) -> Move? {
 }
 
 pub fn Board.play(edit self, move: Move) {
+  claim identical(@model, old @model)
+  claim move.member < @members.size
+    and placed(@members) == placed(old @members).with_item_at(move.member, move.option)
+
+  spec before_move = placed(@members)
   @gain += @gain_of(move)
+  proof model.after_move(@model, before_move, move)
+  prove @changed.count(at => at != move.member) == @changed.size - @changed.count_of(move.member)
   edit member = @members[move.member]
   before = @overlaps[member.option]
   after = @overlaps[move.option]
-  for neighbor in member.neighbors {
-    for option, edit cost in @costs[neighbor.member] {
-      cost += neighbor.weight * (after[option] - before[option])
-    }
-  }
+  shift_costs(edit @costs, member.neighbors, before, after)
 
   if member.is_changed() and move.option == member.home { @changed.retain(at => at != move.member) }
   if not member.is_changed() and move.option != member.home { @changed.push(move.member) }
   member.option = move.option
+}
+
+inline fn shift_costs(
+  edit costs: List<List<Int>>,
+  neighbors: [Neighbor],
+  before: [Int],
+  after: [Int],
+) {
+  proved require is_table(costs, costs.size, before.size) and after.size == before.size
+  claim is_table(costs, (old costs).size, before.size)
+  claim every at, row in costs {
+    every option, cost in row {
+      cost == (old costs)[at][option] + weight_to(neighbors, at) * (after[option] - before[option])
+    }
+  }
+
+  for done, neighbor in neighbors {
+    invariant is_table(costs, (old costs).size, before.size)
+    invariant every at, row in costs {
+      every option, cost in row {
+        cost
+          == (old costs)[at][option]
+            + weight_to(neighbors[..done], at) * (after[option] - before[option])
+      }
+    }
+
+    spec earlier = costs
+    for option, edit cost in costs[neighbor.member] {
+      invariant is_table(costs, earlier.size, before.size)
+      invariant every at, row in costs {
+        every each, total in row {
+          total
+            == earlier[at][each]
+              + if at == neighbor.member and each < option {
+                neighbor.weight * (after[each] - before[each])
+              } else {
+                0
+              }
+        }
+      }
+
+      cost += neighbor.weight * (after[option] - before[option])
+    }
+  }
 }
 
 pub fn Board.change_count(self) -> Size { @changed.size }
@@ -144,7 +354,15 @@ pub fn Board.change_count(self) -> Size { @changed.size }
 pub fn Board.position(self) -> List<Size> { @members.map(member => member.option) }
 
 pub fn Board.restore(edit self, position: [Size]) {
-  for member, option in position { @play(Move { member, option }) }
+  claim identical(@model, old @model)
+  claim if position.size == @members.size { placed(@members) == position }
+
+  for member, option in position {
+    invariant identical(@model, old @model)
+    invariant member <= @members.size and placed(@members)[..member] == position[..member]
+
+    @play(Move { member, option })
+  }
 }
 
 pub fn Board.changes(self) -> List<Change> {

@@ -4,7 +4,8 @@ import ./radio { Setting }
 import ./school { Link, Point, School, total_cost }
 
 // `members` are positions in the school's points, and `links` are all the links that touch them.
-pub data Cluster { members: List<Size> = [], links: List<Link> = [] }
+pub type Cluster { pub readonly members: List<Size> = [], pub readonly links: List<Link> = [] }
+  claim is_rising(@members)
 
 // The part of the school's score that this cluster's members can affect.
 pub fn Cluster.score(self, settings: [Setting]) -> Int {
@@ -27,8 +28,7 @@ pub spec fn is_rising(members: [Size]) -> Bool {
 // outside it.
 pub spec fn Cluster.is_part_of(self, school: School) -> Bool {
   points = school.points
-  is_rising(@members)
-    and (every at in @members { at < points.size and not points[at].pinned })
+  (every at in @members { at < points.size and not points[at].pinned })
     and @links == school.links.filter(link => touches(link, @members))
     and every link in @links {
       @holds_or_pins(link.listener, points) and @holds_or_pins(link.source, points)
@@ -56,7 +56,7 @@ pub spec fn is_split(clusters: [Cluster], school: School) -> Bool {
 
 // Whether these are the unpinned points before `end` that have this root.
 spec fn is_group(members: [Size], root: Size, roots: [Size], points: [Point], end: Int) -> Bool {
-  roots.size == points.size and end <= points.size and is_rising(members) and every at: Size {
+  roots.size == points.size and end <= points.size and every at: Size {
     members.has(at) == (at < end and not points[at].pinned and roots[at] == root)
   }
 }

@@ -50,7 +50,7 @@ pub type Weight = Int where 0 <= it <= 95 * 2_001
 
 // A measurement between two positions in a school's points. Each MHz that they share adds `weight`
 // to the score.
-pub data Link { listener: Size, source: Size, weight: Weight }
+pub data Link { listener: Size, source: Size, weight: Weight } where listener != source
 
 // Empty rooms still count, since their points send beacons.
 fn weigh(dbm: Dbm, listener: Load, source: Load) -> Weight {
@@ -103,7 +103,7 @@ spec fn is_index(positions: Map<Text, Size>, points: [Point]) -> Bool {
 }
 
 pub spec fn joins_two(link: Link, points: [Point]) -> Bool {
-  link.listener < points.size and link.source < points.size and link.listener != link.source
+  link.listener < points.size and link.source < points.size
 }
 
 spec fn stand_for(links: [Link], points: [Point], measurements: [Measurement]) -> Bool {
