@@ -10,12 +10,23 @@ const stage_count = 40
 // same plan.
 pub fn run(edit board: Board, max_changes: Size, hot: F64, cold: F64, effort: Int) {
   require max_changes > 0, board.change_count() <= max_changes
+  claim board.improves_on(old board, max_changes)
 
   var rng = random.new(1), best = board.position(), best_gain = board.gain
   for stage in 0..stage_count {
+    invariant identical(board.model, old board.model) and board.change_count() <= max_changes
+    invariant board.model.has_position(best) and board.model.change_count(best) <= max_changes
+    invariant best_gain == board.model.gain(best) and best_gain >= old board.gain
+    invariant if (old board).is_legal() { board.is_legal() and board.model.is_legal(best) }
+
     temperature = hot * (cold / hot).pow(F64(stage) / F64(stage_count - 1))
     var effort_left = effort / stage_count
     while effort_left > 0 {
+      invariant identical(board.model, old board.model) and board.change_count() <= max_changes
+      invariant board.model.has_position(best) and board.model.change_count(best) <= max_changes
+      invariant best_gain == board.model.gain(best) and best_gain >= old board.gain
+      invariant if (old board).is_legal() { board.is_legal() and board.model.is_legal(best) }
+
       effort_left -= 1
       (move, undo) = propose(board, max_changes, edit rng) else continue
       gain = if undo is some(other) { board.gain_of_pair(move, other) } else { board.gain_of(move) }

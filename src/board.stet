@@ -48,6 +48,17 @@ pub type Board {
   claim @changed.size == @model.change_count(placed(@members))
   claim model.lists_the_changed(@changed, @members)
 
+pub spec fn Board.is_legal(self) -> Bool { @model.is_legal(placed(@members)) }
+
+// What each stage of a search promises: no loss, no more changes than its share, and no illegal
+// option.
+pub spec fn Board.improves_on(self, earlier: Board, share: Size) -> Bool {
+  identical(@model, earlier.model)
+    and @gain >= earlier.gain
+    and @changed.size <= share
+    and (@is_legal() or not earlier.is_legal())
+}
+
 pub fn Board.new(school: School, cluster: Cluster) -> Board {
   claim result.model.start == settings_after(school.points, [])
   claim result.model.links == cluster.links and result.model.points == cluster.members
@@ -274,6 +285,10 @@ pub fn Board.gain_of_pair(self, a: Move, b: Move) -> Int {
 
 // The member's best move to an option other than the one that it's on.
 pub fn Board.best_move(self, member: Size) -> Move? {
+  claim if result is some(move) {
+    move.member == member and @members[member].options.has(move.option)
+  }
+
   costs = @costs[member]
   var best: Size? = none, best_cost = Int.max_value()
   for option in @members[member].options {
@@ -289,6 +304,15 @@ pub fn Board.play(edit self, move: Move) {
   claim identical(@model, old @model)
   claim move.member < @members.size
     and placed(@members) == placed(old @members).with_item_at(move.member, move.option)
+  claim @gain == old @gain + (old self).gain_of(move)
+  claim if (old self).is_legal() and (old @members)[move.member].options.has(move.option) {
+    @is_legal()
+  }
+
+  claim @changed.size
+    == (old @changed).size
+      + (if move.option == (old @members)[move.member].home { 0 } else { 1 })
+      - (if (old @members)[move.member].is_changed() { 1 } else { 0 })
 
   spec before_move = placed(@members)
   @gain += @gain_of(move)
@@ -351,7 +375,11 @@ inline fn shift_costs(
 pub fn Board.change_count(self) -> Size { @changed.size }
 
 // Each member's option.
-pub fn Board.position(self) -> List<Size> { @members.map(member => member.option) }
+pub fn Board.position(self) -> List<Size> {
+  claim result == placed(@members)
+
+  @members.map(member => member.option)
+}
 
 pub fn Board.restore(edit self, position: [Size]) {
   claim identical(@model, old @model)

@@ -37,6 +37,12 @@ pub spec fn Model.has_position(self, position: [Size]) -> Bool {
   position.size == @points.size and every option in position { option < @settings.size }
 }
 
+// Whether each member is on an option that it may take.
+pub spec fn Model.is_legal(self, position: [Size]) -> Bool {
+  position.size == @options.size
+    and every member, option in position { @options[member].has(option) }
+}
+
 // The settings of every point in the school.
 pub spec fn Model.tuning(self, position: [Size]) -> [Setting] {
   opaque

@@ -45,6 +45,7 @@ fn best_new_change(board: Board) -> Move? {
 // Improves the board, with at most `max_changes` members changed.
 pub fn improve(edit board: Board, max_changes: Size) {
   require board.change_count() <= max_changes
+  claim board.improves_on(old board, max_changes)
 
   if max_changes == 0 { return }
   if typical_clash(board) is some(clash) {
@@ -58,6 +59,8 @@ pub fn improve(edit board: Board, max_changes: Size) {
   // Widening moves points, which can make room for one that has already had its turn. This ends,
   // since each move gains, widens, or takes an earlier option that's just as good.
   loop {
+    invariant board.improves_on(old board, max_changes)
+
     before = board.position()
     settle(edit board, max_changes)
     widen(edit board)
@@ -81,9 +84,16 @@ fn typical_clash(board: Board) -> F64? {
 
 // Makes moves that gain until none is left, which also undoes any change that does no good.
 fn settle(edit board: Board, max_changes: Size) {
+  proved require board.change_count() <= max_changes
+  claim board.improves_on(old board, max_changes)
+
   loop {
+    invariant board.improves_on(old board, max_changes)
+
     gain_before = board.gain
     for at in 0..board.members.size {
+      invariant board.improves_on(old board, max_changes)
+
       if board.change_count() == max_changes and not board.members[at].is_changed() { continue }
       move = board.best_move(at) else continue
       if board.gain_of(move) > 0 { board.play(move) }
@@ -95,7 +105,11 @@ fn settle(edit board: Board, max_changes: Size) {
 
 // A point that's changing anyway gets the widest setting that costs nothing more.
 fn widen(edit board: Board) {
+  claim board.improves_on(old board, (old board).change_count())
+
   for at in 0..board.members.size {
+    invariant board.improves_on(old board, (old board).change_count())
+
     if not board.members[at].is_changed() { continue }
     free =
       board.members[at].options.filter(option => board.gain_of(Move { member: at, option }) >= 0)
