@@ -3,8 +3,8 @@
 import ./cluster { Cluster }
 import ./model { Model, bond, exposure, is_table, one_way, placed, weight_to }
 import ./radio { Setting }
-import ./school { Change, Point, School, max_points }
-import ./terms { settings_after, shared_mhz }
+import ./school { Change, Point, School, applied, max_points, total_cost }
+import ./terms { permits, settings_after, shared_mhz }
 
 // Between plans with the same score, the search prefers fewer changes, though it will spend one to
 // get a point off a setting that isn't allowed.
@@ -62,13 +62,27 @@ pub spec fn Board.improves_on(self, earlier: Board, share: Size) -> Bool {
 pub fn Board.new(school: School, cluster: Cluster) -> Board {
   claim result.model.start == settings_after(school.points, [])
   claim result.model.links == cluster.links and result.model.points == cluster.members
+  claim every member in result.members {
+    every option in member.options {
+      option == member.home or is_open_to(school, member.point, result.settings, option)
+    }
+  }
+
   claim placed(result.members) == result.model.homes
     and result.gain == 0
     and result.changed.is_empty()
 
   points = cluster.members.map(at => school.points[at])
   var settings = school.allowed.filter(setting => setting.band == points[0].band)
-  for point in points { settings.push_unique(point.setting()) }
+  for point in points {
+    invariant every setting: Setting { settings.count_of(setting) <= 1 }
+
+    settings.push_unique(point.setting())
+  }
+
+  prove every j in 0..settings.size {
+    every i in 0..j { settings[i] != settings[j] }
+  }
 
   var members = List<Member>(), costs = List<List<Int>>()
   for at, point in points {
@@ -81,6 +95,12 @@ pub fn Board.new(school: School, cluster: Cluster) -> Board {
         and member.options.has(member.home)
     }
 
+    invariant every member in members {
+      every option in member.options {
+        option == member.home or is_open_to(school, member.point, settings, option)
+      }
+    }
+
     invariant every row in costs {
       every cost in row { 0 <= cost <= 2 }
     }
@@ -89,6 +109,9 @@ pub fn Board.new(school: School, cluster: Cluster) -> Board {
     var options = List<Size>()
     for option, setting in settings {
       invariant home >= option or options.has(home)
+      invariant every each in options {
+        each == home or is_open_to(school, cluster.members[at], settings, each)
+      }
 
       if option == home or school.allows(point, setting) { options.push(option) }
     }
@@ -113,6 +136,13 @@ pub fn Board.new(school: School, cluster: Cluster) -> Board {
   add_links(edit members, edit costs, settings, school, cluster)
   prove placed(members) == ideal.homes
   Board { settings, members, overlaps, costs, model: proof_only(ideal) }
+}
+
+// Whether this option is a real change for the point, and is allowed for it.
+pub spec fn is_open_to(school: School, at: Size, settings: [Setting], option: Size) -> Bool {
+  point = school.points.get(at) else return false
+  setting = settings.get(option) else return false
+  setting != point.setting() and permits(school.sent, point, setting)
 }
 
 fn preference(school: School, point: Point, setting: Setting) -> Int {
@@ -394,8 +424,42 @@ pub fn Board.restore(edit self, position: [Size]) {
 }
 
 pub fn Board.changes(self) -> List<Change> {
-  @members.filter_map(member => {
-    if not member.is_changed() { return none }
-    Change { point: member.point, setting: @settings[member.option] }
-  })
+  spec position = placed(@members)
+  claim result.size == @changed.size
+  claim every j in 0..result.size {
+    every i in 0..j { result[i].point < result[j].point }
+  }
+
+  claim every change in result {
+    any member in @members {
+      member.is_changed()
+        and change.point == member.point
+        and change.setting == @settings[member.option]
+    }
+  }
+
+  // A board that has gained has a score that's no worse.
+  claim if @gain >= 0 {
+    total_cost(@model.links, applied(@model.start, result))
+      <= total_cost(@model.links, @model.start)
+  }
+
+  var changes = List<Change>()
+  for at, member in @members {
+    invariant changes == @model.changes(position, at)
+
+    if member.is_changed() {
+      changes.push(Change { point: member.point, setting: @settings[member.option] })
+    }
+  }
+
+  proof model.changes_so_far(@model, position, @members.size)
+  prove applied(@model.start, changes) == @model.tuning(position)
+  prove if @gain >= 0 {
+    total_cost(@model.links, @model.tuning(position)) <= total_cost(@model.links, @model.start)
+  } by {
+    model.gain_is_no_loss(@model, position)
+  }
+
+  changes
 }

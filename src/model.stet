@@ -2,7 +2,7 @@
 import ./board { Member, Move, Neighbor, score_cost }
 import ./cluster { is_rising }
 import ./radio { Setting }
-import ./school { Link, max_points, total_cost }
+import ./school { Change, Link, applied, max_points, total_cost }
 import ./terms { shared_mhz }
 
 // The part of a board that never changes. A position is a list with each member's option.
@@ -86,6 +86,35 @@ pub spec fn Model.gain(self, position: [Size]) -> Int { @cost(@homes) - @cost(po
 pub spec fn Model.change_count(self, position: [Size]) -> Int {
   opaque
   range_list(0, min(position.size, @homes.size)).count(member => position[member] != @homes[member])
+}
+
+// The changes that the first `count` members have made.
+pub spec fn Model.changes(self, position: [Size], count: Int) -> [Change] {
+  if not (@is_sound() and @has_position(position) and 0 < count <= position.size) { return [] }
+  earlier = @changes(position, count - 1)
+  option = position[count - 1]
+  if option == @homes[count - 1] { return earlier }
+  earlier + [Change { point: @points[count - 1], setting: @settings[option] }]
+}
+
+// The position once these moves have been played.
+pub spec fn played(position: [Size], moves: [Move]) -> [Size] {
+  claim result.size == position.size
+
+  last = moves.last() else return position
+  earlier = played(position, moves[..moves.size - 1])
+  if last.member < earlier.size { earlier.with_item_at(last.member, last.option) } else { earlier }
+}
+
+// Whether playing these moves from the start is legal, and gains this much.
+pub spec fn Model.leads_to(self, moves: [Move], gain: Int) -> Bool {
+  position = played(@homes, moves)
+  @is_legal(position) and @change_count(position) <= moves.size and @gain(position) == gain
+}
+
+pub spec fn Model.is_opening(self, moves: [Move], share: Int) -> Bool {
+  gain = @gain(played(@homes, moves))
+  moves.size <= share and gain >= 0 and @leads_to(moves, gain)
 }
 
 // What `near` would add to the score on this setting, by way of `far`.
@@ -251,4 +280,34 @@ pub proof fn gain_is_no_loss(model: Model, position: [Size]) {
   prove model.tuning(model.homes) == model.start
   prove model.total_preference(model.homes) <= 2 * max_points
   prove model.total_preference(position) >= 0
+}
+
+pub proof fn changes_so_far(model: Model, position: [Size], count: Int) {
+  require model.is_sound(), model.has_position(position), 0 <= count <= position.size
+
+  spec changes = model.changes(position, count)
+  claim changes.size
+    == range_list(0, count).count(member => position[member] != model.homes[member])
+  claim every change in changes {
+    any member in 0..count {
+      position[member] != model.homes[member]
+        and change.point == model.points[member]
+        and change.setting == model.settings[position[member]]
+    }
+  }
+
+  claim every j in 0..changes.size {
+    every i in 0..j { changes[i].point < changes[j].point }
+  }
+
+  claim every point, setting in applied(model.start, changes) {
+    setting
+      == if count > 0 and point <= model.points[count - 1] {
+        model.tuning(position)[point]
+      } else {
+        model.start[point]
+      }
+  }
+
+  if count > 0 { changes_so_far(model, position, count - 1) }
 }

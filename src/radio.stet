@@ -50,6 +50,8 @@ pub fn settings_from(band: Band, channels: Set<Int>, widths: Set<Int>) -> List<S
     result.has(setting) == (is_made_of(setting, band, channels) and widths.has(setting.width))
   }
 
+  claim every setting: Setting { result.count_of(setting) <= 1 }
+
   var settings = List<Setting>()
   for done, width in all_widths {
     invariant every setting: Setting {

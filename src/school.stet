@@ -95,6 +95,7 @@ pub type School {
 
   // The list has every setting that the technician allowed, and no other.
   claim every setting: Setting { @allowed.has(setting) == is_listed(@sent.allowed, setting) }
+  claim every setting: Setting { @allowed.count_of(setting) <= 1 }
 
 // Whether the points have different names, and `positions` has just those.
 spec fn is_index(positions: Map<Text, Size>, points: [Point]) -> Bool {
@@ -233,13 +234,19 @@ pub fn School.score_with(self, change: Change) -> Int {
 
 fn list_settings(allowances: [Allowance]) -> List<Setting> fails Invalid {
   claim if succeeds {
-    every setting: Setting { result.has(setting) == is_listed(allowances, setting) }
+    every setting: Setting {
+      result.has(setting) == is_listed(allowances, setting) and result.count_of(setting) <= 1
+    }
   }
 
   var settings = List<Setting>(), bands = Set<Band>()
   for done, allowance in allowances {
     invariant every setting: Setting {
       settings.has(setting) == is_listed(allowances[..done], setting)
+    }
+
+    invariant every setting: Setting {
+      settings.count_of(setting) <= if bands.has(setting.band) { 1 } else { 0 }
     }
 
     band = allowance.band

@@ -1,18 +1,33 @@
 // Looks for good settings in one cluster.
 import ./anneal
 import ./board { Board, Move }
+import ./model { Model, placed, played }
 
 const max_effort = 30_000_000  // a second or two
 
 // A quick first plan. `gains[k]` is what its first k moves gain.
 pub data Sketch { moves: List<Move>, gains: List<Int> }
 
+pub spec fn Sketch.is_true_of(self, ideal: Model) -> Bool {
+  @gains.size == @moves.size + 1
+    and @gains[0] == 0
+    and every count, gain in @gains { ideal.leads_to(@moves[..count], gain) }
+}
+
 // Changes up to `max_changes` members, each once and the most rewarding first. It carries on
 // through moves that lose, since one may clear the way for a later one, and then drops any that
 // didn't pay.
 pub fn sketch(take board: Board, max_changes: Size) -> Sketch {
+  proved require placed(board.members) == board.model.homes
+  spec ideal = (old board).model
+  claim result.is_true_of(ideal)
+
   var moves = List<Move>(), gains: List<Int> = [0], best_count = 0
   for _ in 0..max_changes {
+    invariant identical(board.model, ideal) and placed(board.members) == played(ideal.homes, moves)
+    invariant gains.size == moves.size + 1 and gains[0] == 0 and best_count <= moves.size
+    invariant every count, gain in gains { ideal.leads_to(moves[..count], gain) }
+
     move = best_new_change(board) else break
     board.play(move)
     moves.push(move)
@@ -25,12 +40,20 @@ pub fn sketch(take board: Board, max_changes: Size) -> Sketch {
 
 // The first moves, stopping where they have gained most.
 pub fn Sketch.best_opening(self, max_changes: Size) -> [Move] {
+  claim result.size <= max_changes
+    and result == @moves[..result.size]
+    and @gains[result.size] >= @gains[0]
+
   count =
     @gains.first_items(max_changes + 1).find_max_by(gain => gain) else panic("gains starts with 0")
   @moves[..count]
 }
 
 fn best_new_change(board: Board) -> Move? {
+  claim if result is some(move) {
+    move.member < board.members.size and board.members[move.member].options.has(move.option)
+  }
+
   var best: Move? = none, best_gain = Int.min_value()
   for at, member in board.members {
     if member.is_changed() { continue }
