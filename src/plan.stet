@@ -1,7 +1,7 @@
 // The changes that have been handed out for one school. The search only proposes changes. Each one
 // has to get through `Plan.adopt` before it's sent, so a bug in the search can't break these rules.
 import ./radio { Setting }
-import ./school { Change, School, applied }
+import ./school { Change, School, applied, total_cost }
 import ./terms
 
 pub type Plan {
@@ -55,9 +55,27 @@ pub fn Plan.new(take school: Frozen<School>) -> Plan {
 
 pub type Violation = forbidden | changed_twice | no_change | too_many_changes | scores_worse
 
+// Whether these are real and allowed changes to points that the plan hasn't moved, within the limit
+// and for no worse a score.
+pub spec fn Plan.has_room_for(self, changes: [Change]) -> Bool {
+  current = terms.settings_after(@school.points, [])
+  @change_count + changes.size <= @school.max_changes
+    and (every change in changes {
+      @school.accepts(change)
+        and @settings[change.point] == current[change.point]
+        and change.setting != current[change.point]
+    })
+    and (every j in 0..changes.size {
+      every i in 0..j { changes[i].point != changes[j].point }
+    })
+    and total_cost(@school.links, applied(@settings, changes))
+      <= total_cost(@school.links, @settings)
+}
+
 // Adds all of these changes to the plan, or none of them.
 pub fn Plan.adopt(edit self, changes: [Change]) fails Violation {
   claim identical(@school, old @school)
+  claim if (old self).has_room_for(changes) { succeeds }
   claim if fails { identical(self, old self) }
   claim if succeeds {
     @score <= old @score and @change_count == old @change_count + changes.size
@@ -81,6 +99,9 @@ pub fn Plan.adopt(edit self, changes: [Change]) fails Violation {
   for done, change in changes {
     invariant count_differences(settings, @school.current_settings()) == @change_count + done
     invariant settings == applied(@settings, changes[..done])
+    invariant every at, setting in settings {
+      setting == @settings[at] or any i in 0..done { changes[i].point == at }
+    }
 
     current = @school.points[change.point].setting()
     if @school.objection(change) is not none { fail :forbidden }

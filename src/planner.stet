@@ -4,7 +4,8 @@ import ./board { Board, Move }
 import ./budget { Bid }
 import ./cluster { Cluster }
 import ./model { placed, played }
-import ./school { Change, School, applied, total_cost }
+import ./plan { Plan }
+import ./school { Change, School, applied, changes_are_local, total_cost }
 import ./search
 import ./terms { settings_after }
 
@@ -73,4 +74,82 @@ pub fn solve(school: School, assignment: Assignment) -> List<Change> {
   search.improve(edit board, assignment.share)
   prove if assignment.is_for(school) { board.is_legal() and board.gain >= 0 }
   board.changes()
+}
+
+// Plans a school and adopts just the clusters at these positions, in this order. The server doesn't
+// call this. It's here for its claim, which with Plan's own says that any of the clusters, in any
+// order, keep all the rules. It also says that `Plan.adopt` never refuses what the search proposes.
+pub fn adopt_some(take school: Frozen<School>, picks: [Size]) -> Plan fails plan.Violation {
+  claim succeeds
+
+  clusters = cluster.split(school)
+  assignments = survey(school, clusters)
+  var partial = Plan(school), is_adopted = List.filled(clusters.size, false)
+  spec var unspent = assignments.map(assignment => Int(assignment.share))
+  for at in picks {
+    invariant identical(partial.school, school) and is_adopted.size == clusters.size
+    invariant unspent.size == clusters.size
+      and partial.change_count + unspent.sum() <= school.max_changes
+    invariant every i, share in unspent {
+      share == if is_adopted[i] { 0 } else { assignments[i].share }
+    }
+
+    invariant every i, part in clusters { is_adopted[i] or is_untouched(part, partial) }
+
+    if at >= clusters.size or is_adopted[at] { continue }
+    changes = solve(school, assignments[at])
+    prove every share in unspent { share >= 0 }
+    prove unspent[at] <= unspent.sum()
+    proof solution_fits(partial, assignments[at], changes)
+    spec earlier = partial
+    partial.adopt(changes)
+    prove every i, part in clusters {
+      if i != at and not is_adopted[i] { is_untouched(part, partial) }
+    } by {
+      prove cluster.are_apart(part, clusters[at])
+      stays_untouched(part, clusters[at], earlier, partial, changes)
+    }
+
+    spec unspent = unspent.with_item_at(at, 0)
+    is_adopted[at] = true
+  }
+
+  partial
+}
+
+spec fn is_untouched(part: Cluster, partial: Plan) -> Bool {
+  current = settings_after(partial.school.points, [])
+  every at in part.members { at < current.size and partial.settings[at] == current[at] }
+}
+
+// A cluster's solution is as good after other clusters' changes as it was without them.
+proof fn solution_fits(partial: Plan, assignment: Assignment, changes: [Change]) {
+  require assignment.cluster.is_part_of(partial.school), is_untouched(assignment.cluster, partial)
+  require assignment.is_solved_by(partial.school, changes)
+  require partial.change_count + assignment.share <= partial.school.max_changes
+  claim partial.has_room_for(changes)
+
+  spec current = settings_after(partial.school.points, [])
+  spec next = applied(partial.settings, changes)
+  changes_are_local(partial.settings, current, changes)
+  cluster.is_unaffected(partial.school, assignment.cluster, current, partial.settings)
+  cluster.is_unaffected(partial.school, assignment.cluster, applied(current, changes), next)
+  cluster.counts_in_full(partial.school, assignment.cluster, partial.settings, next)
+}
+
+proof fn stays_untouched(
+  part: Cluster,
+  solved: Cluster,
+  before: Plan,
+  after: Plan,
+  changes: [Change],
+) {
+  require is_untouched(part, before),
+    cluster.are_apart(part, solved),
+    identical(after.school, before.school)
+  require after.settings == applied(before.settings, changes)
+  require every change in changes { solved.members.has(change.point) }
+  claim is_untouched(part, after)
+
+  changes_are_local(before.settings, before.settings, changes)
 }

@@ -1,4 +1,3 @@
-import ./plan { Plan }
 import ./radio { Setting }
 import ./samples { describe, hears, point }
 import ./school { Allowance, Description, Point }
@@ -93,6 +92,12 @@ test "each cluster's changes are safe alone, and with any of the others" (seed: 
   }
 
   expect all.score <= picked.score
+}
+
+test "some of the clusters can be adopted, in any order" {
+  points = [point("a", 1, pinned: true), point("b", 1), point("c", 1), point("d", 1)]
+  school = Frozen.of(School(describe(points, [hears("a", "b"), hears("a", "c"), hears("a", "d")])))
+  expect adopt_some(school, [2, 0, 2, 9]).channels() == [1, 6, 1, 6]
 }
 
 // The lowest score of any plan that keeps the rules, found by trying them all from point `at` on.

@@ -153,6 +153,20 @@ pub spec fn applied(settings: [Setting], changes: [Change]) -> [Setting] {
   if last.point < earlier.size { earlier.with_item_at(last.point, last.setting) } else { earlier }
 }
 
+// Changes have the same effect wherever two lists of settings agree, and leave other points alone.
+pub proof fn changes_are_local(a: [Setting], b: [Setting], changes: [Change]) {
+  require a.size == b.size
+  claim every at, setting in applied(a, changes) {
+    a[at] != b[at] or setting == applied(b, changes)[at]
+  }
+
+  claim every at, setting in applied(a, changes) {
+    setting == a[at] or any change in changes { change.point == at }
+  }
+
+  if changes.size > 0 { changes_are_local(a, b, changes[..changes.size - 1]) }
+}
+
 // Whether this moves an unpinned point to a setting that's allowed for it.
 pub spec fn School.accepts(self, change: Change) -> Bool {
   change.point < @points.size
