@@ -4,7 +4,7 @@ import ./plan { Plan }
 import ./planner { Assignment }
 import ./protocol { ClusterPlan, Done, NewSetting, Opened, Reply }
 import ./radio { Setting }
-import ./school { Change, Description, Point, School, applied }
+import ./school { Change, Description, Point, School, applied, changes_are_local, total_cost }
 import ./terms { is_permitted, keeps_the_rules, permits, score_after, settings_after }
 
 // The slow steps. They need nothing but the school, so they can run anywhere.
@@ -99,6 +99,10 @@ pub fn Planning.finish_step(edit self, take finding: Finding) -> List<Reply> {
     }
   }
 
+  claim if finding is :solved(_, changes) {
+    spell(changes_in(result[0]), changes, @plan.school.points)
+  }
+
   // A cluster is sent in the step that solves it, and the totals when no step is left.
   claim (result.first() is some(:cluster(_))) == (finding is :solved(_, _))
   claim (result.last() is some(:done(_))) == @is_done()
@@ -117,11 +121,21 @@ pub fn Planning.finish_step(edit self, take finding: Finding) -> List<Reply> {
 }
 
 fn Planning.adopt(edit self, solved: Cluster, changes: [Change]) -> ClusterPlan {
+  claim result.points.size == solved.members.size
+    and every i, at in solved.members { result.points[i] == @plan.school.points[at].name }
+
+  // The cluster's score falls by just what the school's does.
+  claim if solved.is_part_of(@plan.school)
+      and every change in changes { solved.members.has(change.point) } {
+    result.before - result.after == old @plan.score - @plan.score
+  }
+
   claim @call_id == old @call_id and identical(@plan.school, old @plan.school)
   claim result.id == @call_id and spell(result.changes, changes, @plan.school.points)
   claim @announced == old @announced + result.changes
 
   before = solved.score(@plan.settings)
+  spec earlier = @plan.settings
   @plan.adopt(changes) catch violation { panic("the search broke a rule: {violation}") }
   points = @plan.school.points
   reply = ClusterPlan {
@@ -134,6 +148,15 @@ fn Planning.adopt(edit self, solved: Cluster, changes: [Change]) -> ClusterPlan 
       channel: change.setting.channel,
       width: change.setting.width,
     }),
+  }
+
+  prove if solved.is_part_of(@plan.school)
+      and every change in changes { solved.members.has(change.point) } {
+    reply.before - reply.after
+      == total_cost(@plan.school.links, earlier) - total_cost(@plan.school.links, @plan.settings)
+  } by {
+    changes_are_local(earlier, earlier, changes)
+    cluster.counts_in_full(@plan.school, solved, earlier, @plan.settings)
   }
 
   proof names_are_faithful(@plan.school, @announced, reply.changes, changes)

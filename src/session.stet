@@ -27,6 +27,15 @@ pub type Session { schools: List<OpenSchool> = [], next_ticket: Int = 0 }
   }
   claim every open in @schools { open.ticket < @next_ticket }
 
+  // Working on plans never changes which schools are open, or what was sent for them.
+  claim every method except [answer, open, close, forget] {
+    @schools.size == (old @schools).size and every open in old @schools {
+      any kept in @schools {
+        kept.name == open.name and identical(kept.planning.plan.school, open.planning.plan.school)
+      }
+    }
+  }
+
 // What was sent for the school that's open under this name.
 pub spec fn Session.sent(self, name: Str) -> Description? {
   at = @schools.find_where(open => open.name == name) else return none
@@ -64,6 +73,12 @@ pub fn Session.answer(edit self, call: Call) -> List<Reply> fails Refusal {
   // A plan call opens its school just as it was sent.
   claim if succeeds and call is :plan(plan_call) {
     @sent(plan_call.school) == plan_call.description.value
+  }
+
+  claim if succeeds and call is :plan(plan_call) {
+    result.last() is some(:opened(opened))
+      and opened.id == plan_call.id
+      and opened.score == score_after(plan_call.description.value, [])
   }
 
   // No call touches a school other than the one that it names.
