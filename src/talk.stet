@@ -4,6 +4,7 @@ import net
 import tasks
 import server/config
 import server/listener
+import ./planner
 import ./protocol { Call, Code, Refusal, Reply }
 import ./session { Session }
 import ./workers { Bench, Workers }
@@ -28,6 +29,10 @@ pub fn handle_connection(edit connection: listener.Connection) {
 }
 
 fn converse(edit connection: listener.Connection) {
+  // The task that answers calls never searches.
+  claim never uses planner.survey
+  claim never uses planner.solve
+
   var session = Session()
   loop {
     advance_plans(edit connection, edit session)
