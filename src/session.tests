@@ -36,3 +36,101 @@ test "schools take turns" {
 
   expect tickets == [0, 1, 0, 1, 0, 1, 0, 1]
 }
+
+type Pick = Int where 0 <= it <= 5
+type Action = plan(Pick, u8) | close(Pick) | start | finish(Pick)
+type Actions = List<Action> where it.size <= 60
+
+fn plan_call(id: Int, name: Pick, seed: Int) -> Call {
+  :plan(PlanCall {
+    id,
+    school: "s{name % 2}",
+    description: format.Flat(samples.random_school(seed, 8)),
+  })
+}
+
+// The replies to a call that has a connection to itself.
+fn replies_alone(call: Call) -> List<Reply> {
+  var session = Session(), replies = session.answer(call)
+  while session.start_job() is some(job) { replies.append(session.finish_job(job.run())) }
+  replies
+}
+
+fn id_of(reply: Reply) -> Int? {
+  match reply {
+    :opened(each) => each.id
+    :cluster(each) => each.id
+    :done(each) => each.id
+    :scored(each) => each.id
+    :closed(each) => each.id
+    :error(each) => each.id
+  }
+}
+
+// The proofs take it that each job is run once, and that its outcome reaches its own plan.
+test "however jobs and calls interleave, a plan is what it would be alone, or is canceled" (
+  actions: Actions,
+) {
+  var session = Session(), running = List<Job>(), replies = List<Reply>()
+  var calls = Map<Int, Call>(), latest = Map<Int, Int>()
+  for id, action in actions {
+    match action {
+      :plan(name, seed) => {
+        calls[id] = plan_call(id, name, seed)
+        latest[name % 2] = id
+        replies.append(session.answer(calls[id]))
+      }
+      :close(name) => if latest.swap_remove(name % 2) is not none {
+        replies.append(session.answer(:close(CloseCall { id, school: "s{name % 2}" })))
+      }
+      :start => if session.start_job() is some(job) { running.push(job) }
+      :finish(pick) => if not running.is_empty() {
+        replies.append(session.finish_job(running.remove(pick % running.size).run()))
+      }
+    }
+  }
+
+  loop {
+    while session.start_job() is some(job) { running.push(job) }
+    job = running.pop() else break
+    replies.append(session.finish_job(job.run()))
+  }
+
+  expect not session.is_planning()
+  for id, call in calls {
+    var own = replies.filter(reply => id_of(reply) == id)
+    alone = replies_alone(call)
+    last = own.pop() else panic("every plan call is answered")
+    if last is :error(refusal) {
+      expect refusal.code == :canceled and not latest.values().has(id)
+    } else {
+      expect last == alone.last() and own.size == alone.size - 1
+    }
+
+    expect own.first() == alone.first()
+    expect own.all(
+      reply => alone[..alone.size - 1].has(reply) and own.count(each => each == reply) == 1
+    )
+  }
+}
+
+test "a cluster's before and after count just the measurements that involve its points" (
+  seed: u32,
+) {
+  description = samples.random_school(seed, 12)
+  call = Call.plan(PlanCall { id: 1, school: "elm", description: format.Flat(description) })
+  for reply in replies_alone(call) {
+    :cluster(part) = reply else continue
+    var alone = copy description
+    alone.measurements.retain(each => part.points.has(each.point) or part.points.has(each.hears))
+    school = School(alone)
+    var settings = school.current_settings()
+    expect part.before == school.score(settings)
+    for named in part.changes {
+      change = school.parse_change(named.point, named.channel, named.width)
+      settings[change.point] = change.setting
+    }
+
+    expect part.after == school.score(settings)
+  }
+}
