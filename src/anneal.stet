@@ -14,6 +14,7 @@ pub fn run(edit board: Board, max_changes: Size, hot: F64, cold: F64, effort: In
 
   var rng = random.new(1), best = board.position(), best_gain = board.gain
   for stage in 0..stage_count {
+    // Both the board and the best position seen keep to the share, and the best has lost nothing.
     invariant identical(board.model, old board.model) and board.change_count() <= max_changes
     invariant board.model.has_position(best) and board.model.change_count(best) <= max_changes
     invariant best_gain == board.model.gain(best) and best_gain >= old board.gain

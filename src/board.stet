@@ -109,9 +109,6 @@ pub fn Board.new(school: School, cluster: Cluster) -> Board {
     var options = List<Size>()
     for option, setting in settings {
       invariant home >= option or options.has(home)
-      invariant every each in options {
-        each == home or is_open_to(school, cluster.members[at], settings, each)
-      }
 
       if option == home or school.allows(point, setting) { options.push(option) }
     }
@@ -134,7 +131,6 @@ pub fn Board.new(school: School, cluster: Cluster) -> Board {
   prove ideal.is_sound()
   prove ideal.tuning(ideal.homes) == ideal.start
   add_links(edit members, edit costs, settings, school, cluster)
-  prove placed(members) == ideal.homes
   Board { settings, members, overlaps, costs, model: proof_only(ideal) }
 }
 
@@ -264,7 +260,6 @@ inline fn add_one_way(
   weight = link_weight * score_cost
   far_setting = school.points[far].setting()
   for option, edit cost in costs[member] {
-    invariant is_table(costs, points.size, settings.size)
     invariant every at, row in costs {
       every each, total in row {
         total
@@ -373,7 +368,7 @@ inline fn shift_costs(
   }
 
   for done, neighbor in neighbors {
-    invariant is_table(costs, (old costs).size, before.size)
+    // Each row has shifted by the weight of the neighbors so far that lead to it.
     invariant every at, row in costs {
       every option, cost in row {
         cost
@@ -382,9 +377,10 @@ inline fn shift_costs(
       }
     }
 
+    invariant is_table(costs, (old costs).size, before.size)
+
     spec earlier = costs
     for option, edit cost in costs[neighbor.member] {
-      invariant is_table(costs, earlier.size, before.size)
       invariant every at, row in costs {
         every each, total in row {
           total
@@ -416,7 +412,6 @@ pub fn Board.restore(edit self, position: [Size]) {
   claim if position.size == @members.size { placed(@members) == position }
 
   for member, option in position {
-    invariant identical(@model, old @model)
     invariant member <= @members.size and placed(@members)[..member] == position[..member]
 
     @play(Move { member, option })
@@ -454,7 +449,6 @@ pub fn Board.changes(self) -> List<Change> {
   }
 
   proof model.changes_so_far(@model, position, @members.size)
-  prove applied(@model.start, changes) == @model.tuning(position)
   prove if @gain >= 0 {
     total_cost(@model.links, @model.tuning(position)) <= total_cost(@model.links, @model.start)
   } by {

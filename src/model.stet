@@ -276,7 +276,6 @@ pub proof fn gain_is_no_loss(model: Model, position: [Size]) {
   claim total_cost(model.links, model.tuning(position)) <= total_cost(model.links, model.start)
 
   prove every member, point in model.points { member <= point }
-  prove model.points.size <= max_points
   prove model.tuning(model.homes) == model.start
   prove model.total_preference(model.homes) <= 2 * max_points
   prove model.total_preference(position) >= 0

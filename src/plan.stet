@@ -97,6 +97,7 @@ pub fn Plan.adopt(edit self, changes: [Change]) fails Violation {
   if changes.size > @school.max_changes - @change_count { fail :too_many_changes }
   var settings = @settings
   for done, change in changes {
+    // The draft has just the changes so far, and each of them moved another point.
     invariant count_differences(settings, @school.current_settings()) == @change_count + done
     invariant settings == applied(@settings, changes[..done])
     invariant every at, setting in settings {

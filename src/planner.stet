@@ -87,7 +87,6 @@ pub fn adopt_some(take school: Frozen<School>, picks: [Size]) -> Plan fails plan
   var partial = Plan(school), is_adopted = List.filled(clusters.size, false)
   spec var unspent = assignments.map(assignment => Int(assignment.share))
   for at in picks {
-    invariant identical(partial.school, school) and is_adopted.size == clusters.size
     invariant unspent.size == clusters.size
       and partial.change_count + unspent.sum() <= school.max_changes
     invariant every i, share in unspent {
@@ -98,7 +97,6 @@ pub fn adopt_some(take school: Frozen<School>, picks: [Size]) -> Plan fails plan
 
     if at >= clusters.size or is_adopted[at] { continue }
     changes = solve(school, assignments[at])
-    prove every share in unspent { share >= 0 }
     prove unspent[at] <= unspent.sum()
     proof solution_fits(partial, assignments[at], changes)
     spec earlier = partial
@@ -106,7 +104,6 @@ pub fn adopt_some(take school: Frozen<School>, picks: [Size]) -> Plan fails plan
     prove every i, part in clusters {
       if i != at and not is_adopted[i] { is_untouched(part, partial) }
     } by {
-      prove cluster.are_apart(part, clusters[at])
       stays_untouched(part, clusters[at], earlier, partial, changes)
     }
 

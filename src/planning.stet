@@ -187,7 +187,6 @@ pub proof fn names_are_faithful(
 
   if changes.size > 0 {
     names_are_faithful(school, earlier, named[..named.size - 1], changes[..changes.size - 1])
-    prove (earlier + named)[..earlier.size + named.size - 1] == earlier + named[..named.size - 1]
   }
 }
 

@@ -287,8 +287,6 @@ fn index_points(points: [Point]) -> Map<Text, Size> fails Invalid {
 
   var positions = Map<Text, Size>()
   for at, point in points {
-    invariant is_index(positions, points[..at])
-
     if positions.has(point.name) { fail Invalid { reason: "two points are named {point.name}" } }
     check_setting(point.name, point.setting())
     positions[point.name] = at
@@ -316,7 +314,6 @@ fn link_points(
   var links = List<Link>(), seen = Set<(Size, Size)>()
   for done, measurement in measurements {
     invariant stand_for(links, points, measurements[..done])
-    invariant every link in links { joins_two(link, points) }
 
     listener = find_point(positions, measurement.point)
     source = find_point(positions, measurement.hears)

@@ -82,8 +82,6 @@ pub fn improve(edit board: Board, max_changes: Size) {
   // Widening moves points, which can make room for one that has already had its turn. This ends,
   // since each move gains, widens, or takes an earlier option that's just as good.
   loop {
-    invariant board.improves_on(old board, max_changes)
-
     before = board.position()
     settle(edit board, max_changes)
     widen(edit board)
@@ -115,8 +113,6 @@ fn settle(edit board: Board, max_changes: Size) {
 
     gain_before = board.gain
     for at in 0..board.members.size {
-      invariant board.improves_on(old board, max_changes)
-
       if board.change_count() == max_changes and not board.members[at].is_changed() { continue }
       move = board.best_move(at) else continue
       if board.gain_of(move) > 0 { board.play(move) }
@@ -131,8 +127,6 @@ fn widen(edit board: Board) {
   claim board.improves_on(old board, (old board).change_count())
 
   for at in 0..board.members.size {
-    invariant board.improves_on(old board, (old board).change_count())
-
     if not board.members[at].is_changed() { continue }
     free =
       board.members[at].options.filter(option => board.gain_of(Move { member: at, option }) >= 0)
