@@ -170,6 +170,13 @@ def test_a_school_is_refused_when_memory_is_short():
         assert last_reply(school)["reply"] == "done"
 
 
+def test_a_call_that_is_too_large_for_memory_is_refused():
+    small, large = make_school(1, [("5", 10, 2)], 2), make_school(2, [("6", 2000, 50)], 2)
+    replies = send_all([small, large])
+    check_plan(small, replies)
+    assert [reply.get("code") for reply in replies if reply["id"] == 2] == ["full"]
+
+
 @contextlib.contextmanager
 def running_server(**settings):
     command = [os.environ["PROGRAM"], "--listen", f"127.0.0.1:{PORT}"]
@@ -191,6 +198,8 @@ def main():
         test_a_shutdown_interrupts_a_search(server)
     with running_server(STET_MEMORY="48M"):
         test_a_school_is_refused_when_memory_is_short()
+    with running_server(STET_MEMORY="32M"):
+        test_a_call_that_is_too_large_for_memory_is_refused()
 
 
 main()
