@@ -177,6 +177,44 @@ def test_a_call_that_is_too_large_for_memory_is_refused():
     assert [reply.get("code") for reply in replies if reply["id"] == 2] == ["full"]
 
 
+def test_a_shortage_of_memory_only_ends_the_call_that_meets_it(seed):
+    small = ([("2.4", 20, 10)], 5)
+    costly_to_parse = [([("2.4", 40, heard)] * 50, 1) for heard in (5, 10, 30)]
+    costly_to_search = [([("6", 2000, 1)], 1), ([("6", 10, 3)] + [("6", 1, 0)] * 1990, 2000)]
+    rng = random.Random(seed)
+    change = {"point": "0-0", "channel": 3, "width": 40}
+    with connect() as client:
+        replies = map(json.loads, client.makefile())
+
+        def ask(call):
+            client.sendall(encode(call))
+            own = [next(replies)]
+            while own[-1]["reply"] in ("opened", "cluster"):
+                own.append(next(replies))
+            assert all(reply["id"] == call["id"] for reply in own), own
+            return own
+
+        open_schools, refused = [], []
+        for call_id in range(12):
+            shape = rng.choice(costly_to_parse + costly_to_search) if open_schools else small
+            school = make_school(call_id, *shape)
+            own = ask(school)
+            if own[-1]["reply"] == "error":
+                assert own[-1]["code"] == "full", own[-1]
+                refused.append(school)
+            else:
+                check_plan(school, own)
+                open_schools.append(school)
+
+        assert refused, "memory never ran short"
+        quick_call = {"call": "score", "id": -1, **change}
+        for school in open_schools:
+            [scored] = ask({**quick_call, "school": school["school"]})
+            assert scored["after"] == score(school, [change])
+        for school in refused:
+            assert ask({**quick_call, "school": school["school"]})[0]["code"] == "unknown_school"
+
+
 @contextlib.contextmanager
 def running_server(**settings):
     command = [os.environ["PROGRAM"], "--listen", f"127.0.0.1:{PORT}"]
@@ -200,6 +238,9 @@ def main():
         test_a_school_is_refused_when_memory_is_short()
     with running_server(STET_MEMORY="32M"):
         test_a_call_that_is_too_large_for_memory_is_refused()
+    for megabytes in (24, 32, 40):
+        with running_server(STET_MEMORY=f"{megabytes}M"):
+            test_a_shortage_of_memory_only_ends_the_call_that_meets_it(seed=megabytes)
 
 
 main()
