@@ -32,7 +32,7 @@
 - A repeated measurement, a point that hears itself and a channel that doesn't exist are refused.
   Channel 14 and 320 MHz channels count as not existing.
 - A `score` call with no `width` keeps the point's own.
-- A `plan` call that's refused leaves an earlier school of that name open.
+- A `plan` call that's refused before `opened` leaves an earlier school of that name open.
 - A connection's schools take turns, and each starts its smallest clusters first.
 - A client that closes its sending side still gets its plans. A shutdown doesn't wait for a plan to finish.
 - A client that stops for a minute partway through a line, or in reading its replies, is dropped.

@@ -62,6 +62,10 @@ pub fn parse(line: [u8]) -> Call fails Refusal {
   }
 }
 
-fn find_id(line: [u8]) -> Int? { json.try_decode<Envelope>(try line.utf8())?.id }
+pub fn short_of_memory(id: Int?) -> Refusal {
+  Refusal { id, code: :full, message: "the server is short of memory" }
+}
+
+pub fn find_id(line: [u8]) -> Int? { json.try_decode<Envelope>(try line.utf8())?.id }
 
 pub fn Reply.line(self) -> Text { "{json.encode(self)}\n" }

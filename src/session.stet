@@ -12,9 +12,13 @@ const max_schools = 64
 // Each plan call gets a new ticket, so a job that outlives its call can't be taken for a later
 // one's.
 pub data Job { ticket: Int, school: Frozen<School>, step: Step }
-pub data Outcome { ticket: Int, finding: Finding }
+
+// A job that ran out of memory has no finding.
+pub data Outcome { ticket: Int, finding: Finding? }
 
 pub fn Job.run(self) -> Outcome { Outcome { ticket: @ticket, finding: @step.run(@school) } }
+
+pub fn Job.out_of_memory(self) -> Outcome { Outcome { ticket: @ticket, finding: none } }
 
 data OpenSchool { name: Text, ticket: Int, planning: Planning }
 
@@ -27,14 +31,17 @@ pub type Session { schools: List<OpenSchool> = [], next_ticket: Int = 0 }
   }
   claim every open in @schools { open.ticket < @next_ticket }
 
-  // Working on plans never changes which schools are open, or what was sent for them.
-  claim every method except [answer, open, close, forget] {
-    @schools.size == (old @schools).size and every open in old @schools {
-      any kept in @schools {
-        kept.name == open.name and identical(kept.planning.plan.school, open.planning.plan.school)
-      }
+  // Handing out jobs never changes which schools are open, or what was sent for them.
+  claim every method except [answer, open, close, forget, finish_job] { @has_schools_of(old self) }
+
+// Whether the same schools are open, with the same things sent for them.
+spec fn Session.has_schools_of(self, earlier: Session) -> Bool {
+  @schools.size == earlier.schools.size and every open in earlier.schools {
+    any kept in @schools {
+      kept.name == open.name and identical(kept.planning.plan.school, open.planning.plan.school)
     }
   }
+}
 
 // What was sent for the school that's open under this name.
 pub spec fn Session.sent(self, name: Str) -> Description? {
@@ -112,9 +119,19 @@ pub fn Session.start_job(edit self) -> Job? {
 }
 
 pub fn Session.finish_job(edit self, take outcome: Outcome) -> List<Reply> {
+  // A job only touches its own school, and only closes that if it ran out of memory.
+  claim every open in old @schools {
+    open.ticket == outcome.ticket or any kept in @schools { identical(kept, open) }
+  }
+
+  claim if outcome.finding is not none { @has_schools_of(old self) }
+
   // The outcome is dropped if its plan has been canceled.
   at = @schools.find_where(open => open.ticket == outcome.ticket) else return []
-  @schools[at].planning.finish_step(take outcome.finding)
+  finding = take outcome.finding
+    else return [:error(protocol.short_of_memory(@schools.remove(at).planning.call_id))]
+
+  @schools[at].planning.finish_step(finding)
 }
 
 fn Session.find(self, name: Str) -> Size? { @schools.find_where(open => open.name == name) }

@@ -25,6 +25,21 @@ test "a cluster is sent as soon as it's solved, and the totals only after the la
   expect not session.is_planning()
 }
 
+test "a job that runs out of memory ends its own plan, and no other" {
+  var session = Session()
+  for id in 1..=2 { session.open_sample(id, max_changes: 2) }
+  for _ in 1..=2 { _ = session.finish_job(session.must_start_job().run()) }
+  jobs = List.filled_by(6, _ => session.must_start_job())
+
+  expect session.finish_job(jobs[0].out_of_memory()) == [:error(protocol.short_of_memory(1))]
+  expect session.finish_job(jobs[2].out_of_memory()) == []
+  expect session.find("s1") is none
+
+  replies = [1, 3, 4, 5].flat_map(at => session.finish_job(jobs[at].run()))
+  expect replies is [:cluster(_), :cluster(_), :cluster(_), :done(done)] and done.id == 2
+  expect not session.is_planning()
+}
+
 test "schools take turns" {
   var session = Session(), tickets = List<Int>()
   session.open_sample(1, max_changes: 3)

@@ -1,9 +1,9 @@
 // Handles one connection: it answers each call, and sends each cluster's plan when it's ready.
-import cores
 import net
 import tasks
 import server/config
 import server/listener
+import ./helper
 import ./planner
 import ./protocol { Call, Code, Refusal, Reply }
 import ./session { Session }
@@ -75,22 +75,30 @@ fn answer(edit connection: listener.Connection, edit session: Session, line: [u8
   true
 }
 
-// A large call is parsed on a helper thread, so that other clients' quick calls don't wait for it.
 fn admit(line: [u8]) -> Call {
-  call = if line.size <= max_quick_line_size {
-    protocol.parse(line)
-  } else {
-    // Only a shutdown cancels a connection's task.
-    cores.compute(() => protocol.parse(line)) else fail listener.EndReason.draining
-  }
+  call = if line.size <= max_quick_line_size { protocol.parse(line) } else { parse_large(line) }
 
-  // Open schools must leave room to parse the next call, which takes about 12 times its size.
-  if call is :plan(plan_call) and not config.has_memory_for_growth(12 * line.size) {
-    fail Refusal { id: plan_call.id, code: :full, message: "the server is short of memory" }
+  // Open schools must leave room to parse the next call.
+  if call is :plan(plan_call) and not has_room_to_parse(line) {
+    fail protocol.short_of_memory(plan_call.id)
   }
 
   call
 }
+
+// A large call is parsed on a helper thread, so that other clients' quick calls don't wait for it.
+fn parse_large(line: [u8]) -> Call {
+  if not has_room_to_parse(line) { fail protocol.short_of_memory(protocol.find_id(line)) }
+  helper.run(() => protocol.parse(line)) catch helper.Stop(stop) {
+    match stop {
+      :short_of_memory => fail protocol.short_of_memory(protocol.find_id(line))
+      :canceled => fail listener.EndReason.draining  // Only a shutdown cancels a connection's task.
+    }
+  }
+}
+
+// Parsing a call takes about 12 times its size.
+fn has_room_to_parse(line: [u8]) -> Bool { config.has_memory_for_growth(12 * line.size) }
 
 // Sends what the workers have found, and gives them more to do.
 fn advance_plans(edit connection: listener.Connection, edit session: Session) {

@@ -1,6 +1,6 @@
 // Runs one connection's jobs on helper threads, so that the connection can go on answering calls.
-import cores
 import tasks
+import ./helper
 import ./session { Job, Outcome }
 
 const worker_count = 4
@@ -56,8 +56,12 @@ fn Bench.next_outcome(edit self) -> Outcome? {
 pub fn run() {
   tasks.each_index(worker_count, _ => {
     while Workers.changed().wait_for_item(() => Workers.next_job()) is :ok(job) {
-      // With no deadline, only a cancel makes this return none.
-      Workers.deliver(cores.compute(() => job.run()) else return)
+      outcome = helper.run(() => job.run()) catch stop {
+        if stop is :canceled { return }
+        job.out_of_memory()
+      }
+
+      Workers.deliver(outcome)
     }
   })
 }

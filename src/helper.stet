@@ -1,0 +1,17 @@
+// Runs work that's slow or needs much memory, so that it can neither hold up nor end a connection.
+import cores
+import tasks
+
+pub type Stop = short_of_memory | canceled
+
+// Runs `work` on a helper thread. If memory runs out, only `work` is stopped.
+pub fn run<R: Copy + Owned, E: Copy>(work: pure fn() -> R fails E) -> R fails E | Stop {
+  // With no deadline, only a cancel makes `compute` return none.
+  tasks.isolated(() => cores.compute(work) else fail Stop.canceled) catch tasks.StopReport(report) {
+    match report.reason {
+      :memory => fail Stop.short_of_memory
+      :canceled | :shutdown => fail Stop.canceled
+      :panic | :cpu => panic("a helper's work was stopped: {report}")
+    }
+  }
+}
