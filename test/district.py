@@ -10,6 +10,7 @@ import os
 import random
 import socket
 import subprocess
+import time
 
 PORT = int(os.environ["PORT"])
 ALLOWED = [
@@ -146,6 +147,21 @@ def test_a_shutdown_interrupts_a_search(server):
     assert server.wait(10) == 0
 
 
+def test_a_shutdown_does_not_wait_for_a_client_that_has_finished_sending(server):
+    with connect() as client:
+        replies = map(json.loads, client.makefile())
+        for call_id in range(8):
+            client.sendall(encode(make_school(call_id, [("6", 40, 3)] * 50, 2000)))
+        client.shutdown(socket.SHUT_WR)
+        assert any(reply["reply"] == "opened" and reply["id"] == 7 for reply in replies)
+        time.sleep(0.5)  # The server sees the close after it has sent that reply.
+        started = time.monotonic()
+        server.terminate()
+        assert list(replies)[-1]["code"] == "shutting_down"
+    assert server.wait(10) == 0
+    assert time.monotonic() - started < 2, "it waited for its time limit"
+
+
 def test_a_school_is_refused_when_memory_is_short():
     """The refusal costs the connection nothing, and closing schools makes room again."""
     school = make_school(1, [("6", 2000, 10)], 0)
@@ -234,6 +250,8 @@ def main():
         test_anything_larger_is_refused()
         test_a_long_search_holds_up_neither_a_small_cluster_nor_a_quick_call()
         test_a_shutdown_interrupts_a_search(server)
+    with running_server() as server:
+        test_a_shutdown_does_not_wait_for_a_client_that_has_finished_sending(server)
     with running_server(STET_MEMORY="48M"):
         test_a_school_is_refused_when_memory_is_short()
     with running_server(STET_MEMORY="32M"):
