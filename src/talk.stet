@@ -23,6 +23,11 @@ pub const options: listener.Options = listener.Options {
 }
 
 pub fn handle_connection(edit connection: listener.Connection) {
+  // A shutdown ends a read, but not a `wait_for`. So each of those is short, and follows a check.
+  claim before listener.Connection.wait_for(_, _, timeout, _) {
+    timeout < 1s and last listener.is_draining() returned false
+  }
+
   with Workers = Bench() {
     tasks.cancel_when(() => converse(edit connection), workers.run)
   }
