@@ -65,7 +65,8 @@ fn finish_plans(edit connection: listener.Connection, edit session: Session) {
   loop {
     advance_plans(edit connection, edit session)
     if not session.is_planning() { return }
-    _ = connection.wait_for(Workers.changed(), forever, () => Workers.has_outcome())
+    if listener.is_draining() { fail listener.EndReason.draining }
+    _ = connection.wait_for(Workers.changed(), 100ms, () => Workers.has_outcome())
   }
 }
 
