@@ -224,6 +224,15 @@ test "a line that isn't a call closes the connection" {
   })
 }
 
+test "a blank line doesn't excuse a later line that isn't a call" {
+  with_server(() => {
+    expect send("a", "") == []
+    reply = write_bytes("a", "hello\n", 1s)
+    expect reply.bytes().starts_with(`{"reply":"error","code":"invalid"`)
+    expect reply.bytes().utf8_lossy().lines().size == 1 and reply.is_closed()
+  })
+}
+
 test "each connection can have 64 schools open" {
   with_server(() => {
     for i in 0..64 { expect send("a", plan_empty("s{i}"))[0].contains("opened") }

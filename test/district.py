@@ -20,6 +20,23 @@ ALLOWED = [
 ]
 STARTS = {"2.4": [(1, 20), (3, 20), (6, 40)], "5": [(42, 80), (54, 40)], "6": [(15, 160), (39, 80)]}
 
+# README.md's calls and their replies.
+PLAN_ELM = {
+    "call": "plan", "id": 1, "school": "elm", "max_changes": 2,
+    "allowed": [{"band": "2.4", "channels": [1, 6, 11]},
+                {"band": "5", "channels": [36, 40, 44, 48], "widths": [20, 40, 80]}],
+    "points": [{"name": "office", "band": "2.4", "channel": 1, "load": 4, "pinned": True},
+               {"name": "lab", "band": "2.4", "channel": 3, "load": 25},
+               {"name": "hall", "band": "5", "channel": 42, "width": 80, "load": 90},
+               {"name": "stage", "band": "5", "channel": 38, "width": 40, "load": 9}],
+    "measurements": [{"point": "lab", "hears": "office", "dbm": -65},
+                     {"point": "hall", "hears": "stage", "dbm": -55}],
+}
+SCORE_ELM = {"call": "score", "id": 2, "school": "elm", "point": "lab", "channel": 5}
+ELM_DONE = {"reply": "done", "id": 1, "before": 170800, "after": 0, "changed": 2, "not_allowed": []}
+ELM_SCORED = {"reply": "scored", "id": 2, "before": 170800, "after": 161800,
+              "objection": "not_allowed"}
+
 
 def make_school(call_id, wings, max_changes):
     """Each wing is (band, number of points, how many others each of them hears)."""
@@ -82,12 +99,34 @@ def encode(call):
     return json.dumps(call).encode() + b"\n"
 
 
-def send_all(calls):
-    """Sends everything before reading, leaves off the last newline, and closes the sending side."""
+def send_bytes(data):
+    """Sends everything before reading, and closes the sending side."""
     with connect() as client:
-        client.sendall(b"".join(map(encode, calls))[:-1])
+        client.sendall(data)
         client.shutdown(socket.SHUT_WR)
         return [json.loads(line) for line in client.makefile()]
+
+
+def send_all(calls):
+    """Leaves off the last newline."""
+    return send_bytes(b"".join(map(encode, calls))[:-1])
+
+
+def check_elm(replies, others):
+    """The replies have to be elm's whole plan and these others."""
+    plan = [reply for reply in replies if reply.get("id") == 1]
+    assert [reply["reply"] for reply in plan] == ["opened", "cluster", "cluster", "done"], replies
+    assert plan[-1] == ELM_DONE, plan
+    assert [reply for reply in replies if reply not in plan] == others, replies
+
+
+def test_a_file_that_ends_with_an_empty_line_gets_its_plan():
+    check_elm(send_bytes(encode(PLAN_ELM) + b"\n"), [])
+
+
+def test_blank_lines_get_no_reply():
+    data = b"\n" + encode(PLAN_ELM) + b" \t\n\r\n" + encode(SCORE_ELM) + b"  "
+    check_elm(send_bytes(data), [ELM_SCORED])
 
 
 def test_several_technicians_plan_a_district_at_once():
@@ -244,6 +283,8 @@ def running_server(**settings):
 
 def main():
     with running_server() as server:
+        test_a_file_that_ends_with_an_empty_line_gets_its_plan()
+        test_blank_lines_get_no_reply()
         test_several_technicians_plan_a_district_at_once()
         test_the_largest_schools()
         test_the_largest_cluster_is_annealed()
