@@ -2,7 +2,7 @@
 import format
 import json
 import tasks
-import server/scenarios { checkpoint, send_sigterm, wait, write_bytes }
+import server/scenarios { checkpoint, close, send_sigterm, wait, write_bytes }
 import ./protocol
 import ./samples
 
@@ -224,6 +224,44 @@ test "a line that isn't a call closes the connection" {
   })
 }
 
+table Blank       | text: Str {
+  space           | " "
+  tab             | "\t"
+  carriage_return | "\r"
+}
+
+test "blank lines change no reply, whatever they have and wherever they come" (
+  gaps: [List<List<Blank>>; 6],
+) {
+  calls = [plan_elm(1), score_elm("lab", 6), plan_empty("oak"), score_elm("gym", 6), plan_elm(2)]
+  var lines = List<Text>()
+  for at, gap in gaps {
+    for blanks in gap { lines.push(blanks.map(blank => blank.text).join("")) }
+    if calls.get(at) is some(call) { lines.push(call) }
+  }
+
+  with_server(() => {
+    expect lines.flat_map(line => send("a", line)) == calls.flat_map(call => send("b", call))
+
+    // Here they arrive while a plan is being made.
+    replies = send("c", lines.join("\n"))
+    expect outline(replies.last_items(2)) == ["cluster 2", "done 2"]
+    expect send("c", close_elm) == [`{"reply":"closed","id":5}`]
+  })
+}
+
+test "only spaces, tabs and carriage returns are blank" {
+  with_server(() => {
+    for byte in 0..=255 {
+      if byte == '\n' { continue }
+      reply = write_bytes("{byte}", [' ', u8(byte), ' ', '\n'], 1s)
+      is_blank = byte is ' ' | '\t' | '\r'
+      expect reply.bytes().is_empty() == is_blank and reply.is_closed() != is_blank
+      close("{byte}")
+    }
+  })
+}
+
 test "a blank line doesn't excuse a later line that isn't a call" {
   with_server(() => {
     expect send("a", "") == []
@@ -245,6 +283,21 @@ test "each connection can have 64 schools open" {
 test "a silent client is told why it's dropped" {
   with_server(() => {
     _ = send("a", plan_empty("elm"))
+    wait(29m, jumps: 5)
+    expect receive("a") == []
+    wait(2m, jumps: 5)
+    expect receive("a")[0].contains(`"code":"idle"`)
+  })
+}
+
+test "a blank line starts the idle limit again" {
+  with_server(() => {
+    _ = send("a", plan_empty("elm"))
+    for line in ["", " \t"] {
+      wait(29m, jumps: 5)
+      expect send("a", line) == []
+    }
+
     wait(29m, jumps: 5)
     expect receive("a") == []
     wait(2m, jumps: 5)

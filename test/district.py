@@ -129,6 +129,18 @@ def test_blank_lines_get_no_reply():
     check_elm(send_bytes(data), [ELM_SCORED])
 
 
+def test_a_blank_line_is_ignored_up_to_the_longest_line():
+    for ending in (b"", b"\n", b"\r\n"):
+        check_elm(send_bytes(encode(PLAN_ELM) + b" " * 2**24 + ending), [])
+        replies = send_bytes(b" " * (2**24 + 1) + ending)
+        assert [reply["code"] for reply in replies] == ["too_long"], (ending, replies)
+
+
+def test_a_blank_line_needs_no_memory_for_parsing():
+    data = encode(PLAN_ELM) + b" " * 2**22 + b"\n" + encode(SCORE_ELM)
+    check_elm(send_bytes(data), [ELM_SCORED])
+
+
 def test_several_technicians_plan_a_district_at_once():
     wings = [("2.4", 25, 5), ("5", 25, 8), ("5", 6, 3), ("6", 3, 1)]
     batches = [[make_school(100 * n + i, wings, 1 + i) for i in range(40)] for n in range(4)]
@@ -285,6 +297,7 @@ def main():
     with running_server() as server:
         test_a_file_that_ends_with_an_empty_line_gets_its_plan()
         test_blank_lines_get_no_reply()
+        test_a_blank_line_is_ignored_up_to_the_longest_line()
         test_several_technicians_plan_a_district_at_once()
         test_the_largest_schools()
         test_the_largest_cluster_is_annealed()
@@ -297,6 +310,7 @@ def main():
         test_a_school_is_refused_when_memory_is_short()
     with running_server(STET_MEMORY="32M"):
         test_a_call_that_is_too_large_for_memory_is_refused()
+        test_a_blank_line_needs_no_memory_for_parsing()
     for megabytes in (24, 32, 40):
         with running_server(STET_MEMORY=f"{megabytes}M"):
             test_a_shortage_of_memory_only_ends_the_call_that_meets_it(seed=megabytes)
