@@ -10,8 +10,6 @@
   `full`. But with 16 clients each sending two 5 MB schools at once to a server with 256 MB, 4 were
   reset while their lines were being read. And one client can fill memory for everyone by opening many
   connections. Fewer connections, shorter lines or a quota would stop that, and turn some callers away.
-- **Should a blank line be ignored?** Today it isn't a call, so it ends the connection and its plans.
-  That can happen with a stray Enter, or a file of calls that ends with an empty line.
 - **What is a wide channel worth?** The spec only asks for less interference, and a narrower channel
   never interferes more. So the score gives nothing for width, and a plan narrows a point whenever
   that helps, even a hall of 300 devices from 80 MHz to 20 for neighbors at -94 dBm. A point's
@@ -32,6 +30,7 @@
 5. A point is only ever moved to a channel and a width that I allowed.
 6. A quick call and a plan use the same measure, so their numbers agree.
 7. I get each cluster's plan when it's ready, and my quick calls don't wait for a search.
+8. A blank line never costs me a school or a plan.
 
 ## Other rules
 - Between plans with the same score, the search prefers fewer changes. But a cluster with some of its

@@ -55,6 +55,8 @@ pub type Code =
 
 data Envelope is Json { id: Int }
 
+pub fn is_blank(line: [u8]) -> Bool { line.all(byte => byte is ' ' | '\t' | '\r') }
+
 // Unknown fields are refused, or a misspelled "pinned" would leave its point free to change.
 pub fn parse(line: [u8]) -> Call fails Refusal {
   json.decode_strict<Call>(line) catch e {

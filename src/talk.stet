@@ -60,7 +60,8 @@ fn converse(edit connection: listener.Connection) {
 fn finish_plans(edit connection: listener.Connection, edit session: Session) {
   last_line = copy connection.buffered()  // It may have no newline.
   connection.skip(last_line.size)
-  if not last_line.is_empty() and not answer(edit connection, edit session, last_line) { return }
+  if last_line.size > max_line_size { fail listener.EndReason.too_long }
+  if not answer(edit connection, edit session, last_line) { return }
 
   loop {
     advance_plans(edit connection, edit session)
@@ -70,8 +71,10 @@ fn finish_plans(edit connection: listener.Connection, edit session: Session) {
   }
 }
 
-// Returns false if the line isn't a call at all, since the client may speak some other protocol.
+// Returns false if the line is neither blank nor a call, since the client may speak some other
+// protocol.
 fn answer(edit connection: listener.Connection, edit session: Session, line: [u8]) -> Bool {
+  if protocol.is_blank(line) { return true }
   replies = session.answer(admit(line)) catch Refusal(refusal) {
     send(edit connection, [:error(refusal)])
     return refusal.id is not none
