@@ -67,6 +67,43 @@ test "a pinned point isn't named, even on a channel that isn't allowed" {
   })
 }
 
+// Only 2.4 GHz is allowed, so x and y can't change, though they have most of the interference.
+const plan_ash = `{"call":"plan","id":1,"school":"ash","max_changes":2,`
+  + `"allowed":[{"band":"2.4","channels":[1,6]}],"points":[`
+  + `{"name":"a","band":"2.4","channel":1},{"name":"b","band":"2.4","channel":1},`
+  + `{"name":"c","band":"2.4","channel":6,"pinned":true},{"name":"d","band":"2.4","channel":1},`
+  + `{"name":"x","band":"5","channel":36,"load":30},`
+  + `{"name":"y","band":"5","channel":36,"load":30}],"measurements":[`
+  + `{"point":"a","hears":"d","dbm":-65},{"point":"b","hears":"d","dbm":-65},`
+  + `{"point":"c","hears":"d","dbm":-85},{"point":"x","hears":"y","dbm":-55}]}`
+
+test "no change is set aside for points whose band has nothing else allowed" {
+  with_server(() => {
+    also_36 = plan_ash.replace("[1,6]}", `[1,6]},{"band":"5","channels":[36]}`)
+    for (call, not_allowed) in [(plan_ash, `["x","y"]`), (also_36[..], "[]")] {
+      expect send("a", call).sorted() == [
+        `{"reply":"cluster","id":1,"points":["a","b","d"],"before":1320,"after":0,"changes":[`
+          + `{"point":"a","channel":6,"width":20},{"point":"b","channel":6,"width":20}]}`,
+        `{"reply":"cluster","id":1,"points":["x","y"],"before":48800,"after":48800,"changes":[]}`,
+        `{"reply":"done","id":1,"before":50120,"after":48800,"changed":2,"not_allowed":`
+          + "{not_allowed}}",
+        `{"reply":"opened","id":1,"score":50120,"clusters":2}`,
+      ]
+    }
+  })
+}
+
+test "a single change goes to the point that gains most by itself" {
+  with_server(() => {
+    replies = send("a", plan_ash.replace(`"max_changes":2`, `"max_changes":1`))
+    expect replies.any(
+      reply => reply.ends_with(`"changes":[{"point":"d","channel":6,"width":20}]}`)
+    )
+    expect replies[3]
+      == `{"reply":"done","id":1,"before":50120,"after":49020,"changed":1,"not_allowed":["x","y"]}`
+  })
+}
+
 test "a school with no points is done at once" {
   with_server(() => {
     expect send("a", plan_empty("elm")) == [
