@@ -7,7 +7,7 @@ import ./model { placed, played }
 import ./plan { Plan }
 import ./school { Change, School, applied, changes_are_local, total_cost }
 import ./search
-import ./terms { settings_after }
+import ./terms { can_change, settings_after }
 
 // A cluster, the most changes that it may make, and the moves that its search starts from.
 pub data Assignment { cluster: Cluster, share: Size, opening: List<Move> }
@@ -33,11 +33,22 @@ pub spec fn Assignment.is_solved_by(self, school: School, changes: [Change]) -> 
     and total_cost(@cluster.links, applied(current, changes)) <= total_cost(@cluster.links, current)
 }
 
+// How many of the cluster's points can change.
+spec fn changeable_count(school: School, part: Cluster) -> Int {
+  part.members.count(at => at < school.points.size and can_change(school.sent, school.points[at]))
+}
+
 pub fn survey(school: School, clusters: [Cluster]) -> List<Assignment> {
   claim result.size == clusters.size
     and every at, assignment in result { assignment.cluster == clusters[at] }
   claim result.sum(assignment => assignment.share) <= school.max_changes
   claim every assignment in result { assignment.is_for(school) }
+
+  // Changes are only set aside for points that can change. If there are enough, each gets one.
+  claim every at, part in clusters { result[at].share <= changeable_count(school, part) }
+  claim if clusters.sum(part => changeable_count(school, part)) <= school.max_changes {
+    every at, part in clusters { result[at].share == changeable_count(school, part) }
+  }
 
   max_changes = min(school.max_changes, school.points.size)
   current = school.current_settings()

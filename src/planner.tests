@@ -1,3 +1,4 @@
+import random
 import ./radio { Setting }
 import ./samples { describe, hears, point }
 import ./school { Allowance, Description, Point }
@@ -139,4 +140,71 @@ test "a small cluster gets the best plan there is for its share" {
 test "nearly every small school gets the best plan there is" {
   schools = List.filled_by(3_000, seed => samples.random_school(seed, 8))
   expect schools.count(each => plan_for(each).score != best_score(each)) <= 6
+}
+
+// A random school in which more points can't change, since a band may allow one channel or none.
+fn restricted_school(seed: Int) -> Description {
+  var description = samples.random_school(seed, 20), rng = random.new(seed + 1)
+  for edit allowance in description.allowed {
+    if rng.chance(0.5) { allowance.channels.truncate(rng.below(3)) }
+  }
+
+  description
+}
+
+// The settings that this point could be moved to.
+fn choices(school: School, each: Point) -> List<Setting> {
+  if each.pinned { return [] }
+  school.allowed.filter(setting => school.allows(each, setting) and setting != each.setting())
+}
+
+test "leaving a band out gives the same changes as also pinning its points" {
+  for seed in 0..600 {
+    var description = samples.random_school(seed, 20)
+    left_out = description.allowed.remove(seed % 2).band
+    var pinned = copy description
+    for edit each in pinned.points {
+      if each.band == left_out { each.pinned = true }
+    }
+
+    expect plan_for(description).settings == plan_for(pinned).settings
+  }
+}
+
+test "with a change for each point that can change, no further change would help" {
+  for seed in 0..600 {
+    var description = restricted_school(seed)
+    school = School(description)
+    description.max_changes = school.points.count(each => not choices(school, each).is_empty())
+    plan = plan_for(description)
+    for at, each in school.points {
+      is_stranded = not school.allows(each, plan.settings[at])
+      for other in choices(school, each) {
+        score = plan.score_if(at, other)
+        expect score > plan.score or (score == plan.score and not is_stranded)
+      }
+    }
+
+    description.max_changes = Int.max_value()
+    expect plan_for(description).settings == plan.settings
+  }
+}
+
+fn shares_for(description: Description) -> List<Size> {
+  school = School(description)
+  survey(school, cluster.split(school)).map(assignment => assignment.share)
+}
+
+test "interference between points that can't change wins their cluster no changes" {
+  for seed in 0..3_000 {
+    var description = restricted_school(seed)
+    school = School(description)
+    shares = shares_for(description)
+    fixed = school.points.filter(each => choices(school, each).is_empty()).map(each => each.name)
+    for edit heard in description.measurements {
+      if heard.dbm > -95 and fixed.has(heard.point) and fixed.has(heard.hears) { heard.dbm = 0 }
+    }
+
+    expect shares_for(description) == shares
+  }
 }

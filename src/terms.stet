@@ -85,6 +85,12 @@ pub spec fn permits(sent: Description, point: Point, setting: Setting) -> Bool {
     and is_listed(sent.allowed, setting)
 }
 
+// Whether the point is unpinned, and has an allowed setting other than the one that it's on.
+pub spec fn can_change(sent: Description, point: Point) -> Bool {
+  current = Setting { band: point.band, channel: point.channel, width: point.width }
+  not point.pinned and any setting: Setting { setting != current and permits(sent, point, setting) }
+}
+
 // Whether this moves an unpinned point to a setting that's allowed for it.
 pub spec fn is_permitted(sent: Description, change: NewSetting) -> Bool {
   at = position(sent.points, change.point) else return false
