@@ -31,6 +31,7 @@
 6. A quick call and a plan use the same measure, so their numbers agree.
 7. I get each cluster's plan when it's ready, and my quick calls don't wait for a search.
 8. A blank line never costs me a school or a plan.
+9. Points that can't change never take changes away from those that can.
 
 ## Other rules
 - Between plans with the same score, the search prefers fewer changes. But a cluster with some of its

@@ -10,7 +10,7 @@ test "two changes that only pay together beat two small ones" {
   expect divide([bid([0, 5, 9]), bid([0, -3, 40])], 1) == [1, 0]
 }
 
-test "spare changes follow the interference, up to each cluster's size" {
+test "spare changes follow the interference, up to each cluster's room" {
   bids = [bid([0], room: 5, score: 100), bid([0], room: 2, score: 900)]
   expect divide(bids, 2) == [0, 2]
   expect divide(bids, 3) == [1, 2]

@@ -5,6 +5,7 @@ import ./budget { Bid }
 import ./cluster { Cluster }
 import ./model { placed, played }
 import ./plan { Plan }
+import ./radio { Setting }
 import ./school { Change, School, applied, changes_are_local, total_cost }
 import ./search
 import ./terms { can_change, settings_after }
@@ -50,13 +51,15 @@ pub fn survey(school: School, clusters: [Cluster]) -> List<Assignment> {
     every at, part in clusters { result[at].share == changeable_count(school, part) }
   }
 
-  max_changes = min(school.max_changes, school.points.size)
+  is_changeable = school.points.map(point => school.can_change(point))
+  rooms = clusters.map(part => part.members.count(at => is_changeable[at]))
+  max_changes = min(school.max_changes, rooms.sum())
   current = school.current_settings()
   sketches = clusters.map(part => search.sketch(Board(school, part), max_changes))
   bids = List.filled_by(clusters.size, at => Bid {
     gains: sketches[at].gains,
-    room: clusters[at].members.size,
-    score: clusters[at].score(current),
+    room: rooms[at],
+    score: changeable_score(clusters[at], is_changeable, current),
   })
 
   shares = budget.divide(bids, max_changes)
@@ -64,6 +67,13 @@ pub fn survey(school: School, clusters: [Cluster]) -> List<Assignment> {
     cluster: clusters[at],
     share: shares[at],
     opening: sketches[at].best_opening(shares[at]),
+  })
+}
+
+// Leaves out the interference between two points that can't change, which no share would lower.
+fn changeable_score(part: Cluster, is_changeable: [Bool], current: [Setting]) -> Int {
+  part.links.sum(link => {
+    if is_changeable[link.listener] or is_changeable[link.source] { link.cost(current) } else { 0 }
   })
 }
 

@@ -141,6 +141,13 @@ pub fn School.allows(self, point: Point, setting: Setting) -> Bool {
   setting.band == point.band and setting.width >= point.min_width and @allowed.has(setting)
 }
 
+pub fn School.can_change(self, point: Point) -> Bool {
+  claim result == terms.can_change(@sent, point)
+
+  not point.pinned
+    and @allowed.any(setting => setting != point.setting() and @allows(point, setting))
+}
+
 // A new setting for the point at this position in a school's points.
 pub data Change { point: Size, setting: Setting }
 
