@@ -97,6 +97,9 @@ fn admit(line: [u8]) -> Call {
 
 // A large call is parsed on a helper thread, so that other clients' quick calls don't wait for it.
 fn parse_large(line: [u8]) -> Call {
+  // A refusal has its call's id, or it would end the connection.
+  claim if fails Refusal(refusal) { refusal.id == protocol.find_id(line) }
+
   if not has_room_to_parse(line) { fail protocol.short_of_memory(protocol.find_id(line)) }
   helper.run(() => protocol.parse(line)) catch helper.Stop(stop) {
     match stop {

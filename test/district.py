@@ -244,6 +244,21 @@ def test_a_call_that_is_too_large_for_memory_is_refused():
     assert [reply.get("code") for reply in replies if reply["id"] == 2] == ["full"]
 
 
+def test_a_call_that_runs_out_of_memory_as_it_is_parsed_is_refused_under_its_id():
+    """This line is short enough to be let in, but takes far more memory than most of its size."""
+    dense = {"call": "plan", "id": 7, "school": "oak", "max_changes": 0, "points": [],
+             "measurements": [], "allowed": [{"band": "2.4", "channels": [1] * 800_000}]}
+    with connect() as client:
+        replies = map(json.loads, client.makefile())
+        client.sendall(encode(PLAN_ELM))
+        check_elm([next(replies) for _ in range(4)], [])
+        client.sendall(encode(dense).replace(b" ", b""))
+        refusal = next(replies)
+        assert (refusal.get("id"), refusal.get("code")) == (7, "full"), refusal
+        client.sendall(encode(SCORE_ELM))
+        assert next(replies) == ELM_SCORED
+
+
 def test_a_shortage_of_memory_only_ends_the_call_that_meets_it(seed):
     small = ([("2.4", 20, 10)], 5)
     costly_to_parse = [([("2.4", 40, heard)] * 50, 1) for heard in (5, 10, 30)]
@@ -311,6 +326,8 @@ def main():
     with running_server(STET_MEMORY="32M"):
         test_a_call_that_is_too_large_for_memory_is_refused()
         test_a_blank_line_needs_no_memory_for_parsing()
+    with running_server(STET_MEMORY="32M"):
+        test_a_call_that_runs_out_of_memory_as_it_is_parsed_is_refused_under_its_id()
     for megabytes in (24, 32, 40):
         with running_server(STET_MEMORY=f"{megabytes}M"):
             test_a_shortage_of_memory_only_ends_the_call_that_meets_it(seed=megabytes)
