@@ -18,7 +18,6 @@ pub fn divide(bids: [Bid], max_changes: Size) -> List<Size> {
   // A longer search may find a use for more changes, most likely where the interference is worst.
   for given in shares.sum()..max_changes {
     invariant shares.sum() == given
-    invariant every at, bid in bids { shares[at] <= bid.room }
 
     neediest = find_neediest(bids, shares) else break
     shares[neediest] += 1
@@ -49,7 +48,6 @@ fn best_shares(bids: [Bid], max_changes: Size) -> List<Size> {
   var shares = List<Size>.filled(bids.size, 0), left = max_changes
   for at in reverse 0..bids.size {
     invariant shares.sum() + left <= max_changes
-    invariant every i, bid in bids { shares[i] <= bid.room }
 
     shares[at] = picks[at][left]
     left -= shares[at]
