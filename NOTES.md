@@ -1,18 +1,25 @@
 # Notes
 
 ## Open questions
-None.
+- A `plan` that gets `full` after `opened` still closes its school, since only `replan` was said to
+  leave it open. That now also loses any clusters that I had applied from it. Should it stay open?
+- A replan never moves a point back to a sent setting that isn't allowed, even if that would score
+  better, because of rule 5. `apply` can. Should that count as a free move?
 
 ## Rules that must always hold
-1. An access point that I pinned never changes.
-2. All of a school's clusters together change no more access points than I allowed.
-3. A plan never scores worse than what I have now, even if I apply only some of its clusters.
+1. An access point that I pinned never changes, however I mix my calls.
+2. No more access points are changed than I allowed, by all of a plan's clusters together or by any mix
+   of calls.
+3. A plan or a replan never scores worse than what I have now, even if I apply only some of its clusters.
 4. Neighbors whose channels overlap, even partly, count as interference.
-5. A point is only ever moved to a channel and a width that I allowed.
+5. A point is only ever moved to a channel and a width that I allowed, unless I put it back as I sent it.
 6. A quick call and a plan use the same measure, so their numbers agree.
 7. I get each cluster's plan when it's ready, and my quick calls don't wait for a search.
 8. A blank line never costs me a school or a plan.
 9. Points that can't change never take changes away from those that can.
+10. A refused `apply` leaves the school exactly as it was, and a refused call cancels nothing.
+11. `apply` accepts any of a plan's or a replan's clusters, in any order, if I've applied nothing else
+    since that call.
 
 ## Other rules
 - Between plans with the same score, the search prefers fewer changes. But a cluster with some of its
@@ -31,11 +38,19 @@ None.
   it could. Getting each cluster when it's ready matters more.
 - A repeated measurement, a point that hears itself and a channel that doesn't exist are refused.
   Channel 14 and 320 MHz channels count as not existing.
-- A `score` call with no `width` keeps the point's own.
+- `score` objects to a pinned point, or to a setting that isn't allowed, even if that's the setting that
+  I sent. `try` gives the objection that `apply` would make.
+- An `apply` is made up of whole clusters if its entries, in any order, are just the `changes` of some
+  clusters that the running plan has sent. One that I've applied already still counts. Any other entry
+  spoils that, even one that moves nothing.
+- A replan that moves a point back to the setting that I sent doesn't spend the change that this frees.
+- A replan treats a free move as a change when it chooses between plans with the same score.
+- `keep` may name a point twice, or a pinned one. `not_allowed` doesn't name a kept point.
+- A `replan` that's refused before `opened`, even as `full`, leaves an earlier plan running.
 - A `plan` call that's refused before `opened` leaves an earlier school of that name open.
 - A connection's schools take turns, and each starts its smallest clusters first.
-- Closing or replacing a school doesn't interrupt the clusters that are being searched, so the next
-  plan may wait a few seconds for them.
+- Canceling a plan doesn't interrupt the clusters that are being searched, so the next plan may wait a
+  few seconds for them.
 - A client that closes its sending side still gets its plans. A shutdown doesn't wait for a plan to finish.
 - A client that stops for a minute partway through a line, or in reading its replies, is dropped.
 - There's no memory quota, so one client can fill memory for everyone. README.md says what happens
