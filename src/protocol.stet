@@ -11,6 +11,8 @@ pub data PlanCall { id: Int, school: Name, description: format.Flat<Description>
 pub data ScoreCall { id: Int, school: Name, point: Name, channel: Channel, width: Width? }
 pub data CloseCall { id: Int, school: Name }
 
+pub data WantedSetting { point: Name, channel: Channel, width: Width? }
+
 pub type Reply =
   | opened(Opened)
   | cluster(ClusterPlan)

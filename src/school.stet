@@ -181,25 +181,38 @@ pub spec fn School.accepts(self, change: Change) -> Bool {
     and permits(@sent, @points[change.point], change.setting)
 }
 
-// Leaving out the width keeps the point's own.
-pub fn School.parse_change(self, name: Str, channel: Channel, width: Width?) -> Change
-    fails Invalid {
+// Whether each of these is to one of the school's points, in that point's band.
+pub spec fn School.has_points_for(self, changes: [Change]) -> Bool {
+  every change in changes {
+    change.point < @points.size and change.setting.band == @points[change.point].band
+  }
+}
+
+// Leaving out the width keeps the one that the point has in `present`.
+pub fn School.parse_change(
+  self,
+  present: [Setting],
+  name: Str,
+  channel: Channel,
+  width: Width?,
+) -> Change fails Invalid {
   claim if succeeds {
     position(@points, name) == result.point
+      and result.point < present.size
       and result.setting == Setting {
         band: @points[result.point].band,
         channel,
-        width: width else @points[result.point].width,
+        width: width else present[result.point].width,
       }
   }
 
   at = find_point(@positions, name)
-  setting = Setting { band: @points[at].band, channel, width: width else @points[at].width }
+  setting = Setting { band: @points[at].band, channel, width: width else present[at].width }
   check_setting(name, setting)
   Change { point: at, setting }
 }
 
-pub type Objection = pinned | not_allowed
+pub type Objection = pinned | not_allowed | over_limit | worse
 pub Objection is Json
 
 // Why no plan may make this change, if there's a reason.

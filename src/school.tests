@@ -70,8 +70,9 @@ test "a change can't leave its point's band, or go below its least width" {
     measurements: [],
   })
 
-  expect school.objection(school.parse_change("hall", 38, none)) is none
-  expect school.objection(school.parse_change("hall", 36, 20)) == :not_allowed
+  present = school.current_settings()
+  expect school.objection(school.parse_change(present, "hall", 38, none)) is none
+  expect school.objection(school.parse_change(present, "hall", 36, 20)) == :not_allowed
   other_band = Setting { band: :ghz_6, channel: 3, width: 40 }
   expect school.objection(Change { point: 0, setting: other_band }) == :not_allowed
 }

@@ -68,6 +68,8 @@ pub spec fn is_scored(reply: Scored, call: ScoreCall, sent: Description) -> Bool
     and reply.after
       == score_after(sent, [NewSetting { point: call.point, channel: call.channel, width }])
     and (reply.objection == :pinned) == point.pinned
+    and (reply.objection == :not_allowed)
+      == (not point.pinned and not permits(sent, point, setting))
     and (reply.objection is none) == (not point.pinned and permits(sent, point, setting))
 }
 
@@ -181,7 +183,8 @@ fn Session.score(self, call: ScoreCall) -> Scored fails Refusal {
   }
 
   open = @schools[@find(call.school) else fail unknown_school(call.id, call.school)].planning
-  change = open.plan.school.parse_change(call.point, call.channel, call.width) catch e {
+  present = open.plan.school.current_settings()
+  change = open.plan.school.parse_change(present, call.point, call.channel, call.width) catch e {
     fail Refusal { id: call.id, code: :invalid, message: e.reason }
   }
 

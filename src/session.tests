@@ -142,7 +142,7 @@ test "a cluster's before and after count just the measurements that involve its 
     var settings = school.current_settings()
     expect part.before == school.score(settings)
     for named in part.changes {
-      change = school.parse_change(named.point, named.channel, named.width)
+      change = school.parse_change(settings, named.point, named.channel, named.width)
       settings[change.point] = change.setting
     }
 

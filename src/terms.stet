@@ -1,9 +1,9 @@
 // The words that the claims use, defined as README.md defines them, on what the technician sent.
 // None of this is built. Don't share it with the code that it judges, or one slip would change
 // both.
-import ./protocol { NewSetting }
+import ./protocol { NewSetting, WantedSetting }
 import ./radio { Setting }
-import ./school { Allowance, Description, Measurement, Point }
+import ./school { Allowance, Description, Measurement, Objection, Point }
 
 // A 2.4 GHz channel counts as 2 MHz wider than its width. Channel numbers are 5 MHz apart.
 pub spec fn shared_mhz(a: Setting, b: Setting) -> Int {
@@ -108,4 +108,53 @@ pub spec fn keeps_the_rules(sent: Description, changes: [NewSetting]) -> Bool {
   (every change in changes { is_permitted(sent, change) })
     and changes.size <= sent.max_changes
     and score_after(sent, changes) <= score_after(sent, [])
+}
+
+// The settings once an `apply` with this list has been recorded.
+pub spec fn settings_with(
+  points: [Point],
+  present: [Setting],
+  wanted: [WantedSetting],
+) -> [Setting] {
+  claim result.size == present.size
+
+  last = wanted.last() else return present
+  earlier = settings_with(points, present, wanted[..wanted.size - 1])
+  at = position(points, last.point) else return earlier
+  if at >= present.size { return earlier }
+  earlier.with_item_at(at, Setting {
+    band: points[at].band,
+    channel: last.channel,
+    width: last.width else present[at].width,
+  })
+}
+
+// Whether this point's setting differs from the one that was sent.
+pub spec fn is_changed(points: [Point], settings: [Setting], at: Int) -> Bool {
+  point = points.get(at) else return false
+  setting = settings.get(at) else return false
+  setting != Setting { band: point.band, channel: point.channel, width: point.width }
+}
+
+pub spec fn changed_points(points: [Point], settings: [Setting]) -> [Int] {
+  range_list(0, points.size).filter(at => is_changed(points, settings, at))
+}
+
+// Why `apply` won't take a school from its present settings to the next ones, if there's a reason.
+pub spec fn objection_to(
+  sent: Description,
+  present: [Setting],
+  next: [Setting],
+  even_if_worse: Bool,
+) -> Objection? {
+  points = sent.points
+  if any at, point in points { is_changed(points, next, at) and point.pinned } { return :pinned }
+  if any at, point in points {
+    is_changed(points, next, at) and not permits(sent, point, next[at])
+  } {
+    return :not_allowed
+  }
+
+  if changed_points(points, next).size > sent.max_changes { return :over_limit }
+  if measure(sent, next) > measure(sent, present) and not even_if_worse { :worse } else { none }
 }

@@ -1,0 +1,111 @@
+// A school as it stands, which is what was sent and the changes that its technician has applied.
+// Its settings only change in `Standing.apply`, so these rules hold after any mix of calls.
+import ./protocol { WantedSetting }
+import ./radio { Setting }
+import ./school { Change, Invalid, Objection, School, applied }
+import ./terms { changed_points, measure, objection_to, permits, score_after, settings_with }
+
+pub type Standing {
+  pub readonly school: Frozen<School>,
+  pub readonly settings: List<Setting>,
+  pub readonly score: Int,
+  pub readonly left: Int,  // how many more points may be changed
+}
+  claim terms.fits(@school.points, @settings)
+
+  // No pinned point has moved, and any other is as it was sent or on a setting that's allowed.
+  claim every at, point in @school.points {
+    @settings[at] == point.setting()
+      or (not point.pinned and permits(@school.sent, point, @settings[at]))
+  }
+
+  // No more points are changed than the school allows.
+  claim @left == @school.max_changes - changed_points(@school.points, @settings).size
+  claim @left >= 0
+
+  claim @score == measure(@school.sent, @settings)
+
+// The school as it was sent.
+pub fn Standing.new(take school: Frozen<School>) -> Standing {
+  claim identical(result.school, school)
+    and result.settings == terms.settings_after(school.points, [])
+
+  settings = school.current_settings()
+  Standing { score: school.score(settings), left: school.max_changes, school, settings }
+}
+
+pub fn Standing.parse_changes(self, wanted: [WantedSetting]) -> List<Change> fails Invalid {
+  claim if succeeds {
+    @school.has_points_for(result)
+      and applied(@settings, result) == settings_with(@school.points, @settings, wanted)
+  }
+
+  var changes = List<Change>(), seen = Set<Size>()
+  for each in wanted {
+    change = @school.parse_change(@settings, each.point, each.channel, each.width)
+    if not seen.add(change.point) { fail Invalid { reason: "{each.point} is listed twice" } }
+    changes.push(change)
+  }
+
+  changes
+}
+
+// How the school would stand after some changes, and why it mayn't, if there's a reason.
+pub data Trial { settings: List<Setting>, score: Int, left: Int, objection: Objection? }
+
+pub fn Standing.trial(self, changes: [Change], even_if_worse: Bool) -> Trial {
+  proved require @school.has_points_for(changes)
+  claim result.settings == applied(@settings, changes)
+  claim result.score == measure(@school.sent, result.settings)
+  claim result.left == @school.max_changes - changed_points(@school.points, result.settings).size
+  claim result.objection == objection_to(@school.sent, @settings, result.settings, even_if_worse)
+
+  var settings = @settings
+  for change in changes { settings[change.point] = change.setting }
+
+  points = @school.points
+  changed = find_changed(@school, settings)
+  score = @school.score(settings)
+  left = @school.max_changes - changed.size
+  objection: Objection? = if changed.any(at => points[at].pinned) {
+    :pinned
+  } else if changed.any(at => not @school.allows(points[at], settings[at])) {
+    :not_allowed
+  } else if left < 0 {
+    :over_limit
+  } else if score > @score and not even_if_worse {
+    :worse
+  } else {
+    none
+  }
+
+  Trial { settings, score, left, objection }
+}
+
+// Records all of these changes, or none of them.
+pub fn Standing.apply(edit self, changes: [Change], even_if_worse: Bool) fails Objection {
+  proved require @school.has_points_for(changes)
+  spec next = applied(old @settings, changes)
+  spec expected = objection_to(old @school.sent, old @settings, next, even_if_worse)
+  claim identical(@school, old @school)
+  claim if fails Objection(objection) { expected == objection and identical(self, old self) }
+  claim if succeeds { expected is none and @settings == next }
+
+  Trial { settings, score, left, objection } = @trial(changes, even_if_worse)
+  if objection is some(reason) { fail reason }
+  @settings = settings
+  @score = score
+  @left = left
+}
+
+fn find_changed(school: School, settings: [Setting]) -> List<Size> {
+  proved require settings.size == school.points.size
+  claim result == changed_points(school.points, settings)
+
+  var changed = List<Size>()
+  for at, point in school.points {
+    if settings[at] != point.setting() { changed.push(at) }
+  }
+
+  changed
+}
