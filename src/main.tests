@@ -224,6 +224,128 @@ test "two clients that use the same school name at once each get their own plan"
   })
 }
 
+// README.md's school.
+const plan_whole_elm = `{"call":"plan","id":1,"school":"elm","max_changes":2,`
+  + `"allowed":[{"band":"2.4","channels":[1,6,11]},`
+  + `{"band":"5","channels":[36,40,44,48],"widths":[20,40,80]}],`
+  + `"points":[{"name":"office","band":"2.4","channel":1,"load":4,"pinned":true},`
+  + `{"name":"lab","band":"2.4","channel":3,"load":25},`
+  + `{"name":"hall","band":"5","channel":42,"width":80,"load":90},`
+  + `{"name":"stage","band":"5","channel":38,"width":40,"load":9}],`
+  + `"measurements":[{"point":"lab","hears":"office","dbm":-65},`
+  + `{"point":"hall","hears":"stage","dbm":-55}]}`
+
+// Writes a list such as "lab 6, hall 46/40" as JSON. The lab has no width there.
+fn changes(list: Str) -> Text {
+  entries = list.split(',').filter(entry => not entry.is_empty()).map(entry => {
+    [name, setting] = entry.words().list() else panic("an entry is a name and a setting")
+    `{"point":"` + name + `","channel":` + setting.replace("/", `,"width":`) + "}"
+  })
+
+  `"changes":[` + entries.join(",") + "]"
+}
+
+fn apply(school: Str, list: Str) -> Text {
+  `{"call":"apply","id":2,"school":"` + school + `",` + changes(list) + "}"
+}
+
+fn even_if_worse(call: Str) -> Text { call.trim_suffix("}") + `,"even_if_worse":true}` }
+
+fn applied(before: Int, after: Int, left: Int) -> Text {
+  `{"reply":"applied","id":2,"before":`
+    + "{before}"
+    + `,"after":`
+    + "{after}"
+    + `,"left":`
+    + "{left}}"
+}
+
+// The code of the only reply.
+fn code_of(replies: [Text]) -> Text {
+  [line] = replies else panic("there should be one reply")
+  json.parse(line).at("code").text()
+}
+
+// Plans README.md's school, and applies both of its clusters.
+fn finish_elm() {
+  _ = send("a", plan_whole_elm)
+  expect send("a", apply("elm", "hall 46/40, lab 6/20")) == [applied(170800, 0, 0)]
+}
+
+test "a change is scored from the school as it stands" {
+  with_server(() => {
+    _ = send("a", plan_whole_elm)
+    call =
+      `{"call":"apply","id":2,"school":"elm","changes":[{"point":"lab","channel":6,"width":20}]}`
+    expect send("a", call) == [`{"reply":"applied","id":2,"before":170800,"after":160000,"left":1}`]
+    expect send("a", score_elm("lab", 5))
+      == [`{"reply":"scored","id":9,"before":160000,"after":161800,"objection":"not_allowed"}`]
+    expect send("a", apply("elm", "hall 46/40")) == [applied(160000, 0, 0)]
+    expect send("a", score_elm("hall", 38))
+      == [`{"reply":"scored","id":9,"before":0,"after":160000}`]
+
+    // `apply` would accept both of these.
+    expect send("a", score_elm("lab", 3))[0].contains(`"objection":"not_allowed"`)
+    expect send("a", score_elm("office", 1))[0].contains(`"objection":"pinned"`)
+  })
+}
+
+test "a list is refused for the first objection that fits it, and changes nothing" {
+  with_server(() => {
+    finish_elm()
+    refusals = [
+      (apply("elm", "lab 4, office 6"), "pinned"),
+      (apply("elm", "lab 11, stage 52/20"), "not_allowed"),
+      (apply("elm", "lab 1, stage 36/20"), "over_limit"),
+      (even_if_worse(apply("elm", "lab 1, stage 36/20")), "over_limit"),
+      (apply("elm", "lab 1"), "worse"),
+      (apply("elm", "lab 11, lab 6"), "invalid"),
+      (apply("elm", "hall 44"), "invalid"),
+      (apply("elm", "gym 1"), "invalid"),
+    ]
+
+    for (call, code) in refusals {
+      expect code_of(send("a", call)) == code
+      expect send("a", apply("elm", "")) == [applied(0, 0, 0)]
+    }
+
+    expect send("a", apply("elm", "office 1")) == [applied(0, 0, 0)]
+  })
+}
+
+test "a change can be undone, even to a setting that isn't allowed" {
+  with_server(() => {
+    finish_elm()
+    expect code_of(send("a", apply("elm", "lab 3"))) == "worse"
+    expect send("a", even_if_worse(apply("elm", "stage 46, hall 38, lab 3")))
+      == [applied(0, 10800, 0)]
+  })
+}
+
+test "changes last until a school is sent again or closed" {
+  with_server(() => {
+    finish_elm()
+    _ = send("a", plan_whole_elm)
+    expect send("a", apply("elm", "")) == [applied(170800, 170800, 2)]
+    _ = send("a", close_elm)
+    expect code_of(send("a", apply("elm", ""))) == "unknown_school"
+  })
+}
+
+test "a change of my own cancels a running plan, unless it's refused or moves nothing" {
+  with_server(() => {
+    replies = send("a", "{plan_elm(1)}\n{even_if_worse(apply("elm", "lab 1"))}")
+    expect outline(replies) == ["opened 1", "error 1", "applied 2"]
+    expect code_of(replies[1..2]) == "canceled"
+    expect send("a", apply("elm", "")) == [applied(19800, 19800, 0)]
+
+    expect outline(send("a", "{plan_elm(1)}\n{apply("elm", "lab 1")}"))
+      == ["opened 1", "error 2", "cluster 1", "done 1"]
+    expect outline(send("a", "{plan_elm(1)}\n{apply("elm", "lab 3, office 1")}"))
+      == ["opened 1", "applied 2", "cluster 1", "done 1"]
+  })
+}
+
 test "a connection can't see another's school" {
   with_server(() => {
     _ = send("a", plan_elm(1))

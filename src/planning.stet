@@ -36,15 +36,15 @@ pub type Planning {
   claim keeps_the_rules(@plan.school.sent, @announced)
 
 // Returns the call's first reply too.
-pub fn start(call_id: Int, take school: School) -> (Planning, Reply) {
-  claim result.0.call_id == call_id and result.0.plan.school.sent == school.sent
+pub fn start(call_id: Int, take school: Frozen<School>) -> (Planning, Reply) {
+  claim result.0.call_id == call_id and identical(result.0.plan.school, school)
   claim result.0.announced.is_empty()
   claim result.1 is :opened(opened)
     and opened.id == call_id
     and opened.score == score_after(school.sent, [])
 
   clusters = cluster.split(school)
-  plan = Plan(Frozen.of(school))
+  plan = Plan(school)
   opened = Opened { id: call_id, score: plan.score, clusters: clusters.size }
   var waiting = Deque<Step>()
   waiting.push_back(:survey(clusters))

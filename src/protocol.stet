@@ -4,12 +4,19 @@ import json { Json }
 import ./radio { Channel, Width }
 import ./school { Description, Name, Objection }
 
-pub type Call = plan(PlanCall) | score(ScoreCall) | close(CloseCall)
+pub type Call = plan(PlanCall) | score(ScoreCall) | apply(ChangesCall) | close(CloseCall)
 pub Call is Json { tag = :member("call") }
 
 pub data PlanCall { id: Int, school: Name, description: format.Flat<Description> }
 pub data ScoreCall { id: Int, school: Name, point: Name, channel: Channel, width: Width? }
 pub data CloseCall { id: Int, school: Name }
+
+pub data ChangesCall {
+  id: Int,
+  school: Name,
+  changes: List<WantedSetting>,
+  even_if_worse: Bool = false,
+}
 
 pub data WantedSetting { point: Name, channel: Channel, width: Width? }
 
@@ -18,6 +25,7 @@ pub type Reply =
   | cluster(ClusterPlan)
   | done(Done)
   | scored(Scored)
+  | applied(Applied)
   | closed(Closed)
   | error(Refusal)
 
@@ -40,6 +48,7 @@ pub data NewSetting { point: Name, channel: Channel, width: Width }
 pub data Done { id: Int, before: Int, after: Int, changed: Int, not_allowed: List<Text> }
 
 pub data Scored { id: Int, before: Int, after: Int, objection: Objection? }
+pub data Applied { id: Int, before: Int, after: Int, left: Int }
 pub data Closed { id: Int }
 
 // A refusal with no id ends the connection.
@@ -49,6 +58,10 @@ pub type Code =
   | invalid
   | unknown_school
   | too_many_schools
+  | pinned
+  | not_allowed
+  | over_limit
+  | worse
   | canceled
   | too_long
   | full
@@ -68,6 +81,19 @@ pub fn parse(line: [u8]) -> Call fails Refusal {
 
 pub fn short_of_memory(id: Int?) -> Refusal {
   Refusal { id, code: :full, message: "the server is short of memory" }
+}
+
+pub fn objected(id: Int, objection: Objection) -> Refusal {
+  claim result.id == id and result.code.name == objection.name
+
+  (code, message) = match objection {
+    :pinned => (Code.pinned, "a pinned point would move")
+    :not_allowed => (Code.not_allowed, "a setting isn't allowed for its point")
+    :over_limit => (Code.over_limit, "more points would be changed than max_changes")
+    :worse => (Code.worse, "the score would be higher, and even_if_worse isn't true")
+  }
+
+  Refusal { id, code, message }
 }
 
 pub fn find_id(line: [u8]) -> Int? { json.try_decode<Envelope>(try line.utf8())?.id }

@@ -256,12 +256,12 @@ pub proof fn overlaps_count(
   claim if school.score(settings) returns score { score >= shared_mhz(settings[a], settings[b]) }
 }
 
-pub fn School.score_with(self, change: Change) -> Int {
-  claim if change.setting.band == @points[change.point].band {
-    result == measure(@sent, settings_after(@points, []).with_item_at(change.point, change.setting))
+pub fn School.score_with(self, present: [Setting], change: Change) -> Int {
+  claim if fits(@points, present) and change.setting.band == @points[change.point].band {
+    result == measure(@sent, present.with_item_at(change.point, change.setting))
   }
 
-  var settings = @current_settings()
+  var settings = copy present
   settings[change.point] = change.setting
   @score(settings)
 }

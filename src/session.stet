@@ -1,11 +1,16 @@
 // The schools that one connection has open, and what each call does to them. Nothing here waits.
 import ./planning { Finding, Planning, Step }
 import ./protocol {
-  Call, CloseCall, Closed, NewSetting, PlanCall, Refusal, Reply, ScoreCall, Scored,
+  Applied, Call, ChangesCall, CloseCall, Closed, PlanCall, Refusal, Reply, ScoreCall, Scored,
+  WantedSetting,
 }
 import ./radio { Setting }
-import ./school { Description, School }
-import ./terms { permits, position, score_after }
+import ./school { Invalid, School }
+import ./standing { Standing }
+import ./terms {
+  changed_points, measure, objection_to, permits, position, score_after, settings_after,
+  settings_with,
+}
 
 const max_schools = 64
 
@@ -20,7 +25,8 @@ pub fn Job.run(self) -> Outcome { Outcome { ticket: @ticket, finding: @step.run(
 
 pub fn Job.out_of_memory(self) -> Outcome { Outcome { ticket: @ticket, finding: none } }
 
-data OpenSchool { name: Text, ticket: Int, planning: Planning }
+// `planning` is the plan that's running, if one is.
+data OpenSchool { name: Text, standing: Standing, ticket: Int, planning: Planning? }
 
 // `schools` is in the order of their next turns with the workers.
 pub type Session { schools: List<OpenSchool> = [], next_ticket: Int = 0 }
@@ -31,57 +37,76 @@ pub type Session { schools: List<OpenSchool> = [], next_ticket: Int = 0 }
   }
   claim every open in @schools { open.ticket < @next_ticket }
 
-  // Handing out jobs never changes which schools are open, or what was sent for them.
-  claim every method except [answer, open, close, forget, finish_job] { @has_schools_of(old self) }
+  // Handing out jobs never changes which schools are open, or how they stand.
+  claim every method except [answer, open, apply, close, forget, finish_job] {
+    @has_schools_of(old self)
+  }
 
-// Whether the same schools are open, with the same things sent for them.
+// Whether the same schools are open, and stand as they did.
 spec fn Session.has_schools_of(self, earlier: Session) -> Bool {
   @schools.size == earlier.schools.size and every open in earlier.schools {
     any kept in @schools {
-      kept.name == open.name and identical(kept.planning.plan.school, open.planning.plan.school)
+      kept.name == open.name and identical(kept.standing, open.standing)
     }
   }
 }
 
-// What was sent for the school that's open under this name.
-pub spec fn Session.sent(self, name: Str) -> Description? {
+// The school that's open under this name.
+spec fn Session.named(self, name: Str) -> OpenSchool? {
   at = @schools.find_where(open => open.name == name) else return none
-  @schools[at].planning.plan.school.sent
+  @schools[at]
 }
 
 spec fn school_named(call: Call) -> Str {
   match call {
     :plan(plan_call) => plan_call.school
     :score(score_call) => score_call.school
+    :apply(apply_call) => apply_call.school
     :close(close_call) => close_call.school
   }
 }
 
 // Whether this is the reply that README.md promises for this call.
-pub spec fn is_scored(reply: Scored, call: ScoreCall, sent: Description) -> Bool {
+pub spec fn is_scored(reply: Scored, call: ScoreCall, standing: Standing) -> Bool {
+  sent = standing.school.sent
   at = position(sent.points, call.point) else return false
   point = sent.points[at]
-  width = call.width else point.width
+  width = call.width else standing.settings[at].width
   setting = Setting { band: point.band, channel: call.channel, width }
   reply.id == call.id
-    and reply.before == score_after(sent, [])
-    and reply.after
-      == score_after(sent, [NewSetting { point: call.point, channel: call.channel, width }])
+    and reply.before == measure(sent, standing.settings)
+    and reply.after == measure(sent, standing.settings.with_item_at(at, setting))
     and (reply.objection == :pinned) == point.pinned
     and (reply.objection == :not_allowed)
       == (not point.pinned and not permits(sent, point, setting))
     and (reply.objection is none) == (not point.pinned and permits(sent, point, setting))
 }
 
+// Whether this call had no objection, and took the school from `was` to `now`, as its reply says.
+pub spec fn is_applied(reply: Applied, call: ChangesCall, was: Standing, now: Standing) -> Bool {
+  sent = was.school.sent
+  identical(now.school, was.school)
+    and now.settings == settings_with(sent.points, was.settings, call.changes)
+    and objection_to(sent, was.settings, now.settings, call.even_if_worse) is none
+    and reply.id == call.id
+    and reply.before == measure(sent, was.settings)
+    and reply.after == measure(sent, now.settings)
+    and reply.left == sent.max_changes - changed_points(sent.points, now.settings).size
+}
+
 pub fn Session.new() -> Session { Session {} }
 
 pub fn Session.answer(edit self, call: Call) -> List<Reply> fails Refusal {
-  // A call that's refused changes nothing, and nor does a quick call.
+  // A call that's refused changes nothing, and nor does one that only asks.
   claim if fails or call is :score(_) { identical(self, old self) }
 
-  // A plan call opens its school just as it was sent.
+  // A plan call opens its school just as it was sent, and plans that.
   claim if succeeds and call is :plan(plan_call) {
-    @sent(plan_call.school) == plan_call.description.value
+    @named(plan_call.school) is some(open)
+      and open.standing.school.sent == plan_call.description.value
+      and open.standing.settings == settings_after(plan_call.description.value.points, [])
+      and open.planning is some(running)
+      and identical(running.plan.school, open.standing.school)
   }
 
   claim if succeeds and call is :plan(plan_call) {
@@ -95,27 +120,39 @@ pub fn Session.answer(edit self, call: Call) -> List<Reply> fails Refusal {
     open.name == school_named(call) or any kept in @schools { identical(kept, open) }
   }
 
-  // A quick call reports the measure of the school that was sent, without and with its change.
+  // A score call reports the measure of the school as it stands, without and with its change.
   claim if succeeds and call is :score(score_call) {
-    @sent(score_call.school) is some(sent)
+    @named(score_call.school) is some(open)
       and result is [:scored(reply)]
-      and is_scored(reply, score_call, sent)
+      and is_scored(reply, score_call, open.standing)
+  }
+
+  claim if succeeds and call is :apply(apply_call) {
+    (old self).named(apply_call.school) is some(was)
+      and @named(apply_call.school) is some(now)
+      and result.last() is some(:applied(reply))
+      and is_applied(reply, apply_call, was.standing, now.standing)
   }
 
   match call {
     :plan(plan_call) => @open(plan_call)
     :score(score_call) => [:scored(@score(score_call))]
+    :apply(apply_call) => @apply(apply_call)
     :close(close_call) => @close(close_call)
   }
 }
 
-pub fn Session.is_planning(self) -> Bool { @schools.any(open => not open.planning.is_done()) }
+pub fn Session.is_planning(self) -> Bool { @schools.any(open => open.planning is not none) }
 
 // Schools take turns, so a large one doesn't hold up the rest.
 pub fn Session.start_job(edit self) -> Job? {
-  var open = @schools.remove(try @schools.find_where(each => each.planning.has_step_waiting()))
-  step = open.planning.start_step()
-  job = Job { ticket: open.ticket, school: open.planning.plan.school, step }
+  at = try @schools.find_where(
+    each => each.planning is some(running) and running.has_step_waiting()
+  )
+  var open = @schools.remove(at)
+  edit running = open.planning else panic("this school has a step waiting")
+  step = running.start_step()
+  job = Job { ticket: open.ticket, school: running.plan.school, step }
   @schools.push(open)
   job
 }
@@ -130,13 +167,23 @@ pub fn Session.finish_job(edit self, take outcome: Outcome) -> List<Reply> {
 
   // The outcome is dropped if its plan has been canceled.
   at = @schools.find_where(open => open.ticket == outcome.ticket) else return []
-  finding = take outcome.finding
-    else return [:error(protocol.short_of_memory(@schools.remove(at).planning.call_id))]
+  edit running = @schools[at].planning else return []
+  call_id = running.call_id
+  finding = take outcome.finding else {
+    @schools.remove(at)
+    return [:error(protocol.short_of_memory(call_id))]
+  }
 
-  @schools[at].planning.finish_step(finding)
+  replies = running.finish_step(finding)
+  if running.is_done() { @schools[at].planning = none }
+  replies
 }
 
 fn Session.find(self, name: Str) -> Size? { @schools.find_where(open => open.name == name) }
+
+fn Session.require_open(self, id: Int, name: Str) -> Size fails Refusal {
+  @find(name) else fail unknown_school(id, name)
+}
 
 // A new plan call for a school replaces the earlier one.
 fn Session.open(edit self, call: PlanCall) -> List<Reply> fails Refusal {
@@ -145,55 +192,81 @@ fn Session.open(edit self, call: PlanCall) -> List<Reply> fails Refusal {
     fail Refusal { id: call.id, code: :too_many_schools, message }
   }
 
-  checked = School(call.description.value) catch e {
-    fail Refusal { id: call.id, code: :invalid, message: e.reason }
-  }
-
+  checked = Frozen.of(School(call.description.value)) catch e { fail invalid(call.id, e) }
   var replies = if @find(call.school) is some(at) { @forget(at) } else { List<Reply>() }
   (started, opened) = planning.start(call.id, checked)
-  @schools.push(OpenSchool { name: call.school, ticket: @next_ticket, planning: started })
+  @schools.push(OpenSchool {
+    name: call.school,
+    standing: Standing(checked),
+    ticket: @next_ticket,
+    planning: started,
+  })
+
   @next_ticket += 1
   replies.push(opened)
   replies
 }
 
 fn Session.close(edit self, call: CloseCall) -> List<Reply> fails Refusal {
-  var replies = @forget(@find(call.school) else fail unknown_school(call.id, call.school))
+  var replies = @forget(@require_open(call.id, call.school))
   replies.push(:closed(Closed { id: call.id }))
   replies
 }
 
-// Returns the last reply to the school's plan call, if that hadn't finished.
 fn Session.forget(edit self, at: Size) -> List<Reply> {
-  open = @schools.remove(at)
-  if open.planning.is_done() { return [] }
-  [
-    :error(Refusal {
-      id: open.planning.call_id,
-      code: :canceled,
-      message: "the plan was stopped early",
-    }),
-  ]
+  var open = @schools.remove(at)
+  open.cancel_plan()
 }
 
-// A change is scored against the school as it is now, however far its plan has got.
+// Returns the last reply to the school's plan, if that hadn't finished.
+fn OpenSchool.cancel_plan(edit self) -> List<Reply> {
+  running = @planning.take() else return []
+  [:error(Refusal { id: running.call_id, code: :canceled, message: "the plan was stopped early" })]
+}
+
+// A change is scored against the school as it stands, however far its plan has got.
 fn Session.score(self, call: ScoreCall) -> Scored fails Refusal {
   claim if succeeds {
-    @sent(call.school) is some(sent) and is_scored(result, call, sent)
+    @named(call.school) is some(open) and is_scored(result, call, open.standing)
   }
 
-  open = @schools[@find(call.school) else fail unknown_school(call.id, call.school)].planning
-  present = open.plan.school.current_settings()
-  change = open.plan.school.parse_change(present, call.point, call.channel, call.width) catch e {
-    fail Refusal { id: call.id, code: :invalid, message: e.reason }
+  standing = @schools[@require_open(call.id, call.school)].standing
+  change = standing.school.parse_change(
+    standing.settings, call.point, call.channel, call.width,
+  ) catch e {
+    fail invalid(call.id, e)
   }
 
   Scored {
     id: call.id,
-    before: open.current_score,
-    after: open.plan.school.score_with(change),
-    objection: open.plan.school.objection(change),
+    before: standing.score,
+    after: standing.school.score_with(standing.settings, change),
+    objection: standing.school.objection(change),
   }
+}
+
+fn Session.apply(edit self, call: ChangesCall) -> List<Reply> fails Refusal {
+  edit open = @schools[@require_open(call.id, call.school)]
+  changes = open.standing.parse_changes(call.changes) catch e { fail invalid(call.id, e) }
+  before = open.standing.score
+  moves_a_point = changes.any(change => change.setting != open.standing.settings[change.point])
+  open.standing.apply(changes, call.even_if_worse) catch objection {
+    fail protocol.objected(call.id, objection)
+  }
+
+  var replies = if moves_a_point { open.cancel_plan() } else { List<Reply>() }
+  replies.push(:applied(Applied {
+    id: call.id,
+    before,
+    after: open.standing.score,
+    left: open.standing.left,
+  }))
+
+  replies
+}
+
+fn invalid(id: Int, mistake: Invalid) -> Refusal {
+  Refusal { id, code: :invalid, message: mistake.reason }
 }
 
 fn unknown_school(id: Int, name: Str) -> Refusal {

@@ -77,6 +77,7 @@ fn id_of(reply: Reply) -> Int? {
     :cluster(each) => each.id
     :done(each) => each.id
     :scored(each) => each.id
+    :applied(each) => each.id
     :closed(each) => each.id
     :error(each) => each.id
   }

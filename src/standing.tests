@@ -1,4 +1,3 @@
-import ./radio { Channel }
 import ./samples { describe, hears, point }
 
 // A corridor in which each point hears the next. The office is pinned, and b's channel isn't
