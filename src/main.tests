@@ -251,14 +251,26 @@ fn apply(school: Str, list: Str) -> Text {
 
 fn even_if_worse(call: Str) -> Text { call.trim_suffix("}") + `,"even_if_worse":true}` }
 
-fn applied(before: Int, after: Int, left: Int) -> Text {
-  `{"reply":"applied","id":2,"before":`
-    + "{before}"
-    + `,"after":`
-    + "{after}"
-    + `,"left":`
-    + "{left}}"
+fn try_changes(school: Str, list: Str) -> Text { apply(school, list).replace("apply", "try") }
+
+fn status_of(school: Str) -> List<Text> {
+  send("a", `{"call":"status","id":2,"school":"` + school + `"}`)
 }
+
+// The start of a reply, up to its `left`.
+fn totals(reply: Str, before: Int, after: Int, left: Int) -> Text {
+  "\{\"reply\":\"{reply}\",\"id\":2,\"before\":{before},\"after\":{after},\"left\":{left}"
+}
+
+fn applied(before: Int, after: Int, left: Int) -> Text {
+  totals("applied", before, after, left) + "}"
+}
+
+fn status(before: Int, after: Int, left: Int, list: Str) -> Text {
+  "{totals("status", before, after, left)},{changes(list)}}"
+}
+
+const finished_elm = status(170800, 0, 0, "lab 6/20, hall 46/40")
 
 // The code of the only reply.
 fn code_of(replies: [Text]) -> Text {
@@ -283,6 +295,10 @@ test "a change is scored from the school as it stands" {
     expect send("a", apply("elm", "hall 46/40")) == [applied(160000, 0, 0)]
     expect send("a", score_elm("hall", 38))
       == [`{"reply":"scored","id":9,"before":0,"after":160000}`]
+    expect status_of("elm") == [
+      `{"reply":"status","id":2,"before":170800,"after":0,"left":0,"changes":[`
+        + `{"point":"lab","channel":6,"width":20},{"point":"hall","channel":46,"width":40}]}`,
+    ]
 
     // `apply` would accept both of these.
     expect send("a", score_elm("lab", 3))[0].contains(`"objection":"not_allowed"`)
@@ -306,10 +322,25 @@ test "a list is refused for the first objection that fits it, and changes nothin
 
     for (call, code) in refusals {
       expect code_of(send("a", call)) == code
-      expect send("a", apply("elm", "")) == [applied(0, 0, 0)]
+      expect status_of("elm") == [finished_elm]
     }
 
-    expect send("a", apply("elm", "office 1")) == [applied(0, 0, 0)]
+    for list in ["", "office 1"] { expect send("a", apply("elm", list)) == [applied(0, 0, 0)] }
+    expect status_of("elm") == [finished_elm]
+  })
+}
+
+test "trying a list says what applying it would do, and records nothing" {
+  with_server(() => {
+    finish_elm()
+    expect send("a", try_changes("elm", "hall 38, stage 46"))
+      == [`{"reply":"tried","id":2,"before":0,"after":0,"left":-1,"objection":"over_limit"}`]
+
+    call = try_changes("elm", "hall 42/80, stage 36/20")
+    expect send("a", call) == [totals("tried", 0, 80000, 0) + `,"objection":"worse"}`]
+    expect send("a", even_if_worse(call)) == [totals("tried", 0, 80000, 0) + "}"]
+    expect code_of(send("a", try_changes("elm", "lab 11, lab 6"))) == "invalid"
+    expect status_of("elm") == [finished_elm]
   })
 }
 
@@ -319,6 +350,7 @@ test "a change can be undone, even to a setting that isn't allowed" {
     expect code_of(send("a", apply("elm", "lab 3"))) == "worse"
     expect send("a", even_if_worse(apply("elm", "stage 46, hall 38, lab 3")))
       == [applied(0, 10800, 0)]
+    expect status_of("elm") == [status(170800, 10800, 0, "hall 38/40, stage 46/40")]
   })
 }
 
@@ -326,9 +358,12 @@ test "changes last until a school is sent again or closed" {
   with_server(() => {
     finish_elm()
     _ = send("a", plan_whole_elm)
-    expect send("a", apply("elm", "")) == [applied(170800, 170800, 2)]
+    expect status_of("elm") == [status(170800, 170800, 2, "")]
     _ = send("a", close_elm)
-    expect code_of(send("a", apply("elm", ""))) == "unknown_school"
+    expect code_of(status_of("elm")) == "unknown_school"
+    for call in [apply("elm", ""), try_changes("elm", "")] {
+      expect code_of(send("a", call)) == "unknown_school"
+    }
   })
 }
 
@@ -337,7 +372,7 @@ test "a change of my own cancels a running plan, unless it's refused or moves no
     replies = send("a", "{plan_elm(1)}\n{even_if_worse(apply("elm", "lab 1"))}")
     expect outline(replies) == ["opened 1", "error 1", "applied 2"]
     expect code_of(replies[1..2]) == "canceled"
-    expect send("a", apply("elm", "")) == [applied(19800, 19800, 0)]
+    expect status_of("elm") == [status(10800, 19800, 0, "lab 1/20")]
 
     expect outline(send("a", "{plan_elm(1)}\n{apply("elm", "lab 1")}"))
       == ["opened 1", "error 2", "cluster 1", "done 1"]

@@ -4,12 +4,22 @@ import json { Json }
 import ./radio { Channel, Width }
 import ./school { Description, Name, Objection }
 
-pub type Call = plan(PlanCall) | score(ScoreCall) | apply(ChangesCall) | close(CloseCall)
-pub Call is Json { tag = :member("call") }
+pub type Call =
+  | plan(PlanCall)
+  | score(ScoreCall)
+  | apply(ChangesCall)
+  | try_changes(ChangesCall)
+  | status(SchoolCall)
+  | close(SchoolCall)
+
+pub Call is Json {
+  tag = :member("call")
+  try_changes as "try"
+}
 
 pub data PlanCall { id: Int, school: Name, description: format.Flat<Description> }
 pub data ScoreCall { id: Int, school: Name, point: Name, channel: Channel, width: Width? }
-pub data CloseCall { id: Int, school: Name }
+pub data SchoolCall { id: Int, school: Name }
 
 pub data ChangesCall {
   id: Int,
@@ -26,6 +36,8 @@ pub type Reply =
   | done(Done)
   | scored(Scored)
   | applied(Applied)
+  | tried(Tried)
+  | status(Status)
   | closed(Closed)
   | error(Refusal)
 
@@ -49,6 +61,8 @@ pub data Done { id: Int, before: Int, after: Int, changed: Int, not_allowed: Lis
 
 pub data Scored { id: Int, before: Int, after: Int, objection: Objection? }
 pub data Applied { id: Int, before: Int, after: Int, left: Int }
+pub data Tried { id: Int, before: Int, after: Int, left: Int, objection: Objection? }
+pub data Status { id: Int, before: Int, after: Int, left: Int, changes: List<NewSetting> }
 pub data Closed { id: Int }
 
 // A refusal with no id ends the connection.

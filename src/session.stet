@@ -1,8 +1,8 @@
 // The schools that one connection has open, and what each call does to them. Nothing here waits.
 import ./planning { Finding, Planning, Step }
 import ./protocol {
-  Applied, Call, ChangesCall, CloseCall, Closed, PlanCall, Refusal, Reply, ScoreCall, Scored,
-  WantedSetting,
+  Applied, Call, ChangesCall, Closed, PlanCall, Refusal, Reply, SchoolCall, ScoreCall, Scored,
+  Status, Tried,
 }
 import ./radio { Setting }
 import ./school { Invalid, School }
@@ -61,8 +61,8 @@ spec fn school_named(call: Call) -> Str {
   match call {
     :plan(plan_call) => plan_call.school
     :score(score_call) => score_call.school
-    :apply(apply_call) => apply_call.school
-    :close(close_call) => close_call.school
+    :apply(changes_call) | :try_changes(changes_call) => changes_call.school
+    :status(school_call) | :close(school_call) => school_call.school
   }
 }
 
@@ -94,11 +94,31 @@ pub spec fn is_applied(reply: Applied, call: ChangesCall, was: Standing, now: St
     and reply.left == sent.max_changes - changed_points(sent.points, now.settings).size
 }
 
+// Whether this says what `apply` would do with the same call.
+pub spec fn is_tried(reply: Tried, call: ChangesCall, standing: Standing) -> Bool {
+  sent = standing.school.sent
+  next = settings_with(sent.points, standing.settings, call.changes)
+  reply.id == call.id
+    and reply.before == measure(sent, standing.settings)
+    and reply.after == measure(sent, next)
+    and reply.left == sent.max_changes - changed_points(sent.points, next).size
+    and reply.objection == objection_to(sent, standing.settings, next, call.even_if_worse)
+}
+
+pub spec fn is_status(reply: Status, call: SchoolCall, standing: Standing) -> Bool {
+  sent = standing.school.sent
+  reply.id == call.id
+    and reply.before == score_after(sent, [])
+    and reply.after == measure(sent, standing.settings)
+    and reply.left == sent.max_changes - reply.changes.size
+    and standing.is_listed_by(reply.changes)
+}
+
 pub fn Session.new() -> Session { Session {} }
 
 pub fn Session.answer(edit self, call: Call) -> List<Reply> fails Refusal {
   // A call that's refused changes nothing, and nor does one that only asks.
-  claim if fails or call is :score(_) { identical(self, old self) }
+  claim if fails or call is :score(_) | :try_changes(_) | :status(_) { identical(self, old self) }
 
   // A plan call opens its school just as it was sent, and plans that.
   claim if succeeds and call is :plan(plan_call) {
@@ -134,10 +154,24 @@ pub fn Session.answer(edit self, call: Call) -> List<Reply> fails Refusal {
       and is_applied(reply, apply_call, was.standing, now.standing)
   }
 
+  claim if succeeds and call is :try_changes(try_call) {
+    @named(try_call.school) is some(open)
+      and result is [:tried(reply)]
+      and is_tried(reply, try_call, open.standing)
+  }
+
+  claim if succeeds and call is :status(status_call) {
+    @named(status_call.school) is some(open)
+      and result is [:status(reply)]
+      and is_status(reply, status_call, open.standing)
+  }
+
   match call {
     :plan(plan_call) => @open(plan_call)
     :score(score_call) => [:scored(@score(score_call))]
     :apply(apply_call) => @apply(apply_call)
+    :try_changes(try_call) => [:tried(@try_changes(try_call))]
+    :status(status_call) => [:status(@status(status_call))]
     :close(close_call) => @close(close_call)
   }
 }
@@ -207,7 +241,7 @@ fn Session.open(edit self, call: PlanCall) -> List<Reply> fails Refusal {
   replies
 }
 
-fn Session.close(edit self, call: CloseCall) -> List<Reply> fails Refusal {
+fn Session.close(edit self, call: SchoolCall) -> List<Reply> fails Refusal {
   var replies = @forget(@require_open(call.id, call.school))
   replies.push(:closed(Closed { id: call.id }))
   replies
@@ -263,6 +297,30 @@ fn Session.apply(edit self, call: ChangesCall) -> List<Reply> fails Refusal {
   }))
 
   replies
+}
+
+fn Session.try_changes(self, call: ChangesCall) -> Tried fails Refusal {
+  standing = @schools[@require_open(call.id, call.school)].standing
+  changes = standing.parse_changes(call.changes) catch e { fail invalid(call.id, e) }
+  trial = standing.trial(changes, call.even_if_worse)
+  Tried {
+    id: call.id,
+    before: standing.score,
+    after: trial.score,
+    left: trial.left,
+    objection: trial.objection,
+  }
+}
+
+fn Session.status(self, call: SchoolCall) -> Status fails Refusal {
+  standing = @schools[@require_open(call.id, call.school)].standing
+  Status {
+    id: call.id,
+    before: standing.sent_score,
+    after: standing.score,
+    left: standing.left,
+    changes: standing.changes(),
+  }
 }
 
 fn invalid(id: Int, mistake: Invalid) -> Refusal {

@@ -78,6 +78,8 @@ fn id_of(reply: Reply) -> Int? {
     :done(each) => each.id
     :scored(each) => each.id
     :applied(each) => each.id
+    :tried(each) => each.id
+    :status(each) => each.id
     :closed(each) => each.id
     :error(each) => each.id
   }
@@ -97,7 +99,7 @@ test "however jobs and calls interleave, a plan is what it would be alone, or is
         replies.append(session.answer(calls[id]))
       }
       :close(name) => if latest.swap_remove(name % 2) is not none {
-        replies.append(session.answer(:close(CloseCall { id, school: "s{name % 2}" })))
+        replies.append(session.answer(:close(SchoolCall { id, school: "s{name % 2}" })))
       }
       :start => if session.start_job() is some(job) { running.push(job) }
       :finish(pick) => if not running.is_empty() {

@@ -1,6 +1,6 @@
 // A school as it stands, which is what was sent and the changes that its technician has applied.
 // Its settings only change in `Standing.apply`, so these rules hold after any mix of calls.
-import ./protocol { WantedSetting }
+import ./protocol { NewSetting, WantedSetting }
 import ./radio { Setting }
 import ./school { Change, Invalid, Objection, School, applied }
 import ./terms { changed_points, measure, objection_to, permits, score_after, settings_with }
@@ -8,6 +8,7 @@ import ./terms { changed_points, measure, objection_to, permits, score_after, se
 pub type Standing {
   pub readonly school: Frozen<School>,
   pub readonly settings: List<Setting>,
+  pub readonly sent_score: Int,
   pub readonly score: Int,
   pub readonly left: Int,  // how many more points may be changed
 }
@@ -23,6 +24,7 @@ pub type Standing {
   claim @left == @school.max_changes - changed_points(@school.points, @settings).size
   claim @left >= 0
 
+  claim @sent_score == score_after(@school.sent, [])
   claim @score == measure(@school.sent, @settings)
 
 // The school as it was sent.
@@ -31,7 +33,8 @@ pub fn Standing.new(take school: Frozen<School>) -> Standing {
     and result.settings == terms.settings_after(school.points, [])
 
   settings = school.current_settings()
-  Standing { score: school.score(settings), left: school.max_changes, school, settings }
+  score = school.score(settings)
+  Standing { sent_score: score, score, left: school.max_changes, school, settings }
 }
 
 pub fn Standing.parse_changes(self, wanted: [WantedSetting]) -> List<Change> fails Invalid {
@@ -96,6 +99,26 @@ pub fn Standing.apply(edit self, changes: [Change], even_if_worse: Bool) fails O
   @settings = settings
   @score = score
   @left = left
+}
+
+// Whether these are the settings of just the changed points, in the order of the school's points.
+pub spec fn Standing.is_listed_by(self, changes: [NewSetting]) -> Bool {
+  changed = changed_points(@school.points, @settings)
+  changes.size == changed.size and every i, at in changed {
+    changes[i].point == @school.points[at].name
+      and changes[i].channel == @settings[at].channel
+      and changes[i].width == @settings[at].width
+  }
+}
+
+pub fn Standing.changes(self) -> List<NewSetting> {
+  claim @is_listed_by(result)
+
+  find_changed(@school, @settings).map(at => NewSetting {
+    point: @school.points[at].name,
+    channel: @settings[at].channel,
+    width: @settings[at].width,
+  })
 }
 
 fn find_changed(school: School, settings: [Setting]) -> List<Size> {
