@@ -23,6 +23,7 @@ pub type Planning {
   pub readonly plan: Plan,
   pub readonly current_score: Int,
   pub readonly announced: ProofOnly<List<NewSetting>> = proof_only([]),  // in its replies so far
+  sent_clusters: List<List<Change>> = [],
   waiting: Deque<Step>,
   running: Size = 0,
 }
@@ -54,6 +55,14 @@ pub fn start(call_id: Int, take school: Frozen<School>) -> (Planning, Reply) {
 pub fn Planning.has_step_waiting(self) -> Bool { not @waiting.is_empty() }
 
 pub fn Planning.is_done(self) -> Bool { @waiting.is_empty() and @running == 0 }
+
+// Whether these changes are just those of some whole clusters that it has sent. No point is in two
+// clusters, so it's enough that the clusters in the list add up to its size.
+pub fn Planning.has_sent_whole(self, changes: [Change]) -> Bool {
+  listed = Set.of(changes)
+  @sent_clusters.sum(part => if part.all(change => listed.has(change)) { part.size } else { 0 })
+    == changes.size
+}
 
 pub fn Planning.start_step(edit self) -> Step {
   step = @waiting.pop_front() else panic("no step is waiting")
@@ -161,6 +170,7 @@ fn Planning.adopt(edit self, solved: Cluster, changes: [Change]) -> ClusterPlan 
 
   proof names_are_faithful(@plan.school, @announced, reply.changes, changes)
   @announced = proof_only(@announced + reply.changes)
+  @sent_clusters.push(changes)
   reply
 }
 

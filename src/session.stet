@@ -288,7 +288,9 @@ fn Session.apply(edit self, call: ChangesCall) -> List<Reply> fails Refusal {
     fail protocol.objected(call.id, objection)
   }
 
-  var replies = if moves_a_point { open.cancel_plan() } else { List<Reply>() }
+  // Clusters are independent, so applying some leaves the rest of their plan as good as it was.
+  follows_plan = open.planning is some(running) and running.has_sent_whole(changes)
+  var replies = if moves_a_point and not follows_plan { open.cancel_plan() } else { List<Reply>() }
   replies.push(:applied(Applied {
     id: call.id,
     before,

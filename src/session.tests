@@ -1,4 +1,5 @@
 import format
+import ./protocol { ClusterPlan, NewSetting, WantedSetting }
 import ./samples { describe, hears, point }
 
 // Opens a school with three clusters: a and b, c alone and d alone. Each has a use for a change.
@@ -38,6 +39,72 @@ test "a job that runs out of memory ends its own plan, and no other" {
   replies = [1, 3, 4, 5].flat_map(at => session.finish_job(jobs[at].run()))
   expect replies is [:cluster(_), :cluster(_), :cluster(_), :done(done)] and done.id == 2
   expect not session.is_planning()
+}
+
+fn apply_call(id: Int, name: Str, changes: [NewSetting]) -> Call {
+  wanted = changes.map(each => WantedSetting {
+    point: each.point,
+    channel: each.channel,
+    width: each.width,
+  })
+
+  :apply(ChangesCall { id, school: name, changes: wanted, even_if_worse: true })
+}
+
+fn Session.must_solve(edit self, job: Job) -> ClusterPlan {
+  [:cluster(part), ..] = @finish_job(job.run()) else panic("the job should solve a cluster")
+  part
+}
+
+// Opens a school of three pairs, whose points all have to move, and returns a job for each pair.
+fn Session.open_pairs(edit self) -> List<Job> {
+  points = List.filled_by(6, at => point("p{at}", 3))
+  measurements = [hears("p0", "p1"), hears("p2", "p3"), hears("p4", "p5")]
+  description = format.Flat(describe(points, measurements))
+  _ = @answer(:plan(PlanCall { id: 1, school: "elm", description }))
+  _ = @finish_job(@must_start_job().run())
+  List.filled_by(3, _ => @must_start_job())
+}
+
+test "applying whole clusters leaves their plan running, in any order and even twice" {
+  var session = Session()
+  jobs = session.open_pairs()
+  [a, b] = session.must_solve(jobs[0]).changes else panic("both points move")
+  [c, d] = session.must_solve(jobs[1]).changes else panic("both points move")
+  for _ in 0..2 {
+    changes = each<List<NewSetting>>([b, a], [c, d], [d, a, c, b])
+    expect session.answer(apply_call(2, "elm", changes)) is [:applied(_)]
+  }
+
+  expect session.finish_job(jobs[2].run()) is [:cluster(_), :done(done)] and done.changed == 6
+}
+
+test "any other apply that moves a point cancels the plan, whose jobs then count for nothing" {
+  var session = Session()
+  jobs = session.open_pairs()
+  [a, b] = session.must_solve(jobs[0]).changes else panic("both points move")
+  var ahead = copy session
+  [c, d] = ahead.must_solve(jobs[1]).changes else panic("both points move")
+  staying = NewSetting { ..c, channel: 3 }
+  elsewhere = NewSetting { ..b, channel: a.channel }
+  changes = each<List<NewSetting>>([a], [a, elsewhere], [a, b, c], [c, d], [a, b, staying])
+  expect session.answer(apply_call(2, "elm", changes)) is [:error(refusal), :applied(_)]
+    and refusal.id == 1
+    and refusal.code == :canceled
+
+  expect not session.is_planning()
+  expect session.finish_job(jobs[1].run()) == []
+  expect session.finish_job(jobs[2].out_of_memory()) == []
+  expect session.find("elm") is not none
+}
+
+test "undoing a cluster cancels its plan" {
+  var session = Session()
+  jobs = session.open_pairs()
+  changes = session.must_solve(jobs[0]).changes
+  _ = session.answer(apply_call(2, "elm", changes))
+  undo = changes.map(change => NewSetting { ..change, channel: 3 })
+  expect session.answer(apply_call(3, "elm", undo)) is [:error(_), :applied(_)]
 }
 
 test "schools take turns" {

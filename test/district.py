@@ -188,6 +188,60 @@ def test_a_long_search_holds_up_neither_a_small_cluster_nor_a_quick_call():
         assert [next(replies)["reply"] for _ in range(2)] == ["cluster", "done"]
 
 
+def apply(school, changes, **fields):
+    return {"call": "apply", "id": 2, "school": school, "changes": changes, **fields}
+
+
+LAB_1 = [{"point": "lab", "channel": 1}]
+
+
+def start_slow_elm(client):
+    """Plans elm with a cluster that takes seconds. Returns the replies up to the lab's cluster."""
+    wing = make_school(1, [("6", 300, 20)], 2000)
+    school = {**PLAN_ELM, "max_changes": 2000, "allowed": PLAN_ELM["allowed"] + ALLOWED[2:],
+              "points": PLAN_ELM["points"] + wing["points"],
+              "measurements": PLAN_ELM["measurements"] + wing["measurements"]}
+    client.sendall(encode(school))
+    replies, seen = map(json.loads, client.makefile()), []
+    while not seen or seen[-1].get("points") != ["lab"]:
+        seen.append(next(replies))
+    return replies, seen
+
+
+def read_until(replies, *kinds):
+    seen = [next(replies)]
+    while seen[-1]["reply"] not in kinds:
+        seen.append(next(replies))
+    return seen
+
+
+def test_a_plan_goes_on_while_its_clusters_are_applied():
+    with connect() as client:
+        replies, seen = start_slow_elm(client)
+        client.sendall(encode(apply("elm", LAB_1)) + encode(apply("elm", seen[-1]["changes"])))
+        seen += read_until(replies, "done")
+        assert [reply.get("code", "applied") for reply in seen if reply["id"] == 2] \
+            == ["worse", "applied"], seen
+
+        others = [reply for reply in seen if reply.get("points", ["lab"]) != ["lab"]]
+        assert len(others) == 2, seen
+        for cluster in others:
+            client.sendall(encode(apply("elm", cluster["changes"])))
+            applied = next(replies)
+            assert applied["reply"] == "applied", applied
+        assert (applied["after"], applied["left"]) == (seen[-1]["after"], 2000 - seen[-1]["changed"])
+
+
+def test_a_change_of_my_own_cancels_a_plan():
+    with connect() as client:
+        replies, _ = start_slow_elm(client)
+        client.sendall(encode(apply("elm", LAB_1, even_if_worse=True)))
+        *_, canceled, applied = read_until(replies, "applied")
+        assert (canceled["id"], canceled["code"], applied["left"]) == (1, "canceled", 1999)
+        client.sendall(encode({"call": "status", "id": 3, "school": "elm"}))
+        assert next(replies)["changes"] == [{"point": "lab", "channel": 1, "width": 20}]
+
+
 def test_a_shutdown_interrupts_a_search(server):
     with connect() as client:
         replies = map(json.loads, client.makefile())
@@ -318,6 +372,8 @@ def main():
         test_the_largest_cluster_is_annealed()
         test_anything_larger_is_refused()
         test_a_long_search_holds_up_neither_a_small_cluster_nor_a_quick_call()
+        test_a_plan_goes_on_while_its_clusters_are_applied()
+        test_a_change_of_my_own_cancels_a_plan()
         test_a_shutdown_interrupts_a_search(server)
     with running_server() as server:
         test_a_shutdown_does_not_wait_for_a_client_that_has_finished_sending(server)
