@@ -9,7 +9,7 @@ const stage_count = 40
 // `effort` is about the number of moves to try. It isn't a time, so the same call always gets the
 // same plan.
 pub fn run(edit board: Board, max_changes: Size, hot: F64, cold: F64, effort: Int) {
-  require max_changes > 0, board.change_count() <= max_changes
+  require board.change_count() <= max_changes
   claim board.improves_on(old board, max_changes)
 
   var rng = random.new(1), best = board.position(), best_gain = board.gain
@@ -48,7 +48,8 @@ fn propose(board: Board, max_changes: Size, edit rng: Rng) -> (Move, Move?)? {
   member = board.members[at]
   move = Move { member: at, option: member.options[rng.below(member.options.size)] }
   if move.option == member.option { return none }
-  if member.is_changed() or board.change_count() < max_changes { return (move, none) }
+  if member.is_paid_for() or board.change_count() < max_changes { return (move, none) }
+  if max_changes == 0 { return none }
 
   other = board.changed[rng.below(board.changed.size)]
   (move, Move { member: other, option: board.members[other].home })

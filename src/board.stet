@@ -3,7 +3,7 @@
 import ./cluster { Cluster }
 import ./model { Model, bond, exposure, is_table, one_way, placed, weight_to }
 import ./radio { Setting }
-import ./school { Change, Point, School, applied, max_points, total_cost }
+import ./school { Change, Point, School, applied, max_points, paid_count, total_cost }
 import ./terms { permits, settings_after, shared_mhz }
 
 // Between plans with the same score, the search prefers fewer changes, though it will spend one to
@@ -21,7 +21,8 @@ pub data Member {
   point: Size,
   home: Size,  // the option that it started on
   option: Size,
-  options: List<Size>,             // those that it may take, including its home
+  is_free: Bool,  // whether it can leave home without using one of the cluster's changes
+  options: List<Size>,  // those that it may take, including its home
   neighbors: List<Neighbor> = [],  // in order, with both directions of a pair added together
 }
 
@@ -31,7 +32,7 @@ pub data Neighbor { member: Size, weight: Int }
 pub type Board {
   pub readonly settings: List<Setting>,
   pub readonly members: List<Member>,
-  pub readonly changed: List<Size> = [],  // the members that are away from home
+  pub readonly changed: List<Size> = [],  // the members that are using a change
   pub readonly gain: Int = 0,  // how far the cost has fallen since the start
   overlaps: List<List<Int>>,  // by option and option
   costs: List<List<Int>>,  // by member and option, with the other members where they are now
@@ -62,6 +63,7 @@ pub spec fn Board.improves_on(self, earlier: Board, share: Size) -> Bool {
 pub fn Board.new(school: School, cluster: Cluster) -> Board {
   claim result.model.start == settings_after(school.points, [])
   claim result.model.links == cluster.links and result.model.points == cluster.members
+  claim every member in result.members { member.is_free == school.free.has(member.point) }
   claim every member in result.members {
     every option in member.options {
       option == member.home or is_open_to(school, member.point, result.settings, option)
@@ -89,6 +91,7 @@ pub fn Board.new(school: School, cluster: Cluster) -> Board {
     invariant members.size == at and is_table(costs, at, settings.size)
     invariant every i, member in members {
       member.point == cluster.members[i]
+        and member.is_free == school.free.has(member.point)
         and member.option == member.home
         and member.home < settings.size
         and settings[member.home] == points[i].setting()
@@ -113,7 +116,8 @@ pub fn Board.new(school: School, cluster: Cluster) -> Board {
       if option == home or school.allows(point, setting) { options.push(option) }
     }
 
-    members.push(Member { point: cluster.members[at], home, option: home, options })
+    is_free = school.free.has(cluster.members[at])
+    members.push(Member { point: cluster.members[at], home, option: home, is_free, options })
     costs.push(settings.map(setting => preference(school, point, setting)))
   }
 
@@ -124,6 +128,7 @@ pub fn Board.new(school: School, cluster: Cluster) -> Board {
     settings,
     points: cluster.members,
     homes: placed(members),
+    are_free: members.map(member => member.is_free),
     options: members.map(member => member.options),
     preferences: costs,
   }
@@ -288,6 +293,9 @@ fn list_neighbors(weights: Map<Size, Int>) -> List<Neighbor> {
 
 pub fn Member.is_changed(self) -> Bool { @option != @home }
 
+// Whether it can move without using another of the cluster's changes.
+pub fn Member.is_paid_for(self) -> Bool { @is_free or @is_changed() }
+
 // How far this move would lower the cost.
 pub fn Board.gain_of(self, move: Move) -> Int {
   costs = @costs[move.member]
@@ -334,10 +342,11 @@ pub fn Board.play(edit self, move: Move) {
     @is_legal()
   }
 
+  spec mover = (old @members)[move.member]
   claim @changed.size
     == (old @changed).size
-      + (if move.option == (old @members)[move.member].home { 0 } else { 1 })
-      - (if (old @members)[move.member].is_changed() { 1 } else { 0 })
+      + (if mover.is_free or move.option == mover.home { 0 } else { 1 })
+      - (if mover.is_free or mover.option == mover.home { 0 } else { 1 })
 
   spec before_move = placed(@members)
   @gain += @gain_of(move)
@@ -349,7 +358,7 @@ pub fn Board.play(edit self, move: Move) {
   shift_costs(edit @costs, member.neighbors, before, after)
 
   if member.is_changed() and move.option == member.home { @changed.retain(at => at != move.member) }
-  if not member.is_changed() and move.option != member.home { @changed.push(move.member) }
+  if not member.is_paid_for() and move.option != member.home { @changed.push(move.member) }
   member.option = move.option
 }
 
@@ -420,7 +429,12 @@ pub fn Board.restore(edit self, position: [Size]) {
 
 pub fn Board.changes(self) -> List<Change> {
   spec position = placed(@members)
-  claim result.size == @changed.size
+  claim every free: Set<Size> {
+    if every member in @members { member.is_free == free.has(member.point) } {
+      paid_count(free, result) == @changed.size
+    }
+  }
+
   claim every j in 0..result.size {
     every i in 0..j { result[i].point < result[j].point }
   }

@@ -12,6 +12,7 @@ pub spec data Model {
   settings: List<Setting>,  // by option
   points: List<Size>,       // by member, as are the rest
   homes: List<Size>,
+  are_free: List<Bool>,
   options: List<List<Size>>,
   preferences: List<List<Int>>,
 }
@@ -21,6 +22,7 @@ pub spec fn Model.is_sound(self) -> Bool {
   @start.size <= max_points
     and is_rising(@points)
     and @homes.size == count
+    and @are_free.size == count
     and @options.size == count
     and @preferences.size == count
     and every member in 0..count {
@@ -83,9 +85,14 @@ pub spec fn Model.cost(self, position: [Size]) -> Int {
 
 pub spec fn Model.gain(self, position: [Size]) -> Int { @cost(@homes) - @cost(position) }
 
+// Whether the member uses one of the cluster's changes, if it's on this option.
+pub spec fn Model.is_paid(self, member: Int, option: Int) -> Bool {
+  @are_free.get(member) == false and @homes.get(member) != option
+}
+
 pub spec fn Model.change_count(self, position: [Size]) -> Int {
   opaque
-  range_list(0, min(position.size, @homes.size)).count(member => position[member] != @homes[member])
+  range_list(0, position.size).count(member => @is_paid(member, position[member]))
 }
 
 // The changes that the first `count` members have made.
@@ -106,15 +113,15 @@ pub spec fn played(position: [Size], moves: [Move]) -> [Size] {
   if last.member < earlier.size { earlier.with_item_at(last.member, last.option) } else { earlier }
 }
 
-// Whether playing these moves from the start is legal, and gains this much.
-pub spec fn Model.leads_to(self, moves: [Move], gain: Int) -> Bool {
+// Whether playing these moves from the start is legal, keeps to this share and gains this much.
+pub spec fn Model.leads_to(self, moves: [Move], share: Int, gain: Int) -> Bool {
   position = played(@homes, moves)
-  @is_legal(position) and @change_count(position) <= moves.size and @gain(position) == gain
+  @is_legal(position) and @change_count(position) <= share and @gain(position) == gain
 }
 
 pub spec fn Model.is_opening(self, moves: [Move], share: Int) -> Bool {
   gain = @gain(played(@homes, moves))
-  moves.size <= share and gain >= 0 and @leads_to(moves, gain)
+  gain >= 0 and @leads_to(moves, share, gain)
 }
 
 // What `near` would add to the score on this setting, by way of `far`.
@@ -158,10 +165,12 @@ pub spec fn placed(members: [Member]) -> [Size] { members.map(member => member.o
 pub spec fn are_laid_out(members: [Member], model: Model) -> Bool {
   members.size == model.points.size
     and members.size == model.homes.size
+    and members.size == model.are_free.size
     and members.size == model.options.size
     and every at, member in members {
       member.point == model.points[at]
         and member.home == model.homes[at]
+        and member.is_free == model.are_free[at]
         and member.options == model.options[at]
     }
 }
@@ -196,7 +205,12 @@ pub spec fn are_costs(costs: [List<Int>], model: Model, position: [Size]) -> Boo
 
 pub spec fn lists_the_changed(changed: [Size], members: [Member]) -> Bool {
   every at: Size {
-    changed.count_of(at) == if at < members.size and members[at].is_changed() { 1 } else { 0 }
+    changed.count_of(at)
+      == if at < members.size and members[at].is_changed() and not members[at].is_free {
+        1
+      } else {
+        0
+      }
   }
 }
 
@@ -250,8 +264,8 @@ pub proof fn after_move(model: Model, position: [Size], move: Move) {
 
   claim model.change_count(next)
     == model.change_count(position)
-      + (if move.option == model.homes[move.member] { 0 } else { 1 })
-      - (if was == model.homes[move.member] { 0 } else { 1 })
+      + (if model.is_paid(move.member, move.option) { 1 } else { 0 })
+      - (if model.is_paid(move.member, was) { 1 } else { 0 })
 
   spec tuning = model.tuning(position)
   prove model.tuning(next) == tuning.with_item_at(point, setting)

@@ -1,13 +1,14 @@
 // The changes that have been handed out for one school. The search only proposes changes. Each one
 // has to get through `Plan.adopt` before it's sent, so a bug in the search can't break these rules.
 import ./radio { Setting }
-import ./school { Change, School, applied, total_cost }
+import ./school { Change, School, applied, paid_count, total_cost }
 import ./terms
 
 pub type Plan {
   pub readonly school: Frozen<School>,
   pub readonly settings: List<Setting>,
   pub readonly change_count: Size,
+  pub readonly spent: Size,  // on the changes to points that aren't free
   pub readonly score: Int,
 }
   claim terms.fits(@school.points, @settings)
@@ -29,28 +30,36 @@ pub type Plan {
     @settings[at] == point.setting() or terms.permits(@school.sent, point, @settings[at])
   }
 
-  // No more points change than the school allows.
-  claim @change_count == count_differences(@settings, @school.current_settings())
-  claim @change_count <= @school.max_changes
+  // No more points change than the school allows, apart from its free ones.
+  claim @change_count == count_differences(@settings, @school.current_settings(), Set())
+  claim @spent == count_differences(@settings, @school.current_settings(), @school.free)
+  claim @spent <= @school.max_changes
 
   // The plan never scores worse than what the school has now.
   claim @score == terms.measure(@school.sent, @settings)
   claim @score <= terms.score_after(@school.sent, [])
 
-spec fn count_differences(a: [Setting], b: [Setting]) -> Int {
+pub spec fn count_differences(a: [Setting], b: [Setting], left_out: Set<Size>) -> Int {
   opaque
-  range_list(0, min(a.size, b.size)).count(at => a[at] != b[at])
+  range_list(0, min(a.size, b.size)).count(at => a[at] != b[at] and not left_out.has(at))
 }
 
-proof fn one_more_difference(a: [Setting], b: [Setting], at: Int, setting: Setting) {
-  require 0 <= at < a.size, a.size == b.size, a[at] == b[at], setting != b[at]
-  claim count_differences(a.with_item_at(at, setting), b) == count_differences(a, b) + 1
+proof fn one_more_difference(
+  a: [Setting],
+  b: [Setting],
+  left_out: Set<Size>,
+  at: Size,
+  setting: Setting,
+) {
+  require at < a.size, a.size == b.size, a[at] == b[at], setting != b[at]
+  claim count_differences(a.with_item_at(at, setting), b, left_out)
+    == count_differences(a, b, left_out) + if left_out.has(at) { 0 } else { 1 }
 }
 
 // The plan that changes nothing.
 pub fn Plan.new(take school: Frozen<School>) -> Plan {
   settings = school.current_settings()
-  Plan { score: school.score(settings), school, settings, change_count: 0 }
+  Plan { score: school.score(settings), school, settings, change_count: 0, spent: 0 }
 }
 
 pub type Violation = forbidden | changed_twice | no_change | too_many_changes | scores_worse
@@ -59,7 +68,7 @@ pub type Violation = forbidden | changed_twice | no_change | too_many_changes | 
 // and for no worse a score.
 pub spec fn Plan.has_room_for(self, changes: [Change]) -> Bool {
   current = terms.settings_after(@school.points, [])
-  @change_count + changes.size <= @school.max_changes
+  @spent + paid_count(@school.free, changes) <= @school.max_changes
     and (every change in changes {
       @school.accepts(change)
         and @settings[change.point] == current[change.point]
@@ -78,7 +87,9 @@ pub fn Plan.adopt(edit self, changes: [Change]) fails Violation {
   claim if (old self).has_room_for(changes) { succeeds }
   claim if fails { identical(self, old self) }
   claim if succeeds {
-    @score <= old @score and @change_count == old @change_count + changes.size
+    @score <= old @score
+      and @change_count == old @change_count + changes.size
+      and @spent == old @spent + paid_count(@school.free, changes)
   }
 
   claim if succeeds {
@@ -94,11 +105,14 @@ pub fn Plan.adopt(edit self, changes: [Change]) fails Violation {
     setting == (old @settings)[at] or changes.has(Change { point: at, setting })
   }
 
-  if changes.size > @school.max_changes - @change_count { fail :too_many_changes }
+  paid = @school.count_paid(changes)
+  if paid > @school.max_changes - @spent { fail :too_many_changes }
   var settings = @settings
   for done, change in changes {
     // The draft has just the changes so far, and each of them moved another point.
-    invariant count_differences(settings, @school.current_settings()) == @change_count + done
+    invariant count_differences(settings, @school.current_settings(), Set()) == @change_count + done
+    invariant count_differences(settings, @school.current_settings(), @school.free)
+      == @spent + paid_count(@school.free, changes[..done])
     invariant settings == applied(@settings, changes[..done])
     invariant every at, setting in settings {
       setting == @settings[at] or any i in 0..done { changes[i].point == at }
@@ -108,7 +122,20 @@ pub fn Plan.adopt(edit self, changes: [Change]) fails Violation {
     if @school.objection(change) is not none { fail :forbidden }
     if settings[change.point] != current { fail :changed_twice }
     if change.setting == current { fail :no_change }
-    proof one_more_difference(settings, @school.current_settings(), change.point, change.setting)
+    proof one_more_difference(
+      settings,
+      @school.current_settings(),
+      Set(),
+      change.point,
+      change.setting,
+    )
+    proof one_more_difference(
+      settings,
+      @school.current_settings(),
+      @school.free,
+      change.point,
+      change.setting,
+    )
     settings[change.point] = change.setting
   }
 
@@ -116,5 +143,6 @@ pub fn Plan.adopt(edit self, changes: [Change]) fails Violation {
   if score > @score { fail :scores_worse }
   @settings = settings
   @change_count += changes.size
+  @spent += paid
   @score = score
 }

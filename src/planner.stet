@@ -6,11 +6,12 @@ import ./cluster { Cluster }
 import ./model { placed, played }
 import ./plan { Plan }
 import ./radio { Setting }
-import ./school { Change, School, applied, changes_are_local, total_cost }
+import ./school { Change, School, applied, changes_are_local, paid_count, total_cost }
 import ./search
 import ./terms { can_change, settings_after }
 
-// A cluster, the most changes that it may make, and the moves that its search starts from.
+// A cluster, the most changes that it may make besides free ones, and the moves that its search
+// starts from.
 pub data Assignment { cluster: Cluster, share: Size, opening: List<Move> }
 
 // Whether its opening keeps to its share and loses nothing, as those from `survey` do.
@@ -18,11 +19,11 @@ pub spec fn Assignment.is_for(self, school: School) -> Bool {
   if Board(school, @cluster) returns board { board.model.is_opening(@opening, @share) }
 }
 
-// Whether these are at most `share` real and allowed changes to different points in the cluster,
-// which leave its score no worse.
+// Whether these are real and allowed changes to different points in the cluster, which keep to
+// its share and leave its score no worse.
 pub spec fn Assignment.is_solved_by(self, school: School, changes: [Change]) -> Bool {
   current = settings_after(school.points, [])
-  changes.size <= @share
+  paid_count(school.free, changes) <= @share
     and (every change in changes {
       @cluster.members.has(change.point)
         and school.accepts(change)
@@ -34,9 +35,13 @@ pub spec fn Assignment.is_solved_by(self, school: School, changes: [Change]) -> 
     and total_cost(@cluster.links, applied(current, changes)) <= total_cost(@cluster.links, current)
 }
 
-// How many of the cluster's points can change.
+// How many of the cluster's points can change, and aren't free.
 spec fn changeable_count(school: School, part: Cluster) -> Int {
-  part.members.count(at => at < school.points.size and can_change(school.sent, school.points[at]))
+  part.members.count(
+    at => at < school.points.size
+      and can_change(school.sent, school.points[at])
+      and not school.free.has(at)
+  )
 }
 
 pub fn survey(school: School, clusters: [Cluster]) -> List<Assignment> {
@@ -52,7 +57,8 @@ pub fn survey(school: School, clusters: [Cluster]) -> List<Assignment> {
   }
 
   is_changeable = school.points.map(point => school.can_change(point))
-  rooms = clusters.map(part => part.members.count(at => is_changeable[at]))
+  rooms =
+    clusters.map(part => part.members.count(at => is_changeable[at] and not school.free.has(at)))
   max_changes = min(school.max_changes, rooms.sum())
   current = school.current_settings()
   sketches = clusters.map(part => search.sketch(Board(school, part), max_changes))
@@ -108,8 +114,7 @@ pub fn adopt_some(take school: Frozen<School>, picks: [Size]) -> Plan fails plan
   var partial = Plan(school), is_adopted = List.filled(clusters.size, false)
   spec var unspent = assignments.map(assignment => Int(assignment.share))
   for at in picks {
-    invariant unspent.size == clusters.size
-      and partial.change_count + unspent.sum() <= school.max_changes
+    invariant unspent.size == clusters.size and partial.spent + unspent.sum() <= school.max_changes
     invariant every i, share in unspent {
       share == if is_adopted[i] { 0 } else { assignments[i].share }
     }
@@ -144,7 +149,7 @@ spec fn is_untouched(part: Cluster, partial: Plan) -> Bool {
 proof fn solution_fits(partial: Plan, assignment: Assignment, changes: [Change]) {
   require assignment.cluster.is_part_of(partial.school), is_untouched(assignment.cluster, partial)
   require assignment.is_solved_by(partial.school, changes)
-  require partial.change_count + assignment.share <= partial.school.max_changes
+  require partial.spent + assignment.share <= partial.school.max_changes
   claim partial.has_room_for(changes)
 
   spec current = settings_after(partial.school.points, [])

@@ -2,10 +2,12 @@ import random
 import ./radio { Setting }
 import ./samples { describe, hears, point }
 import ./school { Allowance, Description, Point }
+import ./standing { Standing }
 
 // Fails if the plan refuses one of the search's proposals.
-fn plan_for(description: Description) -> Plan {
-  school = School(description)
+fn plan_for(description: Description) -> Plan { plan_school(School(description)) }
+
+fn plan_school(school: School) -> Plan {
   var plan = Plan(Frozen.of(school))
   for assignment in survey(school, cluster.split(school)) { plan.adopt(solve(school, assignment)) }
   plan
@@ -103,21 +105,24 @@ test "some of the clusters can be adopted, in any order" {
 
 // The lowest score of any plan that keeps the rules, found by trying them all from point `at` on.
 fn best_possible(school: School, edit settings: List<Setting>, at: Size, changes_left: Int) -> Int {
-  if at == settings.size or changes_left == 0 { return school.score(settings) }
+  if at == settings.size { return school.score(settings) }
   var best = best_possible(school, edit settings, at + 1, changes_left)
+  left = if school.free.has(at) { changes_left } else { changes_left - 1 }
+  if left < 0 { return best }
   each = school.points[at]
   for setting in school.allowed {
     if each.pinned or setting.band != each.band or setting.width < each.min_width { continue }
     settings[at] = setting
-    best = min(best, best_possible(school, edit settings, at + 1, changes_left - 1))
+    best = min(best, best_possible(school, edit settings, at + 1, left))
   }
 
   settings[at] = each.setting()
   best
 }
 
-fn best_score(description: Description) -> Int {
-  school = School(description)
+fn best_score(description: Description) -> Int { best_for(School(description)) }
+
+fn best_for(school: School) -> Int {
   var settings = school.current_settings()
   best_possible(school, edit settings, 0, school.max_changes)
 }
@@ -207,4 +212,89 @@ test "interference between points that can't change wins their cluster no change
 
     expect shares_for(description) == shares
   }
+}
+
+// A random school in which some points have been changed at random, often up to its limit.
+fn changed_school(seed: Int, max_size: Size) -> Standing {
+  var standing = Standing(Frozen.of(School(samples.random_school(seed, max_size))))
+  var rng = random.new(seed + 1)
+  school = standing.school
+  for at, each in school.points {
+    setting = rng.choice(choices(school, each)) else continue
+    if standing.left > 0 and rng.chance(0.5) {
+      standing.apply([Change { point: at, setting }], even_if_worse: true)
+    }
+  }
+
+  standing
+}
+
+test "a replan leaves no free move that would help, and spends no more changes than are left" {
+  var with_none_left = 0
+  for seed in 0..1_000 {
+    standing = changed_school(seed, 20)
+    plan = plan_school(standing.restate(Set()))
+    var spent = 0
+    for at, each in standing.school.points {
+      if standing.settings[at] == each.setting() {
+        if plan.settings[at] != each.setting() { spent += 1 }
+        continue
+      }
+
+      for other in plan.school.allowed {
+        if plan.school.allows(each, other) { expect plan.score_if(at, other) >= plan.score }
+      }
+    }
+
+    expect spent <= standing.left
+    if standing.left == 0 and plan.score < standing.score { with_none_left += 1 }
+  }
+
+  expect with_none_left >= 100
+}
+
+test "with a change left for each unchanged point that can change, no further change would help" {
+  for seed in 0..1_000 {
+    school = changed_school(seed, 20).restate(Set())
+    var unchanged = 0
+    for at, each in school.points {
+      if not school.free.has(at) and not choices(school, each).is_empty() { unchanged += 1 }
+    }
+
+    plan = plan_school(school.resent(school.current_settings(), Set(), unchanged, school.free))
+    for at, each in school.points {
+      for other in choices(school, each) { expect plan.score_if(at, other) >= plan.score }
+    }
+  }
+}
+
+test "a small cluster gets the best replan there is for its share" {
+  for seed in 0..3_000 {
+    school = changed_school(seed, 8).restate(Set())
+    for assignment in survey(school, cluster.split(school)) {
+      var plan = Plan(Frozen.of(school)), others = Set<Size>()
+      plan.adopt(solve(school, assignment))
+      for at in 0..school.points.size {
+        if not assignment.cluster.members.has(at) { others.add(at) }
+      }
+
+      alone = school.resent(school.current_settings(), others, assignment.share, school.free)
+      expect plan.score == best_for(alone)
+    }
+  }
+}
+
+// As with a plan, now and then another division of the changes is better.
+test "nearly every small school gets the best replan there is" {
+  schools = List.filled_by(3_000, seed => changed_school(seed, 8).restate(Set()))
+  expect schools.count(each => plan_school(each).score != best_for(each)) <= 1
+}
+
+test "the last change isn't spent on a cluster that a free move would clear" {
+  points = [point("exam", 6, load: 60), point("hall", 1), point("store", 1), point("shed", 1)]
+  description = describe(points, [hears("exam", "hall"), hears("store", "shed")], max_changes: 2)
+  var standing = Standing(Frozen.of(School(description)))
+  standing.apply([Change { point: 0, setting: points[1].setting() }], even_if_worse: true)
+  plan = plan_school(standing.restate(Set()))
+  expect plan.score == 0 and plan.change_count == 2 and plan.spent == 1
 }

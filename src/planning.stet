@@ -34,7 +34,7 @@ pub type Planning {
   claim @plan.change_count == @announced.size
 
   // So after any reply, a technician who has applied them all is within the rules.
-  claim keeps_the_rules(@plan.school.sent, @announced)
+  claim keeps_the_rules(@plan.school.sent, @plan.school.free, @announced)
 
 // Returns the call's first reply too.
 pub fn start(call_id: Int, take school: Frozen<School>) -> (Planning, Reply) {

@@ -82,6 +82,7 @@ pub type School {
   pub readonly links: List<Link>,
   pub readonly allowed: List<Setting>,
   pub readonly max_changes: ChangeLimit,
+  pub readonly free: Set<Size> = Set(),  // the points whose moves use none of `max_changes`
   pub readonly sent: ProofOnly<Description>,
   positions: Map<Text, Size>,
 }
@@ -116,7 +117,7 @@ spec fn stand_for(links: [Link], points: [Point], measurements: [Measurement]) -
 }
 
 pub fn School.new(description: Description) -> School fails Invalid {
-  claim if succeeds { result.sent == description }
+  claim if succeeds { result.sent == description and result.free.is_empty() }
   claim if succeeds {
     result.points == description.points and result.max_changes == description.max_changes
   }
@@ -132,6 +133,43 @@ pub fn School.new(description: Description) -> School fails Invalid {
     sent: proof_only(description),
     positions,
   }
+}
+
+// The school as if it had been sent with these settings and this limit, and with `kept` pinned too.
+pub fn School.resent(
+  self,
+  settings: [Setting],
+  kept: Set<Size>,
+  max_changes: ChangeLimit,
+  take free: Set<Size>,
+) -> School {
+  proved require fits(@points, settings)
+  claim terms.is_resent(result.sent, @sent, settings, kept)
+  claim result.max_changes == max_changes and identical(result.free, old free)
+  claim result.links == @links
+
+  points = List.filled_by(@points.size, at => Point {
+    ..@points[at],
+    channel: settings[at].channel,
+    width: settings[at].width,
+    pinned: @points[at].pinned or kept.has(at),
+  })
+
+  School {
+    points,
+    links: @links,
+    allowed: @allowed,
+    max_changes,
+    free,
+    sent: proof_only(Description { ..@sent, points, max_changes }),
+    positions: @positions,
+  }
+}
+
+pub fn School.find(self, name: Str) -> Size fails Invalid {
+  claim if succeeds { position(@points, name) == result }
+
+  find_point(@positions, name)
 }
 
 // Whether a setting is one that the technician allowed for this point. Its current one may not be.
@@ -181,6 +219,17 @@ pub spec fn School.accepts(self, change: Change) -> Bool {
     and permits(@sent, @points[change.point], change.setting)
 }
 
+// How much of `max_changes` these use.
+pub fn School.count_paid(self, changes: [Change]) -> Size {
+  claim result == paid_count(@free, changes)
+
+  changes.count(change => not @free.has(change.point))
+}
+
+pub spec fn paid_count(free: Set<Size>, changes: [Change]) -> Int {
+  changes.count(change => not free.has(change.point))
+}
+
 // Whether each of these is to one of the school's points, in that point's band.
 pub spec fn School.has_points_for(self, changes: [Change]) -> Bool {
   every change in changes {
@@ -206,7 +255,7 @@ pub fn School.parse_change(
       }
   }
 
-  at = find_point(@positions, name)
+  at = @find(name)
   setting = Setting { band: @points[at].band, channel, width: width else present[at].width }
   check_setting(name, setting)
   Change { point: at, setting }

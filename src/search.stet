@@ -5,48 +5,80 @@ import ./model { Model, placed, played }
 
 const max_effort = 30_000_000  // a second or two
 
-// A quick first plan. `gains[k]` is what its first k moves gain.
-pub data Sketch { moves: List<Move>, gains: List<Int> }
+// A quick first plan. With k changes, it gains `gains[k]` by its first `stops[k]` moves.
+pub data Sketch { moves: List<Move>, stops: List<Size>, gains: List<Int> }
 
 pub spec fn Sketch.is_true_of(self, ideal: Model) -> Bool {
-  @gains.size == @moves.size + 1
-    and @gains[0] == 0
-    and every count, gain in @gains { ideal.leads_to(@moves[..count], gain) }
+  @gains.size == @stops.size
+    and @gains.size > 0
+    and @gains[0] >= 0
+    and every count, stop in @stops {
+      stop <= @moves.size and ideal.leads_to(@moves[..stop], count, @gains[count])
+    }
 }
 
 // Changes up to `max_changes` members, each once and the most rewarding first. It carries on
 // through moves that lose, since one may clear the way for a later one, and then drops any that
-// didn't pay.
+// didn't pay. Free members move whenever that gains, so no change is spent on what they can do.
 pub fn sketch(take board: Board, max_changes: Size) -> Sketch {
   proved require placed(board.members) == board.model.homes
   spec ideal = (old board).model
   claim result.is_true_of(ideal)
 
-  var moves = List<Move>(), gains: List<Int> = [0], best_count = 0
+  var moves = List<Move>(), best_count = 0
+  make_free_moves(edit board, edit moves)
+  var stops: List<Size> = [moves.size], gains: List<Int> = [board.gain]
   for _ in 0..max_changes {
     invariant identical(board.model, ideal) and placed(board.members) == played(ideal.homes, moves)
-    invariant gains.size == moves.size + 1 and gains[0] == 0 and best_count <= moves.size
-    invariant every count, gain in gains { ideal.leads_to(moves[..count], gain) }
+    invariant board.is_legal() and board.change_count() < gains.size
+    invariant gains.size == stops.size and best_count < gains.size and gains[0] >= 0
+    invariant every count, stop in stops {
+      stop <= moves.size and ideal.leads_to(moves[..stop], count, gains[count])
+    }
 
     move = best_new_change(board) else break
     board.play(move)
     moves.push(move)
+    make_free_moves(edit board, edit moves)
+    if board.gain > gains[best_count] { best_count = gains.size }
+    stops.push(moves.size)
     gains.push(board.gain)
-    if board.gain > gains[best_count] { best_count = moves.size }
   }
 
-  Sketch { moves: moves[..best_count], gains: gains[..best_count + 1] }
+  Sketch { moves, stops: stops[..best_count + 1], gains: gains[..best_count + 1] }
+}
+
+// Moves free members until none of them can gain, and adds those moves to the list.
+fn make_free_moves(edit board: Board, edit moves: List<Move>) {
+  proved require placed(board.members) == played(board.model.homes, moves)
+  claim board.improves_on(old board, (old board).change_count())
+  claim placed(board.members) == played(board.model.homes, moves)
+    and (old moves).is_prefix_of(moves)
+
+  loop {
+    gain_before = board.gain
+    for at in 0..board.members.size {
+      if not board.members[at].is_free { continue }
+      move = board.best_move(at) else continue
+      if board.gain_of(move) > 0 {
+        board.play(move)
+        moves.push(move)
+      }
+    }
+
+    if board.gain == gain_before { return }
+  }
 }
 
 // The first moves, stopping where they have gained most.
 pub fn Sketch.best_opening(self, max_changes: Size) -> [Move] {
-  claim result.size <= max_changes
-    and result == @moves[..result.size]
-    and @gains[result.size] >= @gains[0]
+  claim any count, stop in @stops {
+    count <= max_changes and result == @moves[..stop] and @gains[count] >= @gains[0]
+  }
 
   count =
-    @gains.first_items(max_changes + 1).find_max_by(gain => gain) else panic("gains starts with 0")
-  @moves[..count]
+    @gains.first_items(max_changes + 1).find_max_by(gain => gain) else panic("gains isn't empty")
+  @moves[..@stops[count]]
 }
 
 fn best_new_change(board: Board) -> Move? {
@@ -56,7 +88,7 @@ fn best_new_change(board: Board) -> Move? {
 
   var best: Move? = none, best_gain = Int.min_value()
   for at, member in board.members {
-    if member.is_changed() { continue }
+    if member.is_paid_for() { continue }
     move = board.best_move(at) else continue
     gain = board.gain_of(move)
     if gain > best_gain { (best, best_gain) = (move, gain) }
@@ -65,12 +97,12 @@ fn best_new_change(board: Board) -> Move? {
   best
 }
 
-// Improves the board, with at most `max_changes` members changed.
+// Improves the board, with at most `max_changes` members changed besides its free ones.
 pub fn improve(edit board: Board, max_changes: Size) {
   require board.change_count() <= max_changes
   claim board.improves_on(old board, max_changes)
 
-  if max_changes == 0 { return }
+  if max_changes == 0 and not board.members.any(member => member.is_free) { return }
   if typical_clash(board) is some(clash) {
     effort = effort_for(board)
     anneal.run(edit board, max_changes, clash, clash / 100.0, effort)
@@ -113,7 +145,7 @@ fn settle(edit board: Board, max_changes: Size) {
 
     gain_before = board.gain
     for at in 0..board.members.size {
-      if board.change_count() == max_changes and not board.members[at].is_changed() { continue }
+      if board.change_count() == max_changes and not board.members[at].is_paid_for() { continue }
       move = board.best_move(at) else continue
       if board.gain_of(move) > 0 { board.play(move) }
     }

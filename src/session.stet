@@ -125,6 +125,7 @@ pub fn Session.answer(edit self, call: Call) -> List<Reply> fails Refusal {
     @named(plan_call.school) is some(open)
       and open.standing.school.sent == plan_call.description.value
       and open.standing.settings == settings_after(plan_call.description.value.points, [])
+      and open.standing.school.free.is_empty()
       and open.planning is some(running)
       and identical(running.plan.school, open.standing.school)
   }

@@ -121,6 +121,23 @@ pub fn Standing.changes(self) -> List<NewSetting> {
   })
 }
 
+// Whether this is the school as it stands, with `kept` pinned, `left` as its limit, and just the
+// changed points free.
+pub spec fn Standing.is_restated_by(self, again: School, kept: Set<Size>) -> Bool {
+  terms.is_resent(again.sent, @school.sent, @settings, kept)
+    and again.max_changes == @left
+    and every at: Size {
+      again.free.has(at) == terms.is_changed(@school.points, @settings, at)
+    }
+}
+
+// The school that a replan works on.
+pub fn Standing.restate(self, kept: Set<Size>) -> School {
+  claim @is_restated_by(result, kept) and result.links == @school.links
+
+  @school.resent(@settings, kept, @left, Set.of(find_changed(@school, @settings)))
+}
+
 fn find_changed(school: School, settings: [Setting]) -> List<Size> {
   proved require settings.size == school.points.size
   claim result == changed_points(school.points, settings)

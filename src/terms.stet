@@ -102,11 +102,15 @@ pub spec fn is_permitted(sent: Description, change: NewSetting) -> Bool {
   })
 }
 
+spec fn is_free(points: [Point], free: Set<Size>, change: NewSetting) -> Bool {
+  any at in free { position(points, change.point) == at }
+}
+
 // Whether a plan with these changes keeps the pins, the allowed settings and the limit, and scores
-// no worse.
-pub spec fn keeps_the_rules(sent: Description, changes: [NewSetting]) -> Bool {
+// no worse. The limit leaves out the `free` points, which only a replan has.
+pub spec fn keeps_the_rules(sent: Description, free: Set<Size>, changes: [NewSetting]) -> Bool {
   (every change in changes { is_permitted(sent, change) })
-    and changes.size <= sent.max_changes
+    and changes.count(change => not is_free(sent.points, free, change)) <= sent.max_changes
     and score_after(sent, changes) <= score_after(sent, [])
 }
 
@@ -157,4 +161,25 @@ pub spec fn objection_to(
 
   if changed_points(points, next).size > sent.max_changes { return :over_limit }
   if measure(sent, next) > measure(sent, present) and not even_if_worse { :worse } else { none }
+}
+
+// Whether `again` has the school that was sent, with these settings, and with `kept` pinned too.
+pub spec fn is_resent(
+  again: Description,
+  sent: Description,
+  settings: [Setting],
+  kept: Set<Size>,
+) -> Bool {
+  again.allowed == sent.allowed
+    and again.measurements == sent.measurements
+    and again.points.size == sent.points.size
+    and settings.size == sent.points.size
+    and every at, point in sent.points {
+      again.points[at] == Point {
+        ..point,
+        channel: settings[at].channel,
+        width: settings[at].width,
+        pinned: point.pinned or kept.has(at),
+      }
+    }
 }
