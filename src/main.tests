@@ -253,6 +253,10 @@ fn even_if_worse(call: Str) -> Text { call.trim_suffix("}") + `,"even_if_worse":
 
 fn try_changes(school: Str, list: Str) -> Text { apply(school, list).replace("apply", "try") }
 
+fn replan(school: Str) -> Text { `{"call":"replan","id":3,"school":"` + school + `"}` }
+
+fn keeping(name: Str, call: Str) -> Text { call.trim_suffix("}") + `,"keep":["` + name + `"]}` }
+
 fn status_of(school: Str) -> List<Text> {
   send("a", `{"call":"status","id":2,"school":"` + school + `"}`)
 }
@@ -361,7 +365,7 @@ test "changes last until a school is sent again or closed" {
     expect status_of("elm") == [status(170800, 170800, 2, "")]
     _ = send("a", close_elm)
     expect code_of(status_of("elm")) == "unknown_school"
-    for call in [apply("elm", ""), try_changes("elm", "")] {
+    for call in [apply("elm", ""), try_changes("elm", ""), replan("elm")] {
       expect code_of(send("a", call)) == "unknown_school"
     }
   })
@@ -378,6 +382,89 @@ test "a change of my own cancels a running plan, unless it's refused or moves no
       == ["opened 1", "error 2", "cluster 1", "done 1"]
     expect outline(send("a", "{plan_elm(1)}\n{apply("elm", "lab 3, office 1")}"))
       == ["opened 1", "applied 2", "cluster 1", "done 1"]
+  })
+}
+
+const plan_oak = `{"call":"plan","id":1,"school":"oak","max_changes":2,`
+  + `"allowed":[{"band":"2.4","channels":[1,6,11]}],"points":[`
+  + `{"name":"p","band":"2.4","channel":11,"pinned":true},`
+  + `{"name":"a","band":"2.4","channel":1},{"name":"b","band":"2.4","channel":1},`
+  + `{"name":"c","band":"2.4","channel":1},{"name":"d","band":"2.4","channel":1}],"measurements":[`
+  + `{"point":"a","hears":"b","dbm":-55},{"point":"a","hears":"p","dbm":-85},`
+  + `{"point":"b","hears":"p","dbm":-65},{"point":"b","hears":"c","dbm":-90},`
+  + `{"point":"c","hears":"d","dbm":-75},{"point":"c","hears":"p","dbm":-80},`
+  + `{"point":"c","hears":"a","dbm":-92},{"point":"d","hears":"p","dbm":-88}]}`
+
+// Plans the oak, and makes a change that the plan wouldn't.
+fn start_oak() {
+  _ = send("a", plan_oak)
+  expect send("a", apply("oak", "b 11")) == [applied(1496, 1166, 1)]
+}
+
+test "a replan works around a point that's kept, for that call alone, and records nothing" {
+  with_server(() => {
+    start_oak()
+    expect send("a", keeping("b", replan("oak"))) == [
+      `{"reply":"opened","id":3,"score":1166,"clusters":1}`,
+      `{"reply":"cluster","id":3,"points":["a","c","d"],"before":506,"after":0,`
+        + changes("c 6/20")
+        + "}",
+      `{"reply":"done","id":3,"before":1166,"after":660,"changed":1,"not_allowed":[]}`,
+    ]
+
+    replies = send("a", replan("oak"))
+    expect replies[1].contains(changes("b 6/20, d 6/20"))
+    expect replies[2]
+      == `{"reply":"done","id":3,"before":1166,"after":66,"changed":2,"not_allowed":[]}`
+    expect status_of("oak") == [status(1496, 1166, 1, "b 11/20")]
+  })
+}
+
+test "a replan moves changed points again when no change is left" {
+  with_server(() => {
+    start_oak()
+    expect send("a", apply("oak", "c 11")) == [applied(1166, 1100, 0)]
+    replies = send("a", replan("oak"))
+    expect replies[1].contains(changes("b 6/20, c 6/20"))
+    expect replies[2]
+      == `{"reply":"done","id":3,"before":1100,"after":110,"changed":2,"not_allowed":[]}`
+    expect send("a", apply("oak", "b 6/20, c 6/20")) == [applied(1100, 110, 0)]
+    expect code_of(send("a", keeping("z", replan("oak")))) == "invalid"
+  })
+}
+
+test "a replan cancels a running plan, unless it's refused" {
+  with_server(() => {
+    expect outline(send("a", "{plan_elm(1)}\n{replan("elm")}"))
+      == ["opened 1", "error 1", "opened 3", "cluster 3", "done 3"]
+    expect outline(send("a", "{plan_elm(1)}\n{keeping("z", replan("elm"))}"))
+      == ["opened 1", "error 3", "cluster 1", "done 1"]
+  })
+}
+
+test "a kept point counts as pinned, so it's in no cluster and isn't named as not allowed" {
+  with_server(() => {
+    _ = send("a", plan_elm(1))
+    expect send("a", keeping(`lab","office","lab`, replan("elm"))) == [
+      `{"reply":"opened","id":3,"score":10800,"clusters":0}`,
+      `{"reply":"done","id":3,"before":10800,"after":10800,"changed":0,"not_allowed":[]}`,
+    ]
+
+    expect send("a", apply("elm", "lab 6")) == [applied(10800, 0, 0)]
+  })
+}
+
+test "two clients that change schools of the same name at once each keep their own changes" {
+  with_server(() => {
+    lists = ["b 11/20", "c 6/20"]
+    lines = lists.map(list => "{plan_oak}\n{apply("oak", list)}\n{replan("oak")}")
+    alone = lines.map(line => send("alone", line).last())
+    together = simulate(only: [], () => tasks.map_index(2, i => send("client-{i}", lines[i])))
+    for i, list in lists {
+      expect together[i].last() == alone[i]
+      expect send("client-{i}", `{"call":"status","id":2,"school":"oak"}`)[0]
+        .contains(changes(list))
+    }
   })
 }
 

@@ -1,7 +1,7 @@
 import random
 import ./radio { Setting }
 import ./samples { describe, hears, point }
-import ./school { Allowance, Description, Point }
+import ./school { Allowance, Description, Name, Point }
 import ./standing { Standing }
 
 // Fails if the plan refuses one of the search's proposals.
@@ -233,7 +233,7 @@ test "a replan leaves no free move that would help, and spends no more changes t
   var with_none_left = 0
   for seed in 0..1_000 {
     standing = changed_school(seed, 20)
-    plan = plan_school(standing.restate(Set()))
+    plan = plan_school(standing.restate([]))
     var spent = 0
     for at, each in standing.school.points {
       if standing.settings[at] == each.setting() {
@@ -255,13 +255,13 @@ test "a replan leaves no free move that would help, and spends no more changes t
 
 test "with a change left for each unchanged point that can change, no further change would help" {
   for seed in 0..1_000 {
-    school = changed_school(seed, 20).restate(Set())
+    school = changed_school(seed, 20).restate([])
     var unchanged = 0
     for at, each in school.points {
       if not school.free.has(at) and not choices(school, each).is_empty() { unchanged += 1 }
     }
 
-    plan = plan_school(school.resent(school.current_settings(), Set(), unchanged, school.free))
+    plan = plan_school(school.resent(school.current_settings(), [], unchanged, school.free))
     for at, each in school.points {
       for other in choices(school, each) { expect plan.score_if(at, other) >= plan.score }
     }
@@ -270,12 +270,12 @@ test "with a change left for each unchanged point that can change, no further ch
 
 test "a small cluster gets the best replan there is for its share" {
   for seed in 0..3_000 {
-    school = changed_school(seed, 8).restate(Set())
+    school = changed_school(seed, 8).restate([])
     for assignment in survey(school, cluster.split(school)) {
-      var plan = Plan(Frozen.of(school)), others = Set<Size>()
+      var plan = Plan(Frozen.of(school)), others = List<Name>()
       plan.adopt(solve(school, assignment))
-      for at in 0..school.points.size {
-        if not assignment.cluster.members.has(at) { others.add(at) }
+      for at, each in school.points {
+        if not assignment.cluster.members.has(at) { others.push(each.name) }
       }
 
       alone = school.resent(school.current_settings(), others, assignment.share, school.free)
@@ -286,7 +286,7 @@ test "a small cluster gets the best replan there is for its share" {
 
 // As with a plan, now and then another division of the changes is better.
 test "nearly every small school gets the best replan there is" {
-  schools = List.filled_by(3_000, seed => changed_school(seed, 8).restate(Set()))
+  schools = List.filled_by(3_000, seed => changed_school(seed, 8).restate([]))
   expect schools.count(each => plan_school(each).score != best_for(each)) <= 1
 }
 
@@ -295,6 +295,6 @@ test "the last change isn't spent on a cluster that a free move would clear" {
   description = describe(points, [hears("exam", "hall"), hears("store", "shed")], max_changes: 2)
   var standing = Standing(Frozen.of(School(description)))
   standing.apply([Change { point: 0, setting: points[1].setting() }], even_if_worse: true)
-  plan = plan_school(standing.restate(Set()))
+  plan = plan_school(standing.restate([]))
   expect plan.score == 0 and plan.change_count == 2 and plan.spent == 1
 }

@@ -1,4 +1,5 @@
-// One plan call from start to finish: the work that it has left, and the replies that it sends.
+// One plan or replan call from start to finish: the work that it has left, and the replies that it
+// sends.
 import ./cluster { Cluster }
 import ./plan { Plan }
 import ./planner { Assignment }

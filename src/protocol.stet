@@ -6,6 +6,7 @@ import ./school { Description, Name, Objection }
 
 pub type Call =
   | plan(PlanCall)
+  | replan(ReplanCall)
   | score(ScoreCall)
   | apply(ChangesCall)
   | try_changes(ChangesCall)
@@ -18,6 +19,7 @@ pub Call is Json {
 }
 
 pub data PlanCall { id: Int, school: Name, description: format.Flat<Description> }
+pub data ReplanCall { id: Int, school: Name, keep: List<Name> = [] }
 pub data ScoreCall { id: Int, school: Name, point: Name, channel: Channel, width: Width? }
 pub data SchoolCall { id: Int, school: Name }
 

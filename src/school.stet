@@ -135,18 +135,25 @@ pub fn School.new(description: Description) -> School fails Invalid {
   }
 }
 
-// The school as if it had been sent with these settings and this limit, and with `kept` pinned too.
+// The school as if it had been sent with these settings and this limit, and with `keep` pinned too.
 pub fn School.resent(
   self,
   settings: [Setting],
-  kept: Set<Size>,
+  keep: [Name],
   max_changes: ChangeLimit,
   take free: Set<Size>,
-) -> School {
+) -> School fails Invalid {
   proved require fits(@points, settings)
-  claim terms.is_resent(result.sent, @sent, settings, kept)
-  claim result.max_changes == max_changes and identical(result.free, old free)
-  claim result.links == @links
+  claim if succeeds {
+    terms.is_resent(result.sent, @sent, settings, keep) and result.links == @links
+  }
+
+  claim if succeeds {
+    result.max_changes == max_changes and identical(result.free, old free)
+  }
+
+  var kept = Set<Size>()
+  for name in keep { kept.add(find_point(@positions, name)) }
 
   points = List.filled_by(@points.size, at => Point {
     ..@points[at],
@@ -164,12 +171,6 @@ pub fn School.resent(
     sent: proof_only(Description { ..@sent, points, max_changes }),
     positions: @positions,
   }
-}
-
-pub fn School.find(self, name: Str) -> Size fails Invalid {
-  claim if succeeds { position(@points, name) == result }
-
-  find_point(@positions, name)
 }
 
 // Whether a setting is one that the technician allowed for this point. Its current one may not be.
@@ -255,7 +256,7 @@ pub fn School.parse_change(
       }
   }
 
-  at = @find(name)
+  at = find_point(@positions, name)
   setting = Setting { band: @points[at].band, channel, width: width else present[at].width }
   check_setting(name, setting)
   Change { point: at, setting }

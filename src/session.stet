@@ -1,8 +1,8 @@
 // The schools that one connection has open, and what each call does to them. Nothing here waits.
 import ./planning { Finding, Planning, Step }
 import ./protocol {
-  Applied, Call, ChangesCall, Closed, PlanCall, Refusal, Reply, SchoolCall, ScoreCall, Scored,
-  Status, Tried,
+  Applied, Call, ChangesCall, Closed, PlanCall, Refusal, ReplanCall, Reply, SchoolCall, ScoreCall,
+  Scored, Status, Tried,
 }
 import ./radio { Setting }
 import ./school { Invalid, School }
@@ -14,7 +14,7 @@ import ./terms {
 
 const max_schools = 64
 
-// Each plan call gets a new ticket, so a job that outlives its call can't be taken for a later
+// Each plan or replan gets a new ticket, so a job that outlives its call can't be taken for a later
 // one's.
 pub data Job { ticket: Int, school: Frozen<School>, step: Step }
 
@@ -25,8 +25,14 @@ pub fn Job.run(self) -> Outcome { Outcome { ticket: @ticket, finding: @step.run(
 
 pub fn Job.out_of_memory(self) -> Outcome { Outcome { ticket: @ticket, finding: none } }
 
-// `planning` is the plan that's running, if one is.
-data OpenSchool { name: Text, standing: Standing, ticket: Int, planning: Planning? }
+// `planning` is the plan or replan that's running, if one is.
+data OpenSchool {
+  name: Text,
+  standing: Standing,
+  ticket: Int,
+  planning: Planning?,
+  is_replan: Bool = false,
+}
 
 // `schools` is in the order of their next turns with the workers.
 pub type Session { schools: List<OpenSchool> = [], next_ticket: Int = 0 }
@@ -60,6 +66,7 @@ spec fn Session.named(self, name: Str) -> OpenSchool? {
 spec fn school_named(call: Call) -> Str {
   match call {
     :plan(plan_call) => plan_call.school
+    :replan(replan_call) => replan_call.school
     :score(score_call) => score_call.school
     :apply(changes_call) | :try_changes(changes_call) => changes_call.school
     :status(school_call) | :close(school_call) => school_call.school
@@ -136,6 +143,19 @@ pub fn Session.answer(edit self, call: Call) -> List<Reply> fails Refusal {
       and opened.score == score_after(plan_call.description.value, [])
   }
 
+  // A replan records nothing, and plans the school as it stands.
+  claim if succeeds and call is :replan(replan_call) {
+    (old self).named(replan_call.school) is some(was)
+      and @named(replan_call.school) is some(now)
+      and identical(now.standing, was.standing)
+      and now.is_replan
+      and now.planning is some(running)
+      and was.standing.is_restated_by(running.plan.school, replan_call.keep)
+      and result.last() is some(:opened(opened))
+      and opened.id == replan_call.id
+      and opened.score == measure(was.standing.school.sent, was.standing.settings)
+  }
+
   // No call touches a school other than the one that it names.
   claim every open in old @schools {
     open.name == school_named(call) or any kept in @schools { identical(kept, open) }
@@ -169,6 +189,7 @@ pub fn Session.answer(edit self, call: Call) -> List<Reply> fails Refusal {
 
   match call {
     :plan(plan_call) => @open(plan_call)
+    :replan(replan_call) => @replan(replan_call)
     :score(score_call) => [:scored(@score(score_call))]
     :apply(apply_call) => @apply(apply_call)
     :try_changes(try_call) => [:tried(@try_changes(try_call))]
@@ -193,19 +214,24 @@ pub fn Session.start_job(edit self) -> Job? {
 }
 
 pub fn Session.finish_job(edit self, take outcome: Outcome) -> List<Reply> {
-  // A job only touches its own school, and only closes that if it ran out of memory.
+  // A job only touches its own school, and only closes that if a plan call ran out of memory.
   claim every open in old @schools {
     open.ticket == outcome.ticket or any kept in @schools { identical(kept, open) }
   }
 
   claim if outcome.finding is not none { @has_schools_of(old self) }
+  claim every open in old @schools {
+    if open.ticket == outcome.ticket and (open.is_replan or open.planning is none) {
+      @has_schools_of(old self)
+    }
+  }
 
   // The outcome is dropped if its plan has been canceled.
   at = @schools.find_where(open => open.ticket == outcome.ticket) else return []
   edit running = @schools[at].planning else return []
   call_id = running.call_id
   finding = take outcome.finding else {
-    @schools.remove(at)
+    if @schools[at].is_replan { @schools[at].planning = none } else { @schools.remove(at) }
     return [:error(protocol.short_of_memory(call_id))]
   }
 
@@ -237,6 +263,19 @@ fn Session.open(edit self, call: PlanCall) -> List<Reply> fails Refusal {
     planning: started,
   })
 
+  @next_ticket += 1
+  replies.push(opened)
+  replies
+}
+
+fn Session.replan(edit self, call: ReplanCall) -> List<Reply> fails Refusal {
+  edit open = @schools[@require_open(call.id, call.school)]
+  restated = open.standing.restate(call.keep) catch e { fail invalid(call.id, e) }
+  var replies = open.cancel_plan()
+  (started, opened) = planning.start(call.id, Frozen.of(restated))
+  open.planning = started
+  open.is_replan = true
+  open.ticket = @next_ticket
   @next_ticket += 1
   replies.push(opened)
   replies

@@ -107,6 +107,43 @@ test "undoing a cluster cancels its plan" {
   expect session.answer(apply_call(3, "elm", undo)) is [:error(_), :applied(_)]
 }
 
+fn replan_call(id: Int, name: Str) -> Call { :replan(ReplanCall { id, school: name }) }
+
+test "a replan cancels the running plan, and gets nothing from its jobs" {
+  var session = Session()
+  jobs = session.open_pairs()
+  expect session.answer(replan_call(2, "elm")) is [:error(refusal), :opened(_)]
+    and refusal.id == 1
+    and refusal.code == :canceled
+
+  expect session.finish_job(jobs[0].run()) == []
+  expect session.finish_job(jobs[1].out_of_memory()) == []
+  expect session.run_jobs() is [:cluster(_), :cluster(_), :cluster(_), :done(done)] and done.id == 2
+}
+
+test "a replan that runs out of memory leaves its school open, with its changes" {
+  var session = Session()
+  jobs = session.open_pairs()
+  changes = session.must_solve(jobs[0]).changes
+  _ = session.answer(apply_call(2, "elm", changes))
+  _ = session.answer(replan_call(3, "elm"))
+  _ = session.finish_job(session.must_start_job().run())
+  later = List.filled_by(2, _ => session.must_start_job())
+
+  expect session.finish_job(later[0].out_of_memory()) == [:error(protocol.short_of_memory(3))]
+  expect session.finish_job(later[1].run()) == []
+  expect not session.is_planning() and session.start_job() is none
+  expect session.answer(:status(SchoolCall { id: 4, school: "elm" })) is [:status(status)]
+    and status.changes == changes
+}
+
+test "with nothing changed or kept, a replan gives the same plan" (seed: u32) {
+  var session = Session()
+  description = format.Flat(samples.random_school(seed, 20))
+  planned = session.run_call(:plan(PlanCall { id: 1, school: "elm", description }))
+  expect session.run_call(replan_call(1, "elm")) == planned
+}
+
 test "schools take turns" {
   var session = Session(), tickets = List<Int>()
   session.open_sample(1, max_changes: 3)
@@ -131,11 +168,21 @@ fn plan_call(id: Int, name: Pick, seed: Int) -> Call {
   })
 }
 
+fn Session.run_jobs(edit self) -> List<Reply> {
+  var replies = List<Reply>()
+  while @start_job() is some(job) { replies.append(@finish_job(job.run())) }
+  replies
+}
+
+fn Session.run_call(edit self, call: Call) -> List<Reply> {
+  first = @answer(call)
+  first + @run_jobs()
+}
+
 // The replies to a call that has a connection to itself.
 fn replies_alone(call: Call) -> List<Reply> {
-  var session = Session(), replies = session.answer(call)
-  while session.start_job() is some(job) { replies.append(session.finish_job(job.run())) }
-  replies
+  var session = Session()
+  session.run_call(call)
 }
 
 fn id_of(reply: Reply) -> Int? {

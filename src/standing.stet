@@ -2,7 +2,7 @@
 // Its settings only change in `Standing.apply`, so these rules hold after any mix of calls.
 import ./protocol { NewSetting, WantedSetting }
 import ./radio { Setting }
-import ./school { Change, Invalid, Objection, School, applied }
+import ./school { Change, Invalid, Name, Objection, School, applied }
 import ./terms { changed_points, measure, objection_to, permits, score_after, settings_with }
 
 pub type Standing {
@@ -121,10 +121,10 @@ pub fn Standing.changes(self) -> List<NewSetting> {
   })
 }
 
-// Whether this is the school as it stands, with `kept` pinned, `left` as its limit, and just the
-// changed points free.
-pub spec fn Standing.is_restated_by(self, again: School, kept: Set<Size>) -> Bool {
-  terms.is_resent(again.sent, @school.sent, @settings, kept)
+// Whether this is the school as it stands, with the points in `keep` pinned, `left` as its limit,
+// and just the changed points free.
+pub spec fn Standing.is_restated_by(self, again: School, keep: [Name]) -> Bool {
+  terms.is_resent(again.sent, @school.sent, @settings, keep)
     and again.max_changes == @left
     and every at: Size {
       again.free.has(at) == terms.is_changed(@school.points, @settings, at)
@@ -132,10 +132,12 @@ pub spec fn Standing.is_restated_by(self, again: School, kept: Set<Size>) -> Boo
 }
 
 // The school that a replan works on.
-pub fn Standing.restate(self, kept: Set<Size>) -> School {
-  claim @is_restated_by(result, kept) and result.links == @school.links
+pub fn Standing.restate(self, keep: [Name]) -> School fails Invalid {
+  claim if succeeds {
+    @is_restated_by(result, keep) and result.links == @school.links
+  }
 
-  @school.resent(@settings, kept, @left, Set.of(find_changed(@school, @settings)))
+  @school.resent(@settings, keep, @left, Set.of(find_changed(@school, @settings)))
 }
 
 fn find_changed(school: School, settings: [Setting]) -> List<Size> {

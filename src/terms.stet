@@ -3,7 +3,7 @@
 // both.
 import ./protocol { NewSetting, WantedSetting }
 import ./radio { Setting }
-import ./school { Allowance, Description, Measurement, Objection, Point }
+import ./school { Allowance, Description, Measurement, Name, Objection, Point }
 
 // A 2.4 GHz channel counts as 2 MHz wider than its width. Channel numbers are 5 MHz apart.
 pub spec fn shared_mhz(a: Setting, b: Setting) -> Int {
@@ -163,12 +163,12 @@ pub spec fn objection_to(
   if measure(sent, next) > measure(sent, present) and not even_if_worse { :worse } else { none }
 }
 
-// Whether `again` has the school that was sent, with these settings, and with `kept` pinned too.
+// Whether `again` has the school that was sent, with these settings, and with `keep` pinned too.
 pub spec fn is_resent(
   again: Description,
   sent: Description,
   settings: [Setting],
-  kept: Set<Size>,
+  keep: [Name],
 ) -> Bool {
   again.allowed == sent.allowed
     and again.measurements == sent.measurements
@@ -179,7 +179,7 @@ pub spec fn is_resent(
         ..point,
         channel: settings[at].channel,
         width: settings[at].width,
-        pinned: point.pinned or kept.has(at),
+        pinned: point.pinned or keep.has(point.name),
       }
     }
 }

@@ -240,6 +240,8 @@ def test_a_change_of_my_own_cancels_a_plan():
         assert (canceled["id"], canceled["code"], applied["left"]) == (1, "canceled", 1999)
         client.sendall(encode({"call": "status", "id": 3, "school": "elm"}))
         assert next(replies)["changes"] == [{"point": "lab", "channel": 1, "width": 20}]
+        client.sendall(encode({"call": "replan", "id": 4, "school": "elm"}))
+        assert {reply["id"] for reply in read_until(replies, "done")} == {4}
 
 
 def test_a_shutdown_interrupts_a_search(server):
