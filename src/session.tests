@@ -1,6 +1,9 @@
 import format
+import random { Rng }
 import ./protocol { ClusterPlan, NewSetting, WantedSetting }
+import ./radio { Band }
 import ./samples { describe, hears, point }
+import ./school { Description, Name, Objection, Point }
 
 // Opens a school with three clusters: a and b, c alone and d alone. Each has a use for a change.
 fn Session.open_sample(edit self, id: Int, max_changes: Int) {
@@ -265,4 +268,205 @@ test "a cluster's before and after count just the measurements that involve its 
 
     expect part.after == school.score(settings)
   }
+}
+
+// What a technician would keep on paper. It's written from README.md, with none of the server's
+// code.
+data Paper {
+  sent: Description,
+  points: List<Point>,   // as they stand
+  running: Int? = none,  // the id of a plan that hasn't ended
+  kept: List<Name> = [],
+  clusters: List<ClusterPlan> = [],  // the latest plan's, until something else is applied
+}
+
+fn Paper.position(self, name: Str) -> Size {
+  @points.find_where(each => each.name == name) else panic("only known points are named")
+}
+
+fn Paper.score(self, points: [Point]) -> Int {
+  @sent.measurements.sum(heard => {
+    (a, b) = (points[@position(heard.point)], points[@position(heard.hears)])
+    top = min(10 * a.channel + a.width, 10 * b.channel + b.width)
+    bottom = max(10 * a.channel - a.width, 10 * b.channel - b.width)
+    mhz = (top - bottom) / 2 + if a.band == :ghz_2_4 { 2 } else { 0 }
+    if a.band == b.band { max(heard.dbm + 95, 0) * (1 + a.load + b.load) * max(mhz, 0) } else { 0 }
+  })
+}
+
+fn Paper.changed(self, points: [Point]) -> List<Point> {
+  points.filter(each => not @sent.points.has(each))
+}
+
+fn Paper.left(self, points: [Point]) -> Int { @sent.max_changes - @changed(points).size }
+
+// These are the settings that `random_school` allows.
+fn is_allowed(each: Point) -> Bool {
+  each.width >= each.min_width
+    and if each.band == :ghz_2_4 {
+      each.width == 20 and each.channel is 1 | 6 | 11
+    } else {
+      (each.channel, each.width) is (36 | 40 | 44, 20) | (38, 40)
+    }
+}
+
+fn Paper.after(self, changes: [NewSetting]) -> List<Point> {
+  var points = copy @points
+  for change in changes {
+    edit each = points[@position(change.point)]
+    each.channel = change.channel
+    each.width = change.width
+  }
+
+  points
+}
+
+fn Paper.objection(self, next: [Point], even_if_worse: Bool) -> Objection? {
+  if @changed(next).any(each => each.pinned) { return :pinned }
+  if not @changed(next).all(each => is_allowed(each)) { return :not_allowed }
+  if @left(next) < 0 { return :over_limit }
+  if @score(next) > @score(@points) and not even_if_worse { :worse } else { none }
+}
+
+fn Paper.is_whole_clusters(self, changes: [NewSetting]) -> Bool {
+  changes.all(change => @clusters.any(part => {
+    part.changes.has(change) and part.changes.all(each => changes.has(each))
+  }))
+}
+
+fn setting_of(each: Point) -> NewSetting {
+  NewSetting { point: each.name, channel: each.channel, width: each.width }
+}
+
+// Some points stay, some go back to what was sent, and most get one of these, of which one isn't
+// allowed.
+fn Paper.random_changes(self, edit rng: Rng) -> List<NewSetting> {
+  settings: Map<Band, List<(Int, Int)>> = Map.of_pairs([
+    (Band.ghz_2_4, [(1, 20), (6, 20), (11, 20), (4, 20)]),
+    (Band.ghz_5, [(36, 20), (40, 20), (44, 20), (38, 40), (46, 40)]),
+  ])
+
+  var changes = List<NewSetting>()
+  for at, each in @points {
+    if not rng.chance(0.25) { continue }
+    (channel, width) = rng.choice(settings[each.band]) else panic("each band has settings")
+    changes.push(match rng.below(5) {
+      0 => setting_of(each)
+      1 => setting_of(@sent.points[at])
+      else => NewSetting { point: each.name, channel, width }
+    })
+  }
+
+  rng.shuffle(edit changes)
+  changes
+}
+
+// Takes the replies to the latest plan or replan.
+fn Paper.note(edit self, replies: [Reply]) {
+  for reply in replies {
+    expect id_of(reply) == @running
+    if reply is :opened(opened) { expect opened.score == @score(@points) }
+    if reply is :cluster(part) {
+      expect not part.points.any(name => @kept.has(name))
+      @clusters.push(part)
+    }
+
+    if reply is :done(done) {
+      changes = @clusters.flat_map(part => part.changes)
+      expect done.after == @score(@after(changes)) and done.changed == changes.size
+      @running = none
+    }
+  }
+}
+
+// Returns the replies that follow the running plan's `canceled`.
+fn Paper.cancel(edit self, replies: [Reply]) -> List<Reply> {
+  @clusters = []
+  id = @running.take() else return replies
+  expect replies[0] is :error(refusal) and refusal.id == id and refusal.code == :canceled
+  replies[1..]
+}
+
+fn Paper.start(edit self, id: Int, kept: [Name], replies: [Reply]) {
+  own = @cancel(replies)
+  @running = id
+  @kept = kept
+  @note(own)
+}
+
+// Tries and then applies a list, and returns whether it was accepted.
+fn Paper.apply(
+  edit self,
+  edit session: Session,
+  changes: [NewSetting],
+  even_if_worse: Bool,
+) -> Bool {
+  next = @after(changes)
+  (before, after, left) = (@score(@points), @score(next), @left(next))
+  objection = @objection(next, even_if_worse)
+  wanted = changes.map(each => WantedSetting {
+    point: each.point,
+    channel: each.channel,
+    width: if each.width == @points[@position(each.point)].width { none } else { each.width },
+  })
+
+  call = ChangesCall { id: -1, school: "elm", changes: wanted, even_if_worse }
+  expect session.answer(:try_changes(call))
+    == [:tried(Tried { id: -1, before, after, left, objection })]
+  var replies = session.answer(:apply(call)) catch refusal {
+    expect objection is some(reason) and refusal.code.name == reason.name
+    return false
+  }
+
+  if next != @points and not @is_whole_clusters(changes) { replies = @cancel(replies) }
+  expect objection is none and replies == [:applied(Applied { id: -1, before, after, left })]
+  @points = next
+  true
+}
+
+fn work_through(seed: Int) {
+  sent = samples.random_school(seed, 10)
+  var rng = random.new(seed + 1), session = Session(), jobs = List<Job>()
+  var paper = Paper { sent, points: sent.points }
+  for id in 0..60 {
+    match if id == 0 { 0 } else { rng.below(30) } {
+      0 => {
+        paper.points = sent.points
+        call = PlanCall { id, school: "elm", description: format.Flat(sent) }
+        paper.start(id, [], session.answer(:plan(call)))
+      }
+      1..=3 => {
+        keep = sent.points.filter(_ => rng.chance(0.15)).map(each => copy each.name)
+        paper.start(id, keep, session.answer(:replan(ReplanCall { id, school: "elm", keep })))
+      }
+      4..=9 => _ = paper.apply(edit session, paper.random_changes(edit rng), rng.chance(0.6))
+      10..=15 => {
+        var changes = paper.clusters.filter(_ => rng.chance(0.5)).flat_map(part => part.changes)
+        rng.shuffle(edit changes)
+        expect paper.apply(edit session, changes, even_if_worse: false)
+      }
+      else => {
+        while session.start_job() is some(job) { jobs.push(job) }
+        if jobs.is_empty() { continue }
+        paper.note(session.finish_job(jobs.remove(rng.below(jobs.size)).run()))
+      }
+    }
+
+    changed = paper.changed(paper.points)
+    expect changed.size <= sent.max_changes and not changed.any(each => each.pinned)
+    expect session.is_planning() == (paper.running is not none)
+    expect session.answer(:status(SchoolCall { id, school: "elm" })) == [
+      :status(Status {
+        id,
+        before: paper.score(sent.points),
+        after: paper.score(paper.points),
+        left: paper.left(paper.points),
+        changes: changed.map(each => setting_of(each)),
+      }),
+    ]
+  }
+}
+
+test "however calls and jobs are mixed, a school stands as it does on paper" {
+  for seed in 0..500 { work_through(seed) }
 }
