@@ -200,6 +200,22 @@ pub fn Session.answer(edit self, call: Call) -> List<Reply> fails Refusal {
 
 pub fn Session.is_planning(self) -> Bool { @schools.any(open => open.planning is not none) }
 
+// A replan makes up to about ten copies of its school, as it splits it and hands out the clusters.
+// This adds what the connection already holds, since the server only counts the schools themselves.
+// It leaves out the search, which can be stopped by itself.
+pub fn Session.memory_to_replan(self, name: Str) -> Int? {
+  10 * @schools[try @find(name)].memory_per_copy() + @schools.sum(open => open.memory_held())
+}
+
+fn OpenSchool.memory_per_copy(self) -> Int {
+  100 * @standing.school.points.size + 30 * @standing.school.links.size
+}
+
+// That's its settings, and the clusters of a plan that's running.
+fn OpenSchool.memory_held(self) -> Int {
+  30 * @standing.settings.size + if @planning is none { 0 } else { 4 * @memory_per_copy() }
+}
+
 // Schools take turns, so a large one doesn't hold up the rest.
 pub fn Session.start_job(edit self) -> Job? {
   at = try @schools.find_where(

@@ -75,7 +75,7 @@ fn finish_plans(edit connection: listener.Connection, edit session: Session) {
 // protocol.
 fn answer(edit connection: listener.Connection, edit session: Session, line: [u8]) -> Bool {
   if protocol.is_blank(line) { return true }
-  replies = session.answer(admit(line)) catch Refusal(refusal) {
+  replies = session.answer(admit(session, line)) catch Refusal(refusal) {
     send(edit connection, [:error(refusal)])
     return refusal.id is not none
   }
@@ -84,12 +84,19 @@ fn answer(edit connection: listener.Connection, edit session: Session, line: [u8
   true
 }
 
-fn admit(line: [u8]) -> Call {
+fn admit(session: Session, line: [u8]) -> Call {
   call = if line.size <= max_quick_line_size { protocol.parse(line) } else { parse_large(line) }
 
   // Open schools must leave room to parse the next call.
   if call is :plan(plan_call) and not has_room_to_parse(line) {
     fail protocol.short_of_memory(plan_call.id)
+  }
+
+  // If memory ran out in this task, the connection would end, and its changes would be lost.
+  if call is :replan(replan_call)
+      and session.memory_to_replan(replan_call.school) is some(bytes)
+      and not config.has_memory_for_growth(bytes) {
+    fail protocol.short_of_memory(replan_call.id)
   }
 
   call

@@ -244,6 +244,42 @@ def test_a_change_of_my_own_cancels_a_plan():
         assert {reply["id"] for reply in read_until(replies, "done")} == {4}
 
 
+def ask(client, replies, call):
+    client.sendall(encode(call))
+    own = [next(replies)]
+    while own[-1]["reply"] in ("opened", "cluster"):
+        own.append(next(replies))
+    assert all(reply["id"] == call["id"] for reply in own), own
+    return own
+
+
+def test_the_largest_school_is_changed_and_planned_again():
+    """Every point that can is changed, so the replan has only free moves. Quick calls don't wait."""
+    school = make_school(1, [("5", 2000, 47)], 1900)  # With long names, no more fit in a line.
+    for point in school["points"]:
+        point["name"] = point["name"].rjust(64, "x")
+    for heard in school["measurements"]:
+        heard.update(point=heard["point"].rjust(64, "x"), hears=heard["hears"].rjust(64, "x"))
+    changes = [{"point": point["name"], "channel": 36, "width": 20}
+               for point in school["points"] if not point["pinned"]]
+    totals = {"id": 2, "before": score(school, []), "after": score(school, changes), "left": 0}
+    call = apply(school["school"], changes, even_if_worse=True)
+    with connect() as client:
+        replies = map(json.loads, client.makefile())
+        client.sendall(encode(school) + encode({**call, "call": "try"}) + encode(call))
+        _, tried, canceled, applied = read_until(replies, "applied")
+        assert (tried, applied) == ({"reply": "tried", **totals}, {"reply": "applied", **totals})
+        assert canceled["code"] == "canceled"
+
+        client.sendall(encode({"call": "replan", "id": 3, "school": school["school"]}))
+        client.sendall(encode({"call": "status", "id": 2, "school": school["school"]}))
+        _, status, cluster, done = read_until(replies, "done")
+        assert status == {"reply": "status", **totals, "changes": changes}
+        assert done["after"] == score(school, changes + cluster["changes"]) < done["before"] / 4
+        [applied] = ask(client, replies, apply(school["school"], cluster["changes"]))
+        assert (applied["after"], applied["left"]) == (done["after"], 0)
+
+
 def test_a_shutdown_interrupts_a_search(server):
     with connect() as client:
         replies = map(json.loads, client.makefile())
@@ -323,20 +359,11 @@ def test_a_shortage_of_memory_only_ends_the_call_that_meets_it(seed):
     change = {"point": "0-0", "channel": 3, "width": 40}
     with connect() as client:
         replies = map(json.loads, client.makefile())
-
-        def ask(call):
-            client.sendall(encode(call))
-            own = [next(replies)]
-            while own[-1]["reply"] in ("opened", "cluster"):
-                own.append(next(replies))
-            assert all(reply["id"] == call["id"] for reply in own), own
-            return own
-
         open_schools, refused = [], []
         for call_id in range(12):
             shape = rng.choice(costly_to_parse + costly_to_search) if open_schools else small
             school = make_school(call_id, *shape)
-            own = ask(school)
+            own = ask(client, replies, school)
             if own[-1]["reply"] == "error":
                 assert own[-1]["code"] == "full", own[-1]
                 refused.append(school)
@@ -347,10 +374,52 @@ def test_a_shortage_of_memory_only_ends_the_call_that_meets_it(seed):
         assert refused, "memory never ran short"
         quick_call = {"call": "score", "id": -1, **change}
         for school in open_schools:
-            [scored] = ask({**quick_call, "school": school["school"]})
+            [scored] = ask(client, replies, {**quick_call, "school": school["school"]})
             assert scored["after"] == score(school, [change])
         for school in refused:
-            assert ask({**quick_call, "school": school["school"]})[0]["code"] == "unknown_school"
+            [refusal] = ask(client, replies, {**quick_call, "school": school["school"]})
+            assert refusal["code"] == "unknown_school"
+
+
+def test_a_replan_that_is_short_of_memory_leaves_its_school_open():
+    """Other schools fill memory, and it replans after each until that's refused at once."""
+    school, filler = make_school(1, [("2.4", 600, 45)], 1), make_school(9, [("2.4", 2000, 1)], 0)
+    for point in filler["points"]:
+        point["pinned"] = True
+    change = {"point": "0-0", "channel": 11, "width": 20}
+    replan = {"call": "replan", "id": 3, "school": school["school"], "keep": ["0-0"]}
+    with connect() as client:
+        replies = map(json.loads, client.makefile())
+        assert ask(client, replies, school)[-1]["reply"] == "done"
+        ask(client, replies, apply(school["school"], [change], even_if_worse=True))
+
+        count = 0
+        while (own := ask(client, replies, replan))[0]["reply"] == "opened":
+            assert own[-1]["reply"] == "done", own[-1]
+            assert ask(client, replies, {**filler, "school": f"s{count}"})[-1]["reply"] == "done"
+            count += 1
+        assert own[0]["code"] == "full" and count >= 10, (count, own)
+
+        [status] = ask(client, replies, {"call": "status", "id": 4, "school": school["school"]})
+        assert (status["changes"], status["after"]) == ([change], score(school, [change]))
+        for at in range(count):
+            ask(client, replies, {"call": "close", "id": 5, "school": f"s{at}"})
+        assert ask(client, replies, replan)[-1]["reply"] == "done"
+
+
+def test_replanning_every_school_at_once_costs_none_of_them():
+    school = make_school(1, [("2.4", 300, 30)], 0)
+    with connect() as client:
+        replies, count = map(json.loads, client.makefile()), 0
+        while ask(client, replies, {**school, "school": f"s{count}"})[-1]["reply"] == "done":
+            count += 1
+        client.sendall(b"".join(encode({"call": "replan", "id": at, "school": f"s{at}"})
+                                for at in range(count)))
+        endings = [read_until(replies, "done", "error")[-1] for _ in range(count)]
+        assert {ending.get("code", "done") for ending in endings} == {"done", "full"}, endings
+        for at in range(count):
+            [status] = ask(client, replies, {"call": "status", "id": 2, "school": f"s{at}"})
+            assert status["reply"] == "status", status
 
 
 @contextlib.contextmanager
@@ -376,6 +445,7 @@ def main():
         test_a_long_search_holds_up_neither_a_small_cluster_nor_a_quick_call()
         test_a_plan_goes_on_while_its_clusters_are_applied()
         test_a_change_of_my_own_cancels_a_plan()
+        test_the_largest_school_is_changed_and_planned_again()
         test_a_shutdown_interrupts_a_search(server)
     with running_server() as server:
         test_a_shutdown_does_not_wait_for_a_client_that_has_finished_sending(server)
@@ -386,6 +456,10 @@ def main():
         test_a_blank_line_needs_no_memory_for_parsing()
     with running_server(STET_MEMORY="32M"):
         test_a_call_that_runs_out_of_memory_as_it_is_parsed_is_refused_under_its_id()
+    with running_server(STET_MEMORY="32M"):
+        test_a_replan_that_is_short_of_memory_leaves_its_school_open()
+    with running_server(STET_MEMORY="24M"):
+        test_replanning_every_school_at_once_costs_none_of_them()
     for megabytes in (24, 32, 40):
         with running_server(STET_MEMORY=f"{megabytes}M"):
             test_a_shortage_of_memory_only_ends_the_call_that_meets_it(seed=megabytes)
