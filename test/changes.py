@@ -1,0 +1,145 @@
+#!/usr/bin/env python3
+"""Applies changes and plans again on the built server, during real searches and short of memory."""
+import json
+import sys
+
+sys.dont_write_bytecode = True
+from district import ALLOWED, PLAN_ELM, ask, connect, encode, make_school, running_server, score
+
+
+def apply(school, changes, **fields):
+    return {"call": "apply", "id": 2, "school": school, "changes": changes, **fields}
+
+
+LAB_1 = [{"point": "lab", "channel": 1}]
+
+
+def start_slow_elm(client):
+    """Plans elm with a cluster that takes seconds. Returns the replies up to the lab's cluster."""
+    wing = make_school(1, [("6", 300, 20)], 2000)
+    school = {**PLAN_ELM, "max_changes": 2000, "allowed": PLAN_ELM["allowed"] + ALLOWED[2:],
+              "points": PLAN_ELM["points"] + wing["points"],
+              "measurements": PLAN_ELM["measurements"] + wing["measurements"]}
+    client.sendall(encode(school))
+    replies, seen = map(json.loads, client.makefile()), []
+    while not seen or seen[-1].get("points") != ["lab"]:
+        seen.append(next(replies))
+    return replies, seen
+
+
+def read_until(replies, *kinds):
+    seen = [next(replies)]
+    while seen[-1]["reply"] not in kinds:
+        seen.append(next(replies))
+    return seen
+
+
+def test_a_plan_goes_on_while_its_clusters_are_applied():
+    with connect() as client:
+        replies, seen = start_slow_elm(client)
+        client.sendall(encode(apply("elm", LAB_1)) + encode(apply("elm", seen[-1]["changes"])))
+        seen += read_until(replies, "done")
+        assert [reply.get("code", "applied") for reply in seen if reply["id"] == 2] \
+            == ["worse", "applied"], seen
+
+        others = [reply for reply in seen if reply.get("points", ["lab"]) != ["lab"]]
+        assert len(others) == 2, seen
+        for cluster in others:
+            client.sendall(encode(apply("elm", cluster["changes"])))
+            applied = next(replies)
+            assert applied["reply"] == "applied", applied
+        assert (applied["after"], applied["left"]) == (seen[-1]["after"], 2000 - seen[-1]["changed"])
+
+
+def test_a_change_of_my_own_cancels_a_plan():
+    with connect() as client:
+        replies, _ = start_slow_elm(client)
+        client.sendall(encode(apply("elm", LAB_1, even_if_worse=True)))
+        *_, canceled, applied = read_until(replies, "applied")
+        assert (canceled["id"], canceled["code"], applied["left"]) == (1, "canceled", 1999)
+        client.sendall(encode({"call": "status", "id": 3, "school": "elm"}))
+        assert next(replies)["changes"] == [{"point": "lab", "channel": 1, "width": 20}]
+        client.sendall(encode({"call": "replan", "id": 4, "school": "elm"}))
+        assert {reply["id"] for reply in read_until(replies, "done")} == {4}
+
+
+def test_the_largest_school_is_changed_and_planned_again():
+    """Every point that can is changed, so the replan has only free moves. Quick calls don't wait."""
+    school = make_school(1, [("5", 2000, 47)], 1900)  # With long names, no more fit in a line.
+    for point in school["points"]:
+        point["name"] = point["name"].rjust(64, "x")
+    for heard in school["measurements"]:
+        heard.update(point=heard["point"].rjust(64, "x"), hears=heard["hears"].rjust(64, "x"))
+    changes = [{"point": point["name"], "channel": 36, "width": 20}
+               for point in school["points"] if not point["pinned"]]
+    totals = {"id": 2, "before": score(school, []), "after": score(school, changes), "left": 0}
+    call = apply(school["school"], changes, even_if_worse=True)
+    with connect() as client:
+        replies = map(json.loads, client.makefile())
+        client.sendall(encode(school) + encode({**call, "call": "try"}) + encode(call))
+        _, tried, canceled, applied = read_until(replies, "applied")
+        assert (tried, applied) == ({"reply": "tried", **totals}, {"reply": "applied", **totals})
+        assert canceled["code"] == "canceled"
+
+        client.sendall(encode({"call": "replan", "id": 3, "school": school["school"]}))
+        client.sendall(encode({"call": "status", "id": 2, "school": school["school"]}))
+        _, status, cluster, done = read_until(replies, "done")
+        assert status == {"reply": "status", **totals, "changes": changes}
+        assert done["after"] == score(school, changes + cluster["changes"]) < done["before"] / 4
+        [applied] = ask(client, replies, apply(school["school"], cluster["changes"]))
+        assert (applied["after"], applied["left"]) == (done["after"], 0)
+
+
+def test_a_replan_that_is_short_of_memory_leaves_its_school_open():
+    """Other schools fill memory, and it replans after each until that's refused at once."""
+    school, filler = make_school(1, [("2.4", 600, 45)], 1), make_school(9, [("2.4", 2000, 1)], 0)
+    for point in filler["points"]:
+        point["pinned"] = True
+    change = {"point": "0-0", "channel": 11, "width": 20}
+    replan = {"call": "replan", "id": 3, "school": school["school"], "keep": ["0-0"]}
+    with connect() as client:
+        replies = map(json.loads, client.makefile())
+        assert ask(client, replies, school)[-1]["reply"] == "done"
+        ask(client, replies, apply(school["school"], [change], even_if_worse=True))
+
+        count = 0
+        while (own := ask(client, replies, replan))[0]["reply"] == "opened":
+            assert own[-1]["reply"] == "done", own[-1]
+            assert ask(client, replies, {**filler, "school": f"s{count}"})[-1]["reply"] == "done"
+            count += 1
+        assert own[0]["code"] == "full" and count >= 10, (count, own)
+
+        [status] = ask(client, replies, {"call": "status", "id": 4, "school": school["school"]})
+        assert (status["changes"], status["after"]) == ([change], score(school, [change]))
+        for at in range(count):
+            ask(client, replies, {"call": "close", "id": 5, "school": f"s{at}"})
+        assert ask(client, replies, replan)[-1]["reply"] == "done"
+
+
+def test_replanning_every_school_at_once_costs_none_of_them():
+    school = make_school(1, [("2.4", 300, 30)], 0)
+    with connect() as client:
+        replies, count = map(json.loads, client.makefile()), 0
+        while ask(client, replies, {**school, "school": f"s{count}"})[-1]["reply"] == "done":
+            count += 1
+        client.sendall(b"".join(encode({"call": "replan", "id": at, "school": f"s{at}"})
+                                for at in range(count)))
+        endings = [read_until(replies, "done", "error")[-1] for _ in range(count)]
+        assert {ending.get("code", "done") for ending in endings} == {"done", "full"}, endings
+        for at in range(count):
+            [status] = ask(client, replies, {"call": "status", "id": 2, "school": f"s{at}"})
+            assert status["reply"] == "status", status
+
+
+def main():
+    with running_server():
+        test_a_plan_goes_on_while_its_clusters_are_applied()
+        test_a_change_of_my_own_cancels_a_plan()
+        test_the_largest_school_is_changed_and_planned_again()
+    with running_server(STET_MEMORY="32M"):
+        test_a_replan_that_is_short_of_memory_leaves_its_school_open()
+    with running_server(STET_MEMORY="24M"):
+        test_replanning_every_school_at_once_costs_none_of_them()
+
+
+main()
