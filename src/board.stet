@@ -63,7 +63,7 @@ pub spec fn Board.improves_on(self, earlier: Board, share: Size) -> Bool {
 pub fn Board.new(school: School, cluster: Cluster) -> Board {
   claim result.model.start == settings_after(school.points, [])
   claim result.model.links == cluster.links and result.model.points == cluster.members
-  claim every member in result.members { member.is_free == school.free.has(member.point) }
+  claim identical(result.model.free, school.free)
   claim every member in result.members {
     every option in member.options {
       option == member.home or is_open_to(school, member.point, result.settings, option)
@@ -125,10 +125,10 @@ pub fn Board.new(school: School, cluster: Cluster) -> Board {
   spec ideal = Model {
     start: settings_after(school.points, []),
     links: cluster.links,
+    free: school.free,
     settings,
     points: cluster.members,
     homes: placed(members),
-    are_free: members.map(member => member.is_free),
     options: members.map(member => member.options),
     preferences: costs,
   }
@@ -429,12 +429,7 @@ pub fn Board.restore(edit self, position: [Size]) {
 
 pub fn Board.changes(self) -> List<Change> {
   spec position = placed(@members)
-  claim every free: Set<Size> {
-    if every member in @members { member.is_free == free.has(member.point) } {
-      paid_count(free, result) == @changed.size
-    }
-  }
-
+  claim paid_count(@model.free, result) == @changed.size
   claim every j in 0..result.size {
     every i in 0..j { result[i].point < result[j].point }
   }

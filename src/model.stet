@@ -2,17 +2,17 @@
 import ./board { Member, Move, Neighbor, score_cost }
 import ./cluster { is_rising }
 import ./radio { Setting }
-import ./school { Change, Link, applied, max_points, total_cost }
+import ./school { Change, Link, applied, max_points, paid_count, total_cost }
 import ./terms { shared_mhz }
 
 // The part of a board that never changes. A position is a list with each member's option.
 pub spec data Model {
   start: List<Setting>,  // of every point in the school
   links: List<Link>,
+  free: Set<Size>,
   settings: List<Setting>,  // by option
   points: List<Size>,       // by member, as are the rest
   homes: List<Size>,
-  are_free: List<Bool>,
   options: List<List<Size>>,
   preferences: List<List<Int>>,
 }
@@ -22,7 +22,6 @@ pub spec fn Model.is_sound(self) -> Bool {
   @start.size <= max_points
     and is_rising(@points)
     and @homes.size == count
-    and @are_free.size == count
     and @options.size == count
     and @preferences.size == count
     and every member in 0..count {
@@ -87,7 +86,8 @@ pub spec fn Model.gain(self, position: [Size]) -> Int { @cost(@homes) - @cost(po
 
 // Whether the member uses one of the cluster's changes, if it's on this option.
 pub spec fn Model.is_paid(self, member: Int, option: Int) -> Bool {
-  @are_free.get(member) == false and @homes.get(member) != option
+  point = @points.get(member) else return false
+  not @free.has(point) and @homes.get(member) != option
 }
 
 pub spec fn Model.change_count(self, position: [Size]) -> Int {
@@ -165,12 +165,11 @@ pub spec fn placed(members: [Member]) -> [Size] { members.map(member => member.o
 pub spec fn are_laid_out(members: [Member], model: Model) -> Bool {
   members.size == model.points.size
     and members.size == model.homes.size
-    and members.size == model.are_free.size
     and members.size == model.options.size
     and every at, member in members {
       member.point == model.points[at]
         and member.home == model.homes[at]
-        and member.is_free == model.are_free[at]
+        and member.is_free == model.free.has(member.point)
         and member.options == model.options[at]
     }
 }
@@ -299,8 +298,8 @@ pub proof fn changes_so_far(model: Model, position: [Size], count: Int) {
   require model.is_sound(), model.has_position(position), 0 <= count <= position.size
 
   spec changes = model.changes(position, count)
-  claim changes.size
-    == range_list(0, count).count(member => position[member] != model.homes[member])
+  claim paid_count(model.free, changes)
+    == range_list(0, count).count(member => model.is_paid(member, position[member]))
   claim every change in changes {
     any member in 0..count {
       position[member] != model.homes[member]

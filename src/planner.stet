@@ -6,9 +6,12 @@ import ./cluster { Cluster }
 import ./model { placed, played }
 import ./plan { Plan }
 import ./radio { Setting }
-import ./school { Change, School, applied, changes_are_local, paid_count, total_cost }
+import ./school {
+  Change, Name, Objection, Point, School, applied, changes_are_local, paid_count, total_cost,
+}
 import ./search
-import ./terms { can_change, settings_after }
+import ./standing { Standing }
+import ./terms { can_change, is_changed, objection_to, settings_after }
 
 // A cluster, the most changes that it may make besides free ones, and the moves that its search
 // starts from.
@@ -59,6 +62,8 @@ pub fn survey(school: School, clusters: [Cluster]) -> List<Assignment> {
   is_changeable = school.points.map(point => school.can_change(point))
   rooms =
     clusters.map(part => part.members.count(at => is_changeable[at] and not school.free.has(at)))
+  prove every at, part in clusters { rooms[at] == changeable_count(school, part) }
+  prove rooms.sum() == clusters.sum(part => changeable_count(school, part))
   max_changes = min(school.max_changes, rooms.sum())
   current = school.current_settings()
   sketches = clusters.map(part => search.sketch(Board(school, part), max_changes))
@@ -69,6 +74,10 @@ pub fn survey(school: School, clusters: [Cluster]) -> List<Assignment> {
   })
 
   shares = budget.divide(bids, max_changes)
+  prove if max_changes == rooms.sum() {
+    every at, room in rooms { shares[at] == room }
+  }
+
   List.filled_by(clusters.size, at => Assignment {
     cluster: clusters[at],
     share: shares[at],
@@ -103,10 +112,17 @@ pub fn solve(school: School, assignment: Assignment) -> List<Change> {
   board.changes()
 }
 
-// Plans a school and adopts just the clusters at these positions, in this order. The server doesn't
-// call this. It's here for its claim, which with Plan's own says that any of the clusters, in any
-// order, keep all the rules. It also says that `Plan.adopt` never refuses what the search proposes.
-pub fn adopt_some(take school: Frozen<School>, picks: [Size]) -> Plan fails plan.Violation {
+// Plans a school as it stands, and adopts and applies just the clusters at these positions, in this
+// order. The server doesn't call this. It's here for its claim, which with Plan's own says that any
+// of the clusters, in any order, keep all the rules. It also says that neither `Plan.adopt` nor
+// `Standing.apply` ever refuses what the search proposes.
+pub fn adopt_some(
+  take school: Frozen<School>,
+  picks: [Size],
+  edit standing: Standing,
+  keep: ProofOnly<List<Name>>,
+) -> Plan fails plan.Violation | Objection {
+  proved require standing.is_restated_by(school, keep)
   claim succeeds
 
   clusters = cluster.split(school)
@@ -120,6 +136,8 @@ pub fn adopt_some(take school: Frozen<School>, picks: [Size]) -> Plan fails plan
     }
 
     invariant every i, part in clusters { is_adopted[i] or is_untouched(part, partial) }
+    invariant identical(standing.school, (old standing).school)
+      and standing.settings == partial.settings
 
     if at >= clusters.size or is_adopted[at] { continue }
     changes = solve(school, assignments[at])
@@ -133,11 +151,52 @@ pub fn adopt_some(take school: Frozen<School>, picks: [Size]) -> Plan fails plan
       stays_untouched(part, clusters[at], earlier, partial, changes)
     }
 
+    proof plan_is_accepted(old standing, keep, earlier, partial)
+    standing.apply(changes, even_if_worse: false)
     spec unspent = unspent.with_item_at(at, 0)
     is_adopted[at] = true
   }
 
   partial
+}
+
+// Whatever a plan of the school as it stands has adopted, `apply` has no objection to it.
+proof fn plan_is_accepted(start: Standing, keep: [Name], before: Plan, after: Plan) {
+  require start.is_restated_by(after.school, keep), identical(after.school, before.school)
+  require after.score <= before.score
+  claim objection_to(start.school.sent, before.settings, after.settings, false) is none
+
+  spec points = start.school.points
+  prove after.school.current_settings() == start.settings
+  only_paid_moves_add_changes(
+    points, start.settings, after.settings, after.school.free, points.size,
+  )
+  prove terms.changed_points(points, after.settings).size <= start.school.max_changes
+  prove terms.fits(points, after.settings) and terms.fits(points, before.settings)
+  prove terms.measure(start.school.sent, after.settings)
+    == total_cost(start.school.links, after.settings)
+  prove terms.measure(start.school.sent, before.settings)
+    == total_cost(start.school.links, before.settings)
+  prove after.score == total_cost(start.school.links, after.settings)
+  prove before.score == total_cost(start.school.links, before.settings)
+}
+
+proof fn only_paid_moves_add_changes(
+  points: [Point],
+  present: [Setting],
+  next: [Setting],
+  free: Set<Size>,
+  count: Int,
+) {
+  require 0 <= count <= points.size, present.size == points.size, next.size == points.size
+  require every at: Size { free.has(at) == is_changed(points, present, at) }
+  claim range_list(0, count).count(at => is_changed(points, next, at))
+    <= range_list(0, count).count(at => is_changed(points, present, at))
+      + range_list(0, count).count(at => next[at] != present[at] and not free.has(at))
+
+  if count > 0 {
+    only_paid_moves_add_changes(points, present, next, free, count - 1)
+  }
 }
 
 spec fn is_untouched(part: Cluster, partial: Plan) -> Bool {

@@ -1,8 +1,7 @@
 import random
 import ./radio { Setting }
 import ./samples { describe, hears, point }
-import ./school { Allowance, Description, Name, Point }
-import ./standing { Standing }
+import ./school { Allowance, Description }
 
 // Fails if the plan refuses one of the search's proposals.
 fn plan_for(description: Description) -> Plan { plan_school(School(description)) }
@@ -100,7 +99,9 @@ test "each cluster's changes are safe alone, and with any of the others" (seed: 
 test "some of the clusters can be adopted, in any order" {
   points = [point("a", 1, pinned: true), point("b", 1), point("c", 1), point("d", 1)]
   school = Frozen.of(School(describe(points, [hears("a", "b"), hears("a", "c"), hears("a", "d")])))
-  expect adopt_some(school, [2, 0, 2, 9]).channels() == [1, 6, 1, 6]
+  var standing = Standing(school)
+  plan = adopt_some(school, [2, 0, 2, 9], edit standing, proof_only([]))
+  expect plan.channels() == [1, 6, 1, 6] and standing.settings == plan.settings
 }
 
 // The lowest score of any plan that keeps the rules, found by trying them all from point `at` on.

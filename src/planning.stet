@@ -5,8 +5,12 @@ import ./plan { Plan }
 import ./planner { Assignment }
 import ./protocol { ClusterPlan, Done, NewSetting, Opened, Reply }
 import ./radio { Setting }
-import ./school { Change, Description, Point, School, applied, changes_are_local, total_cost }
-import ./terms { is_permitted, keeps_the_rules, permits, score_after, settings_after }
+import ./school {
+  Change, Description, Point, School, applied, changes_are_local, paid_count, total_cost,
+}
+import ./terms {
+  is_permitted, keeps_the_rules, limited_count, permits, score_after, settings_after,
+}
 
 // The slow steps. They need nothing but the school, so they can run anywhere.
 pub type Step = survey(List<Cluster>) | solve(Assignment)
@@ -33,6 +37,7 @@ pub type Planning {
   // The changes in the replies are the ones that the plan has adopted.
   claim @plan.settings == settings_after(@plan.school.points, @announced)
   claim @plan.change_count == @announced.size
+  claim @plan.spent == limited_count(@plan.school.points, @plan.school.free, @announced)
 
   // So after any reply, a technician who has applied them all is within the rules.
   claim keeps_the_rules(@plan.school.sent, @plan.school.free, @announced)
@@ -195,6 +200,8 @@ pub proof fn names_are_faithful(
   claim every change in named { is_permitted(school.sent, change) }
   claim settings_after(school.points, earlier + named)
     == applied(settings_after(school.points, earlier), changes)
+  claim limited_count(school.points, school.free, earlier + named)
+    == limited_count(school.points, school.free, earlier) + paid_count(school.free, changes)
 
   if changes.size > 0 {
     names_are_faithful(school, earlier, named[..named.size - 1], changes[..changes.size - 1])

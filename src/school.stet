@@ -153,7 +153,11 @@ pub fn School.resent(
   }
 
   var kept = Set<Size>()
-  for name in keep { kept.add(find_point(@positions, name)) }
+  for done, name in keep {
+    invariant every at, point in @points { kept.has(at) == keep[..done].has(point.name) }
+
+    kept.add(find_point(@positions, name))
+  }
 
   points = List.filled_by(@points.size, at => Point {
     ..@points[at],
@@ -246,9 +250,9 @@ pub fn School.parse_change(
   channel: Channel,
   width: Width?,
 ) -> Change fails Invalid {
+  proved require present.size == @points.size
   claim if succeeds {
     position(@points, name) == result.point
-      and result.point < present.size
       and result.setting == Setting {
         band: @points[result.point].band,
         channel,

@@ -9,12 +9,20 @@ const max_effort = 30_000_000  // a second or two
 pub data Sketch { moves: List<Move>, stops: List<Size>, gains: List<Int> }
 
 pub spec fn Sketch.is_true_of(self, ideal: Model) -> Bool {
-  @gains.size == @stops.size
-    and @gains.size > 0
-    and @gains[0] >= 0
-    and every count, stop in @stops {
-      stop <= @moves.size and ideal.leads_to(@moves[..stop], count, @gains[count])
-    }
+  @gains.size > 0 and @gains[0] >= 0 and @has_true_stops(ideal)
+}
+
+spec fn Sketch.has_true_stops(self, ideal: Model) -> Bool {
+  @gains.size == @stops.size and every count, stop in @stops {
+    stop <= @moves.size and ideal.leads_to(@moves[..stop], count, @gains[count])
+  }
+}
+
+// Whether its moves have brought the board to where it is.
+spec fn Sketch.leads_to(self, board: Board) -> Bool {
+  board.is_legal()
+    and placed(board.members) == played(board.model.homes, @moves)
+    and @has_true_stops(board.model)
 }
 
 // Changes up to `max_changes` members, each once and the most rewarding first. It carries on
@@ -25,55 +33,69 @@ pub fn sketch(take board: Board, max_changes: Size) -> Sketch {
   spec ideal = (old board).model
   claim result.is_true_of(ideal)
 
-  var moves = List<Move>(), best_count = 0
-  make_free_moves(edit board, edit moves)
-  var stops: List<Size> = [moves.size], gains: List<Int> = [board.gain]
+  var draft = Sketch { moves: [], stops: [], gains: [] }, best_count = 0
+  draft.make_free_moves(edit board)
+  draft.add_stop(board)
   for _ in 0..max_changes {
-    invariant identical(board.model, ideal) and placed(board.members) == played(ideal.homes, moves)
-    invariant board.is_legal() and board.change_count() < gains.size
-    invariant gains.size == stops.size and best_count < gains.size and gains[0] >= 0
-    invariant every count, stop in stops {
-      stop <= moves.size and ideal.leads_to(moves[..stop], count, gains[count])
-    }
+    invariant identical(board.model, ideal) and draft.leads_to(board)
+    invariant board.change_count() < draft.gains.size
+    invariant best_count < draft.gains.size and draft.gains[0] >= 0
 
-    move = best_new_change(board) else break
-    board.play(move)
-    moves.push(move)
-    make_free_moves(edit board, edit moves)
-    if board.gain > gains[best_count] { best_count = gains.size }
-    stops.push(moves.size)
-    gains.push(board.gain)
+    draft.play(edit board, best_new_change(board) else break)
+    draft.make_free_moves(edit board)
+    if board.gain > draft.gains[best_count] { best_count = draft.gains.size }
+    draft.add_stop(board)
   }
 
-  Sketch { moves, stops: stops[..best_count + 1], gains: gains[..best_count + 1] }
+  draft.stops.truncate(best_count + 1)
+  draft.gains.truncate(best_count + 1)
+  draft
 }
 
-// Moves free members until none of them can gain, and adds those moves to the list.
-fn make_free_moves(edit board: Board, edit moves: List<Move>) {
-  proved require placed(board.members) == played(board.model.homes, moves)
+fn Sketch.play(edit self, edit board: Board, move: Move) {
+  proved require @leads_to(board)
+  proved require move.member < board.members.size
+    and board.members[move.member].options.has(move.option)
+  claim @leads_to(board) and identical(board.model, old board.model)
+
+  board.play(move)
+  @moves.push(move)
+}
+
+// Moves free members until none of them can gain.
+fn Sketch.make_free_moves(edit self, edit board: Board) {
+  proved require @leads_to(board)
+  claim @leads_to(board) and @gains == old @gains
   claim board.improves_on(old board, (old board).change_count())
-  claim placed(board.members) == played(board.model.homes, moves)
-    and (old moves).is_prefix_of(moves)
 
   loop {
     gain_before = board.gain
     for at in 0..board.members.size {
       if not board.members[at].is_free { continue }
       move = board.best_move(at) else continue
-      if board.gain_of(move) > 0 {
-        board.play(move)
-        moves.push(move)
-      }
+      if board.gain_of(move) > 0 { @play(edit board, move) }
     }
 
     if board.gain == gain_before { return }
   }
 }
 
+fn Sketch.add_stop(edit self, board: Board) {
+  proved require @leads_to(board) and board.change_count() <= @gains.size
+  claim @leads_to(board) and @gains == old @gains + [board.gain]
+
+  @stops.push(@moves.size)
+  @gains.push(board.gain)
+}
+
 // The first moves, stopping where they have gained most.
 pub fn Sketch.best_opening(self, max_changes: Size) -> [Move] {
+  proved require @stops.size == @gains.size
   claim any count, stop in @stops {
-    count <= max_changes and result == @moves[..stop] and @gains[count] >= @gains[0]
+    count <= max_changes
+      and stop <= @moves.size
+      and result == @moves[..stop]
+      and @gains[count] >= @gains[0]
   }
 
   count =

@@ -135,6 +135,7 @@ pub fn Session.answer(edit self, call: Call) -> List<Reply> fails Refusal {
       and open.standing.school.free.is_empty()
       and open.planning is some(running)
       and identical(running.plan.school, open.standing.school)
+      and open.standing.is_restated_by(running.plan.school, [])
   }
 
   claim if succeeds and call is :plan(plan_call) {

@@ -31,6 +31,7 @@ pub type Standing {
 pub fn Standing.new(take school: Frozen<School>) -> Standing {
   claim identical(result.school, school)
     and result.settings == terms.settings_after(school.points, [])
+  claim if school.free.is_empty() { result.is_restated_by(school, []) }
 
   settings = school.current_settings()
   score = school.score(settings)
@@ -125,6 +126,7 @@ pub fn Standing.changes(self) -> List<NewSetting> {
 // and just the changed points free.
 pub spec fn Standing.is_restated_by(self, again: School, keep: [Name]) -> Bool {
   terms.is_resent(again.sent, @school.sent, @settings, keep)
+    and again.links == @school.links
     and again.max_changes == @left
     and every at: Size {
       again.free.has(at) == terms.is_changed(@school.points, @settings, at)
@@ -133,9 +135,7 @@ pub spec fn Standing.is_restated_by(self, again: School, keep: [Name]) -> Bool {
 
 // The school that a replan works on.
 pub fn Standing.restate(self, keep: [Name]) -> School fails Invalid {
-  claim if succeeds {
-    @is_restated_by(result, keep) and result.links == @school.links
-  }
+  claim if succeeds { @is_restated_by(result, keep) }
 
   @school.resent(@settings, keep, @left, Set.of(find_changed(@school, @settings)))
 }

@@ -102,15 +102,18 @@ pub spec fn is_permitted(sent: Description, change: NewSetting) -> Bool {
   })
 }
 
-spec fn is_free(points: [Point], free: Set<Size>, change: NewSetting) -> Bool {
-  any at in free { position(points, change.point) == at }
+// How many of these count toward the limit. A replan's `free` points don't, and a plan has none.
+pub spec fn limited_count(points: [Point], free: Set<Size>, changes: [NewSetting]) -> Int {
+  claim if free.is_empty() { result == changes.size }
+
+  changes.count(change => not (position(points, change.point) is some(at) and free.has(at)))
 }
 
 // Whether a plan with these changes keeps the pins, the allowed settings and the limit, and scores
-// no worse. The limit leaves out the `free` points, which only a replan has.
+// no worse.
 pub spec fn keeps_the_rules(sent: Description, free: Set<Size>, changes: [NewSetting]) -> Bool {
   (every change in changes { is_permitted(sent, change) })
-    and changes.count(change => not is_free(sent.points, free, change)) <= sent.max_changes
+    and limited_count(sent.points, free, changes) <= sent.max_changes
     and score_after(sent, changes) <= score_after(sent, [])
 }
 
