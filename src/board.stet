@@ -386,8 +386,6 @@ inline fn shift_costs(
       }
     }
 
-    invariant is_table(costs, (old costs).size, before.size)
-
     spec earlier = costs
     for option, edit cost in costs[neighbor.member] {
       invariant every at, row in costs {

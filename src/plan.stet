@@ -114,6 +114,7 @@ pub fn Plan.adopt(edit self, changes: [Change]) fails Violation {
     invariant count_differences(settings, @school.current_settings(), @school.free)
       == @spent + paid_count(@school.free, changes[..done])
     invariant settings == applied(@settings, changes[..done])
+    invariant every each in changes[..done] { each.point < settings.size }
     invariant every at, setting in settings {
       setting == @settings[at] or any i in 0..done { changes[i].point == at }
     }

@@ -101,7 +101,6 @@ pub fn solve(school: School, assignment: Assignment) -> List<Change> {
   var board = Board(school, assignment.cluster)
   spec ideal = board.model
   for done, move in assignment.opening {
-    invariant identical(board.model, ideal)
     invariant placed(board.members) == played(ideal.homes, assignment.opening[..done])
 
     board.play(move)

@@ -37,9 +37,9 @@ pub fn sketch(take board: Board, max_changes: Size) -> Sketch {
   draft.make_free_moves(edit board)
   draft.add_stop(board)
   for _ in 0..max_changes {
+    // The draft's moves lead to the board, which has used one change for each stop after the first.
     invariant identical(board.model, ideal) and draft.leads_to(board)
     invariant board.change_count() < draft.gains.size
-    invariant best_count < draft.gains.size and draft.gains[0] >= 0
 
     draft.play(edit board, best_new_change(board) else break)
     draft.make_free_moves(edit board)
