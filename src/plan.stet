@@ -39,7 +39,7 @@ pub type Plan {
   claim @score == terms.measure(@school.sent, @settings)
   claim @score <= terms.score_after(@school.sent, [])
 
-pub spec fn count_differences(a: [Setting], b: [Setting], left_out: Set<Size>) -> Int {
+spec fn count_differences(a: [Setting], b: [Setting], left_out: Set<Size>) -> Int {
   opaque
   range_list(0, min(a.size, b.size)).count(at => a[at] != b[at] and not left_out.has(at))
 }

@@ -43,16 +43,22 @@ pub type Session { schools: List<OpenSchool> = [], next_ticket: Int = 0 }
   }
   claim every open in @schools { open.ticket < @next_ticket }
 
-  // Handing out jobs never changes which schools are open, or how they stand.
-  claim every method except [answer, open, apply, close, forget, finish_job] {
+  // Handing out jobs never changes which schools are open, how they stand or what's being planned.
+  claim every method except [answer, open, replan, apply, close, forget, finish_job] {
     @has_schools_of(old self)
   }
 
-// Whether the same schools are open, and stand as they did.
+// Whether the same schools are open and stand as they did, and any plan is still of the same
+// school.
 spec fn Session.has_schools_of(self, earlier: Session) -> Bool {
   @schools.size == earlier.schools.size and every open in earlier.schools {
     any kept in @schools {
-      kept.name == open.name and identical(kept.standing, open.standing)
+      kept.name == open.name
+        and identical(kept.standing, open.standing)
+        and kept.is_replan == open.is_replan
+        and if kept.planning is some(now) {
+          open.planning is some(was) and identical(now.plan.school, was.plan.school)
+        }
     }
   }
 }
