@@ -107,6 +107,13 @@ pub spec fn is_applied(reply: Applied, call: ChangesCall, was: Standing, now: St
     and reply.left == sent.max_changes - changed_points(sent.points, now.settings).size
 }
 
+spec fn is_objected_to(refusal: Refusal, call: ChangesCall, standing: Standing) -> Bool {
+  sent = standing.school.sent
+  next = settings_with(sent.points, standing.settings, call.changes)
+  objection_to(sent, standing.settings, next, call.even_if_worse) is some(objection)
+    and refusal.code.name == objection.name
+}
+
 // Whether this says what `apply` would do with the same call.
 pub spec fn is_tried(reply: Tried, call: ChangesCall, standing: Standing) -> Bool {
   sent = standing.school.sent
@@ -180,6 +187,13 @@ pub fn Session.answer(edit self, call: Call) -> List<Reply> fails Refusal {
       and @named(apply_call.school) is some(now)
       and result.last() is some(:applied(reply))
       and is_applied(reply, apply_call, was.standing, now.standing)
+  }
+
+  // A valid list is only refused for the first objection that fits it.
+  claim if fails Refusal(refusal)
+      and call is :apply(apply_call)
+      and @named(apply_call.school) is some(open) {
+    refusal.code == :invalid or is_objected_to(refusal, apply_call, open.standing)
   }
 
   claim if succeeds and call is :try_changes(try_call) {
