@@ -114,7 +114,14 @@ pub fn Plan.adopt(edit self, changes: [Change]) fails Violation {
     invariant count_differences(settings, @school.current_settings(), @school.free)
       == @spent + paid_count(@school.free, changes[..done])
     invariant settings == applied(@settings, changes[..done])
-    invariant every each in changes[..done] { each.point < settings.size }
+
+    // No later change overwrites one of these, since its point has left its current setting.
+    invariant every each in changes[..done] {
+      each.point < settings.size
+        and settings[each.point] == each.setting
+        and each.setting != @school.points[each.point].setting()
+    }
+
     invariant every at, setting in settings {
       setting == @settings[at] or any i in 0..done { changes[i].point == at }
     }
