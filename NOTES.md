@@ -1,10 +1,13 @@
 # Notes
 
 ## Open questions
-- A `plan` that gets `full` after `opened` still closes its school, since only `replan` was said to
-  leave it open. That now also loses any clusters that I had applied from it. Should it stay open?
-- A replan never moves a point back to a sent setting that isn't allowed, even if that would score
-  better, because of rule 5. `apply` can. Should that count as a free move?
+- A `limit` below the number of points that are already changed can't become the limit without breaking
+  rule 2, since it may not move a point. So it's refused as `over_limit`, and I have to undo some changes
+  first. Should it be accepted instead, with `left` below 0?
+- A running plan or replan was to end as it would have after a `limit`, but its clusters could then add
+  up to more than I allow, against rules 2 and 11. So a `limit` below what it has already sent is refused
+  as `over_limit`, and it's `canceled` in place of a later cluster that would take it over. One that fits
+  ends as it would have. Should it always run to its end, and leave `apply` to refuse its clusters?
 
 ## Rules that must always hold
 1. An access point that I pinned never changes, however I mix my calls.
@@ -19,7 +22,11 @@
 9. Points that can't change never take changes away from those that can.
 10. A refused `apply` leaves the school exactly as it was, and a refused call cancels nothing.
 11. `apply` accepts any of a plan's or a replan's clusters, in any order, if I've applied nothing else
-    since that call.
+    since that call. But `apply` goes by the limit in force, so it may refuse them if I lower the limit
+    after that plan has ended.
+12. A `limit` call never moves a point or changes a score.
+13. With nothing changed or kept, a `replan` after a `limit` gives the same plan as a `plan` call with
+    that `max_changes`.
 
 ## Other rules
 - Between plans with the same score, the search prefers fewer changes. But a cluster with some of its
@@ -44,10 +51,15 @@
   clusters that the running plan has sent. One that I've applied already still counts. Any other entry
   spoils that, even one that moves nothing.
 - A replan that moves a point back to the setting that I sent doesn't spend the change that this frees.
+- A replan never moves a point back to a sent setting that isn't allowed. Only I do that, by `apply`.
 - A replan treats a free move as a change when it chooses between plans with the same score.
 - `keep` may name a point twice, or a pinned one. `not_allowed` doesn't name a kept point.
 - A `replan` that's refused before `opened`, even as `full`, leaves an earlier plan running.
 - A `plan` call that's refused before `opened` leaves an earlier school of that name open.
+- A `plan` that gets `full` after `opened` closes its school. That frees its memory, and I already hold
+  any clusters that I applied from it.
+- A running replan needs a limit that covers the points that were changed when it began, and each other
+  point that its clusters move. One that it moves back to the setting that I sent still counts.
 - A connection's schools take turns, and each starts its smallest clusters first.
 - Canceling a plan doesn't interrupt the clusters that are being searched, so the next plan may wait a
   few seconds for them.
