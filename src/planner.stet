@@ -136,6 +136,7 @@ pub fn adopt_some(
 
     invariant every i, part in clusters { is_adopted[i] or is_untouched(part, partial) }
     invariant identical(standing.school, (old standing).school)
+      and standing.limit == (old standing).limit
       and standing.settings == partial.settings
 
     if at >= clusters.size or is_adopted[at] { continue }
@@ -163,14 +164,14 @@ pub fn adopt_some(
 proof fn plan_is_accepted(start: Standing, keep: [Name], before: Plan, after: Plan) {
   require start.is_restated_by(after.school, keep), identical(after.school, before.school)
   require after.score <= before.score
-  claim objection_to(start.school.sent, before.settings, after.settings, false) is none
+  claim objection_to(start.school.sent, start.limit, before.settings, after.settings, false) is none
 
   spec points = start.school.points
   prove after.school.current_settings() == start.settings
   only_paid_moves_add_changes(
     points, start.settings, after.settings, after.school.free, points.size,
   )
-  prove terms.changed_points(points, after.settings).size <= start.school.max_changes
+  prove terms.changed_points(points, after.settings).size <= start.limit
   prove terms.fits(points, after.settings) and terms.fits(points, before.settings)
   prove terms.measure(start.school.sent, after.settings)
     == total_cost(start.school.links, after.settings)

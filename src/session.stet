@@ -99,18 +99,19 @@ pub spec fn is_scored(reply: Scored, call: ScoreCall, standing: Standing) -> Boo
 pub spec fn is_applied(reply: Applied, call: ChangesCall, was: Standing, now: Standing) -> Bool {
   sent = was.school.sent
   identical(now.school, was.school)
+    and now.limit == was.limit
     and now.settings == settings_with(sent.points, was.settings, call.changes)
-    and objection_to(sent, was.settings, now.settings, call.even_if_worse) is none
+    and objection_to(sent, was.limit, was.settings, now.settings, call.even_if_worse) is none
     and reply.id == call.id
     and reply.before == measure(sent, was.settings)
     and reply.after == measure(sent, now.settings)
-    and reply.left == sent.max_changes - changed_points(sent.points, now.settings).size
+    and reply.left == was.limit - changed_points(sent.points, now.settings).size
 }
 
 spec fn is_objected_to(refusal: Refusal, call: ChangesCall, standing: Standing) -> Bool {
   sent = standing.school.sent
   next = settings_with(sent.points, standing.settings, call.changes)
-  objection_to(sent, standing.settings, next, call.even_if_worse) is some(objection)
+  objection_to(sent, standing.limit, standing.settings, next, call.even_if_worse) is some(objection)
     and refusal.code.name == objection.name
 }
 
@@ -121,8 +122,9 @@ pub spec fn is_tried(reply: Tried, call: ChangesCall, standing: Standing) -> Boo
   reply.id == call.id
     and reply.before == measure(sent, standing.settings)
     and reply.after == measure(sent, next)
-    and reply.left == sent.max_changes - changed_points(sent.points, next).size
-    and reply.objection == objection_to(sent, standing.settings, next, call.even_if_worse)
+    and reply.left == standing.limit - changed_points(sent.points, next).size
+    and reply.objection
+      == objection_to(sent, standing.limit, standing.settings, next, call.even_if_worse)
 }
 
 pub spec fn is_status(reply: Status, call: SchoolCall, standing: Standing) -> Bool {
@@ -130,7 +132,7 @@ pub spec fn is_status(reply: Status, call: SchoolCall, standing: Standing) -> Bo
   reply.id == call.id
     and reply.before == score_after(sent, [])
     and reply.after == measure(sent, standing.settings)
-    and reply.left == sent.max_changes - reply.changes.size
+    and reply.left == standing.limit - reply.changes.size
     and standing.is_listed_by(reply.changes)
 }
 
@@ -145,6 +147,7 @@ pub fn Session.answer(edit self, call: Call) -> List<Reply> fails Refusal {
     @named(plan_call.school) is some(open)
       and open.standing.school.sent == plan_call.description.value
       and open.standing.settings == settings_after(plan_call.description.value.points, [])
+      and open.standing.limit == plan_call.description.value.max_changes
       and open.standing.school.free.is_empty()
       and open.planning is some(running)
       and identical(running.plan.school, open.standing.school)

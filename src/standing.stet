@@ -1,8 +1,9 @@
 // A school as it stands, which is what was sent and the changes that its technician has applied.
-// Its settings only change in `Standing.apply`, so these rules hold after any mix of calls.
+// Only `Standing.apply` and `Standing.set_limit` change it, so these rules hold after any mix of
+// calls.
 import ./protocol { NewSetting, WantedSetting }
 import ./radio { Setting }
-import ./school { Change, Invalid, Name, Objection, School, applied }
+import ./school { Change, ChangeLimit, Invalid, Name, Objection, School, applied }
 import ./terms { changed_points, measure, objection_to, permits, score_after, settings_with }
 
 pub type Standing {
@@ -10,7 +11,8 @@ pub type Standing {
   pub readonly settings: List<Setting>,
   pub readonly sent_score: Int,
   pub readonly score: Int,
-  pub readonly left: Int,  // how many more points may be changed
+  pub readonly limit: ChangeLimit,  // the one in force, which starts as the school's `max_changes`
+  pub readonly left: Int,           // how many more points may be changed
 }
   claim terms.fits(@school.points, @settings)
 
@@ -20,8 +22,8 @@ pub type Standing {
       or (not point.pinned and permits(@school.sent, point, @settings[at]))
   }
 
-  // No more points are changed than the school allows.
-  claim @left == @school.max_changes - changed_points(@school.points, @settings).size
+  // No more points are changed than the limit allows.
+  claim @left == @limit - changed_points(@school.points, @settings).size
   claim @left >= 0
 
   claim @sent_score == score_after(@school.sent, [])
@@ -31,11 +33,13 @@ pub type Standing {
 pub fn Standing.new(take school: Frozen<School>) -> Standing {
   claim identical(result.school, school)
     and result.settings == terms.settings_after(school.points, [])
+    and result.limit == school.max_changes
   claim if school.free.is_empty() { result.is_restated_by(school, []) }
 
   settings = school.current_settings()
   score = school.score(settings)
-  Standing { sent_score: score, score, left: school.max_changes, school, settings }
+  limit = school.max_changes
+  Standing { sent_score: score, score, limit, left: limit, school, settings }
 }
 
 pub fn Standing.parse_changes(self, wanted: [WantedSetting]) -> List<Change> fails Invalid {
@@ -61,8 +65,9 @@ pub fn Standing.trial(self, changes: [Change], even_if_worse: Bool) -> Trial {
   proved require @school.has_points_for(changes)
   claim result.settings == applied(@settings, changes)
   claim result.score == measure(@school.sent, result.settings)
-  claim result.left == @school.max_changes - changed_points(@school.points, result.settings).size
-  claim result.objection == objection_to(@school.sent, @settings, result.settings, even_if_worse)
+  claim result.left == @limit - changed_points(@school.points, result.settings).size
+  claim result.objection
+    == objection_to(@school.sent, @limit, @settings, result.settings, even_if_worse)
 
   var settings = @settings
   for change in changes { settings[change.point] = change.setting }
@@ -70,7 +75,7 @@ pub fn Standing.trial(self, changes: [Change], even_if_worse: Bool) -> Trial {
   points = @school.points
   changed = find_changed(@school, settings)
   score = @school.score(settings)
-  left = @school.max_changes - changed.size
+  left = @limit - changed.size
   objection: Objection? = if changed.any(at => points[at].pinned) {
     :pinned
   } else if changed.any(at => not @school.allows(points[at], settings[at])) {
@@ -90,8 +95,8 @@ pub fn Standing.trial(self, changes: [Change], even_if_worse: Bool) -> Trial {
 pub fn Standing.apply(edit self, changes: [Change], even_if_worse: Bool) fails Objection {
   proved require @school.has_points_for(changes)
   spec next = applied(old @settings, changes)
-  spec expected = objection_to(old @school.sent, old @settings, next, even_if_worse)
-  claim identical(@school, old @school)
+  spec expected = objection_to(old @school.sent, old @limit, old @settings, next, even_if_worse)
+  claim identical(@school, old @school) and @limit == old @limit
   claim if fails Objection(objection) { expected == objection and identical(self, old self) }
   claim if succeeds { expected is none and @settings == next }
 
@@ -100,6 +105,20 @@ pub fn Standing.apply(edit self, changes: [Change], even_if_worse: Bool) fails O
   @settings = settings
   @score = score
   @left = left
+}
+
+pub data AlreadyChanged { count: Int }
+
+// No point moves, so the limit can't go below the number that are changed.
+pub fn Standing.set_limit(edit self, limit: ChangeLimit) fails AlreadyChanged {
+  claim identical(self, Standing { ..old self, limit: @limit, left: @left })
+  claim fails == (limit < changed_points(@school.points, @settings).size)
+  claim if fails { identical(self, old self) } else { @limit == limit }
+
+  count = @limit - @left
+  if limit < count { fail AlreadyChanged { count } }
+  @limit = limit
+  @left = limit - count
 }
 
 // Whether these are the settings of just the changed points, in the order of the school's points.

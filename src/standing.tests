@@ -31,6 +31,27 @@ test "the limit is on where a list ends, so an undo anywhere in it pays for anot
   expect standing.score == 0 and standing.left == 0
 }
 
+test "a new limit counts from the settings that were sent" {
+  var standing = corridor(1)
+  standing.retune([("b", 6)])
+  standing.set_limit(3)
+  expect standing.score == 35 * 22 and standing.left == 2
+  standing.retune([("a", 11)])
+  standing.set_limit(2)
+  expect standing.score == 0 and standing.left == 0
+  expect standing.retune([("c", 1)]) fails :over_limit
+}
+
+test "the limit can't go below the points that are changed, until one is undone" {
+  var standing = corridor(1)
+  standing.retune([("b", 6)])
+  expect standing.set_limit(0) fails AlreadyChanged { count: 1 }
+  expect standing.limit == 1 and standing.left == 0
+  standing.retune([("b", 3)], even_if_worse: true)
+  standing.set_limit(0)
+  expect standing.limit == 0 and standing.left == 0
+}
+
 test "the first objection that fits the list is given, wherever its entry comes" {
   var standing = corridor(1)
   expect standing.retune([("b", 1), ("c", 1), ("a", 2), ("office", 6)]) fails :pinned

@@ -148,8 +148,10 @@ pub spec fn changed_points(points: [Point], settings: [Setting]) -> [Int] {
 }
 
 // Why `apply` won't take a school from its present settings to the next ones, if there's a reason.
+// `limit` is the one in force, which may not be the one that was sent.
 pub spec fn objection_to(
   sent: Description,
+  limit: Int,
   present: [Setting],
   next: [Setting],
   even_if_worse: Bool,
@@ -162,7 +164,7 @@ pub spec fn objection_to(
     return :not_allowed
   }
 
-  if changed_points(points, next).size > sent.max_changes { return :over_limit }
+  if changed_points(points, next).size > limit { return :over_limit }
   if measure(sent, next) > measure(sent, present) and not even_if_worse { :worse } else { none }
 }
 
