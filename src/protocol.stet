@@ -2,7 +2,7 @@
 import format
 import json { Json }
 import ./radio { Channel, Width }
-import ./school { Description, Name, Objection }
+import ./school { ChangeLimit, Description, Name, Objection }
 
 pub type Call =
   | plan(PlanCall)
@@ -11,6 +11,7 @@ pub type Call =
   | apply(ChangesCall)
   | try_changes(ChangesCall)
   | status(SchoolCall)
+  | limit(LimitCall)
   | close(SchoolCall)
 
 pub Call is Json {
@@ -21,6 +22,7 @@ pub Call is Json {
 pub data PlanCall { id: Int, school: Name, description: format.Flat<Description> }
 pub data ReplanCall { id: Int, school: Name, keep: List<Name> = [] }
 pub data ScoreCall { id: Int, school: Name, point: Name, channel: Channel, width: Width? }
+pub data LimitCall { id: Int, school: Name, max_changes: ChangeLimit }
 pub data SchoolCall { id: Int, school: Name }
 
 pub data ChangesCall {
@@ -40,6 +42,7 @@ pub type Reply =
   | applied(Applied)
   | tried(Tried)
   | status(Status)
+  | limited(Limited)
   | closed(Closed)
   | error(Refusal)
 
@@ -65,6 +68,7 @@ pub data Scored { id: Int, before: Int, after: Int, objection: Objection? }
 pub data Applied { id: Int, before: Int, after: Int, left: Int }
 pub data Tried { id: Int, before: Int, after: Int, left: Int, objection: Objection? }
 pub data Status { id: Int, before: Int, after: Int, left: Int, changes: List<NewSetting> }
+pub data Limited { id: Int, left: Int }
 pub data Closed { id: Int }
 
 // A refusal with no id ends the connection.

@@ -1,8 +1,8 @@
 // The schools that one connection has open, and what each call does to them. Nothing here waits.
 import ./planning { Finding, Planning, Step }
 import ./protocol {
-  Applied, Call, ChangesCall, Closed, PlanCall, Refusal, ReplanCall, Reply, SchoolCall, ScoreCall,
-  Scored, Status, Tried,
+  Applied, Call, ChangesCall, Closed, LimitCall, Limited, PlanCall, Refusal, ReplanCall, Reply,
+  SchoolCall, ScoreCall, Scored, Status, Tried,
 }
 import ./radio { Setting }
 import ./school { Invalid, School }
@@ -44,7 +44,7 @@ pub type Session { schools: List<OpenSchool> = [], next_ticket: Int = 0 }
   claim every open in @schools { open.ticket < @next_ticket }
 
   // Handing out jobs never changes which schools are open, how they stand or what's being planned.
-  claim every method except [answer, open, replan, apply, close, forget, finish_job] {
+  claim every method except [answer, open, replan, apply, limit, close, forget, finish_job] {
     @has_schools_of(old self)
   }
 
@@ -75,6 +75,7 @@ spec fn school_named(call: Call) -> Str {
     :replan(replan_call) => replan_call.school
     :score(score_call) => score_call.school
     :apply(changes_call) | :try_changes(changes_call) => changes_call.school
+    :limit(limit_call) => limit_call.school
     :status(school_call) | :close(school_call) => school_call.school
   }
 }
@@ -134,6 +135,18 @@ pub spec fn is_status(reply: Status, call: SchoolCall, standing: Standing) -> Bo
     and reply.after == measure(sent, standing.settings)
     and reply.left == standing.limit - reply.changes.size
     and standing.is_listed_by(reply.changes)
+}
+
+// Whether this call took the school from `was` to `now` by changing just its limit, as its reply
+// says.
+pub spec fn is_limited(reply: Limited, call: LimitCall, was: Standing, now: Standing) -> Bool {
+  identical(now.school, was.school)
+    and now.settings == was.settings
+    and now.score == was.score
+    and now.sent_score == was.sent_score
+    and now.limit == call.max_changes
+    and reply.id == call.id
+    and reply.left == call.max_changes - changed_points(was.school.points, was.settings).size
 }
 
 pub fn Session.new() -> Session { Session {} }
@@ -211,6 +224,24 @@ pub fn Session.answer(edit self, call: Call) -> List<Reply> fails Refusal {
       and is_status(reply, status_call, open.standing)
   }
 
+  // A limit call moves no point and changes no score, and any running plan is just as it was.
+  claim if succeeds and call is :limit(limit_call) {
+    (old self).named(limit_call.school) is some(was)
+      and @named(limit_call.school) is some(now)
+      and identical(now, OpenSchool { ..was, standing: now.standing })
+      and result is [:limited(reply)]
+      and is_limited(reply, limit_call, was.standing, now.standing)
+  }
+
+  // A limit is only refused if more points than that are changed.
+  claim if fails Refusal(refusal)
+      and call is :limit(limit_call)
+      and @named(limit_call.school) is some(open) {
+    refusal.code == :over_limit
+      and limit_call.max_changes
+        < changed_points(open.standing.school.points, open.standing.settings).size
+  }
+
   match call {
     :plan(plan_call) => @open(plan_call)
     :replan(replan_call) => @replan(replan_call)
@@ -218,6 +249,7 @@ pub fn Session.answer(edit self, call: Call) -> List<Reply> fails Refusal {
     :apply(apply_call) => @apply(apply_call)
     :try_changes(try_call) => [:tried(@try_changes(try_call))]
     :status(status_call) => [:status(@status(status_call))]
+    :limit(limit_call) => [:limited(@limit(limit_call))]
     :close(close_call) => @close(close_call)
   }
 }
@@ -403,6 +435,16 @@ fn Session.status(self, call: SchoolCall) -> Status fails Refusal {
     left: standing.left,
     changes: standing.changes(),
   }
+}
+
+fn Session.limit(edit self, call: LimitCall) -> Limited fails Refusal {
+  edit open = @schools[@require_open(call.id, call.school)]
+  open.standing.set_limit(call.max_changes) catch changed {
+    message = "max_changes can't be below {changed.count}, the number of points that are changed"
+    fail Refusal { id: call.id, code: :over_limit, message }
+  }
+
+  Limited { id: call.id, left: open.standing.left }
 }
 
 fn invalid(id: Int, mistake: Invalid) -> Refusal {

@@ -147,6 +147,25 @@ test "with nothing changed or kept, a replan gives the same plan" (seed: u32) {
   expect session.run_call(replan_call(1, "elm")) == planned
 }
 
+fn limit_call(id: Int, name: Str, max_changes: Int) -> Call {
+  :limit(LimitCall { id, school: name, max_changes })
+}
+
+fn plan_with_limit(sent: Description, max_changes: Int) -> Call {
+  description = format.Flat(Description { ..sent, max_changes })
+  :plan(PlanCall { id: 1, school: "elm", description })
+}
+
+test "with nothing changed or kept, a replan after a limit is the plan for that limit" (seed: u32) {
+  sent = samples.random_school(seed, 12)
+  var session = Session()
+  _ = session.run_call(plan_with_limit(sent, sent.max_changes))
+  for limit in [0, sent.max_changes + 1, sent.max_changes / 2, Int.max_value()] {
+    expect session.answer(limit_call(2, "elm", limit)) == [:limited(Limited { id: 2, left: limit })]
+    expect session.run_call(replan_call(1, "elm")) == replies_alone(plan_with_limit(sent, limit))
+  }
+}
+
 test "schools take turns" {
   var session = Session(), tickets = List<Int>()
   session.open_sample(1, max_changes: 3)
@@ -197,6 +216,7 @@ fn id_of(reply: Reply) -> Int? {
     :applied(each) => each.id
     :tried(each) => each.id
     :status(each) => each.id
+    :limited(each) => each.id
     :closed(each) => each.id
     :error(each) => each.id
   }
