@@ -595,6 +595,18 @@ test "a limit below the points that I've changed is refused, until I undo some" 
   })
 }
 
+test "a limit is answered while a plan is being made, which stops if it no longer fits" {
+  with_server(() => {
+    expect outline(send("a", "{allowing("5", plan_whole_elm)}\n{limit("elm", "2")}"))
+      == ["opened 1", "limited 4", "cluster 1", "cluster 1", "done 1"]
+
+    replies = send("a", "{plan_whole_elm}\n{limit("elm", "1")}")
+    expect outline(replies) == ["opened 1", "limited 4", "cluster 1", "error 1"]
+    expect code_of(replies[3..]) == "canceled"
+    expect status_of("elm") == [status(170800, 170800, 1, "")]
+  })
+}
+
 test "a connection can't see another's school" {
   with_server(() => {
     _ = send("a", plan_elm(1))

@@ -62,6 +62,10 @@ pub fn Planning.has_step_waiting(self) -> Bool { not @waiting.is_empty() }
 
 pub fn Planning.is_done(self) -> Bool { @waiting.is_empty() and @running == 0 }
 
+// The lowest limit that covers the clusters that it has sent. A replan's free points are those that
+// were changed when it began.
+pub fn Planning.limit_needed(self) -> Int { @plan.school.free.size + @plan.spent }
+
 // Whether these changes are just those of some whole clusters that it has sent. No point is in two
 // clusters, so it's enough that the clusters in the list add up to its size.
 pub fn Planning.has_sent_whole(self, changes: [Change]) -> Bool {

@@ -43,6 +43,11 @@ pub type Session { schools: List<OpenSchool> = [], next_ticket: Int = 0 }
   }
   claim every open in @schools { open.ticket < @next_ticket }
 
+  // The clusters that a running plan has sent are within the limit in force.
+  claim every open in @schools {
+    if open.planning is some(running) { running.limit_needed() <= open.standing.limit }
+  }
+
   // Handing out jobs never changes which schools are open, how they stand or what's being planned.
   claim every method except [answer, open, replan, apply, limit, close, forget, finish_job] {
     @has_schools_of(old self)
@@ -233,13 +238,14 @@ pub fn Session.answer(edit self, call: Call) -> List<Reply> fails Refusal {
       and is_limited(reply, limit_call, was.standing, now.standing)
   }
 
-  // A limit is only refused if more points than that are changed.
+  // A limit is only refused if it's too low for the points that are changed, or for a running plan.
   claim if fails Refusal(refusal)
       and call is :limit(limit_call)
       and @named(limit_call.school) is some(open) {
     refusal.code == :over_limit
-      and limit_call.max_changes
-        < changed_points(open.standing.school.points, open.standing.settings).size
+      and (limit_call.max_changes
+          < changed_points(open.standing.school.points, open.standing.settings).size
+        or (open.planning is some(running) and limit_call.max_changes < running.limit_needed()))
   }
 
   match call {
@@ -308,6 +314,12 @@ pub fn Session.finish_job(edit self, take outcome: Outcome) -> List<Reply> {
   }
 
   replies = running.finish_step(finding)
+
+  // The limit may have been lowered since the plan began. A cluster that's over it is never sent.
+  if running.limit_needed() > @schools[at].standing.limit {
+    return @schools[at].cancel_plan("the plan needs more changes than the new limit allows")
+  }
+
   if running.is_done() { @schools[at].planning = none }
   replies
 }
@@ -365,9 +377,9 @@ fn Session.forget(edit self, at: Size) -> List<Reply> {
 }
 
 // Returns the last reply to the school's plan, if that hadn't finished.
-fn OpenSchool.cancel_plan(edit self) -> List<Reply> {
+fn OpenSchool.cancel_plan(edit self, message: Str = "the plan was stopped early") -> List<Reply> {
   running = @planning.take() else return []
-  [:error(Refusal { id: running.call_id, code: :canceled, message: "the plan was stopped early" })]
+  [:error(Refusal { id: running.call_id, code: :canceled, message })]
 }
 
 // A change is scored against the school as it stands, however far its plan has got.
@@ -439,9 +451,12 @@ fn Session.status(self, call: SchoolCall) -> Status fails Refusal {
 
 fn Session.limit(edit self, call: LimitCall) -> Limited fails Refusal {
   edit open = @schools[@require_open(call.id, call.school)]
+  if open.planning is some(running) and call.max_changes < running.limit_needed() {
+    fail limit_too_low(call.id, running.limit_needed(), "what the running plan already uses")
+  }
+
   open.standing.set_limit(call.max_changes) catch changed {
-    message = "max_changes can't be below {changed.count}, the number of points that are changed"
-    fail Refusal { id: call.id, code: :over_limit, message }
+    fail limit_too_low(call.id, changed.count, "the number of points that are changed")
   }
 
   Limited { id: call.id, left: open.standing.left }
@@ -449,6 +464,10 @@ fn Session.limit(edit self, call: LimitCall) -> Limited fails Refusal {
 
 fn invalid(id: Int, mistake: Invalid) -> Refusal {
   Refusal { id, code: :invalid, message: mistake.reason }
+}
+
+fn limit_too_low(id: Int, lowest: Int, reason: Str) -> Refusal {
+  Refusal { id, code: :over_limit, message: "max_changes can't be below {lowest}, {reason}" }
 }
 
 fn unknown_school(id: Int, name: Str) -> Refusal {

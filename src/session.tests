@@ -166,6 +166,61 @@ test "with nothing changed or kept, a replan after a limit is the plan for that 
   }
 }
 
+test "a running plan ends as it would have under any limit that it fits" {
+  var session = Session()
+  jobs = session.open_pairs()
+  _ = session.must_solve(jobs[0])
+  var undisturbed = copy session
+  for limit in [2, each(6, 7, 500)] {
+    expect session.answer(limit_call(2, "elm", limit)) == [:limited(Limited { id: 2, left: limit })]
+  }
+
+  for job in jobs[1..] {
+    expect session.finish_job(job.run()) == undisturbed.finish_job(job.run())
+  }
+
+  expect not session.is_planning()
+}
+
+test "a limit below what a running plan has sent is refused, and the plan carries on" {
+  var session = Session()
+  jobs = session.open_pairs()
+  changes = session.must_solve(jobs[0]).changes
+  expect session.answer(limit_call(2, "elm", 1)) fails Refusal { id: 2, code: :over_limit, .. }
+  expect session.answer(apply_call(3, "elm", changes)) is [:applied(reply)] and reply.left == 97
+  _ = session.must_solve(jobs[1])
+  expect session.finish_job(jobs[2].run()) is [:cluster(_), :done(done)] and done.changed == 6
+}
+
+test "a running plan is canceled in place of a cluster that would take it over a lower limit" {
+  var session = Session()
+  jobs = session.open_pairs()
+  first = session.must_solve(jobs[0]).changes
+  limit = each(4, 5)
+  _ = session.answer(limit_call(2, "elm", limit))
+  second = session.must_solve(jobs[1]).changes
+  expect session.finish_job(jobs[2].run()) is [:error(refusal)]
+    and refusal.id == 1
+    and refusal.code == :canceled
+
+  expect not session.is_planning()
+  expect session.answer(apply_call(3, "elm", first + second)) is [:applied(reply)]
+    and reply.left == limit - 4
+}
+
+test "a running replan needs room for the points that were changed before it" {
+  var session = Session()
+  jobs = session.open_pairs()
+  _ = session.answer(apply_call(2, "elm", session.must_solve(jobs[0]).changes))
+  _ = session.answer(replan_call(3, "elm"))
+  expect session.answer(limit_call(4, "elm", 1)) fails Refusal { id: 4, code: :over_limit, .. }
+  expect session.answer(limit_call(4, "elm", 5)) == [:limited(Limited { id: 4, left: 3 })]
+
+  replies = session.run_jobs()
+  expect replies.sum(reply => if reply is :cluster(part) { part.changes.size } else { 0 }) == 2
+  expect replies.last() is some(:error(refusal)) and refusal.id == 3 and refusal.code == :canceled
+}
+
 test "schools take turns" {
   var session = Session(), tickets = List<Int>()
   session.open_sample(1, max_changes: 3)
