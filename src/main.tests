@@ -607,6 +607,17 @@ test "a limit is answered while a plan is being made, which stops if it no longe
   })
 }
 
+test "two clients that limit schools of the same name at once each keep their own limit" {
+  with_server(() => {
+    lines = ["3", "7"].map(max_changes => "{plan_oak}\n{limit("oak", max_changes)}")
+    _ = simulate(only: [], () => tasks.map_index(2, i => send("client-{i}", lines[i])))
+    for i, left in [3, 7] {
+      expect send("client-{i}", `{"call":"status","id":2,"school":"oak"}`)
+        == [status(1496, 1496, left, "")]
+    }
+  })
+}
+
 test "a connection can't see another's school" {
   with_server(() => {
     _ = send("a", plan_elm(1))

@@ -349,8 +349,11 @@ test "a cluster's before and after count just the measurements that involve its 
 // code.
 data Paper {
   sent: Description,
-  points: List<Point>,   // as they stand
-  running: Int? = none,  // the id of a plan that hasn't ended
+  points: List<Point>,  // as they stand
+  limit: Int,
+  running: Int? = none,        // the id of a plan that hasn't ended
+  touched: Set<Text> = Set(),  // the points that were changed when it began, or that it moves
+  is_outgrown: Bool = false,   // whether the limit was lowered below that after it had ended
   kept: List<Name> = [],
   clusters: List<ClusterPlan> = [],  // the latest plan's, until something else is applied
 }
@@ -373,7 +376,7 @@ fn Paper.changed(self, points: [Point]) -> List<Point> {
   points.filter(each => not @sent.points.has(each))
 }
 
-fn Paper.left(self, points: [Point]) -> Int { @sent.max_changes - @changed(points).size }
+fn Paper.left(self, points: [Point]) -> Int { @limit - @changed(points).size }
 
 // These are the settings that `random_school` allows.
 fn is_allowed(each: Point) -> Bool {
@@ -436,6 +439,16 @@ fn Paper.random_changes(self, edit rng: Rng) -> List<NewSetting> {
   changes
 }
 
+fn points_moved(replies: [Reply]) -> List<Text> {
+  var names = List<Text>()
+  for reply in replies {
+    :cluster(part) = reply else continue
+    for change in part.changes { names.push(change.point) }
+  }
+
+  names
+}
+
 // Takes the replies to the latest plan or replan.
 fn Paper.note(edit self, replies: [Reply]) {
   for reply in replies {
@@ -444,6 +457,7 @@ fn Paper.note(edit self, replies: [Reply]) {
     if reply is :cluster(part) {
       expect not part.points.any(name => @kept.has(name))
       @clusters.push(part)
+      @touched.extend(points_moved([reply]))
     }
 
     if reply is :done(done) {
@@ -466,7 +480,38 @@ fn Paper.start(edit self, id: Int, kept: [Name], replies: [Reply]) {
   own = @cancel(replies)
   @running = id
   @kept = kept
+  @is_outgrown = false
+  @touched = Set.of(@changed(@points).map(each => Text(each.name)))
   @note(own)
+}
+
+// A job gives what it would with no limit in its way, unless that takes its plan over the limit.
+fn Paper.finish(edit self, edit session: Session, job: Job) {
+  var unlimited = copy session
+  _ = unlimited.answer(limit_call(-1, "elm", Int.max_value()))
+  unhindered = unlimited.finish_job(job.run())
+  replies = session.finish_job(job.run())
+  if @running is not none and @touched.union(Set.of(points_moved(unhindered))).size > @limit {
+    sent_so_far = copy @clusters
+    expect @cancel(replies) == []
+    @clusters = sent_so_far
+  } else {
+    expect replies == unhindered
+    @note(replies)
+  }
+}
+
+fn Paper.set_limit(edit self, edit session: Session, limit: Int) {
+  call = limit_call(-1, "elm", limit)
+  if limit < @changed(@points).size or (@running is not none and limit < @touched.size) {
+    expect session.answer(call) fails Refusal { id: -1, code: :over_limit, .. }
+    return
+  }
+
+  // The clusters of a plan that has ended are no longer sure to be accepted.
+  if @running is none and limit < @touched.size { @is_outgrown = true }
+  @limit = limit
+  expect session.answer(call) == [:limited(Limited { id: -1, left: @left(@points) })]
 }
 
 // Tries and then applies a list, and returns whether it was accepted.
@@ -502,11 +547,12 @@ fn Paper.apply(
 fn work_through(seed: Int) {
   sent = samples.random_school(seed, 10)
   var rng = random.new(seed + 1), session = Session(), jobs = List<Job>()
-  var paper = Paper { sent, points: sent.points }
-  for id in 0..60 {
-    match if id == 0 { 0 } else { rng.below(30) } {
+  var paper = Paper { sent, points: sent.points, limit: sent.max_changes }
+  for id in 0..70 {
+    match if id == 0 { 0 } else { rng.below(34) } {
       0 => {
         paper.points = sent.points
+        paper.limit = sent.max_changes
         call = PlanCall { id, school: "elm", description: format.Flat(sent) }
         paper.start(id, [], session.answer(:plan(call)))
       }
@@ -518,17 +564,18 @@ fn work_through(seed: Int) {
       10..=15 => {
         var changes = paper.clusters.filter(_ => rng.chance(0.5)).flat_map(part => part.changes)
         rng.shuffle(edit changes)
-        expect paper.apply(edit session, changes, even_if_worse: false)
+        expect paper.apply(edit session, changes, even_if_worse: false) or paper.is_outgrown
       }
+      16..=19 => paper.set_limit(edit session, rng.below(paper.limit + 3))
       else => {
         while session.start_job() is some(job) { jobs.push(job) }
         if jobs.is_empty() { continue }
-        paper.note(session.finish_job(jobs.remove(rng.below(jobs.size)).run()))
+        paper.finish(edit session, jobs.remove(rng.below(jobs.size)))
       }
     }
 
     changed = paper.changed(paper.points)
-    expect changed.size <= sent.max_changes and not changed.any(each => each.pinned)
+    expect changed.size <= paper.limit and not changed.any(each => each.pinned)
     expect session.is_planning() == (paper.running is not none)
     expect session.answer(:status(SchoolCall { id, school: "elm" })) == [
       :status(Status {

@@ -11,6 +11,10 @@ def apply(school, changes, **fields):
     return {"call": "apply", "id": 2, "school": school, "changes": changes, **fields}
 
 
+def limit(school, max_changes):
+    return {"call": "limit", "id": 4, "school": school, "max_changes": max_changes}
+
+
 LAB_1 = [{"point": "lab", "channel": 1}]
 
 
@@ -63,6 +67,46 @@ def test_a_change_of_my_own_cancels_a_plan():
         assert {reply["id"] for reply in read_until(replies, "done")} == {4}
 
 
+def plan_replies(seen):
+    """Clusters may finish in any order."""
+    return sorted((reply for reply in seen if reply["id"] == 1), key=json.dumps)
+
+
+def test_a_plan_goes_on_under_a_limit_that_it_fits():
+    with connect() as client:
+        replies, alone = start_slow_elm(client)
+        alone += read_until(replies, "done")
+    changed = alone[-1]["changed"]
+
+    for max_changes in (2500, changed):
+        with connect() as client:
+            replies, seen = start_slow_elm(client)
+            client.sendall(encode(apply("elm", seen[-1]["changes"])))
+            client.sendall(encode(limit("elm", max_changes)))
+            seen += read_until(replies, "done", "error")
+            assert [(reply["reply"], reply["left"]) for reply in seen if reply["id"] != 1] \
+                == [("applied", 1999), ("limited", max_changes - 1)], seen
+            assert plan_replies(seen) == plan_replies(alone)
+
+            for cluster in seen:
+                if cluster.get("points", ["lab"]) != ["lab"]:
+                    [applied] = ask(client, replies, apply("elm", cluster["changes"]))
+                    assert applied["reply"] == "applied", applied
+            assert (applied["after"], applied["left"]) == (seen[-1]["after"], max_changes - changed)
+
+
+def test_a_plan_sends_no_cluster_over_a_lower_limit():
+    with connect() as client:
+        replies, seen = start_slow_elm(client)
+        client.sendall(encode(limit("elm", 10)))
+        seen += read_until(replies, "done", "error")
+        assert {"reply": "limited", "id": 4, "left": 10} in seen
+        assert (seen[-1]["id"], seen[-1]["code"]) == (1, "canceled"), seen[-1]
+        assert sum(len(reply.get("changes", [])) for reply in seen) <= 10
+        done = ask(client, replies, {"call": "replan", "id": 3, "school": "elm"})[-1]
+        assert done["changed"] == 10, done
+
+
 def test_the_largest_school_is_changed_and_planned_again():
     """Every point that can is changed, so the replan has only free moves. Quick calls don't wait."""
     school = make_school(1, [("5", 2000, 47)], 1900)  # With long names, no more fit in a line.
@@ -88,6 +132,11 @@ def test_the_largest_school_is_changed_and_planned_again():
         assert done["after"] == score(school, changes + cluster["changes"]) < done["before"] / 4
         [applied] = ask(client, replies, apply(school["school"], cluster["changes"]))
         assert (applied["after"], applied["left"]) == (done["after"], 0)
+
+        [limited] = ask(client, replies, limit(school["school"], 2**63 - 1))
+        assert limited["left"] == 2**63 - 1 - len(changes)
+        [refusal] = ask(client, replies, limit(school["school"], len(changes) - 1))
+        assert refusal["code"] == "over_limit"
 
 
 def test_a_replan_that_is_short_of_memory_leaves_its_school_open():
@@ -135,6 +184,8 @@ def main():
     with running_server():
         test_a_plan_goes_on_while_its_clusters_are_applied()
         test_a_change_of_my_own_cancels_a_plan()
+        test_a_plan_goes_on_under_a_limit_that_it_fits()
+        test_a_plan_sends_no_cluster_over_a_lower_limit()
         test_the_largest_school_is_changed_and_planned_again()
     with running_server(STET_MEMORY="32M"):
         test_a_replan_that_is_short_of_memory_leaves_its_school_open()
