@@ -168,9 +168,7 @@ proof fn plan_is_accepted(start: Standing, keep: [Name], before: Plan, after: Pl
 
   spec points = start.school.points
   prove after.school.current_settings() == start.settings
-  only_paid_moves_add_changes(
-    points, start.settings, after.settings, after.school.free, points.size,
-  )
+  plan_keeps_limit(start, keep, after)
   prove terms.changed_points(points, after.settings).size <= start.limit
   prove terms.fits(points, after.settings) and terms.fits(points, before.settings)
   prove terms.measure(start.school.sent, after.settings)
@@ -179,6 +177,18 @@ proof fn plan_is_accepted(start: Standing, keep: [Name], before: Plan, after: Pl
     == total_cost(start.school.links, before.settings)
   prove after.score == total_cost(start.school.links, after.settings)
   prove before.score == total_cost(start.school.links, before.settings)
+}
+
+// With a plan's changes made, no more points differ from what was sent than its free points and
+// what it has spent. So any limit that covers those is kept, whichever one the plan began under.
+pub proof fn plan_keeps_limit(start: Standing, keep: [Name], plan: Plan) {
+  require start.is_restated_by(plan.school, keep)
+  claim terms.changed_points(start.school.points, plan.settings).size
+    <= plan.school.free.size + plan.spent
+
+  spec points = start.school.points
+  prove plan.school.current_settings() == start.settings
+  only_paid_moves_add_changes(points, start.settings, plan.settings, plan.school.free, points.size)
 }
 
 proof fn only_paid_moves_add_changes(

@@ -84,6 +84,12 @@ pub spec fn changes_in(reply: Reply) -> [NewSetting] {
   if reply is :cluster(part) { part.changes } else { [] }
 }
 
+// The lowest limit that covers the clusters in these replies, as well as those that it has sent.
+pub spec fn Planning.limit_needed_with(self, replies: [Reply]) -> Int {
+  changes = @announced + replies.flat_map(reply => changes_in(reply))
+  @plan.school.free.size + limited_count(@plan.school.points, @plan.school.free, changes)
+}
+
 // Whether these are the totals of the changes in the replies.
 pub spec fn Planning.is_summed_up_by(self, totals: Done) -> Bool {
   sent = @plan.school.sent
@@ -110,6 +116,7 @@ spec fn stranded(sent: Description, settings: [Setting], count: Int) -> [Text] {
 pub fn Planning.finish_step(edit self, take finding: Finding) -> List<Reply> {
   claim @call_id == old @call_id and identical(@plan.school, old @plan.school)
   claim @announced == old @announced + result.flat_map(reply => changes_in(reply))
+  claim @limit_needed() == (old self).limit_needed_with(result)
   claim every reply in result {
     match reply {
       :cluster(part) => part.id == @call_id

@@ -26,13 +26,15 @@ pub fn Job.run(self) -> Outcome { Outcome { ticket: @ticket, finding: @step.run(
 pub fn Job.out_of_memory(self) -> Outcome { Outcome { ticket: @ticket, finding: none } }
 
 // `planning` is the plan or replan that's running, if one is.
-data OpenSchool {
+type OpenSchool {
   name: Text,
   standing: Standing,
   ticket: Int,
   planning: Planning?,
   is_replan: Bool = false,
 }
+  // The clusters that a running plan has sent are within the limit in force.
+  claim if @planning is some(running) { running.limit_needed() <= @standing.limit }
 
 // `schools` is in the order of their next turns with the workers.
 pub type Session { schools: List<OpenSchool> = [], next_ticket: Int = 0 }
@@ -42,11 +44,6 @@ pub type Session { schools: List<OpenSchool> = [], next_ticket: Int = 0 }
     }
   }
   claim every open in @schools { open.ticket < @next_ticket }
-
-  // The clusters that a running plan has sent are within the limit in force.
-  claim every open in @schools {
-    if open.planning is some(running) { running.limit_needed() <= open.standing.limit }
-  }
 
   // Handing out jobs never changes which schools are open, how they stand or what's being planned.
   claim every method except [answer, open, replan, apply, limit, close, forget, finish_job] {
@@ -304,6 +301,13 @@ pub fn Session.finish_job(edit self, take outcome: Outcome) -> List<Reply> {
     }
   }
 
+  // With those that went before, no cluster that goes out takes its plan over the limit in force.
+  claim every open in old @schools {
+    if open.ticket == outcome.ticket and open.planning is some(running) {
+      running.limit_needed_with(result) <= open.standing.limit
+    }
+  }
+
   // The outcome is dropped if its plan has been canceled.
   at = @schools.find_where(open => open.ticket == outcome.ticket) else return []
   edit running = @schools[at].planning else return []
@@ -317,7 +321,9 @@ pub fn Session.finish_job(edit self, take outcome: Outcome) -> List<Reply> {
 
   // The limit may have been lowered since the plan began. A cluster that's over it is never sent.
   if running.limit_needed() > @schools[at].standing.limit {
-    return @schools[at].cancel_plan("the plan needs more changes than the new limit allows")
+    @schools[at].planning = none
+    message = "the plan needs more changes than the new limit allows"
+    return [:error(Refusal { id: call_id, code: :canceled, message })]
   }
 
   if running.is_done() { @schools[at].planning = none }
@@ -377,9 +383,9 @@ fn Session.forget(edit self, at: Size) -> List<Reply> {
 }
 
 // Returns the last reply to the school's plan, if that hadn't finished.
-fn OpenSchool.cancel_plan(edit self, message: Str = "the plan was stopped early") -> List<Reply> {
+fn OpenSchool.cancel_plan(edit self) -> List<Reply> {
   running = @planning.take() else return []
-  [:error(Refusal { id: running.call_id, code: :canceled, message })]
+  [:error(Refusal { id: running.call_id, code: :canceled, message: "the plan was stopped early" })]
 }
 
 // A change is scored against the school as it stands, however far its plan has got.

@@ -147,6 +147,7 @@ pub spec fn Standing.is_restated_by(self, again: School, keep: [Name]) -> Bool {
   terms.is_resent(again.sent, @school.sent, @settings, keep)
     and again.links == @school.links
     and again.max_changes == @left
+    and again.free.size == changed_points(@school.points, @settings).size
     and every at: Size {
       again.free.has(at) == terms.is_changed(@school.points, @settings, at)
     }
