@@ -156,6 +156,7 @@ pub spec fn Standing.is_restated_by(self, again: School, keep: [Name]) -> Bool {
 // The school that a replan works on.
 pub fn Standing.restate(self, keep: [Name]) -> School fails Invalid {
   claim if succeeds { @is_restated_by(result, keep) }
+  claim if succeeds { score_after(result.sent, []) == @score }
 
   @school.resent(@settings, keep, @left, Set.of(find_changed(@school, @settings)))
 }
