@@ -1,13 +1,7 @@
 # Notes
 
 ## Open questions
-- A `limit` below the number of points that are already changed can't become the limit without breaking
-  rule 2, since it may not move a point. So it's refused as `over_limit`, and I have to undo some changes
-  first. Should it be accepted instead, with `left` below 0?
-- A running plan or replan was to end as it would have after a `limit`, but its clusters could then add
-  up to more than I allow, against rules 2 and 11. So a `limit` below what it has already sent is refused
-  as `over_limit`, and it's `canceled` in place of a later cluster that would take it over. One that fits
-  ends as it would have. Should it always run to its end, and leave `apply` to refuse its clusters?
+None.
 
 ## Rules that must always hold
 1. An access point that I pinned never changes, however I mix my calls.
@@ -58,13 +52,16 @@
 - A `plan` call that's refused before `opened` leaves an earlier school of that name open.
 - A `plan` that gets `full` after `opened` closes its school. That frees its memory, and I already hold
   any clusters that I applied from it.
+- A `limit` below the changed points, or below what a running plan needs, is refused. A running plan that
+  doesn't fit a lowered limit is canceled. Otherwise rules 2 and 11 would break.
 - A running replan needs a limit that covers the points that were changed when it began, and each other
   point that its clusters move. One that it moves back to the setting that I sent still counts.
 - A connection's schools take turns, and each starts its smallest clusters first.
 - Canceling a plan doesn't interrupt the clusters that are being searched, so the next plan may wait a
   few seconds for them.
 - A client that closes its sending side still gets its plans. A shutdown doesn't wait for a plan to finish.
-- A client that stops for a minute partway through a line, or in reading its replies, is dropped.
+- A line may pause for up to a minute, and has five minutes in all to arrive.
+- A client that stops reading its replies for a minute is dropped.
 - There's no memory quota, so one client can fill memory for everyone. README.md says what happens
   when memory runs out, and that limit is enough.
 - Anyone who can reach the port may call. A connection only sees the schools that it sent.

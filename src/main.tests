@@ -433,6 +433,18 @@ test "a replan moves changed points again when no change is left" {
   })
 }
 
+test "a change that a replan frees is only spent by the next replan" {
+  with_server(() => {
+    _ = send("a", allowing("1", plan_whole_elm).replace(`"channel":3,`, `"channel":6,`))
+    expect send("a", even_if_worse(apply("elm", "lab 1/20"))) == [applied(160000, 179800, 0)]
+    replies = send("a", replan("elm"))
+    expect replies[1].contains(changes("lab 6/20")) and replies[2].contains(changes(""))
+    expect send("a", apply("elm", "lab 6/20")) == [applied(179800, 160000, 1)]
+    expect send("a", replan("elm"))[3]
+      == `{"reply":"done","id":3,"before":160000,"after":0,"changed":1,"not_allowed":[]}`
+  })
+}
+
 test "a replan cancels a running plan, unless it's refused" {
   with_server(() => {
     expect outline(send("a", "{plan_elm(1)}\n{replan("elm")}"))
@@ -744,6 +756,20 @@ test "a client that stops partway through a line is dropped after a minute" {
     expect not write_bytes("a", "", 1s).is_closed()
     wait(10s)
     expect write_bytes("a", "", 1s).is_closed()
+  })
+}
+
+test "a line that never pauses for a minute has five minutes to arrive" {
+  with_server(() => {
+    _ = send("a", plan_empty("elm"))
+    for _ in 0..6 {
+      expect exchange("a", " ") == []
+      wait(48s)
+    }
+
+    expect exchange("a", " ") == []
+    wait(10s)
+    expect code_of(receive("a")) == "idle"
   })
 }
 
