@@ -667,6 +667,32 @@ test "a line that isn't a call closes the connection" {
   })
 }
 
+// Plans README.md's school, and applies the lab's cluster.
+fn start_with_elm() {
+  _ = send("a", plan_whole_elm)
+  expect send("a", apply("elm", "lab 6/20")) == [applied(170800, 160000, 1)]
+}
+
+fn is_elm_kept() -> Bool { status_of("elm") == [status(170800, 160000, 1, "lab 6/20")] }
+
+const mark = "\u{feff}"
+
+test "a mistake after a byte-order mark is refused under its id" {
+  with_server(() => {
+    start_with_elm()
+    for (id, call) in [
+      (6, `{"call":"limit","id":6,"school":"elm","max_changes":-1}`),
+      (1, plan_whole_elm.replace("pinned", "pined")[..]),
+    ] {
+      replies = send("a", mark + call)
+      expect outline(replies) == ["error {id}"] and code_of(replies) == "invalid"
+    }
+
+    expect send("a", mark) == []
+    expect is_elm_kept()
+  })
+}
+
 table Blank       | text: Str {
   space           | " "
   tab             | "\t"
