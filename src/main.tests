@@ -1,6 +1,7 @@
 // These tests run the real main on a simulated network and clock.
 import format
 import json
+import random { Rng }
 import tasks
 import server/scenarios { checkpoint, close, send_sigterm, wait, write_bytes }
 import ./protocol
@@ -690,6 +691,36 @@ test "a mistake after a byte-order mark is refused under its id" {
 
     expect send("a", mark) == []
     expect is_elm_kept()
+  })
+}
+
+// A call or a blank line, with up to two slips in it. Some are long enough for a helper to parse.
+fn random_line(edit rng: Rng) -> List<u8> {
+  lines = [plan_whole_elm, apply("elm", "hall 46/40"), limit("elm", "5"), close_elm, " "]
+  slips: List<List<u8>> = [[0], [0xe9], concat([mark]), concat(["NaN"]), ['"'], ['-'], ['['], ['}']]
+  var line = copy lines[rng.below(lines.size)].bytes
+  for _ in 0..rng.below(3) {
+    at = rng.below(line.size + 1)
+    line = match rng.below(4) {
+      0 => copy line[..at]
+      1 => concat([line[..at], line[min(at + 1, line.size)..]])
+      else => concat([line[..at], slips[rng.below(slips.size)], line[at..]])
+    }
+  }
+
+  if rng.chance(0.1) { line.grow_by(70_000, ' ') }
+  concat([line, "\n"])
+}
+
+test "any line that starts with a byte-order mark is treated as it is without" (seed: u32) {
+  var rng = random.new(seed)
+  lines = List.filled_by(4, _ => random_line(edit rng))
+  with_server(() => {
+    for line in lines {
+      plain = write_bytes("a", line, 1s)
+      marked = write_bytes("b", concat([mark, line]), 1s)
+      expect marked.bytes() == plain.bytes() and marked.is_closed() == plain.is_closed()
+    }
   })
 }
 
