@@ -44,11 +44,7 @@ fn converse(edit connection: listener.Connection) {
 
     // A client that's waiting for a plan has no reason to speak.
     connection.idle_timeout = if session.is_planning() { forever } else { options.idle_timeout }
-    line = connection.read_line_or(
-      max_line_size,
-      Workers.changed(),
-      () => Workers.has_outcome(),
-    ) catch :closed {
+    line = read_line(edit connection) catch :closed {
       return finish_plans(edit connection, edit session)
     }
 
@@ -56,8 +52,24 @@ fn converse(edit connection: listener.Connection) {
   }
 }
 
+// Returns none if it stops before it has a whole line, as it does for a job's outcome.
+fn read_line(edit connection: listener.Connection) -> List<u8>? {
+  connection.read_line_or(
+    max_line_size,
+    Workers.changed(),
+    () => Workers.has_outcome(),
+  ) catch :too_long {
+    // The line may fit without its marks.
+    size = protocol.size_of_marks(connection.buffered())
+    if size == 0 { fail listener.EndReason.too_long }
+    connection.skip(size)
+    none
+  }
+}
+
 // A client that has closed its sending side, as netcat does, still gets the rest of its replies.
 fn finish_plans(edit connection: listener.Connection, edit session: Session) {
+  connection.skip(protocol.size_of_marks(connection.buffered()))
   last_line = copy connection.buffered()  // It may have no newline.
   connection.skip(last_line.size)
   if last_line.size > max_line_size { fail listener.EndReason.too_long }
@@ -73,7 +85,8 @@ fn finish_plans(edit connection: listener.Connection, edit session: Session) {
 
 // Returns false if the line is neither blank nor a call, since the client may speak some other
 // protocol.
-fn answer(edit connection: listener.Connection, edit session: Session, line: [u8]) -> Bool {
+fn answer(edit connection: listener.Connection, edit session: Session, sent: [u8]) -> Bool {
+  line = sent[protocol.size_of_marks(sent)..]
   if protocol.is_blank(line) { return true }
   replies = session.answer(admit(session, line)) catch Refusal(refusal) {
     send(edit connection, [:error(refusal)])

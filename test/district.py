@@ -139,10 +139,11 @@ def test_blank_lines_get_no_reply():
 
 
 def test_a_blank_line_is_ignored_up_to_the_longest_line():
-    for ending in (b"", b"\n", b"\r\n"):
-        check_elm(send_bytes(encode(PLAN_ELM) + b" " * 2**24 + ending), [])
-        replies = send_bytes(b" " * (2**24 + 1) + ending)
-        assert [reply["code"] for reply in replies] == ["too_long"], (ending, replies)
+    for mark in (b"", b"\xef\xbb\xbf"):
+        for ending in (b"", b"\n", b"\r\n"):
+            check_elm(send_bytes(encode(PLAN_ELM) + mark + b" " * 2**24 + ending), [])
+            replies = send_bytes(mark + b" " * (2**24 + 1) + ending)
+            assert [reply["code"] for reply in replies] == ["too_long"], (mark, ending, replies)
 
 
 def test_a_blank_line_needs_no_memory_for_parsing():
