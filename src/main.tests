@@ -694,6 +694,26 @@ test "a mistake after a byte-order mark is refused under its id" {
   })
 }
 
+fn is_not_a_call(reply: Str) -> Bool { reply.starts_with(`{"reply":"error","code":"invalid",`) }
+
+test "after a call, a line that isn't one gets invalid with no id, and nothing else happens" {
+  with_server(() => {
+    start_with_elm()
+    (start, end) = plan_whole_elm.cut_text("stage")
+    for line in [
+      concat([plan_whole_elm.replace("-65", "NaN")]),
+      concat([start, [0xe9], end else panic("elm has a stage")]),
+      concat([`{"call":"status","id":"4","school":"elm"}`]),
+      concat([plan_whole_elm.trim_suffix("}")]),
+      concat(["hello"]),
+    ] {
+      replies = write_bytes("a", concat([line, "\n"]), 1s).bytes().utf8_lossy()
+      expect replies.lines() is [reply] and is_not_a_call(reply)
+      expect is_elm_kept()
+    }
+  })
+}
+
 // A call or a blank line, with up to two slips in it. Some are long enough for a helper to parse.
 fn random_line(edit rng: Rng) -> List<u8> {
   lines = [plan_whole_elm, apply("elm", "hall 46/40"), limit("elm", "5"), close_elm, " "]

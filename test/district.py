@@ -138,6 +138,15 @@ def test_blank_lines_get_no_reply():
     check_elm(send_bytes(data), [ELM_SCORED])
 
 
+def test_a_plan_outlives_a_later_line_that_is_not_a_call():
+    for ending in (b"", b"\n"):
+        replies = send_bytes(encode(PLAN_ELM) + b"hello" + ending)
+        [refusal] = [reply for reply in replies if "id" not in reply]
+        assert refusal["code"] == "invalid", refusal
+        check_elm(replies, [refusal])
+    assert [reply["code"] for reply in send_bytes(b"hello\n" + encode(PLAN_ELM))] == ["invalid"]
+
+
 def test_a_blank_line_is_ignored_up_to_the_longest_line():
     for mark in (b"", b"\xef\xbb\xbf"):
         for ending in (b"", b"\n", b"\r\n"):
@@ -314,6 +323,7 @@ def main():
     with running_server() as server:
         test_a_file_that_ends_with_an_empty_line_gets_its_plan()
         test_blank_lines_get_no_reply()
+        test_a_plan_outlives_a_later_line_that_is_not_a_call()
         test_a_blank_line_is_ignored_up_to_the_longest_line()
         test_several_technicians_plan_a_district_at_once()
         test_the_largest_schools()
