@@ -744,6 +744,36 @@ test "any line that starts with a byte-order mark is treated as it is without" (
   })
 }
 
+test "after a call, no mistake in a line costs a school, a change or a plan" (seed: u32) {
+  var rng = random.new(seed)
+  line = random_line(edit rng)
+  is_blank = line.utf8_lossy().trim_prefix(mark).is_blank()
+  with_server(() => {
+    start_with_elm()
+    alone = send("a", replan("elm"))
+    sent = write_bytes("a", concat([replan("elm"), "\n", line]), 1s)
+    replies = sent.bytes().utf8_lossy().lines().map(reply => Text(reply))
+    own = replies.filter(reply => not alone.has(reply))
+    expect own.is_empty() == is_blank and not sent.is_closed()
+
+    // Some slips leave a call that's accepted.
+    if own.all(reply => reply.starts_with(`{"reply":"error"`)) {
+      expect own.size <= 1 and replies.filter(reply => alone.has(reply)) == alone
+      expect is_elm_kept()
+    }
+  })
+}
+
+test "only a line with an id shows that a client makes calls, even if it's refused" {
+  with_server(() => {
+    for (first, is_call) in [(`{"id":7}`, true), (close_elm, true), (mark, false)] {
+      _ = send(first, first)
+      reply = write_bytes(first, "hello\n", 1s)
+      expect is_not_a_call(reply.bytes().utf8_lossy()) and reply.is_closed() != is_call
+    }
+  })
+}
+
 table Blank       | text: Str {
   space           | " "
   tab             | "\t"

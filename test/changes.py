@@ -4,7 +4,8 @@ import json
 import sys
 
 sys.dont_write_bytecode = True
-from district import ALLOWED, PLAN_ELM, ask, connect, encode, make_school, running_server, score
+from district import (ALLOWED, PLAN_ELM, ask, check_elm_is_kept, connect, encode, make_school,
+                      running_server, score, start_with_elm)
 
 
 def apply(school, changes, **fields):
@@ -180,6 +181,27 @@ def test_replanning_every_school_at_once_costs_none_of_them():
             assert status["reply"] == "status", status
 
 
+def test_no_mistake_in_a_long_line_costs_a_change(size):
+    """None of these has an id to be refused under, whether or not there's memory to parse it."""
+    def fill(start, item, end):
+        return start + item * ((size - len(start + end)) // len(item)) + end
+
+    lines = [fill(b'{"call":"plan","id":1,"points":[', b"1,", b"NaN]}"),
+             fill(b'{"call":"plan","id":1,"points":[', b"{},", b"{}]"),
+             fill(b'{"call":"plan","id":"1","school":"', b"x", b'"}'),
+             fill(b'{"call":"plan","id":1,"school":"', b"\xe9", b'"}'),
+             fill(b'{"call":"plan","id":1,"points":', b"[", b""),
+             fill(b'{"', b"\\n", b'":1}'),
+             b"{" + b",".join(b'"%07d":1' % at for at in range(size // 13)) + b"}"]
+    with connect() as client:
+        replies = start_with_elm(client)
+        for line in lines:
+            client.sendall(line + b"\n")
+            refusal = next(replies)
+            assert refusal["code"] == "invalid" and "id" not in refusal, (line[:40], refusal)
+            check_elm_is_kept(client, replies)
+
+
 def main():
     with running_server():
         test_a_plan_goes_on_while_its_clusters_are_applied()
@@ -187,6 +209,9 @@ def main():
         test_a_plan_goes_on_under_a_limit_that_it_fits()
         test_a_plan_sends_no_cluster_over_a_lower_limit()
         test_the_largest_school_is_changed_and_planned_again()
+        test_no_mistake_in_a_long_line_costs_a_change(size=2**24)
+    with running_server(STET_MEMORY="24M"):
+        test_no_mistake_in_a_long_line_costs_a_change(size=2**21)
     with running_server(STET_MEMORY="32M"):
         test_a_replan_that_is_short_of_memory_leaves_its_school_open()
     with running_server(STET_MEMORY="24M"):

@@ -33,6 +33,7 @@ PLAN_ELM = {
                      {"point": "hall", "hears": "stage", "dbm": -55}],
 }
 SCORE_ELM = {"call": "score", "id": 2, "school": "elm", "point": "lab", "channel": 5}
+LAB_6 = [{"point": "lab", "channel": 6, "width": 20}]
 ELM_DONE = {"reply": "done", "id": 1, "before": 170800, "after": 0, "changed": 2, "not_allowed": []}
 ELM_SCORED = {"reply": "scored", "id": 2, "before": 170800, "after": 161800,
               "objection": "not_allowed"}
@@ -127,6 +128,20 @@ def check_elm(replies, others):
     assert [reply["reply"] for reply in plan] == ["opened", "cluster", "cluster", "done"], replies
     assert plan[-1] == ELM_DONE, plan
     assert [reply for reply in replies if reply not in plan] == others, replies
+
+
+def start_with_elm(client):
+    """Plans elm, applies the lab's cluster, and returns the client's later replies."""
+    replies = map(json.loads, client.makefile())
+    assert ask(client, replies, PLAN_ELM)[-1] == ELM_DONE
+    ask(client, replies, {"call": "apply", "id": 2, "school": "elm", "changes": LAB_6})
+    return replies
+
+
+def check_elm_is_kept(client, replies):
+    [status] = ask(client, replies, {"call": "status", "id": 2, "school": "elm"})
+    assert status == {"reply": "status", "id": 2, "before": 170800, "after": 160000, "left": 1,
+                      "changes": LAB_6}, status
 
 
 def test_a_file_that_ends_with_an_empty_line_gets_its_plan():
