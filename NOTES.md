@@ -12,7 +12,8 @@ None.
 5. A point is only ever moved to a channel and a width that I allowed, unless I put it back as I sent it.
 6. A quick call and a plan use the same measure, so their numbers agree.
 7. I get each cluster's plan when it's ready, and my quick calls don't wait for a search.
-8. A blank line never costs me a school or a plan.
+8. A blank line never costs me a school or a plan. Once a connection has sent a call, no mistake in a line
+   of up to 16 MiB costs me a school, a change or a plan.
 9. Points that can't change never take changes away from those that can.
 10. A refused `apply` leaves the school exactly as it was, and a refused call cancels nothing.
 11. `apply` accepts any of a plan's or a replan's clusters, in any order, if I've applied nothing else

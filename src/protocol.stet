@@ -71,7 +71,7 @@ pub data Status { id: Int, before: Int, after: Int, left: Int, changes: List<New
 pub data Limited { id: Int, left: Int }
 pub data Closed { id: Int }
 
-// A refusal with no id ends the connection.
+// A refusal has no id if it's for a line that isn't a call, or if it says why a connection ends.
 pub data Refusal { id: Int?, code: Code, message: Text }
 
 pub type Code =
@@ -106,8 +106,14 @@ pub fn parse(line: [u8]) -> Call fails Refusal {
   }
 }
 
-pub fn short_of_memory(id: Int?) -> Refusal {
+pub fn short_of_memory(id: Int) -> Refusal {
   Refusal { id, code: :full, message: "the server is short of memory" }
+}
+
+// A line with no id isn't a call, however much memory there is.
+pub fn no_room_to_parse(line: [u8]) -> Refusal {
+  if find_id(line) is some(id) { return short_of_memory(id) }
+  Refusal { id: none, code: :invalid, message: "a call must be JSON with an integer id" }
 }
 
 pub fn objected(id: Int, objection: Objection) -> Refusal {

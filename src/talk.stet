@@ -22,6 +22,9 @@ pub const options: listener.Options = listener.Options {
   limits: tasks.Limits { cpu: :per_slice(30s), memory: 1 << 30 },
 }
 
+// A client has called once it has sent a line of JSON with an integer id, even one that's refused.
+type Client { session: Session = Session(), has_called: Bool = false }
+
 pub fn handle_connection(edit connection: listener.Connection) {
   // A shutdown ends a read, but not a `wait_for`. So each of those is short, and follows a check.
   claim before listener.Connection.wait_for(_, _, timeout, _) {
@@ -38,17 +41,22 @@ fn converse(edit connection: listener.Connection) {
   claim never uses planner.survey
   claim never uses planner.solve
 
-  var session = Session()
+  var client = Client {}
   loop {
-    advance_plans(edit connection, edit session)
+    advance_plans(edit connection, edit client.session)
 
     // A client that's waiting for a plan has no reason to speak.
-    connection.idle_timeout = if session.is_planning() { forever } else { options.idle_timeout }
-    line = read_line(edit connection) catch :closed {
-      return finish_plans(edit connection, edit session)
+    connection.idle_timeout = if client.session.is_planning() {
+      forever
+    } else {
+      options.idle_timeout
     }
 
-    if not answer(edit connection, edit session, line else continue) { return }
+    line = read_line(edit connection) catch :closed {
+      return finish_plans(edit connection, edit client)
+    }
+
+    if not answer(edit connection, edit client, line else continue) { return }
   }
 }
 
@@ -68,31 +76,33 @@ fn read_line(edit connection: listener.Connection) -> List<u8>? {
 }
 
 // A client that has closed its sending side, as netcat does, still gets the rest of its replies.
-fn finish_plans(edit connection: listener.Connection, edit session: Session) {
+fn finish_plans(edit connection: listener.Connection, edit client: Client) {
   connection.skip(protocol.size_of_marks(connection.buffered()))
   last_line = copy connection.buffered()  // It may have no newline.
   connection.skip(last_line.size)
   if last_line.size > max_line_size { fail listener.EndReason.too_long }
-  if not answer(edit connection, edit session, last_line) { return }
+  if not answer(edit connection, edit client, last_line) { return }
 
   loop {
-    advance_plans(edit connection, edit session)
-    if not session.is_planning() { return }
+    advance_plans(edit connection, edit client.session)
+    if not client.session.is_planning() { return }
     if listener.is_draining() { fail listener.EndReason.draining }
     _ = connection.wait_for(Workers.changed(), 100ms, () => Workers.has_outcome())
   }
 }
 
-// Returns false if the line is neither blank nor a call, since the client may speak some other
-// protocol.
-fn answer(edit connection: listener.Connection, edit session: Session, sent: [u8]) -> Bool {
+// Returns false if the client has never called and this line is neither blank nor a call, since it
+// may speak some other protocol.
+fn answer(edit connection: listener.Connection, edit client: Client, sent: [u8]) -> Bool {
   line = sent[protocol.size_of_marks(sent)..]
   if protocol.is_blank(line) { return true }
-  replies = session.answer(admit(session, line)) catch Refusal(refusal) {
+  replies = client.session.answer(admit(client.session, line)) catch Refusal(refusal) {
+    if refusal.id is not none { client.has_called = true }
     send(edit connection, [:error(refusal)])
-    return refusal.id is not none
+    return client.has_called
   }
 
+  client.has_called = true
   send(edit connection, replies)
   true
 }
@@ -117,13 +127,13 @@ fn admit(session: Session, line: [u8]) -> Call {
 
 // A large call is parsed on a helper thread, so that other clients' quick calls don't wait for it.
 fn parse_large(line: [u8]) -> Call {
-  // A refusal has its call's id, or it would end the connection.
+  // A refusal has its call's id.
   claim if fails Refusal(refusal) { refusal.id == protocol.find_id(line) }
 
-  if not has_room_to_parse(line) { fail protocol.short_of_memory(protocol.find_id(line)) }
+  if not has_room_to_parse(line) { fail protocol.no_room_to_parse(line) }
   helper.run(() => protocol.parse(line)) catch helper.Stop(stop) {
     match stop {
-      :short_of_memory => fail protocol.short_of_memory(protocol.find_id(line))
+      :short_of_memory => fail protocol.no_room_to_parse(line)
       :canceled => fail listener.EndReason.draining  // Only a shutdown cancels a connection's task.
     }
   }
