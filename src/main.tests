@@ -714,6 +714,40 @@ test "after a call, a line that isn't one gets invalid with no id, and nothing e
   })
 }
 
+fn message_of(replies: [Text]) -> Text { json.parse(replies[0]).at("message").text() }
+
+test "an objection to a point names the first in my list that it fits" {
+  with_server(() => {
+    start_with_elm()
+    for (list, code, name) in [
+      ("hall 46/40, office 11/20", "pinned", "office"),
+      ("lab 11/20, stage 52/20, hall 56/20", "not_allowed", "stage"),
+    ] {
+      replies = send("a", apply("elm", list))
+      named = ["office", "lab", "hall", "stage"].filter(each => message_of(replies).contains(each))
+      expect code_of(replies) == code and named == [name]
+    }
+
+    expect is_elm_kept()
+  })
+}
+
+test "a band that's a number is told that it goes in quotes" {
+  with_server(() => {
+    start_with_elm()
+    for (right, wrong, place) in [
+      (`{"band":"5"`, `{"band":5`, "allowed[1].band"),
+      (`"lab","band":"2.4"`, `"lab","band":2.4`, "points[1].band"),
+    ] {
+      replies = send("a", plan_whole_elm.replace(right, wrong))
+      expect outline(replies) == ["error 1"] and code_of(replies) == "invalid"
+      expect [place, `"2.4"`, `"5"`, `"6"`].all(part => message_of(replies).contains(part))
+    }
+
+    expect is_elm_kept()
+  })
+}
+
 // A call or a blank line, with up to two slips in it. Some are long enough for a helper to parse.
 fn random_line(edit rng: Rng) -> List<u8> {
   lines = [plan_whole_elm, apply("elm", "hall 46/40"), limit("elm", "5"), close_elm, " "]
