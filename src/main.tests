@@ -748,6 +748,20 @@ test "a band that's a number is told that it goes in quotes" {
   })
 }
 
+test "whatever is wrong with a band, any value that its error shows is accepted as it's shown" {
+  with_server(() => {
+    for wrong in ["2.4", "5", "6", "6.0", "7", `"7"`, `"5GHz"`, `""`, "true", `["5"]`, `{"5":1}`] {
+      call = plan_empty("elm").replace(`"allowed":[]`, `"allowed":[{"band":?,"channels":[]}]`)
+      words = message_of(send("a", call.replace("?", wrong))).words().map(word => Text(word))
+      shown = words.filter(word => word.bytes.any(byte => byte is '1'..='9'))
+      expect shown.size == 3
+      for value in shown {
+        expect outline(send("a", call.replace("?", value.trim_suffix(","))))[0] == "opened 1"
+      }
+    }
+  })
+}
+
 // A call or a blank line, with up to two slips in it. Some are long enough for a helper to parse.
 fn random_line(edit rng: Rng) -> List<u8> {
   lines = [plan_whole_elm, apply("elm", "hall 46/40"), limit("elm", "5"), close_elm, " "]

@@ -406,6 +406,12 @@ fn Paper.objection(self, next: [Point], even_if_worse: Bool) -> Objection? {
   if @score(next) > @score(@points) and not even_if_worse { :worse } else { none }
 }
 
+// The first point in a list that would get this objection by itself.
+fn Paper.culprit(self, changes: [NewSetting], objection: Objection) -> Text? {
+  if objection is :over_limit | :worse { return none }
+  changes.first_where(change => @objection(@after([change]), true) == objection)?.point
+}
+
 fn Paper.is_whole_clusters(self, changes: [NewSetting]) -> Bool {
   changes.all(change => @clusters.any(part => {
     part.changes.has(change) and part.changes.all(each => changes.has(each))
@@ -534,7 +540,10 @@ fn Paper.apply(
   expect session.answer(:try_changes(call))
     == [:tried(Tried { id: -1, before, after, left, objection })]
   var replies = session.answer(:apply(call)) catch refusal {
-    expect objection is some(reason) and refusal.code.name == reason.name
+    reason = objection else panic("it was refused with no objection")
+    expect refusal.code.name == reason.name
+    named = @points.filter(each => refusal.message.contains(each.name)).map(each => Text(each.name))
+    expect named.size <= 1 and named.first() == @culprit(changes, reason)
     return false
   }
 
