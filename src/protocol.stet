@@ -102,8 +102,17 @@ pub fn is_blank(line: [u8]) -> Bool { line.all(byte => byte is ' ' | '\t' | '\r'
 // Unknown fields are refused, or a misspelled "pinned" would leave its point free to change.
 pub fn parse(line: [u8]) -> Call fails Refusal {
   json.decode_strict<Call>(line) catch e {
-    fail Refusal { id: find_id(line), code: :invalid, message: "{e}" }
+    fail Refusal { id: find_id(line), code: :invalid, message: explain(e) }
   }
+}
+
+// The decoder lists the bands without their quotes, so they'd look like numbers.
+fn explain(mistake: json.Error) -> Text {
+  if mistake.path.ends_with(".band") and mistake.has_wrong_form() and mistake.cause != :missing {
+    return json.quote(mistake.path) + `: must be "2.4", "5" or "6" with the quotes`
+  }
+
+  "{mistake}"
 }
 
 pub fn short_of_memory(id: Int) -> Refusal {
@@ -116,17 +125,18 @@ pub fn no_room_to_parse(line: [u8]) -> Refusal {
   Refusal { id: none, code: :invalid, message: "a call must be JSON with an integer id" }
 }
 
-pub fn objected(id: Int, objection: Objection) -> Refusal {
+// `point` is the first in the list that the objection fits, if it's an objection to a point.
+pub fn objected(id: Int, objection: Objection, point: Str?) -> Refusal {
   claim result.id == id and result.code.name == objection.name
 
-  (code, message) = match objection {
+  (code, reason) = match objection {
     :pinned => (Code.pinned, "a pinned point would move")
     :not_allowed => (Code.not_allowed, "a setting isn't allowed for its point")
     :over_limit => (Code.over_limit, "more points would be changed than max_changes")
     :worse => (Code.worse, "the score would be higher, and even_if_worse isn't true")
   }
 
-  Refusal { id, code, message }
+  Refusal { id, code, message: if point is some(name) { "{reason}: {name}" } else { reason } }
 }
 
 pub fn find_id(line: [u8]) -> Int? { json.try_decode<Envelope>(try line.utf8())?.id }

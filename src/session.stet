@@ -415,7 +415,7 @@ fn Session.apply(edit self, call: ChangesCall) -> List<Reply> fails Refusal {
   before = open.standing.score
   moves_a_point = changes.any(change => change.setting != open.standing.settings[change.point])
   open.standing.apply(changes, call.even_if_worse) catch objection {
-    fail protocol.objected(call.id, objection)
+    fail protocol.objected(call.id, objection, open.standing.first_with(objection, changes))
   }
 
   // Clusters are independent, so applying some leaves the rest of their plan as good as it was.

@@ -107,6 +107,17 @@ pub fn Standing.apply(edit self, changes: [Change], even_if_worse: Bool) fails O
   @left = left
 }
 
+// The first point that these changes would give this objection. Only `pinned` and `not_allowed` fit
+// a point, and neither fits one that's left or put back as it was sent.
+pub fn Standing.first_with(self, objection: Objection, changes: [Change]) -> Str? {
+  first = try changes.first_where(change => {
+    change.setting != @school.points[change.point].setting()
+      and @school.objection(change) == objection
+  })
+
+  @school.points[first.point].name
+}
+
 pub data AlreadyChanged { count: Int }
 
 // No point moves, so the limit can't go below the number that are changed.
