@@ -888,6 +888,30 @@ test "a silent client is told why it's dropped" {
   })
 }
 
+// The replies to this are more than the network holds, so its plan lasts until they're read.
+fn plan_large(school: Str) -> Text {
+  points = List.filled_by(1_000, i => samples.point("{i}".pad_start(64), 1))
+  description = format.Flat(samples.describe(points, []))
+  json.encode(protocol.Call.plan(protocol.PlanCall { id: 1, school, description }))
+}
+
+// Sends calls, and reads their replies after a pause. Returns the last of them.
+fn send_and_pause(calls: Str, pause: Duration) -> Text {
+  first = write_bytes("a", "{calls}\n", 0s)
+  wait(pause)
+  rest = write_bytes("a", "", 1s)
+  concat([first.bytes(), rest.bytes()]).utf8_lossy().lines().last() else panic("a call is answered")
+}
+
+test "the time that I wait for a plan doesn't count as idle" {
+  with_server(() => {
+    start_with_elm()
+    expect outline([send_and_pause(plan_large("oak"), 55s)]) == ["done 1"]
+    wait(29m + 30s, jumps: 5)
+    expect is_elm_kept()
+  })
+}
+
 test "a blank line starts the idle limit again" {
   with_server(() => {
     _ = send("a", plan_empty("elm"))
@@ -930,10 +954,7 @@ test "a line that never pauses for a minute has five minutes to arrive" {
 
 test "a client that stops reading is dropped after a minute" {
   with_server(() => {
-    // The replies to this are more than the network holds.
-    points = List.filled_by(1_000, i => samples.point("{i}".pad_start(64), 1))
-    description = format.Flat(samples.describe(points, []))
-    call = json.encode(protocol.Call.plan(protocol.PlanCall { id: 1, school: "elm", description }))
+    call = plan_large("elm")
     for (pause, gets_plan) in [(55s, true), (65s, false)] {
       first = write_bytes("{pause}", "{call}\n", 0s)
       wait(pause)
