@@ -912,6 +912,26 @@ test "the time that I wait for a plan doesn't count as idle" {
   })
 }
 
+test "idle comes 30 minutes after my last line or my last plan's end, whichever is later" {
+  calls = each(plan_large("ash"), replan("oak"), "{replan("oak")}\n{plan_large("ash")}\nhello")
+  pause = each(0s, 50s)
+  later = each<Str?>(none, "", "hello", close_elm)
+  with_server(() => {
+    _ = send("a", plan_large("oak"))
+    wait(10m, jumps: 5)
+    expect send_and_pause(calls, pause).starts_with(`{"reply":"done"`)
+    if later is some(line) {
+      wait(29m + 55s, jumps: 5)
+      expect not write_bytes("a", "{line}\n", 1s).is_closed()
+    }
+
+    wait(29m + 55s, jumps: 5)
+    expect receive("a") == []
+    wait(10s)
+    expect code_of(receive("a")) == "idle"
+  })
+}
+
 test "a blank line starts the idle limit again" {
   with_server(() => {
     _ = send("a", plan_empty("elm"))
