@@ -22,6 +22,7 @@ None.
 12. A `limit` call never moves a point or changes a score.
 13. With nothing changed or kept, a `replan` after a `limit` gives the same plan as a `plan` call with
     that `max_changes`.
+14. I have 30 minutes to act on a plan after it ends.
 
 ## Other rules
 - Between plans with the same score, the search prefers fewer changes. But a cluster with some of its

@@ -11,9 +11,10 @@ import ./workers { Bench, Workers }
 
 const max_line_size = 16 << 20
 const max_quick_line_size = 64 << 10
+const idle_limit = 30m  // A technician may think for a while between quick calls.
 
 pub const options: listener.Options = listener.Options {
-  idle_timeout: 30m,  // A technician may think for a while between quick calls.
+  idle_timeout: forever,  // This would count from the last input, even while a plan is running.
   read_timeout: 60s,
   request_read_timeout: 5m,
   shutdown_timeout: 4s,
@@ -22,8 +23,12 @@ pub const options: listener.Options = listener.Options {
   limits: tasks.Limits { cpu: :per_slice(30s), memory: 1 << 30 },
 }
 
-// A client has called once it has sent a line of JSON with an integer id, even one that's refused.
-type Client { session: Session = Session(), has_called: Bool = false }
+type Client {
+  session: Session = Session(),
+  // whether it has sent JSON with an integer id, even if that was refused
+  has_called: Bool = false,
+  idle_since: MonotonicTime,  // its last line or the end of its last plan, whichever is later
+}
 
 pub fn handle_connection(edit connection: listener.Connection) {
   // A shutdown ends a read, but not a `wait_for`. So each of those is short, and follows a check.
@@ -41,27 +46,30 @@ fn converse(edit connection: listener.Connection) {
   claim never uses planner.survey
   claim never uses planner.solve
 
-  var client = Client {}
+  var client = Client { idle_since: Clock.monotonic() }
   loop {
+    was_planning = client.session.is_planning()
     advance_plans(edit connection, edit client.session)
+    if was_planning { client.idle_since = Clock.monotonic() }
 
-    // A client that's waiting for a plan has no reason to speak.
-    connection.idle_timeout = if client.session.is_planning() {
-      forever
-    } else {
-      options.idle_timeout
-    }
-
-    line = read_line(edit connection) catch :closed {
+    line = read_line(edit connection, client) catch :closed {
       return finish_plans(edit connection, edit client)
     }
 
     if not answer(edit connection, edit client, line else continue) { return }
+    client.idle_since = Clock.monotonic()
   }
 }
 
 // Returns none if it stops before it has a whole line, as it does for a job's outcome.
-fn read_line(edit connection: listener.Connection) -> List<u8>? {
+fn read_line(edit connection: listener.Connection, client: Client) -> List<u8>? {
+  // A client that's waiting for a plan has no reason to speak.
+  if not client.session.is_planning() {
+    time_left = idle_limit - (Clock.monotonic() - client.idle_since)
+    ending = connection.wait_for_input_or(Workers.changed(), time_left, () => Workers.has_outcome())
+    if ending is :timed_out { fail listener.EndReason.idle }
+  }
+
   connection.read_line_or(
     max_line_size,
     Workers.changed(),
