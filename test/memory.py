@@ -1,7 +1,9 @@
 #!/usr/bin/env python3
 """Fills the built server's memory with schools. A call that doesn't fit may cost only its own."""
+import concurrent.futures
 import contextlib
 import json
+import random
 import sys
 
 sys.dont_write_bytecode = True
@@ -44,10 +46,77 @@ def test_plans_fill_memory_and_cost_no_other_school(size):
             check_elm_is_kept(client, replies)
 
 
+class Technician:
+    """Makes random calls, many of which take far more memory than their lines do."""
+
+    def __init__(self, client, seed):
+        self.client, self.replies, self.rng = client, start_with_elm(client), random.Random(seed)
+        self.sent, self.changed = {}, {}  # Each open school's plan call, and its number of changes.
+        self.full_count = 0
+
+    def random_calls(self, scale):
+        """A line has at most about 85 KB, times the scale."""
+        rng, open_schools = self.rng, list(self.sent)
+        size, name_size = rng.choice([(2000, 0), (1400, 0), (700, 64)])
+        fresh = plan(f"s{rng.randrange(63)}", int(scale * size), name_size, rng.choice([1, 2000]))
+        if not open_schools:
+            return [fresh]
+        school = rng.choice(open_schools)
+        count = min(int(scale * rng.randrange(900)), self.sent[school]["max_changes"])
+        changes = [{"point": point["name"], "channel": 6}
+                   for point in self.sent[school]["points"][:count]]
+        padding = [1] * int(scale * 30_000)
+        return rng.choice([[fresh]] * 5 + [
+            [{**fresh, "points": [], "allowed": [{"band": "2.4", "channels": padding}]}],
+            [{"call": "replan", "school": school, "keep": padding}],
+            [{"call": "replan", "school": each} for each in open_schools[:rng.randrange(20)]],
+            [{"call": "status", "school": each} for each in open_schools],
+            [{"call": "apply", "school": school, "changes": changes}],
+            [{"call": "try", "school": school, "changes": changes}],
+        ])
+
+    def call(self, scale):
+        calls = self.random_calls(scale)
+        for call, (first, last) in zip(calls, ask_together(self.client, self.replies, calls)):
+            school, code = call["school"], last.get("code")
+            self.full_count += code == "full"
+            assert code in ("full", "invalid" if call.get("keep") else None), last
+            if call["call"] == "plan" and first["reply"] == "opened":
+                self.sent[school], self.changed[school] = call, 0
+                if code == "full":
+                    del self.sent[school], self.changed[school]
+            if last["reply"] == "applied":
+                self.changed[school] = max(self.changed[school], len(call["changes"]))
+
+    def check_schools_are_kept(self):
+        check_elm_is_kept(self.client, self.replies)
+        for school, changed in self.changed.items():
+            call = {"call": "status", "school": school}
+            [(status, _)] = ask_together(self.client, self.replies, [call])
+            assert len(status["changes"]) == changed, status
+
+
+def test_no_call_that_is_short_of_memory_costs_another_school(seeds):
+    """Long lines take turns, since README.md allows a reset while one is read beside a search."""
+    with contextlib.ExitStack() as stack, concurrent.futures.ThreadPoolExecutor() as pool:
+        technicians = [Technician(stack.enter_context(connect()), seed) for seed in seeds]
+        for _ in range(8):
+            for technician in technicians * 10:
+                technician.call(scale=1)
+            list(pool.map(lambda each: [each.call(scale=0.1) for _ in range(10)], technicians))
+
+        for technician in technicians:
+            assert technician.full_count > 0, "memory never ran short"
+            technician.check_schools_are_kept()
+
+
 def main():
     for megabytes, size in [(24, 1500), (24, 2000), (32, 2000), (64, 800)]:
         with running_server(STET_MEMORY=f"{megabytes}M"):
             test_plans_fill_memory_and_cost_no_other_school(size)
+    for megabytes, seeds in [(24, [0, 1, 2]), (32, [3, 4, 5, 6])]:
+        with running_server(STET_MEMORY=f"{megabytes}M"):
+            test_no_call_that_is_short_of_memory_costs_another_school(seeds)
 
 
 main()
