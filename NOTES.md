@@ -22,7 +22,8 @@ None.
 12. A `limit` call never moves a point or changes a score.
 13. With nothing changed or kept, a `replan` after a `limit` gives the same plan as a `plan` call with
     that `max_changes`.
-14. I have 30 minutes to act on a plan after it ends.
+14. A call that's been read but doesn't fit in memory costs me no school other than the one that it names.
+15. I have 30 minutes to act on a plan after it ends.
 
 ## Other rules
 - Between plans with the same score, the search prefers fewer changes. But a cluster with some of its
@@ -51,7 +52,8 @@ None.
 - A replan treats a free move as a change when it chooses between plans with the same score.
 - `keep` may name a point twice, or a pinned one. `not_allowed` doesn't name a kept point.
 - A `replan` that's refused before `opened`, even as `full`, leaves an earlier plan running.
-- A `plan` call that's refused before `opened` leaves an earlier school of that name open.
+- A quick call that gets `full` changes nothing.
+- A `plan` call that's refused before `opened`, even as `full`, leaves an earlier school of that name open.
 - A `plan` that gets `full` after `opened` closes its school. That frees its memory, and I already hold
   any clusters that I applied from it.
 - A `limit` below the changed points, or below what a running plan needs, is refused. A running plan that

@@ -7,7 +7,12 @@ pub type Stop = short_of_memory | canceled
 // Runs `work` on a helper thread. If memory runs out, only `work` is stopped.
 pub fn run<R: Copy + Owned, E: Copy>(work: pure fn() -> R fails E) -> R fails E | Stop {
   // With no deadline, only a cancel makes `compute` return none.
-  tasks.isolated(() => cores.compute(work) else fail Stop.canceled) catch tasks.StopReport(report) {
+  isolate(() => cores.compute(work) else fail Stop.canceled)
+}
+
+// Runs `work` on this thread. If memory runs out, only `work` is stopped.
+pub fn isolate<R: Copy + Owned, E: Copy>(work: concurrent fn() -> R fails E) -> R fails E | Stop {
+  tasks.isolated(work) catch tasks.StopReport(report) {
     match report.reason {
       :memory => fail Stop.short_of_memory
       :canceled | :shutdown => fail Stop.canceled

@@ -6,7 +6,7 @@ import ./terms
 
 pub type Plan {
   pub readonly school: Frozen<School>,
-  pub readonly settings: List<Setting>,
+  pub readonly settings: Frozen<List<Setting>>,
   pub readonly change_count: Size,
   pub readonly spent: Size,  // on the changes to points that aren't free
   pub readonly score: Int,
@@ -58,7 +58,7 @@ proof fn one_more_difference(
 
 // The plan that changes nothing.
 pub fn Plan.new(take school: Frozen<School>) -> Plan {
-  settings = school.current_settings()
+  settings = Frozen.of(school.current_settings())
   Plan { score: school.score(settings), school, settings, change_count: 0, spent: 0 }
 }
 
@@ -107,7 +107,7 @@ pub fn Plan.adopt(edit self, changes: [Change]) fails Violation {
 
   paid = @school.count_paid(changes)
   if paid > @school.max_changes - @spent { fail :too_many_changes }
-  var settings = @settings
+  var settings = @settings.value
   for done, change in changes {
     // The draft has just the changes so far, and each of them moved another point.
     invariant count_differences(settings, @school.current_settings(), Set()) == @change_count + done
@@ -149,7 +149,7 @@ pub fn Plan.adopt(edit self, changes: [Change]) fails Violation {
 
   score = @school.score(settings)
   if score > @score { fail :scores_worse }
-  @settings = settings
+  @settings = Frozen.of(settings)
   @change_count += changes.size
   @spent += paid
   @score = score

@@ -60,7 +60,7 @@ test "rooms are narrowed as far as they have to be, and never below their least 
 
 // The plan's score if the point at `at` had this setting instead.
 fn Plan.score_if(self, at: Size, setting: Setting) -> Int {
-  var settings = copy @settings
+  var settings = copy @settings.value
   settings[at] = setting
   @school.score(settings)
 }

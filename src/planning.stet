@@ -28,8 +28,9 @@ pub type Planning {
   pub readonly plan: Plan,
   pub readonly current_score: Int,
   pub readonly announced: ProofOnly<List<NewSetting>> = proof_only([]),  // in its replies so far
-  sent_clusters: List<List<Change>> = [],
-  waiting: Deque<Step>,
+  sent_clusters: Frozen<List<List<Change>>> = Frozen.of([]),
+  steps: Frozen<List<Frozen<Step>>>,  // the survey, and then one for each cluster
+  started: Size = 0,
   running: Size = 0,
 }
   claim @current_score == score_after(@plan.school.sent, [])
@@ -53,14 +54,13 @@ pub fn start(call_id: Int, take school: Frozen<School>) -> (Planning, Reply) {
   clusters = cluster.split(school)
   plan = Plan(school)
   opened = Opened { id: call_id, score: plan.score, clusters: clusters.size }
-  var waiting = Deque<Step>()
-  waiting.push_back(:survey(clusters))
-  (Planning { call_id, current_score: plan.score, plan, waiting }, :opened(opened))
+  steps: List<Frozen<Step>> = [Frozen.of(:survey(clusters))]
+  (Planning { call_id, current_score: plan.score, plan, steps: Frozen.of(steps) }, :opened(opened))
 }
 
-pub fn Planning.has_step_waiting(self) -> Bool { not @waiting.is_empty() }
+pub fn Planning.has_step_waiting(self) -> Bool { @started < @steps.size }
 
-pub fn Planning.is_done(self) -> Bool { @waiting.is_empty() and @running == 0 }
+pub fn Planning.is_done(self) -> Bool { not @has_step_waiting() and @running == 0 }
 
 // The lowest limit that covers the clusters that it has sent. A replan's free points are those that
 // were changed when it began.
@@ -74,8 +74,9 @@ pub fn Planning.has_sent_whole(self, changes: [Change]) -> Bool {
     == changes.size
 }
 
-pub fn Planning.start_step(edit self) -> Step {
-  step = @waiting.pop_front() else panic("no step is waiting")
+pub fn Planning.start_step(edit self) -> Frozen<Step> {
+  step = @steps.get(@started) else panic("no step is waiting")
+  @started += 1
   @running += 1
   step
 }
@@ -113,7 +114,7 @@ spec fn stranded(sent: Description, settings: [Setting], count: Int) -> [Text] {
   }
 }
 
-pub fn Planning.finish_step(edit self, take finding: Finding) -> List<Reply> {
+pub fn Planning.finish_step(edit self, finding: Finding) -> List<Reply> {
   claim @call_id == old @call_id and identical(@plan.school, old @plan.school)
   claim @announced == old @announced + result.flat_map(reply => changes_in(reply))
   claim @limit_needed() == (old self).limit_needed_with(result)
@@ -135,9 +136,10 @@ pub fn Planning.finish_step(edit self, take finding: Finding) -> List<Reply> {
 
   @running -= 1
   var replies = List<Reply>()
-  match take finding {
-    :surveyed(assignments) => for assignment in take assignments {
-      @waiting.push_back(:solve(assignment))
+  match finding {
+    :surveyed(assignments) => {
+      @steps = Frozen.of(assignments.map(assignment => Frozen.of(Step.solve(assignment))))
+      @started = 0
     }
     :solved(solved, changes) => replies.push(:cluster(@adopt(solved, changes)))
   }
@@ -187,7 +189,7 @@ fn Planning.adopt(edit self, solved: Cluster, changes: [Change]) -> ClusterPlan 
 
   proof names_are_faithful(@plan.school, @announced, reply.changes, changes)
   @announced = proof_only(@announced + reply.changes)
-  @sent_clusters.push(changes)
+  if not changes.is_empty() { @sent_clusters.edit_value(sent => sent.push(changes)) }
   reply
 }
 

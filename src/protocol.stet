@@ -120,8 +120,11 @@ pub fn short_of_memory(id: Int) -> Refusal {
 }
 
 // A line with no id isn't a call, however much memory there is.
-pub fn no_room_to_parse(line: [u8]) -> Refusal {
-  if find_id(line) is some(id) { return short_of_memory(id) }
+pub fn no_room_for(line: [u8]) -> Refusal {
+  short_of_memory(find_id(line) else return not_a_call())
+}
+
+pub fn not_a_call() -> Refusal {
   Refusal { id: none, code: :invalid, message: "a call must be JSON with an integer id" }
 }
 
@@ -142,3 +145,5 @@ pub fn objected(id: Int, objection: Objection, point: Str?) -> Refusal {
 pub fn find_id(line: [u8]) -> Int? { json.try_decode<Envelope>(try line.utf8())?.id }
 
 pub fn Reply.line(self) -> Text { "{json.encode(self)}\n" }
+
+pub fn lines(replies: [Reply]) -> Text { replies.map(reply => reply.line()).join("") }

@@ -16,12 +16,14 @@ const max_schools = 64
 
 // Each plan or replan gets a new ticket, so a job that outlives its call can't be taken for a later
 // one's.
-pub data Job { ticket: Int, school: Frozen<School>, step: Step }
+pub data Job { ticket: Int, school: Frozen<School>, step: Frozen<Step> }
 
 // A job that ran out of memory has no finding.
-pub data Outcome { ticket: Int, finding: Finding? }
+pub data Outcome { ticket: Int, finding: Frozen<Finding>? }
 
-pub fn Job.run(self) -> Outcome { Outcome { ticket: @ticket, finding: @step.run(@school) } }
+pub fn Job.run(self) -> Outcome {
+  Outcome { ticket: @ticket, finding: Frozen.of(@step.run(@school)) }
+}
 
 pub fn Job.out_of_memory(self) -> Outcome { Outcome { ticket: @ticket, finding: none } }
 
@@ -36,7 +38,8 @@ type OpenSchool {
   // The clusters that a running plan has sent are within the limit in force.
   claim if @planning is some(running) { running.limit_needed() <= @standing.limit }
 
-// `schools` is in the order of their next turns with the workers.
+// `schools` is in the order of their next turns with the workers. A session is copied for each
+// call, and has to stay small, so whatever grows with a school's size is in a Frozen.
 pub type Session { schools: List<OpenSchool> = [], next_ticket: Int = 0 }
   claim every j in 0..@schools.size {
     every i in 0..j {
@@ -260,19 +263,10 @@ pub fn Session.answer(edit self, call: Call) -> List<Reply> fails Refusal {
 pub fn Session.is_planning(self) -> Bool { @schools.any(open => open.planning is not none) }
 
 // A replan makes up to about ten copies of its school, as it splits it and hands out the clusters.
-// This adds what the connection already holds, since the server only counts the schools themselves.
-// It leaves out the search, which can be stopped by itself.
+// This leaves out the search, which can be stopped by itself.
 pub fn Session.memory_to_replan(self, name: Str) -> Int? {
-  10 * @schools[try @find(name)].memory_per_copy() + @schools.sum(open => open.memory_held())
-}
-
-fn OpenSchool.memory_per_copy(self) -> Int {
-  100 * @standing.school.points.size + 30 * @standing.school.links.size
-}
-
-// That's its settings, and the clusters of a plan that's running.
-fn OpenSchool.memory_held(self) -> Int {
-  30 * @standing.settings.size + if @planning is none { 0 } else { 4 * @memory_per_copy() }
+  school = @schools[try @find(name)].standing.school
+  10 * (100 * school.points.size + 30 * school.links.size)
 }
 
 // Schools take turns, so a large one doesn't hold up the rest.
@@ -288,7 +282,7 @@ pub fn Session.start_job(edit self) -> Job? {
   job
 }
 
-pub fn Session.finish_job(edit self, take outcome: Outcome) -> List<Reply> {
+pub fn Session.finish_job(edit self, outcome: Outcome) -> List<Reply> {
   // A job only touches its own school, and only closes that if a plan call ran out of memory.
   claim every open in old @schools {
     open.ticket == outcome.ticket or any kept in @schools { identical(kept, open) }
@@ -312,7 +306,7 @@ pub fn Session.finish_job(edit self, take outcome: Outcome) -> List<Reply> {
   at = @schools.find_where(open => open.ticket == outcome.ticket) else return []
   edit running = @schools[at].planning else return []
   call_id = running.call_id
-  finding = take outcome.finding else {
+  finding = outcome.finding else {
     if @schools[at].is_replan { @schools[at].planning = none } else { @schools.remove(at) }
     return [:error(protocol.short_of_memory(call_id))]
   }

@@ -8,7 +8,7 @@ import ./terms { changed_points, measure, objection_to, permits, score_after, se
 
 pub type Standing {
   pub readonly school: Frozen<School>,
-  pub readonly settings: List<Setting>,
+  pub readonly settings: Frozen<List<Setting>>,
   pub readonly sent_score: Int,
   pub readonly score: Int,
   pub readonly limit: ChangeLimit,  // the one in force, which starts as the school's `max_changes`
@@ -36,7 +36,7 @@ pub fn Standing.new(take school: Frozen<School>) -> Standing {
     and result.limit == school.max_changes
   claim if school.free.is_empty() { result.is_restated_by(school, []) }
 
-  settings = school.current_settings()
+  settings = Frozen.of(school.current_settings())
   score = school.score(settings)
   limit = school.max_changes
   Standing { sent_score: score, score, limit, left: limit, school, settings }
@@ -69,7 +69,7 @@ pub fn Standing.trial(self, changes: [Change], even_if_worse: Bool) -> Trial {
   claim result.objection
     == objection_to(@school.sent, @limit, @settings, result.settings, even_if_worse)
 
-  var settings = @settings
+  var settings = @settings.value
   for change in changes { settings[change.point] = change.setting }
 
   points = @school.points
@@ -102,7 +102,7 @@ pub fn Standing.apply(edit self, changes: [Change], even_if_worse: Bool) fails O
 
   Trial { settings, score, left, objection } = @trial(changes, even_if_worse)
   if objection is some(reason) { fail reason }
-  @settings = settings
+  @settings = Frozen.of(settings)
   @score = score
   @left = left
 }

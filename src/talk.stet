@@ -1,4 +1,5 @@
 // Handles one connection: it answers each call, and sends each cluster's plan when it's ready.
+import cores
 import net
 import tasks
 import server/config
@@ -6,7 +7,7 @@ import server/listener
 import ./helper
 import ./planner
 import ./protocol { Call, Code, Refusal, Reply }
-import ./session { Session }
+import ./session { Outcome, Session }
 import ./workers { Bench, Workers }
 
 const max_line_size = 16 << 20
@@ -25,8 +26,7 @@ pub const options: listener.Options = listener.Options {
 
 type Client {
   session: Session = Session(),
-  // whether it has sent JSON with an integer id, even if that was refused
-  has_called: Bool = false,
+  has_called: Bool = false,   // even if the call was refused
   idle_since: MonotonicTime,  // its last line or the end of its last plan, whichever is later
 }
 
@@ -104,9 +104,9 @@ fn finish_plans(edit connection: listener.Connection, edit client: Client) {
 fn answer(edit connection: listener.Connection, edit client: Client, sent: [u8]) -> Bool {
   line = sent[protocol.size_of_marks(sent)..]
   if protocol.is_blank(line) { return true }
-  replies = client.session.answer(admit(client.session, line)) catch Refusal(refusal) {
+  replies = try_to_answer(edit client.session, line) catch Refusal(refusal) {
     if refusal.id is not none { client.has_called = true }
-    send(edit connection, [:error(refusal)])
+    send(edit connection, Reply.error(refusal).line())
     return client.has_called
   }
 
@@ -115,15 +115,41 @@ fn answer(edit connection: listener.Connection, edit client: Client, sent: [u8])
   true
 }
 
+fn try_to_answer(edit session: Session, line: [u8]) -> Frozen<Text> {
+  on_draft(edit session, draft => draft.answer(admit(draft, line))) else fail refuse_as_full(line)
+}
+
+// Near the memory limit, any task that holds much is stopped when it asks for more. If that were
+// the connection's own, its schools would be lost. So whatever may need much memory is done here,
+// in a task of its own, and leaves all that's large in a Frozen, which isn't counted as a task's.
+// Returns the replies' lines, or none if memory ran out, in which case the session is as it was.
+fn on_draft<E: Copy>(
+  edit session: Session,
+  step: concurrent fn(edit Session) -> List<Reply> fails E,
+) -> Frozen<Text>? {
+  (next, lines) = helper.isolate(() => {
+    var draft = copy session
+    replies = step(edit draft)
+    (draft, Frozen.of(protocol.lines(replies)))
+  }) catch helper.Stop(stop) {
+    match stop {
+      :short_of_memory => return none
+      :canceled => fail listener.EndReason.draining  // Only a shutdown cancels a connection's task.
+    }
+  }
+
+  session = next
+  lines
+}
+
 fn admit(session: Session, line: [u8]) -> Call {
   call = if line.size <= max_quick_line_size { protocol.parse(line) } else { parse_large(line) }
 
-  // Open schools must leave room to parse the next call.
+  // Open schools and running plans must leave room to answer the next call.
   if call is :plan(plan_call) and not has_room_to_parse(line) {
     fail protocol.short_of_memory(plan_call.id)
   }
 
-  // If memory ran out in this task, the connection would end, and its changes would be lost.
   if call is :replan(replan_call)
       and session.memory_to_replan(replan_call.school) is some(bytes)
       and not config.has_memory_for_growth(bytes) {
@@ -138,22 +164,25 @@ fn parse_large(line: [u8]) -> Call {
   // A refusal has its call's id.
   claim if fails Refusal(refusal) { refusal.id == protocol.find_id(line) }
 
-  if not has_room_to_parse(line) { fail protocol.no_room_to_parse(line) }
-  helper.run(() => protocol.parse(line)) catch helper.Stop(stop) {
-    match stop {
-      :short_of_memory => fail protocol.no_room_to_parse(line)
-      :canceled => fail listener.EndReason.draining  // Only a shutdown cancels a connection's task.
-    }
-  }
+  if not has_room_to_parse(line) { fail protocol.no_room_for(line) }
+  cores.compute(() => protocol.parse(line)) else fail listener.EndReason.draining
 }
 
 // Parsing a call takes about 12 times its size.
 fn has_room_to_parse(line: [u8]) -> Bool { config.has_memory_for_growth(12 * line.size) }
 
+// Finding the id only takes much memory in a line that couldn't be a call, such as one that's
+// nested very deeply.
+fn refuse_as_full(line: [u8]) -> Refusal {
+  helper.isolate(() => protocol.no_room_for(line)) catch helper.Stop(_) { protocol.not_a_call() }
+}
+
 // Sends what the workers have found, and gives them more to do.
 fn advance_plans(edit connection: listener.Connection, edit session: Session) {
   while Workers.next_outcome() is some(outcome) {
-    send(edit connection, session.finish_job(outcome))
+    replies = on_draft(edit session, draft => draft.finish_job(outcome))
+      else Frozen.of(protocol.lines(session.finish_job(Outcome { ..outcome, finding: none })))
+    send(edit connection, replies)
   }
 
   while Workers.has_room() { Workers.assign(session.start_job() else break) }
@@ -161,9 +190,8 @@ fn advance_plans(edit connection: listener.Connection, edit session: Session) {
 }
 
 // A client may send a whole district's calls before it reads a reply, so this goes on reading.
-fn send(edit connection: listener.Connection, replies: [Reply]) {
-  if replies.is_empty() { return }
-  connection.send_while_reading(replies.map(reply => reply.line()).join(""), max_line_size)
+fn send(edit connection: listener.Connection, lines: Str) {
+  if not lines.is_empty() { connection.send_while_reading(lines, max_line_size) }
 }
 
 pub fn send_goodbye(socket: net.Conn, reason: listener.EndReason) {
