@@ -67,3 +67,17 @@ pub fn random_school(seed: Int, max_size: Size) -> Description {
   ]
   Description { max_changes: rng.below(points.size + 2), allowed, points, measurements }
 }
+
+// A school of 120 points, in which point n hears points `a * n + 1` and `b * n + 2`. If a and b
+// leave 1 when divided by 3, it's cleared by moving every fifth point back a channel.
+pub fn nearly_right(a: Int, b: Int, max_changes: Int) -> Description {
+  channels: List<Channel> = [1, 6, 11]
+  points =
+    List.filled_by(120, n => point("p{n}", channels[(if n % 5 == 0 { n + 1 } else { n }) % 3]))
+  var measurements = List<Measurement>()
+  for n in 0..120 {
+    for heard in [a * n + 1, b * n + 2] { measurements.push(hears("p{n}", "p{heard % 120}")) }
+  }
+
+  describe(points, measurements, max_changes)
+}

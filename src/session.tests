@@ -166,6 +166,27 @@ test "with nothing changed or kept, a replan after a limit is the plan for that 
   }
 }
 
+fn is_repaired(replies: [Reply]) -> Bool {
+  replies.last() is some(:done(done)) and done.after == 0 and done.changed <= 24
+}
+
+test "a school that's nearly right is repaired, however many changes are allowed" {
+  (a, b) = each((4, 37), (13, 13))
+  sent = samples.nearly_right(a, b, max_changes: 0)
+  expect is_repaired(replies_alone(plan_with_limit(sent, each(24, 40, 60, 120))))
+}
+
+test "a replan repairs it too, after its limit is raised" {
+  var session = Session()
+  replies = session.run_call(plan_with_limit(samples.nearly_right(4, 37, 0), 0))
+  expect replies[0] is :opened(opened) and opened.score == 36960
+  for (a, b) in [(4, 37), (13, 13)] {
+    _ = session.run_call(plan_with_limit(samples.nearly_right(a, b, 0), 0))
+    _ = session.answer(limit_call(2, "elm", 120))
+    expect is_repaired(session.run_call(replan_call(3, "elm")))
+  }
+}
+
 test "a running plan ends as it would have under any limit that it fits" {
   var session = Session()
   jobs = session.open_pairs()
