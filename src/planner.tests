@@ -1,7 +1,7 @@
 import random
 import ./radio { Setting }
 import ./samples { describe, hears, point }
-import ./school { Allowance, Description }
+import ./school { Allowance, Description, Measurement }
 
 // Fails if the plan refuses one of the search's proposals.
 fn plan_for(description: Description) -> Plan { plan_school(School(description)) }
@@ -146,6 +146,51 @@ test "a small cluster gets the best plan there is for its share" {
 test "nearly every small school gets the best plan there is" {
   schools = List.filled_by(3_000, seed => samples.random_school(seed, 8))
   expect schools.count(each => plan_for(each).score != best_score(each)) <= 6
+}
+
+// A school that had no interference, until some of its points were moved. Returns how many were.
+// Its links are as uneven as real ones, and there are just enough channels.
+fn disturbed_school(seed: Int) -> (Description, Int) {
+  var rng = random.new(seed)
+  size = 40 + rng.below(120)
+  channels = List<radio.Channel>.filled_by(3 + rng.below(3), at => 36 + 4 * at)
+  var points = List.filled_by(size, at => Point {
+    name: "p{at}",
+    band: :ghz_5,
+    channel: channels[rng.below(channels.size)],
+    load: rng.below(35),
+  })
+
+  var measurements = List<Measurement>(), strays = 0
+  density = F64(channels.size) * (1.0 + rng.float()) / F64(size)
+  for a in points {
+    for b in points {
+      if a.channel != b.channel and rng.chance(density) {
+        measurements.push(hears(a.name, b.name, -50 - rng.below(40)))
+      }
+    }
+  }
+
+  for edit each in points {
+    if rng.chance(0.15) {
+      others = channels.filter(channel => channel != each.channel)
+      each.channel = others[rng.below(others.size)]
+      strays += 1
+    } else {
+      each.pinned = rng.chance(0.03)
+    }
+  }
+
+  allowed = [Allowance { band: :ghz_5, channels }]
+  (Description { max_changes: size, allowed, points, measurements }, strays)
+}
+
+test "a nearly right school gets a plan that's as good as putting its strays back" {
+  (description, strays) = disturbed_school(each(0..12))
+  for max_changes in [2 * strays, description.max_changes] {
+    plan = plan_for(Description { ..description, max_changes })
+    expect plan.score == 0 and plan.change_count <= strays
+  }
 }
 
 // A random school in which more points can't change, since a band may allow one channel or none.

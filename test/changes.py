@@ -1,11 +1,12 @@
 #!/usr/bin/env python3
 """Applies changes and plans again on the built server, during real searches and short of memory."""
 import json
+import random
 import sys
 
 sys.dont_write_bytecode = True
 from district import (ALLOWED, PLAN_ELM, ask, check_elm_is_kept, connect, encode, make_school,
-                      running_server, score, start_with_elm)
+                      running_server, score, send_all, start_with_elm)
 
 
 def apply(school, changes, **fields):
@@ -181,6 +182,24 @@ def test_replanning_every_school_at_once_costs_none_of_them():
             assert status["reply"] == "status", status
 
 
+def test_nearly_right_schools_are_repaired_under_any_limit():
+    """These are from REVIEWS.md. Moving every fifth point back a channel clears each of them."""
+    points = [{"name": f"p{at}", "band": "2.4", "channel": [1, 6, 11][(at + (at % 5 == 0)) % 3],
+               "load": at % 30} for at in range(120)]
+    schools = []
+    for seed in range(30):
+        rng = random.Random(seed)
+        pairs = sorted({(rng.randrange(120), rng.randrange(120)) for _ in range(360)})
+        heard = [{"point": f"p{a}", "hears": f"p{b}", "dbm": rng.randint(-90, -50)}
+                 for a, b in pairs if a % 3 != b % 3]
+        schools += [{"call": "plan", "id": 1000 * seed + most, "school": f"{seed} {most}",
+                     "max_changes": most, "allowed": ALLOWED, "points": points,
+                     "measurements": heard} for most in (24, 120)]
+    totals = [reply for reply in send_all(schools) if reply["reply"] == "done"]
+    misses = [done for done in totals if done["after"] > 0 or done["changed"] > 24]
+    assert len(totals) == 60 and not misses, misses
+
+
 def test_no_mistake_in_a_long_line_costs_a_change(size):
     """None of these has an id to be refused under, whether or not there's memory to parse it."""
     def fill(start, item, end):
@@ -209,6 +228,7 @@ def main():
         test_a_plan_goes_on_under_a_limit_that_it_fits()
         test_a_plan_sends_no_cluster_over_a_lower_limit()
         test_the_largest_school_is_changed_and_planned_again()
+        test_nearly_right_schools_are_repaired_under_any_limit()
         test_no_mistake_in_a_long_line_costs_a_change(size=2**24)
     with running_server(STET_MEMORY="24M"):
         test_no_mistake_in_a_long_line_costs_a_change(size=2**21)
