@@ -7,8 +7,16 @@ const stage_count = 40
 
 // Leaves the board on the best plan that it saw, which may be the one that it started from.
 // `effort` is about the number of moves to try. It isn't a time, so the same call always gets the
-// same plan.
-pub fn run(edit board: Board, max_changes: Size, hot: F64, cold: F64, effort: Int) {
+// same plan. With `pull`, each member that's away from home counts as losing that many times the
+// temperature, though the best plan is still judged without it.
+pub fn run(
+  edit board: Board,
+  max_changes: Size,
+  hot: F64,
+  cold: F64,
+  effort: Int,
+  pull: F64 = 0.0,
+) {
   require board.change_count() <= max_changes
   claim board.improves_on(old board, max_changes)
 
@@ -31,7 +39,9 @@ pub fn run(edit board: Board, max_changes: Size, hot: F64, cold: F64, effort: In
       effort_left -= 1
       (move, undo) = propose(board, max_changes, edit rng) else continue
       gain = if undo is some(other) { board.gain_of_pair(move, other) } else { board.gain_of(move) }
-      if not accepts(gain, temperature, edit rng) { continue }
+      leaving = departures(board, move)
+        + if undo is some(other) { departures(board, other) } else { 0 }
+      if not accepts(F64(gain) / temperature - pull * F64(leaving), edit rng) { continue }
 
       if gain < 0 and board.gain > best_gain { (best, best_gain) = (board.position(), board.gain) }
       if undo is some(other) { effort_left -= play(edit board, other) }
@@ -55,9 +65,14 @@ fn propose(board: Board, max_changes: Size, edit rng: Rng) -> (Move, Move?)? {
   (move, Move { member: other, option: board.members[other].home })
 }
 
-fn accepts(gain: Int, temperature: F64, edit rng: Rng) -> Bool {
-  if gain >= 0 { return true }
-  exponent = F64(gain) / temperature
+// How many more members are away from home after this move.
+fn departures(board: Board, move: Move) -> Int {
+  member = board.members[move.member]
+  if move.option == member.home { -1 } else if member.is_changed() { 0 } else { 1 }
+}
+
+fn accepts(exponent: F64, edit rng: Rng) -> Bool {
+  if exponent >= 0.0 { return true }
   exponent > -20.0 and rng.float() < exponent.exp()  // The first test only saves time.
 }
 

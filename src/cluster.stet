@@ -14,6 +14,11 @@ pub fn Cluster.score(self, settings: [Setting]) -> Int {
   @links.sum(link => link.cost(settings))
 }
 
+// The same cluster, as if every link had the same weight.
+pub fn Cluster.leveled(self) -> Cluster {
+  Cluster { members: @members, links: @links.map(link => Link { ..link, weight: 1 }) }
+}
+
 pub spec fn touches(link: Link, members: [Size]) -> Bool {
   members.has(link.listener) or members.has(link.source)
 }

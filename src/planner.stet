@@ -98,6 +98,7 @@ pub fn solve(school: School, assignment: Assignment) -> List<Change> {
     assignment.is_solved_by(school, result)
   }
 
+  repair = search.find_repair(school, assignment.cluster, assignment.share)
   var board = Board(school, assignment.cluster)
   spec ideal = board.model
   for done, move in assignment.opening {
@@ -107,6 +108,7 @@ pub fn solve(school: School, assignment: Assignment) -> List<Change> {
   }
 
   search.improve(edit board, assignment.share)
+  if repair is some(position) { search.try_repair(edit board, assignment.share, position) }
   prove if assignment.is_for(school) { board.is_legal() and board.gain >= 0 }
   board.changes()
 }

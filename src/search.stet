@@ -1,7 +1,9 @@
 // Looks for good settings in one cluster.
 import ./anneal
 import ./board { Board, Move }
+import ./cluster { Cluster }
 import ./model { Model, placed, played }
+import ./school { School }
 
 const max_effort = 30_000_000  // a second or two
 
@@ -124,17 +126,67 @@ pub fn improve(edit board: Board, max_changes: Size) {
   require board.change_count() <= max_changes
   claim board.improves_on(old board, max_changes)
 
-  if max_changes == 0 and not board.members.any(member => member.is_free) { return }
+  if not can_move(board, max_changes) { return }
   if typical_clash(board) is some(clash) {
     effort = effort_for(board)
     anneal.run(edit board, max_changes, clash, clash / 100.0, effort)
-
-    // This is too cold to give up any score, so it looks for the same score with fewer changes.
-    anneal.run(edit board, max_changes, 0.5, 0.1, effort / 4)
+    shed_changes(edit board, max_changes, effort / 4)
   }
 
-  // Widening moves points, which can make room for one that has already had its turn. This ends,
-  // since each move gains, widens, or takes an earlier option that's just as good.
+  polish(edit board, max_changes)
+}
+
+// `improve` starts hot, and forgets where the members are now. So it may reshuffle a cluster that's
+// nearly right, and still score worse than putting back the few that are astray. This looks for
+// those, by annealing with a pull toward home, and returns each member's option. It counts all
+// links alike, or the loud ones would settle first, and lock in the clashes of the quiet ones.
+pub fn find_repair(school: School, cluster: Cluster, max_changes: Size) -> List<Size>? {
+  if cluster.members.size == 1 { return none }
+  var board = Board(school, cluster.leveled())
+  if not can_move(board, max_changes) { return none }
+  clash = try typical_clash(board)
+
+  // No one pull suits every cluster. With each, a change costs a whole clash at first, and a sixth
+  // of one at the end.
+  for pull in [1.5, 2.5, 4.0] {
+    hot = clash / pull
+    anneal.run(edit board, max_changes, hot, hot / 6.0, effort_for(board) / 6, pull)
+  }
+
+  board.position()
+}
+
+// Takes the repair in place of the board's plan, if that's better by the real weights.
+pub fn try_repair(edit board: Board, max_changes: Size, repair: [Size]) {
+  require board.change_count() <= max_changes, repair.size == board.members.size
+  require every at, option in repair { board.members[at].options.has(option) }
+  claim board.improves_on(old board, max_changes)
+
+  (earlier, earlier_gain) = (board.position(), board.gain)
+  board.restore(repair)
+  shed_changes(edit board, max_changes, effort_for(board) / 8)
+  polish(edit board, max_changes)
+  if board.gain <= earlier_gain { board.restore(earlier) }
+}
+
+fn can_move(board: Board, max_changes: Size) -> Bool {
+  max_changes > 0 or board.members.any(member => member.is_free)
+}
+
+// This is too cold to give up any score, so it looks for the same score with fewer changes.
+fn shed_changes(edit board: Board, max_changes: Size, effort: Int) {
+  require board.change_count() <= max_changes
+  claim board.improves_on(old board, max_changes)
+
+  anneal.run(edit board, max_changes, 0.5, 0.1, effort)
+}
+
+// Widening moves points, which can make room for one that has already had its turn. This ends,
+// since each move gains, widens, or takes an earlier option that's just as good.
+fn polish(edit board: Board, max_changes: Size) {
+  proved require board.change_count() <= max_changes
+  claim board.improves_on(old board, max_changes)
+
   loop {
     before = board.position()
     settle(edit board, max_changes)
