@@ -1,15 +1,16 @@
 import random
 import ./cluster
-import ./radio { Channel }
+import ./planner
+import ./radio { Channel, Setting }
 import ./samples
 import ./school { Allowance, Description, Measurement, Point, School }
 
 // These five channels keep each room apart from all those that it hears.
 fn clear_channel(room: Size) -> Channel { 36 + 4 * ((room % 12 + 2 * (room / 12)) % 5) }
 
-// A floor of 96 rooms in rows of 12, in which each hears those up to two rooms away. They're on
+// A floor of 96 rooms in rows of 12, in which each hears those up to `reach` rooms away. They're on
 // their clear channels, apart from `strays` of them that get a random one.
-fn floor(seed: Int, channels: [Channel], strays: Size) -> School {
+fn floor(seed: Int, channels: [Channel], strays: Size, reach: Int = 2) -> School {
   var rng = random.new(seed)
   var points = List.filled_by(96, at => Point {
     name: "p{at}",
@@ -26,7 +27,7 @@ fn floor(seed: Int, channels: [Channel], strays: Size) -> School {
   for a in 0..96 {
     for b in 0..96 {
       distance = (a / 12 - b / 12).abs() + (a % 12 - b % 12).abs()
-      if 1 <= distance <= 2 {
+      if 1 <= distance <= reach {
         measurements.push(samples.hears("p{a}", "p{b}", -35 - 18 * distance - rng.below(15)))
       }
     }
@@ -74,4 +75,18 @@ test "a floor is cleared with few changes, however many are allowed" {
     astray = List.filled_by(96, at => school.points[at].channel != clear_channel(at))
     expect score_of(school, board) == 0 and board.change_count() <= astray.count(each => each)
   }
+}
+
+// Some rooms that are three apart share a clear channel, so faint clashes have to stay.
+test "a floor that can't be cleared is still repaired, and not reshuffled" {
+  channels: List<Channel> = [36, 40, 44, 48, 52]
+  school = floor(each(0..6), channels, strays: 24, reach: 3)
+  current = school.current_settings()
+  right = List.filled_by(96, at => Setting { ..current[at], channel: clear_channel(at) })
+  [assignment] = planner.survey(school, cluster.split(school)) else panic("it's one cluster")
+  changes = planner.solve(school, assignment)
+
+  var settings = copy current
+  for change in changes { settings[change.point] = change.setting }
+  expect 0 < school.score(settings) <= school.score(right) and changes.size <= 24
 }
