@@ -156,15 +156,18 @@ pub fn find_repair(school: School, cluster: Cluster, max_changes: Size) -> List<
   board.position()
 }
 
-// Takes the repair in place of the board's plan, if that's better by the real weights.
+// Takes the repair in place of the board's plan, if that's better by the real weights. It's
+// annealed with those too, since where some clashes have to stay, it matters which.
 pub fn try_repair(edit board: Board, max_changes: Size, repair: [Size]) {
   require board.change_count() <= max_changes, repair.size == board.members.size
   require every at, option in repair { board.members[at].options.has(option) }
   claim board.improves_on(old board, max_changes)
 
+  (clash, effort) = (typical_clash(board) else return, effort_for(board))
   (earlier, earlier_gain) = (board.position(), board.gain)
   board.restore(repair)
-  shed_changes(edit board, max_changes, effort_for(board) / 8)
+  anneal.run(edit board, max_changes, 1.25 * clash, clash / 20.0, effort / 4, pull: 2.0)
+  shed_changes(edit board, max_changes, effort / 8)
   polish(edit board, max_changes)
   if board.gain <= earlier_gain { board.restore(earlier) }
 }
