@@ -888,6 +888,18 @@ test "a silent client is told why it's dropped" {
   })
 }
 
+test "a client that has never called is dropped 30 minutes after its last line too" {
+  with_server(() => {
+    for _ in 0..2 {
+      expect send("a", "") == []
+      wait(29m + 55s, jumps: 5)
+    }
+
+    wait(10s)
+    expect code_of(receive("a")) == "idle"
+  })
+}
+
 // The replies to this are more than the network holds, so its plan lasts until they're read.
 fn plan_large(school: Str) -> Text {
   points = List.filled_by(1_000, i => samples.point("{i}".pad_start(64), 1))

@@ -12,10 +12,9 @@ import ./workers { Bench, Workers }
 
 const max_line_size = 16 << 20
 const max_quick_line_size = 64 << 10
-const idle_limit = 30m  // A technician may think for a while between quick calls.
 
 pub const options: listener.Options = listener.Options {
-  idle_timeout: forever,  // This would count from the last input, even while a plan is running.
+  idle_timeout: 30m,  // A technician may think for a while between quick calls.
   read_timeout: 60s,
   request_read_timeout: 5m,
   shutdown_timeout: 4s,
@@ -63,9 +62,12 @@ fn converse(edit connection: listener.Connection) {
 
 // Returns none if it stops before it has a whole line, as it does for a job's outcome.
 fn read_line(edit connection: listener.Connection, client: Client) -> List<u8>? {
-  // A client that's waiting for a plan has no reason to speak.
-  if not client.session.is_planning() {
-    time_left = idle_limit - (Clock.monotonic() - client.idle_since)
+  // The listener counts idle time from the last input, but a client that's waiting for a plan has
+  // no reason to speak. One that has never called is left to the listener, so that it can be
+  // evicted.
+  if client.has_called { connection.idle_timeout = forever }
+  if client.has_called and not client.session.is_planning() {
+    time_left = options.idle_timeout - (Clock.monotonic() - client.idle_since)
     ending = connection.wait_for_input_or(Workers.changed(), time_left, () => Workers.has_outcome())
     if ending is :timed_out { fail listener.EndReason.idle }
   }

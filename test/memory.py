@@ -5,6 +5,7 @@ import contextlib
 import json
 import random
 import sys
+import time
 
 sys.dont_write_bytecode = True
 from district import check_elm_is_kept, connect, running_server, start_with_elm
@@ -110,7 +111,19 @@ def test_no_call_that_is_short_of_memory_costs_another_school(seeds):
             technician.check_schools_are_kept()
 
 
+def test_a_silent_client_gives_up_its_place_when_the_server_is_full():
+    """24 MB has room for three connections."""
+    with connect() as technician, connect(), connect():
+        replies = start_with_elm(technician)
+        time.sleep(6)
+        with connect() as newcomer:
+            start_with_elm(newcomer)
+        check_elm_is_kept(technician, replies)
+
+
 def main():
+    with running_server(STET_MEMORY="24M"):
+        test_a_silent_client_gives_up_its_place_when_the_server_is_full()
     for megabytes, size in [(24, 1500), (24, 2000), (32, 2000), (64, 800)]:
         with running_server(STET_MEMORY=f"{megabytes}M"):
             test_plans_fill_memory_and_cost_no_other_school(size)
