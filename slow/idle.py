@@ -16,12 +16,12 @@ from district import check_elm_is_kept, connect, encode, make_school, running_se
 def wait_for_plans(client):
     """Returns the client's later replies, and when its last plan ended."""
     client.settimeout(3600)
-    replies, school = start_with_elm(client), make_school(1, [("5", 2000, 7)], 2000)
-    client.sendall(b"".join(encode({**school, "school": f"s{at}"}) for at in range(63)))
+    replies, school = start_with_elm(client), make_school(1, [("6", 50, 8)] * 40, 2000)
+    client.sendall(b"".join(encode({**school, "school": f"s{at}"}) for at in range(24)))
     sent_at = time.monotonic()
-    for _ in range(63):
+    for _ in range(24):
         assert any(reply["reply"] == "done" for reply in replies)
-    assert time.monotonic() - sent_at > 70, "the plans were too quick to show anything"
+    assert time.monotonic() - sent_at > 120, "the plans were too quick to show anything"
     return replies, time.monotonic()
 
 
