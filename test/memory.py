@@ -8,7 +8,7 @@ import sys
 import time
 
 sys.dont_write_bytecode = True
-from district import check_elm_is_kept, connect, running_server, start_with_elm
+from district import check_elm_is_kept, connect, encode, make_school, running_server, start_with_elm
 
 
 def plan(school, size, name_size=0, max_changes=1):
@@ -111,6 +111,24 @@ def test_no_call_that_is_short_of_memory_costs_another_school(seeds):
             technician.check_schools_are_kept()
 
 
+def test_a_search_that_does_not_fit_costs_no_plan_beside_it():
+    """Dividing 2,000 changes among 2,000 clusters takes more memory than there is."""
+    school = make_school(1, [("6", 2, 1)] * 300 + [("6", 200, 3)] * 4, 20)
+    with connect() as client:
+        replies = start_with_elm(client)
+        for call in plan("greedy", 2000), {"call": "limit", "school": "greedy", "max_changes": 2000}:
+            ask_together(client, replies, [call])
+        for _ in range(4):
+            client.sendall(encode(school))
+            ending = None
+            while not ending:
+                client.sendall(encode({"call": "replan", "id": 2, "school": "greedy"}))
+                while (reply := next(replies))["id"] == 1 or reply["reply"] == "opened":
+                    ending = reply if reply["reply"] in ("done", "error") else ending
+                assert reply["code"] == "full", reply
+            assert ending["reply"] == "done", ending
+
+
 def test_a_silent_client_gives_up_its_place_when_the_server_is_full():
     """24 MB has room for three connections."""
     with connect() as technician, connect(), connect():
@@ -124,6 +142,8 @@ def test_a_silent_client_gives_up_its_place_when_the_server_is_full():
 def main():
     with running_server(STET_MEMORY="24M"):
         test_a_silent_client_gives_up_its_place_when_the_server_is_full()
+    with running_server(STET_MEMORY="24M"):
+        test_a_search_that_does_not_fit_costs_no_plan_beside_it()
     for megabytes, size in [(24, 1500), (24, 2000), (32, 2000), (64, 800)]:
         with running_server(STET_MEMORY=f"{megabytes}M"):
             test_plans_fill_memory_and_cost_no_other_school(size)
