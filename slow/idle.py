@@ -1,5 +1,5 @@
 #!/usr/bin/env python3
-"""Waits out the idle limit in real time, after plans that take minutes. It runs for 35 minutes.
+"""Waits out the idle limit in real time, after plans that take minutes. It runs for 40 minutes.
 
     PROGRAM=tmp/main PORT=7400 slow/idle.py
 """

@@ -1,4 +1,5 @@
 // Runs work that's slow or needs much memory, so that it can neither hold up nor end a connection.
+import backoff
 import cores
 import tasks
 
@@ -10,13 +11,20 @@ pub fn run<R: Copy + Owned, E: Copy>(work: pure fn() -> R fails E) -> R fails E 
   isolate(() => cores.compute(work) else fail Stop.canceled)
 }
 
-// Runs `work` on this thread. If memory runs out, only `work` is stopped.
+// Runs `work` on this thread. If memory runs out, only `work` is stopped. It's tried again if other
+// work held most of the memory, since that may be about to be stopped itself.
 pub fn isolate<R: Copy + Owned, E: Copy>(work: concurrent fn() -> R fails E) -> R fails E | Stop {
-  tasks.isolated(work) catch tasks.StopReport(report) {
-    match report.reason {
-      :memory => fail Stop.short_of_memory
-      :canceled | :shutdown => fail Stop.canceled
-      :panic | :cpu => panic("a helper's work was stopped: {report}")
+  var retries = backoff.Backoff.new(max_attempts: 6, first_delay: 10ms)
+  loop {
+    return tasks.isolated(work) catch tasks.StopReport(report) {
+      match report.reason {
+        :memory => {
+          if report.out_of_shared_memory and retries.wait() { continue }
+          fail Stop.short_of_memory
+        }
+        :canceled | :shutdown => fail Stop.canceled
+        :panic | :cpu => panic("a helper's work was stopped: {report}")
+      }
     }
   }
 }

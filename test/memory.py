@@ -113,13 +113,14 @@ def test_no_call_that_is_short_of_memory_costs_another_school(seeds):
 
 def test_a_search_that_does_not_fit_costs_no_plan_beside_it():
     """Dividing 2,000 changes among 2,000 clusters takes more memory than there is."""
-    school = make_school(1, [("6", 2, 1)] * 300 + [("6", 200, 3)] * 4, 20)
     with connect() as client:
         replies = start_with_elm(client)
-        for call in plan("greedy", 2000), {"call": "limit", "school": "greedy", "max_changes": 2000}:
+        for call in [plan("greedy", 2000), make_school(1, [("6", 200, 3)] * 3, 0),
+                     {"call": "limit", "school": "greedy", "max_changes": 2000},
+                     {"call": "limit", "school": "school 1", "max_changes": 20}]:
             ask_together(client, replies, [call])
-        for _ in range(4):
-            client.sendall(encode(school))
+        for _ in range(2):
+            client.sendall(encode({"call": "replan", "id": 1, "school": "school 1"}))
             ending = None
             while not ending:
                 client.sendall(encode({"call": "replan", "id": 2, "school": "greedy"}))
