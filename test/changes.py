@@ -183,7 +183,7 @@ def test_replanning_every_school_at_once_costs_none_of_them():
 
 
 def test_nearly_right_schools_are_repaired_under_any_limit():
-    """These are from REVIEWS.md. Moving every fifth point back a channel clears each of them."""
+    """Moving every fifth point back a channel clears each of them."""
     points = [{"name": f"p{at}", "band": "2.4", "channel": [1, 6, 11][(at + (at % 5 == 0)) % 3],
                "load": at % 30} for at in range(120)]
     schools = []
