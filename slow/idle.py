@@ -10,7 +10,9 @@ import time
 
 sys.dont_write_bytecode = True
 sys.path.insert(0, str(pathlib.Path(__file__).parent.parent / "test"))
-from district import check_elm_is_kept, connect, encode, make_school, running_server, start_with_elm
+from support.elm import check_elm_is_kept, start_with_elm
+from support.schools import make_school
+from support.server import connect, encode, running_server
 
 
 def wait_for_plans(client):

@@ -5,8 +5,9 @@ import random
 import sys
 
 sys.dont_write_bytecode = True
-from district import (ALLOWED, PLAN_ELM, ask, check_elm_is_kept, connect, encode, make_school,
-                      running_server, score, send_all, start_with_elm)
+from support.elm import PLAN_ELM, check_elm_is_kept, start_with_elm
+from support.schools import ALLOWED, make_school, score
+from support.server import ask, connect, encode, running_server, send_all
 
 
 def apply(school, changes, **fields):

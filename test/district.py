@@ -4,144 +4,16 @@
 Every plan is checked against the measure and the rules as README.md words them.
 """
 import concurrent.futures
-import contextlib
 import json
-import os
 import random
 import socket
-import subprocess
+import sys
 import time
 
-PORT = int(os.environ["PORT"])
-ALLOWED = [
-    {"band": "2.4", "channels": [1, 6, 11], "widths": [20]},
-    {"band": "5", "channels": [36, 40, 44, 48, 149, 153, 157, 161], "widths": [20, 40, 80]},
-    {"band": "6", "channels": list(range(1, 234, 4)), "widths": [20, 40, 80, 160]},
-]
-STARTS = {"2.4": [(1, 20), (3, 20), (6, 40)], "5": [(42, 80), (54, 40)], "6": [(15, 160), (39, 80)]}
-
-# README.md's calls and their replies.
-PLAN_ELM = {
-    "call": "plan", "id": 1, "school": "elm", "max_changes": 2,
-    "allowed": [{"band": "2.4", "channels": [1, 6, 11]},
-                {"band": "5", "channels": [36, 40, 44, 48], "widths": [20, 40, 80]}],
-    "points": [{"name": "office", "band": "2.4", "channel": 1, "load": 4, "pinned": True},
-               {"name": "lab", "band": "2.4", "channel": 3, "load": 25},
-               {"name": "hall", "band": "5", "channel": 42, "width": 80, "load": 90},
-               {"name": "stage", "band": "5", "channel": 38, "width": 40, "load": 9}],
-    "measurements": [{"point": "lab", "hears": "office", "dbm": -65},
-                     {"point": "hall", "hears": "stage", "dbm": -55}],
-}
-SCORE_ELM = {"call": "score", "id": 2, "school": "elm", "point": "lab", "channel": 5}
-LAB_6 = [{"point": "lab", "channel": 6, "width": 20}]
-ELM_DONE = {"reply": "done", "id": 1, "before": 170800, "after": 0, "changed": 2, "not_allowed": []}
-ELM_SCORED = {"reply": "scored", "id": 2, "before": 170800, "after": 161800,
-              "objection": "not_allowed"}
-
-
-def make_school(call_id, wings, max_changes):
-    """Each wing is (band, number of points, how many others each of them hears)."""
-    rng = random.Random(call_id)
-    points, measurements = [], []
-    for wing, (band, size, heard) in enumerate(wings):
-        for at in range(size):
-            channel, width = rng.choice(STARTS[band])
-            points.append({"name": f"{wing}-{at}", "band": band, "channel": channel, "width": width,
-                           "load": rng.randrange(35), "pinned": at % 20 == 19})
-            measurements += [{"point": f"{wing}-{at}", "hears": f"{wing}-{(at + step) % size}",
-                              "dbm": rng.randrange(-94, -40)} for step in range(1, heard + 1)]
-    return {"call": "plan", "id": call_id, "school": f"school {call_id}", "allowed": ALLOWED,
-            "max_changes": max_changes, "points": points, "measurements": measurements}
-
-
-def score(school, changes):
-    points = {point["name"]: dict(point) for point in school["points"]}
-    for change in changes:
-        points[change["point"]].update(channel=change["channel"], width=change["width"])
-    for point in points.values():
-        reach = point["width"] // 2 + (point["band"] == "2.4")
-        point["edges"] = (5 * point["channel"] - reach, 5 * point["channel"] + reach)
-
-    total = 0
-    for measurement in school["measurements"]:
-        a, b = points[measurement["point"]], points[measurement["hears"]]
-        shared = min(a["edges"][1], b["edges"][1]) - max(a["edges"][0], b["edges"][0])
-        if a["band"] == b["band"] and shared > 0:
-            total += max(measurement["dbm"] + 95, 0) * (1 + a["load"] + b["load"]) * shared
-    return total
-
-
-def check_plan(school, replies):
-    opened, *clusters, done = [reply for reply in replies if reply["id"] == school["id"]]
-    assert (opened["reply"], done["reply"]) == ("opened", "done"), (opened, done)
-    assert opened["clusters"] == len(clusters)
-
-    free = {point["name"]: point for point in school["points"] if not point["pinned"]}
-    assert sorted(name for cluster in clusters for name in cluster["points"]) == sorted(free)
-    changes = [change for cluster in clusters for change in cluster["changes"]]
-    assert len(changes) == done["changed"] <= school["max_changes"]
-    for change in changes:
-        [allowed] = [each for each in ALLOWED if each["band"] == free[change["point"]]["band"]]
-        reach = change["width"] // 10 - 2
-        parts = range(change["channel"] - reach, change["channel"] + reach + 1, 4)
-        assert change["width"] in allowed["widths"] and set(parts) <= set(allowed["channels"])
-
-    assert opened["score"] == done["before"] == score(school, [])
-    assert done["after"] == score(school, changes) < done["before"]
-    gains = [cluster["before"] - cluster["after"] for cluster in clusters]
-    assert min(gains) >= 0 and sum(gains) == done["before"] - done["after"]
-
-
-def connect():
-    return socket.create_connection(("127.0.0.1", PORT), timeout=120)
-
-
-def encode(call):
-    return json.dumps(call).encode() + b"\n"
-
-
-def send_bytes(data):
-    """Sends everything before reading, and closes the sending side."""
-    with connect() as client:
-        client.sendall(data)
-        client.shutdown(socket.SHUT_WR)
-        return [json.loads(line) for line in client.makefile()]
-
-
-def send_all(calls):
-    """Leaves off the last newline."""
-    return send_bytes(b"".join(map(encode, calls))[:-1])
-
-
-def ask(client, replies, call):
-    client.sendall(encode(call))
-    own = [next(replies)]
-    while own[-1]["reply"] in ("opened", "cluster"):
-        own.append(next(replies))
-    assert all(reply["id"] == call["id"] for reply in own), own
-    return own
-
-
-def check_elm(replies, others):
-    """The replies have to be elm's whole plan and these others."""
-    plan = [reply for reply in replies if reply.get("id") == 1]
-    assert [reply["reply"] for reply in plan] == ["opened", "cluster", "cluster", "done"], replies
-    assert plan[-1] == ELM_DONE, plan
-    assert [reply for reply in replies if reply not in plan] == others, replies
-
-
-def start_with_elm(client):
-    """Plans elm, applies the lab's cluster, and returns the client's later replies."""
-    replies = map(json.loads, client.makefile())
-    assert ask(client, replies, PLAN_ELM)[-1] == ELM_DONE
-    ask(client, replies, {"call": "apply", "id": 2, "school": "elm", "changes": LAB_6})
-    return replies
-
-
-def check_elm_is_kept(client, replies):
-    [status] = ask(client, replies, {"call": "status", "id": 2, "school": "elm"})
-    assert status == {"reply": "status", "id": 2, "before": 170800, "after": 160000, "left": 1,
-                      "changes": LAB_6}, status
+sys.dont_write_bytecode = True
+from support.elm import ELM_SCORED, PLAN_ELM, SCORE_ELM, check_elm
+from support.schools import check_plan, make_school, score
+from support.server import ask, connect, encode, running_server, send_all, send_bytes
 
 
 def test_a_file_that_ends_with_an_empty_line_gets_its_plan():
@@ -323,17 +195,6 @@ def test_a_shortage_of_memory_only_ends_the_call_that_meets_it(seed):
             assert refusal["code"] == "unknown_school"
 
 
-@contextlib.contextmanager
-def running_server(**settings):
-    command = [os.environ["PROGRAM"], "--listen", f"127.0.0.1:{PORT}"]
-    with subprocess.Popen(command, stdout=subprocess.PIPE, env={**os.environ, **settings}) as server:
-        try:
-            assert server.stdout.readline().startswith(b"listening on")
-            yield server
-        finally:
-            server.kill()
-
-
 def main():
     with running_server() as server:
         test_a_file_that_ends_with_an_empty_line_gets_its_plan()
@@ -360,5 +221,4 @@ def main():
             test_a_shortage_of_memory_only_ends_the_call_that_meets_it(seed=megabytes)
 
 
-if __name__ == "__main__":
-    main()
+main()

@@ -8,7 +8,9 @@ import sys
 import time
 
 sys.dont_write_bytecode = True
-from district import check_elm_is_kept, connect, encode, make_school, running_server, start_with_elm
+from support.elm import check_elm_is_kept, start_with_elm
+from support.schools import make_school
+from support.server import connect, encode, running_server
 
 
 def plan(school, size, name_size=0, max_changes=1):

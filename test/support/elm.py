@@ -1,0 +1,43 @@
+"""README.md's school, with its calls and their replies."""
+import json
+
+from support.server import ask
+
+PLAN_ELM = {
+    "call": "plan", "id": 1, "school": "elm", "max_changes": 2,
+    "allowed": [{"band": "2.4", "channels": [1, 6, 11]},
+                {"band": "5", "channels": [36, 40, 44, 48], "widths": [20, 40, 80]}],
+    "points": [{"name": "office", "band": "2.4", "channel": 1, "load": 4, "pinned": True},
+               {"name": "lab", "band": "2.4", "channel": 3, "load": 25},
+               {"name": "hall", "band": "5", "channel": 42, "width": 80, "load": 90},
+               {"name": "stage", "band": "5", "channel": 38, "width": 40, "load": 9}],
+    "measurements": [{"point": "lab", "hears": "office", "dbm": -65},
+                     {"point": "hall", "hears": "stage", "dbm": -55}],
+}
+SCORE_ELM = {"call": "score", "id": 2, "school": "elm", "point": "lab", "channel": 5}
+LAB_6 = [{"point": "lab", "channel": 6, "width": 20}]
+ELM_DONE = {"reply": "done", "id": 1, "before": 170800, "after": 0, "changed": 2, "not_allowed": []}
+ELM_SCORED = {"reply": "scored", "id": 2, "before": 170800, "after": 161800,
+              "objection": "not_allowed"}
+
+
+def check_elm(replies, others):
+    """The replies have to be elm's whole plan and these others."""
+    plan = [reply for reply in replies if reply.get("id") == 1]
+    assert [reply["reply"] for reply in plan] == ["opened", "cluster", "cluster", "done"], replies
+    assert plan[-1] == ELM_DONE, plan
+    assert [reply for reply in replies if reply not in plan] == others, replies
+
+
+def start_with_elm(client):
+    """Plans elm, applies the lab's cluster, and returns the client's later replies."""
+    replies = map(json.loads, client.makefile())
+    assert ask(client, replies, PLAN_ELM)[-1] == ELM_DONE
+    ask(client, replies, {"call": "apply", "id": 2, "school": "elm", "changes": LAB_6})
+    return replies
+
+
+def check_elm_is_kept(client, replies):
+    [status] = ask(client, replies, {"call": "status", "id": 2, "school": "elm"})
+    assert status == {"reply": "status", "id": 2, "before": 170800, "after": 160000, "left": 1,
+                      "changes": LAB_6}, status
