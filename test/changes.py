@@ -7,7 +7,7 @@ import sys
 sys.dont_write_bytecode = True
 from support.elm import PLAN_ELM, check_elm_is_kept, start_with_elm
 from support.schools import ALLOWED, make_school, score
-from support.server import ask, connect, encode, running_server, send_all
+from support.server import Client, running_server, send_all
 
 
 def apply(school, changes, **fields):
@@ -27,47 +27,39 @@ def start_slow_elm(client):
     school = {**PLAN_ELM, "max_changes": 2000, "allowed": PLAN_ELM["allowed"] + ALLOWED[2:],
               "points": PLAN_ELM["points"] + wing["points"],
               "measurements": PLAN_ELM["measurements"] + wing["measurements"]}
-    client.sendall(encode(school))
-    replies, seen = map(json.loads, client.makefile()), []
+    client.send(school)
+    seen = []
     while not seen or seen[-1].get("points") != ["lab"]:
-        seen.append(next(replies))
-    return replies, seen
-
-
-def read_until(replies, *kinds):
-    seen = [next(replies)]
-    while seen[-1]["reply"] not in kinds:
-        seen.append(next(replies))
+        seen.append(client.read())
     return seen
 
 
 def test_a_plan_goes_on_while_its_clusters_are_applied():
-    with connect() as client:
-        replies, seen = start_slow_elm(client)
-        client.sendall(encode(apply("elm", LAB_1)) + encode(apply("elm", seen[-1]["changes"])))
-        seen += read_until(replies, "done")
+    with Client() as client:
+        seen = start_slow_elm(client)
+        client.send(apply("elm", LAB_1), apply("elm", seen[-1]["changes"]))
+        seen += client.read_until_ended(1)
         assert [reply.get("code", "applied") for reply in seen if reply["id"] == 2] \
             == ["worse", "applied"], seen
 
         others = [reply for reply in seen if reply.get("points", ["lab"]) != ["lab"]]
         assert len(others) == 2, seen
         for cluster in others:
-            client.sendall(encode(apply("elm", cluster["changes"])))
-            applied = next(replies)
+            [applied] = client.ask(apply("elm", cluster["changes"]))
             assert applied["reply"] == "applied", applied
         assert (applied["after"], applied["left"]) == (seen[-1]["after"], 2000 - seen[-1]["changed"])
 
 
 def test_a_change_of_my_own_cancels_a_plan():
-    with connect() as client:
-        replies, _ = start_slow_elm(client)
-        client.sendall(encode(apply("elm", LAB_1, even_if_worse=True)))
-        *_, canceled, applied = read_until(replies, "applied")
+    with Client() as client:
+        start_slow_elm(client)
+        client.send(apply("elm", LAB_1, even_if_worse=True))
+        *_, canceled, applied = client.read_until_ended(2)
+        assert applied["reply"] == "applied", applied
         assert (canceled["id"], canceled["code"], applied["left"]) == (1, "canceled", 1999)
-        client.sendall(encode({"call": "status", "id": 3, "school": "elm"}))
-        assert next(replies)["changes"] == [{"point": "lab", "channel": 1, "width": 20}]
-        client.sendall(encode({"call": "replan", "id": 4, "school": "elm"}))
-        assert {reply["id"] for reply in read_until(replies, "done")} == {4}
+        [status] = client.ask({"call": "status", "id": 3, "school": "elm"})
+        assert status["changes"] == [{"point": "lab", "channel": 1, "width": 20}]
+        assert client.ask({"call": "replan", "id": 4, "school": "elm"})[-1]["reply"] == "done"
 
 
 def plan_replies(seen):
@@ -76,37 +68,37 @@ def plan_replies(seen):
 
 
 def test_a_plan_goes_on_under_a_limit_that_it_fits():
-    with connect() as client:
-        replies, alone = start_slow_elm(client)
-        alone += read_until(replies, "done")
+    with Client() as client:
+        alone = start_slow_elm(client)
+        alone += client.read_until_ended(1)
     changed = alone[-1]["changed"]
 
     for max_changes in (2500, changed):
-        with connect() as client:
-            replies, seen = start_slow_elm(client)
-            client.sendall(encode(apply("elm", seen[-1]["changes"])))
-            client.sendall(encode(limit("elm", max_changes)))
-            seen += read_until(replies, "done", "error")
+        with Client() as client:
+            seen = start_slow_elm(client)
+            client.send(apply("elm", seen[-1]["changes"]))
+            client.send(limit("elm", max_changes))
+            seen += client.read_until_ended(1)
             assert [(reply["reply"], reply["left"]) for reply in seen if reply["id"] != 1] \
                 == [("applied", 1999), ("limited", max_changes - 1)], seen
             assert plan_replies(seen) == plan_replies(alone)
 
             for cluster in seen:
                 if cluster.get("points", ["lab"]) != ["lab"]:
-                    [applied] = ask(client, replies, apply("elm", cluster["changes"]))
+                    [applied] = client.ask(apply("elm", cluster["changes"]))
                     assert applied["reply"] == "applied", applied
             assert (applied["after"], applied["left"]) == (seen[-1]["after"], max_changes - changed)
 
 
 def test_a_plan_sends_no_cluster_over_a_lower_limit():
-    with connect() as client:
-        replies, seen = start_slow_elm(client)
-        client.sendall(encode(limit("elm", 10)))
-        seen += read_until(replies, "done", "error")
+    with Client() as client:
+        seen = start_slow_elm(client)
+        client.send(limit("elm", 10))
+        seen += client.read_until_ended(1)
         assert {"reply": "limited", "id": 4, "left": 10} in seen
         assert (seen[-1]["id"], seen[-1]["code"]) == (1, "canceled"), seen[-1]
         assert sum(len(reply.get("changes", [])) for reply in seen) <= 10
-        done = ask(client, replies, {"call": "replan", "id": 3, "school": "elm"})[-1]
+        done = client.ask({"call": "replan", "id": 3, "school": "elm"})[-1]
         assert done["changed"] == 10, done
 
 
@@ -121,24 +113,23 @@ def test_the_largest_school_is_changed_and_planned_again():
                for point in school["points"] if not point["pinned"]]
     totals = {"id": 2, "before": score(school, []), "after": score(school, changes), "left": 0}
     call = apply(school["school"], changes, even_if_worse=True)
-    with connect() as client:
-        replies = map(json.loads, client.makefile())
-        client.sendall(encode(school) + encode({**call, "call": "try"}) + encode(call))
-        _, tried, canceled, applied = read_until(replies, "applied")
+    with Client() as client:
+        client.send(school, {**call, "call": "try"}, call)
+        _, tried, canceled, applied = client.read_until_ended(1, 2, 2)
         assert (tried, applied) == ({"reply": "tried", **totals}, {"reply": "applied", **totals})
         assert canceled["code"] == "canceled"
 
-        client.sendall(encode({"call": "replan", "id": 3, "school": school["school"]}))
-        client.sendall(encode({"call": "status", "id": 2, "school": school["school"]}))
-        _, status, cluster, done = read_until(replies, "done")
+        client.send({"call": "replan", "id": 3, "school": school["school"]})
+        client.send({"call": "status", "id": 2, "school": school["school"]})
+        _, status, cluster, done = client.read_until_ended(3)
         assert status == {"reply": "status", **totals, "changes": changes}
         assert done["after"] == score(school, changes + cluster["changes"]) < done["before"] / 4
-        [applied] = ask(client, replies, apply(school["school"], cluster["changes"]))
+        [applied] = client.ask(apply(school["school"], cluster["changes"]))
         assert (applied["after"], applied["left"]) == (done["after"], 0)
 
-        [limited] = ask(client, replies, limit(school["school"], 2**63 - 1))
+        [limited] = client.ask(limit(school["school"], 2**63 - 1))
         assert limited["left"] == 2**63 - 1 - len(changes)
-        [refusal] = ask(client, replies, limit(school["school"], len(changes) - 1))
+        [refusal] = client.ask(limit(school["school"], len(changes) - 1))
         assert refusal["code"] == "over_limit"
 
 
@@ -149,37 +140,35 @@ def test_a_replan_that_is_short_of_memory_leaves_its_school_open():
         point["pinned"] = True
     change = {"point": "0-0", "channel": 11, "width": 20}
     replan = {"call": "replan", "id": 3, "school": school["school"], "keep": ["0-0"]}
-    with connect() as client:
-        replies = map(json.loads, client.makefile())
-        assert ask(client, replies, school)[-1]["reply"] == "done"
-        ask(client, replies, apply(school["school"], [change], even_if_worse=True))
+    with Client() as client:
+        assert client.ask(school)[-1]["reply"] == "done"
+        client.ask(apply(school["school"], [change], even_if_worse=True))
 
         count = 0
-        while (own := ask(client, replies, replan))[0]["reply"] == "opened":
+        while (own := client.ask(replan))[0]["reply"] == "opened":
             assert own[-1]["reply"] == "done", own[-1]
-            assert ask(client, replies, {**filler, "school": f"s{count}"})[-1]["reply"] == "done"
+            assert client.ask({**filler, "school": f"s{count}"})[-1]["reply"] == "done"
             count += 1
         assert own[0]["code"] == "full" and count >= 10, (count, own)
 
-        [status] = ask(client, replies, {"call": "status", "id": 4, "school": school["school"]})
+        [status] = client.ask({"call": "status", "id": 4, "school": school["school"]})
         assert (status["changes"], status["after"]) == ([change], score(school, [change]))
         for at in range(count):
-            ask(client, replies, {"call": "close", "id": 5, "school": f"s{at}"})
-        assert ask(client, replies, replan)[-1]["reply"] == "done"
+            client.ask({"call": "close", "id": 5, "school": f"s{at}"})
+        assert client.ask(replan)[-1]["reply"] == "done"
 
 
 def test_replanning_every_school_at_once_costs_none_of_them():
     school = make_school(1, [("2.4", 300, 30)], 0)
-    with connect() as client:
-        replies, count = map(json.loads, client.makefile()), 0
-        while ask(client, replies, {**school, "school": f"s{count}"})[-1]["reply"] == "done":
+    with Client() as client:
+        count = 0
+        while client.ask({**school, "school": f"s{count}"})[-1]["reply"] == "done":
             count += 1
-        client.sendall(b"".join(encode({"call": "replan", "id": at, "school": f"s{at}"})
-                                for at in range(count)))
-        endings = [read_until(replies, "done", "error")[-1] for _ in range(count)]
+        calls = [{"call": "replan", "school": f"s{at}"} for at in range(count)]
+        endings = [replies[-1] for replies in client.ask_together(calls)]
         assert {ending.get("code", "done") for ending in endings} == {"done", "full"}, endings
         for at in range(count):
-            [status] = ask(client, replies, {"call": "status", "id": 2, "school": f"s{at}"})
+            [status] = client.ask({"call": "status", "id": 2, "school": f"s{at}"})
             assert status["reply"] == "status", status
 
 
@@ -213,13 +202,13 @@ def test_no_mistake_in_a_long_line_costs_a_change(size):
              fill(b'{"call":"plan","id":1,"points":', b"[", b""),
              fill(b'{"', b"\\n", b'":1}'),
              b"{" + b",".join(b'"%07d":1' % at for at in range(size // 13)) + b"}"]
-    with connect() as client:
-        replies = start_with_elm(client)
+    with Client() as client:
+        start_with_elm(client)
         for line in lines:
-            client.sendall(line + b"\n")
-            refusal = next(replies)
+            client.send_bytes(line + b"\n")
+            refusal = client.read()
             assert refusal["code"] == "invalid" and "id" not in refusal, (line[:40], refusal)
-            check_elm_is_kept(client, replies)
+            check_elm_is_kept(client)
 
 
 def main():

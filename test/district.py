@@ -4,47 +4,45 @@
 Every plan is checked against the measure and the rules as README.md words them.
 """
 import concurrent.futures
-import json
 import random
-import socket
 import sys
 import time
 
 sys.dont_write_bytecode = True
 from support.elm import ELM_SCORED, PLAN_ELM, SCORE_ELM, check_elm
 from support.schools import check_plan, make_school, score
-from support.server import ask, connect, encode, running_server, send_all, send_bytes
+from support.server import Client, encode, running_server, send_all, send_file
 
 
 def test_a_file_that_ends_with_an_empty_line_gets_its_plan():
-    check_elm(send_bytes(encode(PLAN_ELM) + b"\n"), [])
+    check_elm(send_file(encode(PLAN_ELM) + b"\n"), [])
 
 
 def test_blank_lines_get_no_reply():
     data = b"\n" + encode(PLAN_ELM) + b" \t\n\r\n" + encode(SCORE_ELM) + b"  "
-    check_elm(send_bytes(data), [ELM_SCORED])
+    check_elm(send_file(data), [ELM_SCORED])
 
 
 def test_a_plan_outlives_a_later_line_that_is_not_a_call():
     for ending in (b"", b"\n"):
-        replies = send_bytes(encode(PLAN_ELM) + b"hello" + ending)
+        replies = send_file(encode(PLAN_ELM) + b"hello" + ending)
         [refusal] = [reply for reply in replies if "id" not in reply]
         assert refusal["code"] == "invalid", refusal
         check_elm(replies, [refusal])
-    assert [reply["code"] for reply in send_bytes(b"hello\n" + encode(PLAN_ELM))] == ["invalid"]
+    assert [reply["code"] for reply in send_file(b"hello\n" + encode(PLAN_ELM))] == ["invalid"]
 
 
 def test_a_blank_line_is_ignored_up_to_the_longest_line():
     for mark in (b"", b"\xef\xbb\xbf"):
         for ending in (b"", b"\n", b"\r\n"):
-            check_elm(send_bytes(encode(PLAN_ELM) + mark + b" " * 2**24 + ending), [])
-            replies = send_bytes(mark + b" " * (2**24 + 1) + ending)
+            check_elm(send_file(encode(PLAN_ELM) + mark + b" " * 2**24 + ending), [])
+            replies = send_file(mark + b" " * (2**24 + 1) + ending)
             assert [reply["code"] for reply in replies] == ["too_long"], (mark, ending, replies)
 
 
 def test_a_blank_line_needs_no_memory_for_parsing():
     data = encode(PLAN_ELM) + b" " * 2**22 + b"\n" + encode(SCORE_ELM)
-    check_elm(send_bytes(data), [ELM_SCORED])
+    check_elm(send_file(data), [ELM_SCORED])
 
 
 def test_several_technicians_plan_a_district_at_once():
@@ -75,46 +73,44 @@ def test_the_largest_cluster_is_annealed():
 def test_anything_larger_is_refused():
     [refusal] = send_all([make_school(1, [("6", 2000, 51)], 1)])
     assert "at most 100000 measurements" in refusal["message"], refusal
-    with connect() as client:
-        client.sendall(b" " * (16 * 2**20 + 2))
-        assert json.loads(client.makefile().readline())["code"] == "too_long"
+    with Client() as client:
+        client.send_bytes(b" " * (16 * 2**20 + 2))
+        assert client.read()["code"] == "too_long"
 
 
 def test_a_long_search_holds_up_neither_a_small_cluster_nor_a_quick_call():
     school = make_school(1, [("5", 1990, 50), ("2.4", 3, 2)], 200)
     change = {"point": "0-0", "channel": 149, "width": 20}
-    with connect() as client:
-        replies = map(json.loads, client.makefile())
-        client.sendall(encode(school))
-        assert next(replies)["reply"] == "opened"
-        assert next(replies)["points"] == ["1-0", "1-1", "1-2"]
-        client.sendall(encode({"call": "score", "id": 2, "school": school["school"], **change}))
-        scored = next(replies)
+    with Client() as client:
+        client.send(school)
+        assert client.read()["reply"] == "opened"
+        assert client.read()["points"] == ["1-0", "1-1", "1-2"]
+        client.send({"call": "score", "id": 2, "school": school["school"], **change})
+        scored = client.read()
         assert scored["reply"] == "scored" and scored["after"] == score(school, [change])
-        assert [next(replies)["reply"] for _ in range(2)] == ["cluster", "done"]
+        assert [client.read()["reply"] for _ in range(2)] == ["cluster", "done"]
 
 
 def test_a_shutdown_interrupts_a_search(server):
-    with connect() as client:
-        replies = map(json.loads, client.makefile())
-        client.sendall(encode(make_school(1, [("5", 2000, 50)], 200)))
-        assert next(replies)["reply"] == "opened"
+    with Client() as client:
+        client.send(make_school(1, [("5", 2000, 50)], 200))
+        assert client.read()["reply"] == "opened"
         server.terminate()
-        assert [reply.get("code") for reply in replies] == ["shutting_down"]
+        assert [reply.get("code") for reply in client.read_until_closed()] == ["shutting_down"]
     assert server.wait(10) == 0
 
 
 def test_a_shutdown_does_not_wait_for_a_client_that_has_finished_sending(server):
-    with connect() as client:
-        replies = map(json.loads, client.makefile())
+    with Client() as client:
         for call_id in range(8):
-            client.sendall(encode(make_school(call_id, [("6", 40, 3)] * 50, 2000)))
-        client.shutdown(socket.SHUT_WR)
-        assert any(reply["reply"] == "opened" and reply["id"] == 7 for reply in replies)
+            client.send(make_school(call_id, [("6", 40, 3)] * 50, 2000))
+        client.finish_sending()
+        while (reply := client.read())["reply"] != "opened" or reply["id"] != 7:
+            pass
         time.sleep(0.5)  # The server sees the close after it has sent that reply.
         started = time.monotonic()
         server.terminate()
-        assert list(replies)[-1]["code"] == "shutting_down"
+        assert client.read_until_closed()[-1]["code"] == "shutting_down"
     assert server.wait(10) == 0
     assert time.monotonic() - started < 2, "it waited for its time limit"
 
@@ -123,24 +119,19 @@ def test_a_school_is_refused_when_memory_is_short():
     """The refusal costs the connection nothing, and closing schools makes room again."""
     school = make_school(1, [("6", 2000, 10)], 0)
     change = {"point": "0-0", "channel": 1, "width": 20}
-    with connect() as client:
-        replies = map(json.loads, client.makefile())
-
-        def last_reply(call):
-            client.sendall(encode(call))
-            return next(reply for reply in replies if reply["reply"] not in ("opened", "cluster"))
-
+    with Client() as client:
         count = 0
-        while (reply := last_reply({**school, "school": f"s{count}"}))["reply"] == "done":
+        while (reply := client.ask({**school, "school": f"s{count}"})[-1])["reply"] == "done":
             count += 1
         assert (reply["id"], reply["code"]) == (1, "full") and count >= 4, (count, reply)
 
         quick_call = {"call": "score", "id": 2, **change}
-        assert last_reply({**quick_call, "school": f"s{count}"})["code"] == "unknown_school"
+        assert client.ask({**quick_call, "school": f"s{count}"})[0]["code"] == "unknown_school"
         for at in range(count):
-            assert last_reply({**quick_call, "school": f"s{at}"})["after"] == score(school, [change])
-            assert last_reply({"call": "close", "id": 3, "school": f"s{at}"})["reply"] == "closed"
-        assert last_reply(school)["reply"] == "done"
+            [scored] = client.ask({**quick_call, "school": f"s{at}"})
+            assert scored["after"] == score(school, [change])
+            assert client.ask({"call": "close", "id": 3, "school": f"s{at}"})[0]["reply"] == "closed"
+        assert client.ask(school)[-1]["reply"] == "done"
 
 
 def test_a_call_that_is_too_large_for_memory_is_refused():
@@ -154,15 +145,12 @@ def test_a_call_that_runs_out_of_memory_as_it_is_parsed_is_refused_under_its_id(
     """This line is short enough to be let in, but takes far more memory than most of its size."""
     dense = {"call": "plan", "id": 7, "school": "oak", "max_changes": 0, "points": [],
              "measurements": [], "allowed": [{"band": "2.4", "channels": [1] * 800_000}]}
-    with connect() as client:
-        replies = map(json.loads, client.makefile())
-        client.sendall(encode(PLAN_ELM))
-        check_elm([next(replies) for _ in range(4)], [])
-        client.sendall(encode(dense).replace(b" ", b""))
-        refusal = next(replies)
+    with Client() as client:
+        check_elm(client.ask(PLAN_ELM), [])
+        client.send(dense, compact=True)
+        refusal = client.read()
         assert (refusal.get("id"), refusal.get("code")) == (7, "full"), refusal
-        client.sendall(encode(SCORE_ELM))
-        assert next(replies) == ELM_SCORED
+        assert client.ask(SCORE_ELM) == [ELM_SCORED]
 
 
 def test_a_shortage_of_memory_only_ends_the_call_that_meets_it(seed):
@@ -171,13 +159,12 @@ def test_a_shortage_of_memory_only_ends_the_call_that_meets_it(seed):
     costly_to_search = [([("6", 2000, 1)], 1), ([("6", 10, 3)] + [("6", 1, 0)] * 1990, 2000)]
     rng = random.Random(seed)
     change = {"point": "0-0", "channel": 3, "width": 40}
-    with connect() as client:
-        replies = map(json.loads, client.makefile())
+    with Client() as client:
         open_schools, refused = [], []
         for call_id in range(12):
             shape = rng.choice(costly_to_parse + costly_to_search) if open_schools else small
             school = make_school(call_id, *shape)
-            own = ask(client, replies, school)
+            own = client.ask(school)
             if own[-1]["reply"] == "error":
                 assert own[-1]["code"] == "full", own[-1]
                 refused.append(school)
@@ -188,10 +175,10 @@ def test_a_shortage_of_memory_only_ends_the_call_that_meets_it(seed):
         assert refused, "memory never ran short"
         quick_call = {"call": "score", "id": -1, **change}
         for school in open_schools:
-            [scored] = ask(client, replies, {**quick_call, "school": school["school"]})
+            [scored] = client.ask({**quick_call, "school": school["school"]})
             assert scored["after"] == score(school, [change])
         for school in refused:
-            [refusal] = ask(client, replies, {**quick_call, "school": school["school"]})
+            [refusal] = client.ask({**quick_call, "school": school["school"]})
             assert refusal["code"] == "unknown_school"
 
 

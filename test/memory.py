@@ -2,7 +2,6 @@
 """Fills the built server's memory with schools. A call that doesn't fit may cost only its own."""
 import concurrent.futures
 import contextlib
-import json
 import random
 import sys
 import time
@@ -10,7 +9,7 @@ import time
 sys.dont_write_bytecode = True
 from support.elm import check_elm_is_kept, start_with_elm
 from support.schools import make_school
-from support.server import connect, encode, running_server
+from support.server import Client, ends_its_call, running_server
 
 
 def plan(school, size, name_size=0, max_changes=1):
@@ -20,40 +19,28 @@ def plan(school, size, name_size=0, max_changes=1):
             "measurements": [], "allowed": [{"band": "2.4", "channels": [1, 6, 11]}]}
 
 
-def ask_together(client, replies, calls):
-    """Returns the first and the last reply to each call."""
-    client.sendall("".join(json.dumps({**call, "id": at}, separators=(",", ":")) + "\n"
-                           for at, call in enumerate(calls)).encode())
-    first, last = {}, {}
-    while len(last) < len(calls):
-        reply = next(replies)
-        first.setdefault(reply["id"], reply)
-        if reply["reply"] not in ("opened", "cluster"):
-            last[reply["id"]] = reply
-    return [(first[at], last[at]) for at in range(len(calls))]
-
-
 def test_plans_fill_memory_and_cost_no_other_school(size):
     """One connection after another opens its schools and stays open, until a call gets full."""
     with contextlib.ExitStack() as stack:
         clients, endings = [], set()
         while "full" not in endings:
-            client = stack.enter_context(connect())
-            replies = start_with_elm(client)
-            clients.append((client, replies))
+            client = stack.enter_context(Client())
+            start_with_elm(client)
+            clients.append(client)
             for at in range(63):
-                [(_, last)] = ask_together(client, replies, [plan(f"s{at}", size)])
+                [[*_, last]] = client.ask_together([plan(f"s{at}", size)])
                 endings.add(last.get("code", last["reply"]))
         assert endings == {"done", "full"}, endings
-        for client, replies in clients:
-            check_elm_is_kept(client, replies)
+        for client in clients:
+            check_elm_is_kept(client)
 
 
 class Technician:
     """Makes random calls, many of which take far more memory than their lines do."""
 
     def __init__(self, client, seed):
-        self.client, self.replies, self.rng = client, start_with_elm(client), random.Random(seed)
+        start_with_elm(client)
+        self.client, self.rng = client, random.Random(seed)
         self.sent, self.changed = {}, {}  # Each open school's plan call, and its number of changes.
         self.full_count = 0
 
@@ -80,7 +67,8 @@ class Technician:
 
     def call(self, scale):
         calls = self.random_calls(scale)
-        for call, (first, last) in zip(calls, ask_together(self.client, self.replies, calls)):
+        for call, replies in zip(calls, self.client.ask_together(calls)):
+            first, last = replies[0], replies[-1]
             school, code = call["school"], last.get("code")
             self.full_count += code == "full"
             assert code in ("full", "invalid" if call.get("keep") else None), last
@@ -92,17 +80,17 @@ class Technician:
                 self.changed[school] = max(self.changed[school], len(call["changes"]))
 
     def check_schools_are_kept(self):
-        check_elm_is_kept(self.client, self.replies)
+        check_elm_is_kept(self.client)
         for school, changed in self.changed.items():
             call = {"call": "status", "school": school}
-            [(status, _)] = ask_together(self.client, self.replies, [call])
+            [[status]] = self.client.ask_together([call])
             assert len(status["changes"]) == changed, status
 
 
 def test_no_call_that_is_short_of_memory_costs_another_school(seeds):
     """Long lines take turns, since README.md allows a reset while one is read beside a search."""
     with contextlib.ExitStack() as stack, concurrent.futures.ThreadPoolExecutor() as pool:
-        technicians = [Technician(stack.enter_context(connect()), seed) for seed in seeds]
+        technicians = [Technician(stack.enter_context(Client()), seed) for seed in seeds]
         for _ in range(8):
             for technician in technicians * 10:
                 technician.call(scale=1)
@@ -115,31 +103,32 @@ def test_no_call_that_is_short_of_memory_costs_another_school(seeds):
 
 def test_a_search_that_does_not_fit_costs_no_plan_beside_it():
     """Dividing 2,000 changes among 2,000 clusters takes more memory than there is."""
-    with connect() as client:
-        replies = start_with_elm(client)
+    with Client() as client:
+        start_with_elm(client)
         for call in [plan("greedy", 2000), make_school(1, [("6", 200, 3)] * 3, 0),
                      {"call": "limit", "school": "greedy", "max_changes": 2000},
                      {"call": "limit", "school": "school 1", "max_changes": 20}]:
-            ask_together(client, replies, [call])
+            client.ask_together([call])
         for _ in range(2):
-            client.sendall(encode({"call": "replan", "id": 1, "school": "school 1"}))
+            client.send({"call": "replan", "id": 1, "school": "school 1"})
             ending = None
             while not ending:
-                client.sendall(encode({"call": "replan", "id": 2, "school": "greedy"}))
-                while (reply := next(replies))["id"] == 1 or reply["reply"] == "opened":
-                    ending = reply if reply["reply"] in ("done", "error") else ending
-                assert reply["code"] == "full", reply
+                client.send({"call": "replan", "id": 2, "school": "greedy"})
+                replies = client.read_until_ended(2)
+                own = [reply.get("code", reply["reply"]) for reply in replies if reply["id"] == 2]
+                assert own in (["full"], ["opened", "full"]), own
+                ending = next(filter(ends_its_call, replies[:-1]), None)
             assert ending["reply"] == "done", ending
 
 
 def test_a_silent_client_gives_up_its_place_when_the_server_is_full():
     """24 MB has room for three connections."""
-    with connect() as technician, connect(), connect():
-        replies = start_with_elm(technician)
+    with Client() as technician, Client(), Client():
+        start_with_elm(technician)
         time.sleep(6)
-        with connect() as newcomer:
+        with Client() as newcomer:
             start_with_elm(newcomer)
-        check_elm_is_kept(technician, replies)
+        check_elm_is_kept(technician)
 
 
 def main():

@@ -1,8 +1,4 @@
 """README.md's school, with its calls and their replies."""
-import json
-
-from support.server import ask
-
 PLAN_ELM = {
     "call": "plan", "id": 1, "school": "elm", "max_changes": 2,
     "allowed": [{"band": "2.4", "channels": [1, 6, 11]},
@@ -30,14 +26,12 @@ def check_elm(replies, others):
 
 
 def start_with_elm(client):
-    """Plans elm, applies the lab's cluster, and returns the client's later replies."""
-    replies = map(json.loads, client.makefile())
-    assert ask(client, replies, PLAN_ELM)[-1] == ELM_DONE
-    ask(client, replies, {"call": "apply", "id": 2, "school": "elm", "changes": LAB_6})
-    return replies
+    """Plans elm, and applies the lab's cluster."""
+    assert client.ask(PLAN_ELM)[-1] == ELM_DONE
+    client.ask({"call": "apply", "id": 2, "school": "elm", "changes": LAB_6})
 
 
-def check_elm_is_kept(client, replies):
-    [status] = ask(client, replies, {"call": "status", "id": 2, "school": "elm"})
+def check_elm_is_kept(client):
+    [status] = client.ask({"call": "status", "id": 2, "school": "elm"})
     assert status == {"reply": "status", "id": 2, "before": 170800, "after": 160000, "left": 1,
                       "changes": LAB_6}, status

@@ -49,12 +49,13 @@ def check_plan(school, replies):
     assert (opened["reply"], done["reply"]) == ("opened", "done"), (opened, done)
     assert opened["clusters"] == len(clusters)
 
-    free = {point["name"]: point for point in school["points"] if not point["pinned"]}
-    assert sorted(name for cluster in clusters for name in cluster["points"]) == sorted(free)
+    unpinned = {point["name"]: point for point in school["points"] if not point["pinned"]}
+    assert sorted(name for cluster in clusters for name in cluster["points"]) == sorted(unpinned)
     changes = [change for cluster in clusters for change in cluster["changes"]]
     assert len(changes) == done["changed"] <= school["max_changes"]
     for change in changes:
-        [allowed] = [each for each in ALLOWED if each["band"] == free[change["point"]]["band"]]
+        band = unpinned[change["point"]]["band"]
+        [allowed] = [each for each in ALLOWED if each["band"] == band]
         reach = change["width"] // 10 - 2
         parts = range(change["channel"] - reach, change["channel"] + reach + 1, 4)
         assert change["width"] in allowed["widths"] and set(parts) <= set(allowed["channels"])
