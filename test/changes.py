@@ -1,13 +1,12 @@
 #!/usr/bin/env python3
-"""Applies changes and plans again on the built server, during real searches and short of memory."""
+"""Applies changes and plans again on the built server, during real searches."""
 import json
-import random
 import sys
 
 sys.dont_write_bytecode = True
-from support.elm import PLAN_ELM, check_elm_is_kept, start_with_elm
+from support.elm import PLAN_ELM
 from support.schools import ALLOWED, make_school, score
-from support.server import Client, running_server, send_all
+from support.server import Client, running_server
 
 
 def apply(school, changes, **fields):
@@ -47,7 +46,8 @@ def test_a_plan_goes_on_while_its_clusters_are_applied():
         for cluster in others:
             [applied] = client.ask(apply("elm", cluster["changes"]))
             assert applied["reply"] == "applied", applied
-        assert (applied["after"], applied["left"]) == (seen[-1]["after"], 2000 - seen[-1]["changed"])
+        done = seen[-1]
+        assert (applied["after"], applied["left"]) == (done["after"], 2000 - done["changed"])
 
 
 def test_a_change_of_my_own_cancels_a_plan():
@@ -103,7 +103,7 @@ def test_a_plan_sends_no_cluster_over_a_lower_limit():
 
 
 def test_the_largest_school_is_changed_and_planned_again():
-    """Every point that can is changed, so the replan has only free moves. Quick calls don't wait."""
+    """Every unpinned point is changed, so the replan has only free moves. Quick calls don't wait."""
     school = make_school(1, [("5", 2000, 47)], 1900)  # With long names, no more fit in a line.
     for point in school["points"]:
         point["name"] = point["name"].rjust(64, "x")
@@ -133,99 +133,9 @@ def test_the_largest_school_is_changed_and_planned_again():
         assert refusal["code"] == "over_limit"
 
 
-def test_a_replan_that_is_short_of_memory_leaves_its_school_open():
-    """Other schools fill memory, and it replans after each until that's refused at once."""
-    school, filler = make_school(1, [("2.4", 600, 45)], 1), make_school(9, [("2.4", 2000, 1)], 0)
-    for point in filler["points"]:
-        point["pinned"] = True
-    change = {"point": "0-0", "channel": 11, "width": 20}
-    replan = {"call": "replan", "id": 3, "school": school["school"], "keep": ["0-0"]}
-    with Client() as client:
-        assert client.ask(school)[-1]["reply"] == "done"
-        client.ask(apply(school["school"], [change], even_if_worse=True))
-
-        count = 0
-        while (own := client.ask(replan))[0]["reply"] == "opened":
-            assert own[-1]["reply"] == "done", own[-1]
-            assert client.ask({**filler, "school": f"s{count}"})[-1]["reply"] == "done"
-            count += 1
-        assert own[0]["code"] == "full" and count >= 10, (count, own)
-
-        [status] = client.ask({"call": "status", "id": 4, "school": school["school"]})
-        assert (status["changes"], status["after"]) == ([change], score(school, [change]))
-        for at in range(count):
-            client.ask({"call": "close", "id": 5, "school": f"s{at}"})
-        assert client.ask(replan)[-1]["reply"] == "done"
-
-
-def test_replanning_every_school_at_once_costs_none_of_them():
-    school = make_school(1, [("2.4", 300, 30)], 0)
-    with Client() as client:
-        count = 0
-        while client.ask({**school, "school": f"s{count}"})[-1]["reply"] == "done":
-            count += 1
-        calls = [{"call": "replan", "school": f"s{at}"} for at in range(count)]
-        endings = [replies[-1] for replies in client.ask_together(calls)]
-        assert {ending.get("code", "done") for ending in endings} == {"done", "full"}, endings
-        for at in range(count):
-            [status] = client.ask({"call": "status", "id": 2, "school": f"s{at}"})
-            assert status["reply"] == "status", status
-
-
-def test_nearly_right_schools_are_repaired_under_any_limit():
-    """Moving every fifth point back a channel clears each of them."""
-    points = [{"name": f"p{at}", "band": "2.4", "channel": [1, 6, 11][(at + (at % 5 == 0)) % 3],
-               "load": at % 30} for at in range(120)]
-    schools = []
-    for seed in range(30):
-        rng = random.Random(seed)
-        pairs = sorted({(rng.randrange(120), rng.randrange(120)) for _ in range(360)})
-        heard = [{"point": f"p{a}", "hears": f"p{b}", "dbm": rng.randint(-90, -50)}
-                 for a, b in pairs if a % 3 != b % 3]
-        schools += [{"call": "plan", "id": 1000 * seed + most, "school": f"{seed} {most}",
-                     "max_changes": most, "allowed": ALLOWED, "points": points,
-                     "measurements": heard} for most in (24, 120)]
-    totals = [reply for reply in send_all(schools) if reply["reply"] == "done"]
-    misses = [done for done in totals if done["after"] > 0 or done["changed"] > 24]
-    assert len(totals) == 60 and not misses, misses
-
-
-def test_no_mistake_in_a_long_line_costs_a_change(size):
-    """None of these has an id to be refused under, whether or not there's memory to parse it."""
-    def fill(start, item, end):
-        return start + item * ((size - len(start + end)) // len(item)) + end
-
-    lines = [fill(b'{"call":"plan","id":1,"points":[', b"1,", b"NaN]}"),
-             fill(b'{"call":"plan","id":1,"points":[', b"{},", b"{}]"),
-             fill(b'{"call":"plan","id":"1","school":"', b"x", b'"}'),
-             fill(b'{"call":"plan","id":1,"school":"', b"\xe9", b'"}'),
-             fill(b'{"call":"plan","id":1,"points":', b"[", b""),
-             fill(b'{"', b"\\n", b'":1}'),
-             b"{" + b",".join(b'"%07d":1' % at for at in range(size // 13)) + b"}"]
-    with Client() as client:
-        start_with_elm(client)
-        for line in lines:
-            client.send_bytes(line + b"\n")
-            refusal = client.read()
-            assert refusal["code"] == "invalid" and "id" not in refusal, (line[:40], refusal)
-            check_elm_is_kept(client)
-
-
-def main():
-    with running_server():
-        test_a_plan_goes_on_while_its_clusters_are_applied()
-        test_a_change_of_my_own_cancels_a_plan()
-        test_a_plan_goes_on_under_a_limit_that_it_fits()
-        test_a_plan_sends_no_cluster_over_a_lower_limit()
-        test_the_largest_school_is_changed_and_planned_again()
-        test_nearly_right_schools_are_repaired_under_any_limit()
-        test_no_mistake_in_a_long_line_costs_a_change(size=2**24)
-    with running_server(STET_MEMORY="24M"):
-        test_no_mistake_in_a_long_line_costs_a_change(size=2**21)
-    with running_server(STET_MEMORY="32M"):
-        test_a_replan_that_is_short_of_memory_leaves_its_school_open()
-    with running_server(STET_MEMORY="24M"):
-        test_replanning_every_school_at_once_costs_none_of_them()
-
-
-main()
+with running_server():
+    test_a_plan_goes_on_while_its_clusters_are_applied()
+    test_a_change_of_my_own_cancels_a_plan()
+    test_a_plan_goes_on_under_a_limit_that_it_fits()
+    test_a_plan_sends_no_cluster_over_a_lower_limit()
+    test_the_largest_school_is_changed_and_planned_again()

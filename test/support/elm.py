@@ -1,4 +1,6 @@
-"""README.md's school, with its calls and their replies."""
+"""README.md's school, with its calls, their replies and checks that it comes to no harm."""
+from support.server import Client
+
 PLAN_ELM = {
     "call": "plan", "id": 1, "school": "elm", "max_changes": 2,
     "allowed": [{"band": "2.4", "channels": [1, 6, 11]},
@@ -35,3 +37,24 @@ def check_elm_is_kept(client):
     [status] = client.ask({"call": "status", "id": 2, "school": "elm"})
     assert status == {"reply": "status", "id": 2, "before": 170800, "after": 160000, "left": 1,
                       "changes": LAB_6}, status
+
+
+def check_long_mistakes_cost_nothing(size):
+    """None of these has an id to be refused under, whether or not there's memory to parse it."""
+    def fill(start, item, end):
+        return start + item * ((size - len(start + end)) // len(item)) + end
+
+    lines = [fill(b'{"call":"plan","id":1,"points":[', b"1,", b"NaN]}"),
+             fill(b'{"call":"plan","id":1,"points":[', b"{},", b"{}]"),
+             fill(b'{"call":"plan","id":"1","school":"', b"x", b'"}'),
+             fill(b'{"call":"plan","id":1,"school":"', b"\xe9", b'"}'),
+             fill(b'{"call":"plan","id":1,"points":', b"[", b""),
+             fill(b'{"', b"\\n", b'":1}'),
+             b"{" + b",".join(b'"%07d":1' % at for at in range(size // 13)) + b"}"]
+    with Client() as client:
+        start_with_elm(client)
+        for line in lines:
+            client.send_bytes(line + b"\n")
+            refusal = client.read()
+            assert refusal["code"] == "invalid" and "id" not in refusal, (line[:40], refusal)
+            check_elm_is_kept(client)

@@ -11,7 +11,8 @@ PORT = int(os.environ["PORT"])
 @contextlib.contextmanager
 def running_server(**settings):
     command = [os.environ["PROGRAM"], "--listen", f"127.0.0.1:{PORT}"]
-    with subprocess.Popen(command, stdout=subprocess.PIPE, env={**os.environ, **settings}) as server:
+    environment = {**os.environ, **settings}
+    with subprocess.Popen(command, stdout=subprocess.PIPE, env=environment) as server:
         try:
             assert server.stdout.readline().startswith(b"listening on")
             yield server
@@ -83,7 +84,7 @@ class Client:
 
 
 def send_file(data):
-    """On a new connection, sends everything and closes the sending side. Returns all the replies."""
+    """Sends everything on a new connection and closes its sending side. Returns the replies."""
     with Client() as client:
         client.send_bytes(data)
         client.finish_sending()
