@@ -6,6 +6,15 @@ import tasks
 import server/scenarios { checkpoint, close, send_sigterm, wait, write_bytes }
 import ./protocol
 import ./samples
+import ./scenes/client {
+  applied, apply, changes, close_school, code_of, even_if_worse, exchange, keeping, limit, limited,
+  message_of, outline, receive, replan, score, send, status, status_of, totals, try_changes,
+}
+import ./scenes/schools {
+  allowing, has_just_lab_changed, open_elm_with_both_changes, open_elm_with_lab_changed,
+  open_oak_with_b_changed, plan_ash, plan_elm, plan_empty, plan_fir, plan_large, plan_oak,
+  status_with_both_changes,
+}
 
 with scenarios
 
@@ -13,37 +22,9 @@ fn with_server(scenario: fn()) {
   scenarios.run(main, settings: ["--listen", "127.0.0.1:8090"], scenario)
 }
 
-// Sends a line on the named connection, which stays open, and returns the lines that arrive.
-fn send(connection: Str, line: Str) -> List<Text> { exchange(connection, "{line}\n") }
-
-fn receive(connection: Str) -> List<Text> { exchange(connection, "") }
-
-fn exchange(connection: Str, text: Str) -> List<Text> {
-  write_bytes(connection, text, 1s).bytes().utf8_lossy().lines().map(line => copy line)
-}
-
-fn plan_empty(school: Str) -> Text {
-  `{"call":"plan","id":1,"max_changes":0,"allowed":[],"points":[],"measurements":[],"school":"`
-    + school
-    + `"}`
-}
-
-// The office is pinned, and it partly overlaps the lab.
-fn plan_elm(id: Int) -> Text {
-  `{"call":"plan","school":"elm","allowed":[{"band":"2.4","channels":[1,6]}],"points":[`
-    + `{"name":"office","band":"2.4","channel":1,"load":4,"pinned":true},`
-    + `{"name":"lab","band":"2.4","channel":3,"load":25}],`
-    + `"measurements":[{"point":"lab","hears":"office","dbm":-65}],"max_changes":1,"id":`
-    + "{id}}"
-}
-
-fn score_elm(point: Str, channel: Int) -> Text {
-  `{"call":"score","id":9,"school":"elm","point":"` + point + `","channel":` + "{channel}}"
-}
-
 test "a plan call streams each cluster, and then the totals" {
   with_server(() => {
-    expect send("a", plan_elm(1)) == [
+    expect send("a", plan_fir(1)) == [
       `{"reply":"opened","id":1,"score":10800,"clusters":1}`,
       `{"reply":"cluster","id":1,"points":["lab"],"before":10800,"after":0,`
         + `"changes":[{"point":"lab","channel":6,"width":20}]}`,
@@ -54,7 +35,7 @@ test "a plan call streams each cluster, and then the totals" {
 
 test "a plan names the points that it leaves on channels that aren't allowed" {
   with_server(() => {
-    replies = send("a", plan_elm(1).replace(`"max_changes":1`, `"max_changes":0`))
+    replies = send("a", plan_fir(1, max_changes: 0))
     expect replies[2]
       == `{"reply":"done","id":1,"before":10800,"after":10800,"changed":0,"not_allowed":["lab"]}`
   })
@@ -62,21 +43,11 @@ test "a plan names the points that it leaves on channels that aren't allowed" {
 
 test "a pinned point isn't named, even on a channel that isn't allowed" {
   with_server(() => {
-    replies = send("a", plan_elm(1).replace("[1,6]", "[11]"))
+    replies = send("a", plan_fir(1).replace("[1,6]", "[11]"))
     expect replies[2]
       == `{"reply":"done","id":1,"before":10800,"after":0,"changed":1,"not_allowed":[]}`
   })
 }
-
-// Only 2.4 GHz is allowed, so x and y can't change, though they have most of the interference.
-const plan_ash = `{"call":"plan","id":1,"school":"ash","max_changes":2,`
-  + `"allowed":[{"band":"2.4","channels":[1,6]}],"points":[`
-  + `{"name":"a","band":"2.4","channel":1},{"name":"b","band":"2.4","channel":1},`
-  + `{"name":"c","band":"2.4","channel":6,"pinned":true},{"name":"d","band":"2.4","channel":1},`
-  + `{"name":"x","band":"5","channel":36,"load":30},`
-  + `{"name":"y","band":"5","channel":36,"load":30}],"measurements":[`
-  + `{"point":"a","hears":"d","dbm":-65},{"point":"b","hears":"d","dbm":-65},`
-  + `{"point":"c","hears":"d","dbm":-85},{"point":"x","hears":"y","dbm":-55}]}`
 
 test "no change is set aside for points whose band has nothing else allowed" {
   with_server(() => {
@@ -107,7 +78,7 @@ test "a single change goes to the point that gains most by itself" {
 
 test "a school with no points is done at once" {
   with_server(() => {
-    expect send("a", plan_empty("elm")) == [
+    expect send("a", plan_empty("pine")) == [
       `{"reply":"opened","id":1,"score":0,"clusters":0}`,
       `{"reply":"done","id":1,"before":0,"after":0,"changed":0,"not_allowed":[]}`,
     ]
@@ -116,14 +87,15 @@ test "a school with no points is done at once" {
 
 test "a quick call scores one change, and says if no plan could make it" {
   with_server(() => {
-    expect send("a", plan_elm(1))[0] == `{"reply":"opened","id":1,"score":10800,"clusters":1}`
-    expect send("a", score_elm("lab", 6)) == [`{"reply":"scored","id":9,"before":10800,"after":0}`]
-    expect send("a", score_elm("lab", 2))
+    expect send("a", plan_fir(1))[0] == `{"reply":"opened","id":1,"score":10800,"clusters":1}`
+    expect send("a", score("fir", "lab", 6))
+      == [`{"reply":"scored","id":9,"before":10800,"after":0}`]
+    expect send("a", score("fir", "lab", 2))
       == [`{"reply":"scored","id":9,"before":10800,"after":15300,"objection":"not_allowed"}`]
-    expect send("a", score_elm("office", 6))
+    expect send("a", score("fir", "office", 6))
       == [`{"reply":"scored","id":9,"before":10800,"after":6300,"objection":"pinned"}`]
-    expect send("a", score_elm("lab", 14))[0].contains(`"code":"invalid"`)
-    expect send("a", score_elm("gym", 6))[0].contains("no point is named gym")
+    expect send("a", score("fir", "lab", 14))[0].contains(`"code":"invalid"`)
+    expect send("a", score("fir", "gym", 6))[0].contains("no point is named gym")
   })
 }
 
@@ -131,7 +103,7 @@ test "a quick call scores the width that it names, or else the point's own" {
   with_server(() => {
     _ = send(
       "a",
-      `{"call":"plan","id":1,"school":"elm","max_changes":0,"allowed":[],"points":[`
+      `{"call":"plan","id":1,"school":"pine","max_changes":0,"allowed":[],"points":[`
         + `{"name":"hall","band":"6","channel":15,"width":160},`
         + `{"name":"stage","band":"6","channel":47,"width":160}],`
         + `"measurements":[{"point":"hall","hears":"stage","dbm":-94}]}`,
@@ -139,45 +111,34 @@ test "a quick call scores the width that it names, or else the point's own" {
 
     // Each MHz that the two share adds 1.
     for (channel, width) in [(1, 20), (3, 40), (7, 80), (15, 160)] {
-      call = score_elm("stage", channel).replace("}", `,"width":` + "{width}}")
+      call = score("pine", "stage", channel).replace("}", `,"width":` + "{width}}")
       expect send("a", call)[0].contains(`"before":0,"after":` + "{width},")
     }
 
-    expect send("a", score_elm("stage", 15))[0].contains(`"before":0,"after":160,`)
-  })
-}
-
-const close_elm = `{"call":"close","id":5,"school":"elm"}`
-
-// The kind and the id of each reply, as in "done 1".
-fn outline(replies: [Text]) -> List<Text> {
-  replies.map(line => {
-    reply = json.parse(line)
-    "{reply.at("reply").text()} {reply.at("id").int()}"
+    expect send("a", score("pine", "stage", 15))[0].contains(`"before":0,"after":160,`)
   })
 }
 
 test "a quick call is answered while a plan is being made" {
   with_server(() => {
-    expect outline(send("a", "{plan_elm(1)}\n{score_elm("lab", 6)}"))
+    expect outline(send("a", "{plan_fir(1)}\n{score("fir", "lab", 6)}"))
       == ["opened 1", "scored 9", "cluster 1", "done 1"]
   })
 }
 
 test "closing a school cancels its plan and forgets it" {
   with_server(() => {
-    replies = send("a", "{plan_elm(1)}\n{close_elm}")
+    replies = send("a", "{plan_fir(1)}\n{close_school("fir")}")
     expect outline(replies) == ["opened 1", "error 1", "closed 5"]
     expect replies[1].contains(`"code":"canceled"`)
-    expect send("a", score_elm("lab", 6))[0].contains(`"code":"unknown_school"`)
-    expect send("a", close_elm)[0].contains(`"code":"unknown_school"`)
+    expect send("a", score("fir", "lab", 6))[0].contains(`"code":"unknown_school"`)
+    expect send("a", close_school("fir"))[0].contains(`"code":"unknown_school"`)
   })
 }
 
 test "a school that's sent again gets nothing from its earlier plan" {
   with_server(() => {
-    replies =
-      send("a", "{plan_elm(1)}\n{plan_elm(2).replace(`"max_changes":1`, `"max_changes":0`)}")
+    replies = send("a", "{plan_fir(1)}\n{plan_fir(2, max_changes: 0)}")
     expect outline(replies) == ["opened 1", "error 1", "opened 2", "cluster 2", "done 2"]
     expect replies[4].contains(`"changed":0`)
   })
@@ -187,10 +148,10 @@ test "a plan call that's refused leaves the earlier school open, and its plan ru
   with_server(() => {
     // The first is refused as it's parsed, and the second as its school is checked.
     for mistake in [`"channel":0`, `"channel":14`] {
-      replies = send("a", "{plan_elm(1)}\n{plan_elm(2).replace(`"channel":3`, mistake)}")
+      replies = send("a", "{plan_fir(1)}\n{plan_fir(2).replace(`"channel":3`, mistake)}")
       expect outline(replies) == ["opened 1", "error 2", "cluster 1", "done 1"]
       expect replies[1].contains(`"code":"invalid"`)
-      expect send("a", score_elm("lab", 6))
+      expect send("a", score("fir", "lab", 6))
         == [`{"reply":"scored","id":9,"before":10800,"after":0}`]
     }
   })
@@ -216,7 +177,7 @@ test "clients that plan several schools at once get the plans that they'd get al
 
 test "two clients that use the same school name at once each get their own plan" {
   with_server(() => {
-    lines = [plan_elm(1), plan_elm(1).replace(`"max_changes":1`, `"max_changes":0`)]
+    lines = [plan_fir(1), plan_fir(1, max_changes: 0)]
     together = simulate(only: [], () => tasks.map_index(2, i => send("client-{i}", lines[i])))
     for i, replies in together {
       expect outline(replies) == ["opened 1", "cluster 1", "done 1"]
@@ -225,80 +186,16 @@ test "two clients that use the same school name at once each get their own plan"
   })
 }
 
-// README.md's school.
-const plan_whole_elm = `{"call":"plan","id":1,"school":"elm","max_changes":2,`
-  + `"allowed":[{"band":"2.4","channels":[1,6,11]},`
-  + `{"band":"5","channels":[36,40,44,48],"widths":[20,40,80]}],`
-  + `"points":[{"name":"office","band":"2.4","channel":1,"load":4,"pinned":true},`
-  + `{"name":"lab","band":"2.4","channel":3,"load":25},`
-  + `{"name":"hall","band":"5","channel":42,"width":80,"load":90},`
-  + `{"name":"stage","band":"5","channel":38,"width":40,"load":9}],`
-  + `"measurements":[{"point":"lab","hears":"office","dbm":-65},`
-  + `{"point":"hall","hears":"stage","dbm":-55}]}`
-
-// Writes a list such as "lab 6, hall 46/40" as JSON. The lab has no width there.
-fn changes(list: Str) -> Text {
-  entries = list.split(',').filter(entry => not entry.is_empty()).map(entry => {
-    [name, setting] = entry.words().list() else panic("an entry is a name and a setting")
-    `{"point":"` + name + `","channel":` + setting.replace("/", `,"width":`) + "}"
-  })
-
-  `"changes":[` + entries.join(",") + "]"
-}
-
-fn apply(school: Str, list: Str) -> Text {
-  `{"call":"apply","id":2,"school":"` + school + `",` + changes(list) + "}"
-}
-
-fn even_if_worse(call: Str) -> Text { call.trim_suffix("}") + `,"even_if_worse":true}` }
-
-fn try_changes(school: Str, list: Str) -> Text { apply(school, list).replace("apply", "try") }
-
-fn replan(school: Str) -> Text { `{"call":"replan","id":3,"school":"` + school + `"}` }
-
-fn keeping(name: Str, call: Str) -> Text { call.trim_suffix("}") + `,"keep":["` + name + `"]}` }
-
-fn status_of(school: Str) -> List<Text> {
-  send("a", `{"call":"status","id":2,"school":"` + school + `"}`)
-}
-
-// The start of a reply, up to its `left`.
-fn totals(reply: Str, before: Int, after: Int, left: Int) -> Text {
-  "\{\"reply\":\"{reply}\",\"id\":2,\"before\":{before},\"after\":{after},\"left\":{left}"
-}
-
-fn applied(before: Int, after: Int, left: Int) -> Text {
-  totals("applied", before, after, left) + "}"
-}
-
-fn status(before: Int, after: Int, left: Int, list: Str) -> Text {
-  "{totals("status", before, after, left)},{changes(list)}}"
-}
-
-const finished_elm = status(170800, 0, 0, "lab 6/20, hall 46/40")
-
-// The code of the only reply.
-fn code_of(replies: [Text]) -> Text {
-  [line] = replies else panic("there should be one reply")
-  json.parse(line).at("code").text()
-}
-
-// Plans README.md's school, and applies both of its clusters.
-fn finish_elm() {
-  _ = send("a", plan_whole_elm)
-  expect send("a", apply("elm", "hall 46/40, lab 6/20")) == [applied(170800, 0, 0)]
-}
-
 test "a change is scored from the school as it stands" {
   with_server(() => {
-    _ = send("a", plan_whole_elm)
+    _ = send("a", plan_elm)
     call =
       `{"call":"apply","id":2,"school":"elm","changes":[{"point":"lab","channel":6,"width":20}]}`
     expect send("a", call) == [`{"reply":"applied","id":2,"before":170800,"after":160000,"left":1}`]
-    expect send("a", score_elm("lab", 5))
+    expect send("a", score("elm", "lab", 5))
       == [`{"reply":"scored","id":9,"before":160000,"after":161800,"objection":"not_allowed"}`]
     expect send("a", apply("elm", "hall 46/40")) == [applied(160000, 0, 0)]
-    expect send("a", score_elm("hall", 38))
+    expect send("a", score("elm", "hall", 38))
       == [`{"reply":"scored","id":9,"before":0,"after":160000}`]
     expect status_of("elm") == [
       `{"reply":"status","id":2,"before":170800,"after":0,"left":0,"changes":[`
@@ -306,14 +203,14 @@ test "a change is scored from the school as it stands" {
     ]
 
     // `apply` would accept both of these.
-    expect send("a", score_elm("lab", 3))[0].contains(`"objection":"not_allowed"`)
-    expect send("a", score_elm("office", 1))[0].contains(`"objection":"pinned"`)
+    expect send("a", score("elm", "lab", 3))[0].contains(`"objection":"not_allowed"`)
+    expect send("a", score("elm", "office", 1))[0].contains(`"objection":"pinned"`)
   })
 }
 
 test "a list is refused for the first objection that fits it, and changes nothing" {
   with_server(() => {
-    finish_elm()
+    open_elm_with_both_changes()
     refusals = [
       (apply("elm", "lab 4, office 6"), "pinned"),
       (apply("elm", "lab 11, stage 52/20"), "not_allowed"),
@@ -327,17 +224,17 @@ test "a list is refused for the first objection that fits it, and changes nothin
 
     for (call, code) in refusals {
       expect code_of(send("a", call)) == code
-      expect status_of("elm") == [finished_elm]
+      expect status_of("elm") == [status_with_both_changes]
     }
 
     for list in ["", "office 1"] { expect send("a", apply("elm", list)) == [applied(0, 0, 0)] }
-    expect status_of("elm") == [finished_elm]
+    expect status_of("elm") == [status_with_both_changes]
   })
 }
 
 test "trying a list says what applying it would do, and records nothing" {
   with_server(() => {
-    finish_elm()
+    open_elm_with_both_changes()
     expect send("a", try_changes("elm", "hall 38, stage 46"))
       == [`{"reply":"tried","id":2,"before":0,"after":0,"left":-1,"objection":"over_limit"}`]
 
@@ -345,13 +242,13 @@ test "trying a list says what applying it would do, and records nothing" {
     expect send("a", call) == [totals("tried", 0, 80000, 0) + `,"objection":"worse"}`]
     expect send("a", even_if_worse(call)) == [totals("tried", 0, 80000, 0) + "}"]
     expect code_of(send("a", try_changes("elm", "lab 11, lab 6"))) == "invalid"
-    expect status_of("elm") == [finished_elm]
+    expect status_of("elm") == [status_with_both_changes]
   })
 }
 
 test "a change can be undone, even to a setting that isn't allowed" {
   with_server(() => {
-    finish_elm()
+    open_elm_with_both_changes()
     expect code_of(send("a", apply("elm", "lab 3"))) == "worse"
     expect send("a", even_if_worse(apply("elm", "stage 46, hall 38, lab 3")))
       == [applied(0, 10800, 0)]
@@ -361,10 +258,10 @@ test "a change can be undone, even to a setting that isn't allowed" {
 
 test "changes last until a school is sent again or closed" {
   with_server(() => {
-    finish_elm()
-    _ = send("a", plan_whole_elm)
+    open_elm_with_both_changes()
+    _ = send("a", plan_elm)
     expect status_of("elm") == [status(170800, 170800, 2, "")]
-    _ = send("a", close_elm)
+    _ = send("a", close_school("elm"))
     expect code_of(status_of("elm")) == "unknown_school"
     for call in [apply("elm", ""), try_changes("elm", ""), replan("elm")] {
       expect code_of(send("a", call)) == "unknown_school"
@@ -374,37 +271,21 @@ test "changes last until a school is sent again or closed" {
 
 test "a change of my own cancels a running plan, unless it's refused or moves nothing" {
   with_server(() => {
-    replies = send("a", "{plan_elm(1)}\n{even_if_worse(apply("elm", "lab 1"))}")
+    replies = send("a", "{plan_fir(1)}\n{even_if_worse(apply("fir", "lab 1"))}")
     expect outline(replies) == ["opened 1", "error 1", "applied 2"]
     expect code_of(replies[1..2]) == "canceled"
-    expect status_of("elm") == [status(10800, 19800, 0, "lab 1/20")]
+    expect status_of("fir") == [status(10800, 19800, 0, "lab 1/20")]
 
-    expect outline(send("a", "{plan_elm(1)}\n{apply("elm", "lab 1")}"))
+    expect outline(send("a", "{plan_fir(1)}\n{apply("fir", "lab 1")}"))
       == ["opened 1", "error 2", "cluster 1", "done 1"]
-    expect outline(send("a", "{plan_elm(1)}\n{apply("elm", "lab 3, office 1")}"))
+    expect outline(send("a", "{plan_fir(1)}\n{apply("fir", "lab 3, office 1")}"))
       == ["opened 1", "applied 2", "cluster 1", "done 1"]
   })
 }
 
-const plan_oak = `{"call":"plan","id":1,"school":"oak","max_changes":2,`
-  + `"allowed":[{"band":"2.4","channels":[1,6,11]}],"points":[`
-  + `{"name":"p","band":"2.4","channel":11,"pinned":true},`
-  + `{"name":"a","band":"2.4","channel":1},{"name":"b","band":"2.4","channel":1},`
-  + `{"name":"c","band":"2.4","channel":1},{"name":"d","band":"2.4","channel":1}],"measurements":[`
-  + `{"point":"a","hears":"b","dbm":-55},{"point":"a","hears":"p","dbm":-85},`
-  + `{"point":"b","hears":"p","dbm":-65},{"point":"b","hears":"c","dbm":-90},`
-  + `{"point":"c","hears":"d","dbm":-75},{"point":"c","hears":"p","dbm":-80},`
-  + `{"point":"c","hears":"a","dbm":-92},{"point":"d","hears":"p","dbm":-88}]}`
-
-// Plans the oak, and makes a change that the plan wouldn't.
-fn start_oak() {
-  _ = send("a", plan_oak)
-  expect send("a", apply("oak", "b 11")) == [applied(1496, 1166, 1)]
-}
-
 test "a replan works around a point that's kept, for that call alone, and records nothing" {
   with_server(() => {
-    start_oak()
+    open_oak_with_b_changed()
     expect send("a", keeping("b", replan("oak"))) == [
       `{"reply":"opened","id":3,"score":1166,"clusters":1}`,
       `{"reply":"cluster","id":3,"points":["a","c","d"],"before":506,"after":0,`
@@ -423,7 +304,7 @@ test "a replan works around a point that's kept, for that call alone, and record
 
 test "a replan moves changed points again when no change is left" {
   with_server(() => {
-    start_oak()
+    open_oak_with_b_changed()
     expect send("a", apply("oak", "c 11")) == [applied(1166, 1100, 0)]
     replies = send("a", replan("oak"))
     expect replies[1].contains(changes("b 6/20, c 6/20"))
@@ -436,7 +317,7 @@ test "a replan moves changed points again when no change is left" {
 
 test "a change that a replan frees is only spent by the next replan" {
   with_server(() => {
-    _ = send("a", allowing("1", plan_whole_elm).replace(`"channel":3,`, `"channel":6,`))
+    _ = send("a", allowing("1", plan_elm).replace(`"channel":3,`, `"channel":6,`))
     expect send("a", even_if_worse(apply("elm", "lab 1/20"))) == [applied(160000, 179800, 0)]
     replies = send("a", replan("elm"))
     expect replies[1].contains(changes("lab 6/20")) and replies[2].contains(changes(""))
@@ -448,22 +329,22 @@ test "a change that a replan frees is only spent by the next replan" {
 
 test "a replan cancels a running plan, unless it's refused" {
   with_server(() => {
-    expect outline(send("a", "{plan_elm(1)}\n{replan("elm")}"))
+    expect outline(send("a", "{plan_fir(1)}\n{replan("fir")}"))
       == ["opened 1", "error 1", "opened 3", "cluster 3", "done 3"]
-    expect outline(send("a", "{plan_elm(1)}\n{keeping("z", replan("elm"))}"))
+    expect outline(send("a", "{plan_fir(1)}\n{keeping("z", replan("fir"))}"))
       == ["opened 1", "error 3", "cluster 1", "done 1"]
   })
 }
 
 test "a kept point counts as pinned, so it's in no cluster and isn't named as not allowed" {
   with_server(() => {
-    _ = send("a", plan_elm(1))
-    expect send("a", keeping(`lab","office","lab`, replan("elm"))) == [
+    _ = send("a", plan_fir(1))
+    expect send("a", keeping(`lab","office","lab`, replan("fir"))) == [
       `{"reply":"opened","id":3,"score":10800,"clusters":0}`,
       `{"reply":"done","id":3,"before":10800,"after":10800,"changed":0,"not_allowed":[]}`,
     ]
 
-    expect send("a", apply("elm", "lab 6")) == [applied(10800, 0, 0)]
+    expect send("a", apply("fir", "lab 6")) == [applied(10800, 0, 0)]
   })
 }
 
@@ -481,20 +362,9 @@ test "two clients that change schools of the same name at once each keep their o
   })
 }
 
-// A plan call for elm or oak, with this limit in place of 2.
-fn allowing(max_changes: Str, call: Str) -> Text {
-  call.replace(`"max_changes":2`, `"max_changes":` + max_changes)
-}
-
-fn limit(school: Str, max_changes: Str) -> Text {
-  `{"call":"limit","id":4,"school":"` + school + `","max_changes":` + max_changes + "}"
-}
-
-fn limited(left: Int) -> Text { `{"reply":"limited","id":4,"left":` + "{left}}" }
-
 test "a higher limit keeps my changes, and lets me make more" {
   with_server(() => {
-    _ = send("a", allowing("1", plan_whole_elm))
+    _ = send("a", allowing("1", plan_elm))
     expect send("a", apply("elm", "hall 46/40")) == [applied(170800, 10800, 0)]
     expect code_of(send("a", apply("elm", "lab 6/20"))) == "over_limit"
     for _ in 0..2 {
@@ -513,11 +383,11 @@ test "a higher limit keeps my changes, and lets me make more" {
 
 test "a limit needs an open school and a whole number that isn't negative" {
   with_server(() => {
-    finish_elm()
+    open_elm_with_both_changes()
     missing = `{"call":"limit","id":4,"school":"elm"}`
     for call in [limit("elm", "-1"), limit("elm", "1.5"), limit("elm", `"3"`), missing] {
       expect code_of(send("a", call)) == "invalid"
-      expect status_of("elm") == [finished_elm]
+      expect status_of("elm") == [status_with_both_changes]
     }
 
     expect send("a", limit("elm", "5000")) == [limited(4998)]
@@ -531,10 +401,10 @@ test "a limit takes just the values that a plan does" {
     for value in [
       "0", "-0", "3.0", "3e2", "null", "true", "9223372036854775807", "9223372036854775808",
     ] {
-      _ = send("a", plan_whole_elm)
+      _ = send("a", plan_elm)
       is_taken = outline(send("a", limit("elm", value))) == ["limited 4"]
       after_limit = status_of("elm")
-      expect (outline(send("a", allowing(value, plan_whole_elm)))[0] == "opened 1") == is_taken
+      expect (outline(send("a", allowing(value, plan_elm)))[0] == "opened 1") == is_taken
       expect status_of("elm") == after_limit
     }
   })
@@ -542,9 +412,9 @@ test "a limit takes just the values that a plan does" {
 
 test "a limit lasts until the next limit or plan, and a replan goes by it" {
   with_server(() => {
-    finish_elm()
+    open_elm_with_both_changes()
     expect send("a", limit("elm", "5000")) == [limited(4998)]
-    _ = send("a", allowing("1", plan_whole_elm))
+    _ = send("a", allowing("1", plan_elm))
     expect status_of("elm") == [status(170800, 170800, 1, "")]
     expect send("a", limit("elm", "0")) == [limited(0)]
     expect send("a", replan("elm"))[3]
@@ -581,7 +451,7 @@ test "try and replan go by a lower limit" {
 
 test "a limit is for one school" {
   with_server(() => {
-    _ = send("a", "{plan_whole_elm}\n{allowing("4", plan_oak)}")
+    _ = send("a", "{plan_elm}\n{allowing("4", plan_oak)}")
     expect send("a", limit("elm", "3")) == [limited(3)]
     expect status_of("oak") == [status(1496, 1496, 4, "")]
     expect send("a", apply("elm", "lab 6/20")) == [applied(170800, 160000, 2)]
@@ -591,7 +461,7 @@ test "a limit is for one school" {
 
 test "a finished plan's clusters are judged by the limit in force" {
   with_server(() => {
-    _ = send("a", plan_whole_elm)
+    _ = send("a", plan_elm)
     expect send("a", limit("elm", "1")) == [limited(1)]
     expect send("a", apply("elm", "lab 6/20")) == [applied(170800, 160000, 0)]
     expect code_of(send("a", apply("elm", "hall 46/40"))) == "over_limit"
@@ -600,9 +470,9 @@ test "a finished plan's clusters are judged by the limit in force" {
 
 test "a limit below the points that I've changed is refused, until I undo some" {
   with_server(() => {
-    finish_elm()
+    open_elm_with_both_changes()
     expect code_of(send("a", limit("elm", "1"))) == "over_limit"
-    expect status_of("elm") == [finished_elm]
+    expect status_of("elm") == [status_with_both_changes]
     expect send("a", even_if_worse(apply("elm", "lab 3"))) == [applied(0, 10800, 1)]
     expect send("a", limit("elm", "1")) == [limited(0)]
   })
@@ -610,10 +480,10 @@ test "a limit below the points that I've changed is refused, until I undo some" 
 
 test "a limit is answered while a plan is being made, which stops if it no longer fits" {
   with_server(() => {
-    expect outline(send("a", "{allowing("5", plan_whole_elm)}\n{limit("elm", "2")}"))
+    expect outline(send("a", "{allowing("5", plan_elm)}\n{limit("elm", "2")}"))
       == ["opened 1", "limited 4", "cluster 1", "cluster 1", "done 1"]
 
-    replies = send("a", "{plan_whole_elm}\n{limit("elm", "1")}")
+    replies = send("a", "{plan_elm}\n{limit("elm", "1")}")
     expect outline(replies) == ["opened 1", "limited 4", "cluster 1", "error 1"]
     expect code_of(replies[3..]) == "canceled"
     expect status_of("elm") == [status(170800, 170800, 1, "")]
@@ -633,64 +503,63 @@ test "two clients that limit schools of the same name at once each keep their ow
 
 test "a connection can't see another's school" {
   with_server(() => {
-    _ = send("a", plan_elm(1))
-    expect send("b", score_elm("lab", 6))[0].contains(`"code":"unknown_school"`)
+    _ = send("a", plan_fir(1))
+    expect send("b", score("fir", "lab", 6))[0].contains(`"code":"unknown_school"`)
   })
 }
 
 test "another connection can't close or replace a school, or tell that it exists" {
   with_server(() => {
-    calls = [score_elm("lab", 6), close_elm, plan_empty("elm"), score_elm("lab", 6), close_elm]
+    calls = [
+      score("fir", "lab", 6),
+      close_school("fir"),
+      plan_empty("fir"),
+      score("fir", "lab", 6),
+      close_school("fir"),
+    ]
     unaware = calls.flat_map(call => send("b", call))
-    _ = send("a", plan_elm(1))
+    _ = send("a", plan_fir(1))
     expect calls.flat_map(call => send("c", call)) == unaware
-    expect send("a", score_elm("lab", 6)) == [`{"reply":"scored","id":9,"before":10800,"after":0}`]
+    expect send("a", score("fir", "lab", 6))
+      == [`{"reply":"scored","id":9,"before":10800,"after":0}`]
   })
 }
 
 test "a misspelled field is refused, and the connection carries on" {
   with_server(() => {
     point = `{"name":"a","band":"5","channel":36,"pined":true}`
-    [refusal] = send("a", `{"call":"plan","id":7,"school":"elm","points":[` + point + "]}")
+    [refusal] = send("a", `{"call":"plan","id":7,"school":"pine","points":[` + point + "]}")
       else panic("there should be one reply")
     expect refusal.starts_with(`{"reply":"error","id":7,"code":"invalid"`)
     expect refusal.contains("points[0]") and refusal.contains("pined isn't allowed")
-    expect send("a", plan_empty("elm"))[0].starts_with(`{"reply":"opened","id":1,`)
+    expect send("a", plan_empty("pine"))[0].starts_with(`{"reply":"opened","id":1,`)
   })
 }
 
-test "a line that isn't a call closes the connection" {
+test "before a first call, a line that isn't one closes the connection" {
   with_server(() => {
-    reply = write_bytes("a", "hello\n{plan_empty("elm")}\n", 1s)
+    reply = write_bytes("a", "hello\n{plan_empty("pine")}\n", 1s)
     expect reply.bytes().starts_with(`{"reply":"error","code":"invalid"`)
     expect not reply.bytes().contains("opened")
     expect reply.is_closed()
   })
 }
 
-// Plans README.md's school, and applies the lab's cluster.
-fn start_with_elm() {
-  _ = send("a", plan_whole_elm)
-  expect send("a", apply("elm", "lab 6/20")) == [applied(170800, 160000, 1)]
-}
-
-fn is_elm_kept() -> Bool { status_of("elm") == [status(170800, 160000, 1, "lab 6/20")] }
-
 const mark = "\u{feff}"
 
 test "a mistake after a byte-order mark is refused under its id" {
   with_server(() => {
-    start_with_elm()
+    open_elm_with_lab_changed()
     for (id, call) in [
       (6, `{"call":"limit","id":6,"school":"elm","max_changes":-1}`),
-      (1, plan_whole_elm.replace("pinned", "pined")[..]),
+      (1, plan_elm.replace("pinned", "pined")[..]),
     ] {
       replies = send("a", mark + call)
       expect outline(replies) == ["error {id}"] and code_of(replies) == "invalid"
     }
 
     expect send("a", mark) == []
-    expect is_elm_kept()
+    expect has_just_lab_changed()
   })
 }
 
@@ -698,27 +567,25 @@ fn is_not_a_call(reply: Str) -> Bool { reply.starts_with(`{"reply":"error","code
 
 test "after a call, a line that isn't one gets invalid with no id, and nothing else happens" {
   with_server(() => {
-    start_with_elm()
-    (start, end) = plan_whole_elm.cut_text("stage")
+    open_elm_with_lab_changed()
+    (start, end) = plan_elm.cut_text("stage")
     for line in [
-      concat([plan_whole_elm.replace("-65", "NaN")]),
+      concat([plan_elm.replace("-65", "NaN")]),
       concat([start, [0xe9], end else panic("elm has a stage")]),
       concat([`{"call":"status","id":"4","school":"elm"}`]),
-      concat([plan_whole_elm.trim_suffix("}")]),
+      concat([plan_elm.trim_suffix("}")]),
       concat(["hello"]),
     ] {
       replies = write_bytes("a", concat([line, "\n"]), 1s).bytes().utf8_lossy()
       expect replies.lines() is [reply] and is_not_a_call(reply)
-      expect is_elm_kept()
+      expect has_just_lab_changed()
     }
   })
 }
 
-fn message_of(replies: [Text]) -> Text { json.parse(replies[0]).at("message").text() }
-
 test "an objection to a point names the first in my list that it fits" {
   with_server(() => {
-    start_with_elm()
+    open_elm_with_lab_changed()
     for (list, code, name) in [
       ("hall 46/40, office 11/20", "pinned", "office"),
       ("lab 11/20, stage 52/20, hall 56/20", "not_allowed", "stage"),
@@ -728,30 +595,30 @@ test "an objection to a point names the first in my list that it fits" {
       expect code_of(replies) == code and named == [name]
     }
 
-    expect is_elm_kept()
+    expect has_just_lab_changed()
   })
 }
 
 test "a band that's a number is told that it goes in quotes" {
   with_server(() => {
-    start_with_elm()
+    open_elm_with_lab_changed()
     for (right, wrong, place) in [
       (`{"band":"5"`, `{"band":5`, "allowed[1].band"),
       (`"lab","band":"2.4"`, `"lab","band":2.4`, "points[1].band"),
     ] {
-      replies = send("a", plan_whole_elm.replace(right, wrong))
+      replies = send("a", plan_elm.replace(right, wrong))
       expect outline(replies) == ["error 1"] and code_of(replies) == "invalid"
       expect [place, `"2.4"`, `"5"`, `"6"`].all(part => message_of(replies).contains(part))
     }
 
-    expect is_elm_kept()
+    expect has_just_lab_changed()
   })
 }
 
 test "whatever is wrong with a band, any value that its error shows is accepted as it's shown" {
   with_server(() => {
     for wrong in ["2.4", "5", "6", "6.0", "7", `"7"`, `"5GHz"`, `""`, "true", `["5"]`, `{"5":1}`] {
-      call = plan_empty("elm").replace(`"allowed":[]`, `"allowed":[{"band":?,"channels":[]}]`)
+      call = plan_empty("pine").replace(`"allowed":[]`, `"allowed":[{"band":?,"channels":[]}]`)
       words = message_of(send("a", call.replace("?", wrong))).words().map(word => Text(word))
       shown = words.filter(word => word.bytes.any(byte => byte is '1'..='9'))
       expect shown.size == 3
@@ -764,7 +631,7 @@ test "whatever is wrong with a band, any value that its error shows is accepted 
 
 // A call or a blank line, with up to two slips in it. Some are long enough for a helper to parse.
 fn random_line(edit rng: Rng) -> List<u8> {
-  lines = [plan_whole_elm, apply("elm", "hall 46/40"), limit("elm", "5"), close_elm, " "]
+  lines = [plan_elm, apply("elm", "hall 46/40"), limit("elm", "5"), close_school("elm"), " "]
   slips: List<List<u8>> = [[0], [0xe9], concat([mark]), concat(["NaN"]), ['"'], ['-'], ['['], ['}']]
   var line = copy lines[rng.below(lines.size)].bytes
   for _ in 0..rng.below(3) {
@@ -797,7 +664,7 @@ test "after a call, no mistake in a line costs a school, a change or a plan" (se
   line = random_line(edit rng)
   is_blank = line.utf8_lossy().trim_prefix(mark).is_blank()
   with_server(() => {
-    start_with_elm()
+    open_elm_with_lab_changed()
     alone = send("a", replan("elm"))
     sent = write_bytes("a", concat([replan("elm"), "\n", line]), 1s)
     replies = sent.bytes().utf8_lossy().lines().map(reply => Text(reply))
@@ -807,14 +674,14 @@ test "after a call, no mistake in a line costs a school, a change or a plan" (se
     // Some slips leave a call that's accepted.
     if own.all(reply => reply.starts_with(`{"reply":"error"`)) {
       expect own.size <= 1 and replies.filter(reply => alone.has(reply)) == alone
-      expect is_elm_kept()
+      expect has_just_lab_changed()
     }
   })
 }
 
 test "only a line with an id shows that a client makes calls, even if it's refused" {
   with_server(() => {
-    for (first, is_call) in [(`{"id":7}`, true), (close_elm, true), (mark, false)] {
+    for (first, is_call) in [(`{"id":7}`, true), (close_school("elm"), true), (mark, false)] {
       _ = send(first, first)
       reply = write_bytes(first, "hello\n", 1s)
       expect is_not_a_call(reply.bytes().utf8_lossy()) and reply.is_closed() != is_call
@@ -831,7 +698,13 @@ table Blank       | text: Str {
 test "blank lines change no reply, whatever they have and wherever they come" (
   gaps: [List<List<Blank>>; 6],
 ) {
-  calls = [plan_elm(1), score_elm("lab", 6), plan_empty("oak"), score_elm("gym", 6), plan_elm(2)]
+  calls = [
+    plan_fir(1),
+    score("fir", "lab", 6),
+    plan_empty("pine"),
+    score("fir", "gym", 6),
+    plan_fir(2),
+  ]
   var lines = List<Text>()
   for at, gap in gaps {
     for blanks in gap { lines.push(blanks.map(blank => blank.text).join("")) }
@@ -844,7 +717,7 @@ test "blank lines change no reply, whatever they have and wherever they come" (
     // Here they arrive while a plan is being made.
     replies = send("c", lines.join("\n"))
     expect outline(replies.last_items(2)) == ["cluster 2", "done 2"]
-    expect send("c", close_elm) == [`{"reply":"closed","id":5}`]
+    expect send("c", close_school("fir")) == [`{"reply":"closed","id":5}`]
   })
 }
 
@@ -880,7 +753,7 @@ test "each connection can have 64 schools open" {
 
 test "a silent client is told why it's dropped" {
   with_server(() => {
-    _ = send("a", plan_empty("elm"))
+    _ = send("a", plan_empty("pine"))
     wait(29m, jumps: 5)
     expect receive("a") == []
     wait(2m, jumps: 5)
@@ -900,13 +773,6 @@ test "a client that has never called is dropped 30 minutes after its last line t
   })
 }
 
-// The replies to this are more than the network holds, so its plan lasts until they're read.
-fn plan_large(school: Str) -> Text {
-  points = List.filled_by(1_000, i => samples.point("{i}".pad_start(64), 1))
-  description = format.Flat(samples.describe(points, []))
-  json.encode(protocol.Call.plan(protocol.PlanCall { id: 1, school, description }))
-}
-
 // Sends calls, and reads their replies after a pause. Returns the last of them.
 fn send_and_pause(calls: Str, pause: Duration) -> Text {
   first = write_bytes("a", "{calls}\n", 0s)
@@ -917,19 +783,19 @@ fn send_and_pause(calls: Str, pause: Duration) -> Text {
 
 test "the time that I wait for a plan doesn't count as idle" {
   with_server(() => {
-    start_with_elm()
-    expect outline([send_and_pause(plan_large("oak"), 55s)]) == ["done 1"]
+    open_elm_with_lab_changed()
+    expect outline([send_and_pause(plan_large("pine"), 55s)]) == ["done 1"]
     wait(29m + 30s, jumps: 5)
-    expect is_elm_kept()
+    expect has_just_lab_changed()
   })
 }
 
 test "idle comes 30 minutes after my last line or my last plan's end, whichever is later" {
-  calls = each(plan_large("ash"), replan("oak"), "{replan("oak")}\n{plan_large("ash")}\nhello")
+  calls = each(plan_large("yew"), replan("pine"), "{replan("pine")}\n{plan_large("yew")}\nhello")
   pause = each(0s, 50s)
-  later = each<Str?>(none, "", "hello", close_elm)
+  later = each<Str?>(none, "", "hello", close_school("elm"))
   with_server(() => {
-    _ = send("a", plan_large("oak"))
+    _ = send("a", plan_large("pine"))
     wait(10m, jumps: 5)
     expect send_and_pause(calls, pause).starts_with(`{"reply":"done"`)
     if later is some(line) {
@@ -946,7 +812,7 @@ test "idle comes 30 minutes after my last line or my last plan's end, whichever 
 
 test "a blank line starts the idle limit again" {
   with_server(() => {
-    _ = send("a", plan_empty("elm"))
+    _ = send("a", plan_empty("pine"))
     for line in ["", " \t"] {
       wait(29m, jumps: 5)
       expect send("a", line) == []
@@ -961,7 +827,7 @@ test "a blank line starts the idle limit again" {
 
 test "a client that stops partway through a line is dropped after a minute" {
   with_server(() => {
-    _ = send("a", plan_empty("elm"))
+    _ = send("a", plan_empty("pine"))
     _ = exchange("a", `{"call":`)
     wait(55s)
     expect not write_bytes("a", "", 1s).is_closed()
@@ -972,7 +838,7 @@ test "a client that stops partway through a line is dropped after a minute" {
 
 test "a line that never pauses for a minute has five minutes to arrive" {
   with_server(() => {
-    _ = send("a", plan_empty("elm"))
+    _ = send("a", plan_empty("pine"))
     for _ in 0..6 {
       expect exchange("a", " ") == []
       wait(48s)
@@ -986,7 +852,7 @@ test "a line that never pauses for a minute has five minutes to arrive" {
 
 test "a client that stops reading is dropped after a minute" {
   with_server(() => {
-    call = plan_large("elm")
+    call = plan_large("pine")
     for (pause, gets_plan) in [(55s, true), (65s, false)] {
       first = write_bytes("{pause}", "{call}\n", 0s)
       wait(pause)
@@ -999,7 +865,7 @@ test "a client that stops reading is dropped after a minute" {
 
 test "a shutdown doesn't wait for an idle client" {
   with_server(() => {
-    _ = send("a", plan_empty("elm"))
+    _ = send("a", plan_empty("pine"))
     since = checkpoint()
     send_sigterm()
     expect since.exit_codes() == [0]
