@@ -50,10 +50,10 @@ pub fn limit(school: Str, max_changes: Str) -> Text {
 
 pub fn close_school(school: Str) -> Text { `{"call":"close","id":5,"school":"` + school + `"}` }
 
+pub fn status_call(school: Str) -> Text { `{"call":"status","id":2,"school":"` + school + `"}` }
+
 // Asks on connection "a".
-pub fn status_of(school: Str) -> List<Text> {
-  send("a", `{"call":"status","id":2,"school":"` + school + `"}`)
-}
+pub fn status_of(school: Str) -> List<Text> { send("a", status_call(school)) }
 
 // The start of a reply, up to its `left`.
 pub fn totals(reply: Str, before: Int, after: Int, left: Int) -> Text {

@@ -6,7 +6,9 @@ import server/scenarios
 import /src/main { with_server }
 import /src/protocol
 import /src/samples
-import ./client { apply, changes, close_school, limit, outline, replan, score, send, status }
+import ./client {
+  status_call, apply, changes, close_school, limit, outline, replan, score, send, status,
+}
 import ./schools { plan_empty, plan_fir, plan_oak }
 
 with scenarios
@@ -72,8 +74,7 @@ test "two clients that change schools of the same name at once each keep their o
     together = simulate(only: [], () => tasks.map_index(2, i => send("client-{i}", lines[i])))
     for i, list in lists {
       expect together[i].last() == alone[i]
-      expect send("client-{i}", `{"call":"status","id":2,"school":"oak"}`)[0]
-        .contains(changes(list))
+      expect send("client-{i}", status_call("oak"))[0].contains(changes(list))
     }
   })
 }
@@ -83,8 +84,7 @@ test "two clients that limit schools of the same name at once each keep their ow
     lines = ["3", "7"].map(max_changes => "{plan_oak}\n{limit("oak", max_changes)}")
     _ = simulate(only: [], () => tasks.map_index(2, i => send("client-{i}", lines[i])))
     for i, left in [3, 7] {
-      expect send("client-{i}", `{"call":"status","id":2,"school":"oak"}`)
-        == [status(1496, 1496, left, "")]
+      expect send("client-{i}", status_call("oak")) == [status(1496, 1496, left, "")]
     }
   })
 }

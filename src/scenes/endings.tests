@@ -1,8 +1,8 @@
 // How a connection ends: the time limits, and a shutdown.
 import server/scenarios { checkpoint, send_sigterm, wait, write_bytes }
 import /src/main { with_server }
-import ./client { close_school, code_of, exchange, outline, receive, replan, send }
-import ./schools { has_just_lab_changed, open_elm_with_lab_changed, plan_empty, plan_large }
+import ./client { close_school, code_of, exchange, status_call, receive, replan, send }
+import ./schools { status_with_lab_changed, open_elm_with_lab_changed, plan_empty, plan_large }
 
 with scenarios
 
@@ -14,69 +14,46 @@ fn send_and_pause(calls: Str, pause: Duration) -> Text {
   concat([first.bytes(), rest.bytes()]).utf8_lossy().lines().last() else panic("a call is answered")
 }
 
-test "a silent client is told why it's dropped" {
-  with_server(() => {
-    _ = send("a", plan_empty("pine"))
-    wait(29m, jumps: 5)
-    expect receive("a") == []
-    wait(2m, jumps: 5)
-    expect receive("a")[0].contains(`"code":"idle"`)
-  })
+fn expect_idle_in_30_minutes() {
+  wait(29m + 55s, jumps: 5)
+  expect receive("a") == []
+  wait(10s)
+  expect code_of(receive("a")) == "idle"
 }
 
-test "a client that has never called is dropped 30 minutes after its last line too" {
+test "idle comes 30 minutes after my last line, even a blank one, whether or not I have called" {
+  first = each(plan_empty("pine"), "")
+  blank_lines = each<List<Str>>([], ["", " \t"])
   with_server(() => {
-    for _ in 0..2 {
-      expect send("a", "") == []
+    expect send("a", first).is_empty() == first.is_empty()
+    for line in blank_lines {
       wait(29m + 55s, jumps: 5)
-    }
-
-    wait(10s)
-    expect code_of(receive("a")) == "idle"
-  })
-}
-
-test "a blank line starts the idle limit again" {
-  with_server(() => {
-    _ = send("a", plan_empty("pine"))
-    for line in ["", " \t"] {
-      wait(29m, jumps: 5)
       expect send("a", line) == []
     }
 
-    wait(29m, jumps: 5)
-    expect receive("a") == []
-    wait(2m, jumps: 5)
-    expect receive("a")[0].contains(`"code":"idle"`)
+    expect_idle_in_30_minutes()
   })
 }
 
-test "the time that I wait for a plan doesn't count as idle" {
+test "idle comes 30 minutes after my last plan's end, or after a line that's later" {
+  calls = each(plan_large("yew"), replan("pine"), "{replan("pine")}\n{plan_large("yew")}\nhello")
+  pause = each(0s, 55s)
+  later = each<Str?>(none, "", "hello", close_school("ash"), status_call("elm"))
   with_server(() => {
     open_elm_with_lab_changed()
-    expect outline([send_and_pause(plan_large("pine"), 55s)]) == ["done 1"]
-    wait(29m + 30s, jumps: 5)
-    expect has_just_lab_changed()
-  })
-}
-
-test "idle comes 30 minutes after my last line or my last plan's end, whichever is later" {
-  calls = each(plan_large("yew"), replan("pine"), "{replan("pine")}\n{plan_large("yew")}\nhello")
-  pause = each(0s, 50s)
-  later = each<Str?>(none, "", "hello", close_school("elm"))
-  with_server(() => {
     _ = send("a", plan_large("pine"))
     wait(10m, jumps: 5)
     expect send_and_pause(calls, pause).starts_with(`{"reply":"done"`)
     if later is some(line) {
       wait(29m + 55s, jumps: 5)
-      expect not write_bytes("a", "{line}\n", 1s).is_closed()
+      reply = write_bytes("a", "{line}\n", 1s)
+      expect not reply.is_closed()
+      if line == status_call("elm") {
+        expect reply.bytes().utf8_lossy().lines() == [status_with_lab_changed]
+      }
     }
 
-    wait(29m + 55s, jumps: 5)
-    expect receive("a") == []
-    wait(10s)
-    expect code_of(receive("a")) == "idle"
+    expect_idle_in_30_minutes()
   })
 }
 

@@ -73,10 +73,10 @@ pub fn open_elm_with_lab_changed() {
   expect send("a", apply("elm", "lab 6/20")) == [applied(170800, 160000, 1)]
 }
 
+pub const status_with_lab_changed = status(170800, 160000, 1, "lab 6/20")
+
 // Whether elm is still as `open_elm_with_lab_changed` left it.
-pub fn has_just_lab_changed() -> Bool {
-  status_of("elm") == [status(170800, 160000, 1, "lab 6/20")]
-}
+pub fn has_just_lab_changed() -> Bool { status_of("elm") == [status_with_lab_changed] }
 
 // Plans elm, and applies both of its clusters, which leaves no change to spare.
 pub fn open_elm_with_both_changes() {
