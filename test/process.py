@@ -1,11 +1,26 @@
 #!/usr/bin/env python3
-"""Stops the built server, as whoever runs it would."""
+"""Starts and stops the built server, as whoever runs it would."""
+import subprocess
 import sys
 import time
 
 sys.dont_write_bytecode = True
 from support.schools import make_school
-from support.server import Client, running_server
+from support.server import PORT, PROGRAM, Client, running_server
+
+
+def check_does_not_start(options, exit_code):
+    ended = subprocess.run([PROGRAM, *options], capture_output=True, timeout=30)
+    assert (ended.returncode, ended.stdout) == (exit_code, b"") and ended.stderr.strip(), ended
+
+
+def test_a_bad_option_exits_with_2():
+    check_does_not_start([], exit_code=2)
+    check_does_not_start(["--listen", "nonsense"], exit_code=2)
+
+
+def test_a_port_that_is_in_use_exits_with_1():
+    check_does_not_start(["--listen", f"127.0.0.1:{PORT}"], exit_code=1)
 
 
 def test_a_shutdown_interrupts_a_search(server):
@@ -32,7 +47,9 @@ def test_a_shutdown_does_not_wait_for_a_client_that_has_finished_sending(server)
     assert time.monotonic() - started < 2, "it waited for its time limit"
 
 
+test_a_bad_option_exits_with_2()
 with running_server() as server:
+    test_a_port_that_is_in_use_exits_with_1()
     test_a_shutdown_interrupts_a_search(server)
 with running_server() as server:
     test_a_shutdown_does_not_wait_for_a_client_that_has_finished_sending(server)

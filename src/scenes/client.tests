@@ -84,4 +84,9 @@ pub fn code_of(replies: [Text]) -> Text {
   json.parse(line).at("code").text()
 }
 
+// Whether the only reply refuses the call with this id as invalid.
+pub fn is_invalid(replies: [Text], id: Int) -> Bool {
+  outline(replies) == ["error {id}"] and code_of(replies) == "invalid"
+}
+
 pub fn message_of(replies: [Text]) -> Text { json.parse(replies[0]).at("message").text() }

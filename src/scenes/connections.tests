@@ -7,7 +7,7 @@ import /src/main { with_server }
 import /src/protocol
 import /src/samples
 import ./client {
-  status_call, apply, changes, close_school, limit, outline, replan, score, send, status,
+  apply, changes, close_school, limit, outline, replan, score, send, status, status_call,
 }
 import ./schools { plan_empty, plan_fir, plan_oak }
 

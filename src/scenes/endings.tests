@@ -1,8 +1,8 @@
 // How a connection ends: the time limits, and a shutdown.
 import server/scenarios { checkpoint, send_sigterm, wait, write_bytes }
 import /src/main { with_server }
-import ./client { close_school, code_of, exchange, status_call, receive, replan, send }
-import ./schools { status_with_lab_changed, open_elm_with_lab_changed, plan_empty, plan_large }
+import ./client { close_school, code_of, exchange, receive, replan, send, status_call }
+import ./schools { open_elm_with_lab_changed, plan_empty, plan_large, status_with_lab_changed }
 
 with scenarios
 

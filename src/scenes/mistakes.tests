@@ -2,8 +2,13 @@
 import random { Rng }
 import server/scenarios { close, write_bytes }
 import /src/main { with_server }
-import ./client { apply, close_school, code_of, limit, message_of, outline, replan, score, send }
-import ./schools { has_just_lab_changed, open_elm_with_lab_changed, plan_elm, plan_empty, plan_fir }
+import ./client {
+  apply, close_school, is_invalid, limit, message_of, outline, replan, score, send, status_call,
+}
+import ./schools {
+  has_just_lab_changed, open_elm_with_lab_changed, plan_elm, plan_empty, plan_fir,
+  status_with_lab_changed,
+}
 
 with scenarios
 
@@ -46,6 +51,16 @@ test "a misspelled field is refused, and the connection carries on" {
   })
 }
 
+test "an unknown call or a missing field is refused under its id" {
+  with_server(() => {
+    open_elm_with_lab_changed()
+    expect is_invalid(send("a", `{"call":"undo","id":-7,"school":"elm"}`), id: -7)
+    replies = send("a", plan_elm.replace(`"lab","band":"2.4"`, `"lab"`))
+    expect is_invalid(replies, id: 1) and message_of(replies) == `"points[1].band": is needed`
+    expect has_just_lab_changed()
+  })
+}
+
 test "a band that's a number is told that it goes in quotes" {
   with_server(() => {
     open_elm_with_lab_changed()
@@ -54,7 +69,7 @@ test "a band that's a number is told that it goes in quotes" {
       (`"lab","band":"2.4"`, `"lab","band":2.4`, "points[1].band"),
     ] {
       replies = send("a", plan_elm.replace(right, wrong))
-      expect outline(replies) == ["error 1"] and code_of(replies) == "invalid"
+      expect is_invalid(replies, id: 1)
       expect [place, `"2.4"`, `"5"`, `"6"`].all(part => message_of(replies).contains(part))
     }
 
@@ -180,6 +195,19 @@ test "a blank line doesn't excuse a later line that isn't a call" {
   })
 }
 
+test "a call may start with several byte-order marks, and end with a carriage return" {
+  with_server(() => {
+    open_elm_with_lab_changed()
+    call = status_call("elm")
+    for line in ["{mark}{mark}{call}", "{call}\r"] {
+      expect send("a", line) == [status_with_lab_changed]
+    }
+
+    expect send("a", " {mark}{call}") is [reply] and is_not_a_call(reply)
+    expect has_just_lab_changed()
+  })
+}
+
 test "a mistake after a byte-order mark is refused under its id" {
   with_server(() => {
     open_elm_with_lab_changed()
@@ -187,8 +215,7 @@ test "a mistake after a byte-order mark is refused under its id" {
       (6, `{"call":"limit","id":6,"school":"elm","max_changes":-1}`),
       (1, plan_elm.replace("pinned", "pined")[..]),
     ] {
-      replies = send("a", mark + call)
-      expect outline(replies) == ["error {id}"] and code_of(replies) == "invalid"
+      expect is_invalid(send("a", mark + call), id)
     }
 
     expect send("a", mark) == []

@@ -1,8 +1,8 @@
 // The `plan` and `close` calls.
 import server/scenarios
 import /src/main { with_server }
-import ./client { close_school, outline, score, send }
-import ./schools { plan_ash, plan_empty, plan_fir }
+import ./client { close_school, code_of, is_invalid, outline, score, send }
+import ./schools { plan_ash, plan_elm, plan_empty, plan_fir }
 
 with scenarios
 
@@ -106,5 +106,43 @@ test "each connection can have 64 schools open" {
     expect send("a", plan_empty("extra"))[0].contains("too_many_schools")
     expect send("a", plan_empty("s0"))[0].contains("opened")
     expect send("b", plan_empty("extra"))[0].contains("opened")
+  })
+}
+
+test "closing one of 64 schools makes room for just one other" {
+  with_server(() => {
+    for i in 0..64 { _ = send("a", plan_empty("s{i}")) }
+    expect code_of(send("a", plan_empty("extra"))) == "too_many_schools"
+    expect outline(send("a", close_school("s0"))) == ["closed 5"]
+    expect outline(send("a", plan_empty("extra"))) == ["opened 1", "done 1"]
+    expect code_of(send("a", plan_empty("s0"))) == "too_many_schools"
+  })
+}
+
+test "a name is 1 to 64 bytes, however few characters that is" {
+  with_server(() => {
+    longest = "é".repeat(32)
+    expect outline(send("a", plan_elm.replace("elm", longest))).last() == "done 1"
+    for name in ["{longest}x", ""] {
+      expect is_invalid(send("a", plan_elm.replace("elm", name)), id: 1)
+    }
+  })
+}
+
+// Elm's plan call, with this load in the lab, which hears the office this loudly.
+fn plan_elm_with_lab(load: Int, dbm: Int) -> Text {
+  plan_elm.replace(`"load":25`, `"load":` + "{load}").replace(`"dbm":-65`, `"dbm":` + "{dbm}")
+}
+
+test "a load is 0 to 1,000, and a dbm is -127 to 0" {
+  with_server(() => {
+    for (dbm, before) in [(0, 1305700), (-127, 160000)] {
+      expect send("a", plan_elm_with_lab(1000, dbm))[3]
+        .starts_with(`{"reply":"done","id":1,"before":` + "{before},")
+    }
+
+    for (load, dbm) in [(1001, -65), (-1, -65), (1000, 1), (1000, -128)] {
+      expect is_invalid(send("a", plan_elm_with_lab(load, dbm)), id: 1)
+    }
   })
 }

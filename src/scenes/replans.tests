@@ -5,7 +5,7 @@ import ./client {
   applied, apply, changes, code_of, even_if_worse, keeping, outline, replan, send, status,
   status_of,
 }
-import ./schools { allowing, open_oak_with_b_changed, plan_elm, plan_fir }
+import ./schools { allowing, open_oak_with_b_changed, plan_box, plan_elm, plan_fir }
 
 with scenarios
 
@@ -62,6 +62,17 @@ test "a change that a replan frees is only spent by the next replan" {
     expect send("a", apply("elm", "lab 6/20")) == [applied(179800, 160000, 1)]
     expect send("a", replan("elm"))[3]
       == `{"reply":"done","id":3,"before":160000,"after":0,"changed":1,"not_allowed":[]}`
+  })
+}
+
+test "a replan never moves a point back to a setting that isn't allowed, though I can" {
+  with_server(() => {
+    expect send("a", plan_box)[2]
+      == `{"reply":"done","id":1,"before":420,"after":420,"changed":0,"not_allowed":["a"]}`
+    expect send("a", even_if_worse(apply("box", "a 1/20"))) == [applied(420, 770, 0)]
+    expect send("a", replan("box"))[2]
+      == `{"reply":"done","id":3,"before":770,"after":770,"changed":0,"not_allowed":[]}`
+    expect send("a", apply("box", "a 13/20")) == [applied(770, 420, 1)]
   })
 }
 

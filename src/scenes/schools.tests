@@ -55,6 +55,15 @@ pub const plan_oak = `{"call":"plan","id":1,"school":"oak","max_changes":2,`
   + `{"point":"c","hears":"d","dbm":-75},{"point":"c","hears":"p","dbm":-80},`
   + `{"point":"c","hears":"a","dbm":-92},{"point":"d","hears":"p","dbm":-88}]}`
 
+// Point a is on channel 13, which isn't allowed, but any channel that's allowed scores worse.
+pub const plan_box = `{"call":"plan","id":1,"school":"box","max_changes":1,`
+  + `"allowed":[{"band":"2.4","channels":[1,6,11]}],"points":[`
+  + `{"name":"a","band":"2.4","channel":13},{"name":"x","band":"2.4","channel":1,"pinned":true},`
+  + `{"name":"y","band":"2.4","channel":6,"pinned":true},`
+  + `{"name":"z","band":"2.4","channel":11,"pinned":true}],"measurements":[`
+  + `{"point":"a","hears":"x","dbm":-60},{"point":"a","hears":"y","dbm":-60},`
+  + `{"point":"a","hears":"z","dbm":-60}]}`
+
 // The replies to this are more than the network holds, so its plan lasts until they're read.
 pub fn plan_large(school: Str) -> Text {
   points = List.filled_by(1_000, i => samples.point("{i}".pad_start(64), 1))

@@ -5,12 +5,13 @@ import os
 import socket
 import subprocess
 
+PROGRAM = os.environ["PROGRAM"]
 PORT = int(os.environ["PORT"])
 
 
 @contextlib.contextmanager
 def running_server(**settings):
-    command = [os.environ["PROGRAM"], "--listen", f"127.0.0.1:{PORT}"]
+    command = [PROGRAM, "--listen", f"127.0.0.1:{PORT}"]
     environment = {**os.environ, **settings}
     with subprocess.Popen(command, stdout=subprocess.PIPE, env=environment) as server:
         try:
