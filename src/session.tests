@@ -5,43 +5,14 @@ import ./radio { Band }
 import ./samples { describe, hears, point }
 import ./school { Description, Name, Objection, Point }
 
-// Opens a school with three clusters: a and b, c alone and d alone. Each has a use for a change.
-fn Session.open_sample(edit self, id: Int, max_changes: Int) {
-  points = [point("a", 1), point("b", 1), point("c", 3), point("d", 4)]
-  description = format.Flat(describe(points, [hears("a", "b")], max_changes))
-  _ = @answer(:plan(PlanCall { id, school: "s{id}", description }))
+fn plan_call(id: Int, name: Str, description: Description) -> Call {
+  :plan(PlanCall { id, school: name, description: format.Flat(description) })
 }
 
-fn Session.must_start_job(edit self) -> Job { @start_job() else panic("a job should be waiting") }
+fn replan_call(id: Int, name: Str) -> Call { :replan(ReplanCall { id, school: name }) }
 
-test "a cluster is sent as soon as it's solved, and the totals only after the last" {
-  var session = Session()
-  session.open_sample(1, max_changes: 2)
-  survey = session.must_start_job()
-  expect session.finish_job(survey.run()) == []
-
-  jobs = List.filled_by(3, _ => session.must_start_job())
-  expect session.start_job() is none
-  expect session.finish_job(jobs[2].run()) is [:cluster(first)] and first.points == ["a", "b"]
-  expect session.finish_job(jobs[0].run()) is [:cluster(_)]
-  expect session.is_planning()
-  expect session.finish_job(jobs[1].run()) is [:cluster(_), :done(done)] and done.changed == 2
-  expect not session.is_planning()
-}
-
-test "a job that runs out of memory ends its own plan, and no other" {
-  var session = Session()
-  for id in 1..=2 { session.open_sample(id, max_changes: 2) }
-  for _ in 1..=2 { _ = session.finish_job(session.must_start_job().run()) }
-  jobs = List.filled_by(6, _ => session.must_start_job())
-
-  expect session.finish_job(jobs[0].out_of_memory()) == [:error(protocol.short_of_memory(1))]
-  expect session.finish_job(jobs[2].out_of_memory()) == []
-  expect session.find("s1") is none
-
-  replies = [1, 3, 4, 5].flat_map(at => session.finish_job(jobs[at].run()))
-  expect replies is [:cluster(_), :cluster(_), :cluster(_), :done(done)] and done.id == 2
-  expect not session.is_planning()
+fn limit_call(id: Int, name: Str, max_changes: Int) -> Call {
+  :limit(LimitCall { id, school: name, max_changes })
 }
 
 fn apply_call(id: Int, name: Str, changes: [NewSetting]) -> Call {
@@ -54,216 +25,26 @@ fn apply_call(id: Int, name: Str, changes: [NewSetting]) -> Call {
   :apply(ChangesCall { id, school: name, changes: wanted, even_if_worse: true })
 }
 
+fn id_of(reply: Reply) -> Int? {
+  match reply {
+    :opened(each) => each.id
+    :cluster(each) => each.id
+    :done(each) => each.id
+    :scored(each) => each.id
+    :applied(each) => each.id
+    :tried(each) => each.id
+    :status(each) => each.id
+    :limited(each) => each.id
+    :closed(each) => each.id
+    :error(each) => each.id
+  }
+}
+
+fn Session.must_start_job(edit self) -> Job { @start_job() else panic("a job should be waiting") }
+
 fn Session.must_solve(edit self, job: Job) -> ClusterPlan {
   [:cluster(part), ..] = @finish_job(job.run()) else panic("the job should solve a cluster")
   part
-}
-
-// Opens a school of three pairs, whose points all have to move, and returns a job for each pair.
-fn Session.open_pairs(edit self) -> List<Job> {
-  points = List.filled_by(6, at => point("p{at}", 3))
-  measurements = [hears("p0", "p1"), hears("p2", "p3"), hears("p4", "p5")]
-  description = format.Flat(describe(points, measurements))
-  _ = @answer(:plan(PlanCall { id: 1, school: "elm", description }))
-  _ = @finish_job(@must_start_job().run())
-  List.filled_by(3, _ => @must_start_job())
-}
-
-test "applying whole clusters leaves their plan running, in any order and even twice" {
-  var session = Session()
-  jobs = session.open_pairs()
-  [a, b] = session.must_solve(jobs[0]).changes else panic("both points move")
-  [c, d] = session.must_solve(jobs[1]).changes else panic("both points move")
-  for _ in 0..2 {
-    changes = each<List<NewSetting>>([b, a], [c, d], [d, a, c, b])
-    expect session.answer(apply_call(2, "elm", changes)) is [:applied(_)]
-  }
-
-  expect session.finish_job(jobs[2].run()) is [:cluster(_), :done(done)] and done.changed == 6
-}
-
-test "any other apply that moves a point cancels the plan, whose jobs then count for nothing" {
-  var session = Session()
-  jobs = session.open_pairs()
-  [a, b] = session.must_solve(jobs[0]).changes else panic("both points move")
-  var ahead = copy session
-  [c, d] = ahead.must_solve(jobs[1]).changes else panic("both points move")
-  staying = NewSetting { ..c, channel: 3 }
-  elsewhere = NewSetting { ..b, channel: a.channel }
-  changes = each<List<NewSetting>>([a], [a, elsewhere], [a, b, c], [c, d], [a, b, staying])
-  expect session.answer(apply_call(2, "elm", changes)) is [:error(refusal), :applied(_)]
-    and refusal.id == 1
-    and refusal.code == :canceled
-
-  expect not session.is_planning()
-  expect session.finish_job(jobs[1].run()) == []
-  expect session.finish_job(jobs[2].out_of_memory()) == []
-  expect session.find("elm") is not none
-}
-
-test "undoing a cluster cancels its plan" {
-  var session = Session()
-  jobs = session.open_pairs()
-  changes = session.must_solve(jobs[0]).changes
-  _ = session.answer(apply_call(2, "elm", changes))
-  undo = changes.map(change => NewSetting { ..change, channel: 3 })
-  expect session.answer(apply_call(3, "elm", undo)) is [:error(_), :applied(_)]
-}
-
-fn replan_call(id: Int, name: Str) -> Call { :replan(ReplanCall { id, school: name }) }
-
-test "a replan cancels the running plan, and gets nothing from its jobs" {
-  var session = Session()
-  jobs = session.open_pairs()
-  expect session.answer(replan_call(2, "elm")) is [:error(refusal), :opened(_)]
-    and refusal.id == 1
-    and refusal.code == :canceled
-
-  expect session.finish_job(jobs[0].run()) == []
-  expect session.finish_job(jobs[1].out_of_memory()) == []
-  expect session.run_jobs() is [:cluster(_), :cluster(_), :cluster(_), :done(done)] and done.id == 2
-}
-
-test "a replan that runs out of memory leaves its school open, with its changes" {
-  var session = Session()
-  jobs = session.open_pairs()
-  changes = session.must_solve(jobs[0]).changes
-  _ = session.answer(apply_call(2, "elm", changes))
-  _ = session.answer(replan_call(3, "elm"))
-  _ = session.finish_job(session.must_start_job().run())
-  later = List.filled_by(2, _ => session.must_start_job())
-
-  expect session.finish_job(later[0].out_of_memory()) == [:error(protocol.short_of_memory(3))]
-  expect session.finish_job(later[1].run()) == []
-  expect not session.is_planning() and session.start_job() is none
-  expect session.answer(:status(SchoolCall { id: 4, school: "elm" })) is [:status(status)]
-    and status.changes == changes
-}
-
-test "with nothing changed or kept, a replan gives the same plan" (seed: u32) {
-  var session = Session()
-  description = format.Flat(samples.random_school(seed, 20))
-  planned = session.run_call(:plan(PlanCall { id: 1, school: "elm", description }))
-  expect session.run_call(replan_call(1, "elm")) == planned
-}
-
-fn limit_call(id: Int, name: Str, max_changes: Int) -> Call {
-  :limit(LimitCall { id, school: name, max_changes })
-}
-
-fn plan_with_limit(sent: Description, max_changes: Int) -> Call {
-  description = format.Flat(Description { ..sent, max_changes })
-  :plan(PlanCall { id: 1, school: "elm", description })
-}
-
-test "with nothing changed or kept, a replan after a limit is the plan for that limit" (seed: u32) {
-  sent = samples.random_school(seed, 12)
-  var session = Session()
-  _ = session.run_call(plan_with_limit(sent, sent.max_changes))
-  for limit in [0, sent.max_changes + 1, sent.max_changes / 2, Int.max_value()] {
-    expect session.answer(limit_call(2, "elm", limit)) == [:limited(Limited { id: 2, left: limit })]
-    expect session.run_call(replan_call(1, "elm")) == replies_alone(plan_with_limit(sent, limit))
-  }
-}
-
-fn is_repaired(replies: [Reply]) -> Bool {
-  replies.last() is some(:done(done)) and done.after == 0 and done.changed <= 24
-}
-
-test "a school that's nearly right is repaired, however many changes are allowed" {
-  (a, b) = each((4, 37), (13, 13))
-  sent = samples.nearly_right(a, b, max_changes: 0)
-  expect is_repaired(replies_alone(plan_with_limit(sent, each(24, 40, 60, 120))))
-}
-
-test "a replan repairs it too, after its limit is raised" {
-  var session = Session()
-  replies = session.run_call(plan_with_limit(samples.nearly_right(4, 37, 0), 0))
-  expect replies[0] is :opened(opened) and opened.score == 36960
-  for (a, b) in [(4, 37), (13, 13)] {
-    _ = session.run_call(plan_with_limit(samples.nearly_right(a, b, 0), 0))
-    _ = session.answer(limit_call(2, "elm", 120))
-    expect is_repaired(session.run_call(replan_call(3, "elm")))
-  }
-}
-
-test "a running plan ends as it would have under any limit that it fits" {
-  var session = Session()
-  jobs = session.open_pairs()
-  _ = session.must_solve(jobs[0])
-  var undisturbed = copy session
-  for limit in [2, each(6, 7, 500)] {
-    expect session.answer(limit_call(2, "elm", limit)) == [:limited(Limited { id: 2, left: limit })]
-  }
-
-  for job in jobs[1..] {
-    expect session.finish_job(job.run()) == undisturbed.finish_job(job.run())
-  }
-
-  expect not session.is_planning()
-}
-
-test "a limit below what a running plan has sent is refused, and the plan carries on" {
-  var session = Session()
-  jobs = session.open_pairs()
-  changes = session.must_solve(jobs[0]).changes
-  expect session.answer(limit_call(2, "elm", 1)) fails Refusal { id: 2, code: :over_limit, .. }
-  expect session.answer(apply_call(3, "elm", changes)) is [:applied(reply)] and reply.left == 97
-  _ = session.must_solve(jobs[1])
-  expect session.finish_job(jobs[2].run()) is [:cluster(_), :done(done)] and done.changed == 6
-}
-
-test "a running plan is canceled in place of a cluster that would take it over a lower limit" {
-  var session = Session()
-  jobs = session.open_pairs()
-  first = session.must_solve(jobs[0]).changes
-  limit = each(4, 5)
-  _ = session.answer(limit_call(2, "elm", limit))
-  second = session.must_solve(jobs[1]).changes
-  expect session.finish_job(jobs[2].run()) is [:error(refusal)]
-    and refusal.id == 1
-    and refusal.code == :canceled
-
-  expect not session.is_planning()
-  expect session.answer(apply_call(3, "elm", first + second)) is [:applied(reply)]
-    and reply.left == limit - 4
-}
-
-test "a running replan needs room for the points that were changed before it" {
-  var session = Session()
-  jobs = session.open_pairs()
-  _ = session.answer(apply_call(2, "elm", session.must_solve(jobs[0]).changes))
-  _ = session.answer(replan_call(3, "elm"))
-  expect session.answer(limit_call(4, "elm", 1)) fails Refusal { id: 4, code: :over_limit, .. }
-  expect session.answer(limit_call(4, "elm", 5)) == [:limited(Limited { id: 4, left: 3 })]
-
-  replies = session.run_jobs()
-  expect replies.sum(reply => if reply is :cluster(part) { part.changes.size } else { 0 }) == 2
-  expect replies.last() is some(:error(refusal)) and refusal.id == 3 and refusal.code == :canceled
-}
-
-test "schools take turns" {
-  var session = Session(), tickets = List<Int>()
-  session.open_sample(1, max_changes: 3)
-  session.open_sample(2, max_changes: 3)
-  while session.start_job() is some(job) {
-    tickets.push(job.ticket)
-    _ = session.finish_job(job.run())
-  }
-
-  expect tickets == [0, 1, 0, 1, 0, 1, 0, 1]
-}
-
-type Pick = Int where 0 <= it <= 5
-type Action = plan(Pick, u8) | close(Pick) | start | finish(Pick)
-type Actions = List<Action> where it.size <= 60
-
-fn plan_call(id: Int, name: Pick, seed: Int) -> Call {
-  :plan(PlanCall {
-    id,
-    school: "s{name % 2}",
-    description: format.Flat(samples.random_school(seed, 8)),
-  })
 }
 
 fn Session.run_jobs(edit self) -> List<Reply> {
@@ -283,20 +64,230 @@ fn replies_alone(call: Call) -> List<Reply> {
   session.run_call(call)
 }
 
-fn id_of(reply: Reply) -> Int? {
-  match reply {
-    :opened(each) => each.id
-    :cluster(each) => each.id
-    :done(each) => each.id
-    :scored(each) => each.id
-    :applied(each) => each.id
-    :tried(each) => each.id
-    :status(each) => each.id
-    :limited(each) => each.id
-    :closed(each) => each.id
-    :error(each) => each.id
+// Opens a school with three clusters: a and b, c alone and d alone. Each has a use for a change.
+fn Session.open_three_clusters(edit self, id: Int, max_changes: Int) {
+  points = [point("a", 1), point("b", 1), point("c", 3), point("d", 4)]
+  _ = @answer(plan_call(id, "s{id}", describe(points, [hears("a", "b")], max_changes)))
+}
+
+// Opens a school of three pairs, whose points all have to move, and returns a job for each pair.
+fn Session.open_pairs(edit self) -> List<Job> {
+  points = List.filled_by(6, at => point("p{at}", 3))
+  measurements = [hears("p0", "p1"), hears("p2", "p3"), hears("p4", "p5")]
+  _ = @answer(plan_call(1, "pine", describe(points, measurements)))
+  _ = @finish_job(@must_start_job().run())
+  List.filled_by(3, _ => @must_start_job())
+}
+
+test "a cluster is sent as soon as it's solved, and the totals only after the last" {
+  var session = Session()
+  session.open_three_clusters(1, max_changes: 2)
+  survey = session.must_start_job()
+  expect session.finish_job(survey.run()) == []
+
+  jobs = List.filled_by(3, _ => session.must_start_job())
+  expect session.start_job() is none
+  expect session.finish_job(jobs[2].run()) is [:cluster(first)] and first.points == ["a", "b"]
+  expect session.finish_job(jobs[0].run()) is [:cluster(_)]
+  expect session.is_planning()
+  expect session.finish_job(jobs[1].run()) is [:cluster(_), :done(done)] and done.changed == 2
+  expect not session.is_planning()
+}
+
+test "a job that runs out of memory ends its own plan, and no other" {
+  var session = Session()
+  for id in 1..=2 { session.open_three_clusters(id, max_changes: 2) }
+  for _ in 1..=2 { _ = session.finish_job(session.must_start_job().run()) }
+  jobs = List.filled_by(6, _ => session.must_start_job())
+
+  expect session.finish_job(jobs[0].out_of_memory()) == [:error(protocol.short_of_memory(1))]
+  expect session.finish_job(jobs[2].out_of_memory()) == []
+  expect session.find("s1") is none
+
+  replies = [1, 3, 4, 5].flat_map(at => session.finish_job(jobs[at].run()))
+  expect replies is [:cluster(_), :cluster(_), :cluster(_), :done(done)] and done.id == 2
+  expect not session.is_planning()
+}
+
+test "applying whole clusters leaves their plan running, in any order and even twice" {
+  var session = Session()
+  jobs = session.open_pairs()
+  [a, b] = session.must_solve(jobs[0]).changes else panic("both points move")
+  [c, d] = session.must_solve(jobs[1]).changes else panic("both points move")
+  for _ in 0..2 {
+    changes = each<List<NewSetting>>([b, a], [c, d], [d, a, c, b])
+    expect session.answer(apply_call(2, "pine", changes)) is [:applied(_)]
+  }
+
+  expect session.finish_job(jobs[2].run()) is [:cluster(_), :done(done)] and done.changed == 6
+}
+
+test "any other apply that moves a point cancels the plan, whose jobs then count for nothing" {
+  var session = Session()
+  jobs = session.open_pairs()
+  [a, b] = session.must_solve(jobs[0]).changes else panic("both points move")
+  var ahead = copy session
+  [c, d] = ahead.must_solve(jobs[1]).changes else panic("both points move")
+  staying = NewSetting { ..c, channel: 3 }
+  elsewhere = NewSetting { ..b, channel: a.channel }
+  changes = each<List<NewSetting>>([a], [a, elsewhere], [a, b, c], [c, d], [a, b, staying])
+  expect session.answer(apply_call(2, "pine", changes)) is [:error(refusal), :applied(_)]
+    and refusal.id == 1
+    and refusal.code == :canceled
+
+  expect not session.is_planning()
+  expect session.finish_job(jobs[1].run()) == []
+  expect session.finish_job(jobs[2].out_of_memory()) == []
+  expect session.find("pine") is not none
+}
+
+test "undoing a cluster cancels its plan" {
+  var session = Session()
+  jobs = session.open_pairs()
+  changes = session.must_solve(jobs[0]).changes
+  _ = session.answer(apply_call(2, "pine", changes))
+  undo = changes.map(change => NewSetting { ..change, channel: 3 })
+  expect session.answer(apply_call(3, "pine", undo)) is [:error(_), :applied(_)]
+}
+
+test "a replan cancels the running plan, and gets nothing from its jobs" {
+  var session = Session()
+  jobs = session.open_pairs()
+  expect session.answer(replan_call(2, "pine")) is [:error(refusal), :opened(_)]
+    and refusal.id == 1
+    and refusal.code == :canceled
+
+  expect session.finish_job(jobs[0].run()) == []
+  expect session.finish_job(jobs[1].out_of_memory()) == []
+  expect session.run_jobs() is [:cluster(_), :cluster(_), :cluster(_), :done(done)] and done.id == 2
+}
+
+test "a replan that runs out of memory leaves its school open, with its changes" {
+  var session = Session()
+  jobs = session.open_pairs()
+  changes = session.must_solve(jobs[0]).changes
+  _ = session.answer(apply_call(2, "pine", changes))
+  _ = session.answer(replan_call(3, "pine"))
+  _ = session.finish_job(session.must_start_job().run())
+  later = List.filled_by(2, _ => session.must_start_job())
+
+  expect session.finish_job(later[0].out_of_memory()) == [:error(protocol.short_of_memory(3))]
+  expect session.finish_job(later[1].run()) == []
+  expect not session.is_planning() and session.start_job() is none
+  expect session.answer(:status(SchoolCall { id: 4, school: "pine" })) is [:status(status)]
+    and status.changes == changes
+}
+
+test "with nothing changed or kept, a replan gives the same plan" (seed: u32) {
+  var session = Session()
+  planned = session.run_call(plan_call(1, "pine", samples.random_school(seed, 20)))
+  expect session.run_call(replan_call(1, "pine")) == planned
+}
+
+test "with nothing changed or kept, a replan after a limit is the plan for that limit" (seed: u32) {
+  sent = samples.random_school(seed, 12)
+  var session = Session()
+  _ = session.run_call(plan_call(1, "pine", sent))
+  for limit in [0, sent.max_changes + 1, sent.max_changes / 2, Int.max_value()] {
+    expect session.answer(limit_call(2, "pine", limit))
+      == [:limited(Limited { id: 2, left: limit })]
+    planned = replies_alone(plan_call(1, "pine", Description { ..sent, max_changes: limit }))
+    expect session.run_call(replan_call(1, "pine")) == planned
   }
 }
+
+fn is_repaired(replies: [Reply]) -> Bool {
+  replies.last() is some(:done(done)) and done.after == 0 and done.changed <= 24
+}
+
+test "a school that's nearly right is repaired, however many changes are allowed" {
+  (a, b) = each((4, 37), (13, 13))
+  sent = samples.nearly_right(a, b, max_changes: each(24, 40, 60, 120))
+  expect is_repaired(replies_alone(plan_call(1, "pine", sent)))
+}
+
+test "a replan repairs it too, after its limit is raised" {
+  var session = Session()
+  replies = session.run_call(plan_call(1, "pine", samples.nearly_right(4, 37, max_changes: 0)))
+  expect replies[0] is :opened(opened) and opened.score == 36960
+  for (a, b) in [(4, 37), (13, 13)] {
+    _ = session.run_call(plan_call(1, "pine", samples.nearly_right(a, b, max_changes: 0)))
+    _ = session.answer(limit_call(2, "pine", 120))
+    expect is_repaired(session.run_call(replan_call(3, "pine")))
+  }
+}
+
+test "a running plan ends as it would have under any limit that it fits" {
+  var session = Session()
+  jobs = session.open_pairs()
+  _ = session.must_solve(jobs[0])
+  var undisturbed = copy session
+  for limit in [2, each(6, 7, 500)] {
+    expect session.answer(limit_call(2, "pine", limit))
+      == [:limited(Limited { id: 2, left: limit })]
+  }
+
+  for job in jobs[1..] {
+    expect session.finish_job(job.run()) == undisturbed.finish_job(job.run())
+  }
+
+  expect not session.is_planning()
+}
+
+test "a limit below what a running plan has sent is refused, and the plan carries on" {
+  var session = Session()
+  jobs = session.open_pairs()
+  changes = session.must_solve(jobs[0]).changes
+  expect session.answer(limit_call(2, "pine", 1)) fails Refusal { id: 2, code: :over_limit, .. }
+  expect session.answer(apply_call(3, "pine", changes)) is [:applied(reply)] and reply.left == 97
+  _ = session.must_solve(jobs[1])
+  expect session.finish_job(jobs[2].run()) is [:cluster(_), :done(done)] and done.changed == 6
+}
+
+test "a running plan is canceled in place of a cluster that would take it over a lower limit" {
+  var session = Session()
+  jobs = session.open_pairs()
+  first = session.must_solve(jobs[0]).changes
+  limit = each(4, 5)
+  _ = session.answer(limit_call(2, "pine", limit))
+  second = session.must_solve(jobs[1]).changes
+  expect session.finish_job(jobs[2].run()) is [:error(refusal)]
+    and refusal.id == 1
+    and refusal.code == :canceled
+
+  expect not session.is_planning()
+  expect session.answer(apply_call(3, "pine", first + second)) is [:applied(reply)]
+    and reply.left == limit - 4
+}
+
+test "a running replan needs room for the points that were changed before it" {
+  var session = Session()
+  jobs = session.open_pairs()
+  _ = session.answer(apply_call(2, "pine", session.must_solve(jobs[0]).changes))
+  _ = session.answer(replan_call(3, "pine"))
+  expect session.answer(limit_call(4, "pine", 1)) fails Refusal { id: 4, code: :over_limit, .. }
+  expect session.answer(limit_call(4, "pine", 5)) == [:limited(Limited { id: 4, left: 3 })]
+
+  replies = session.run_jobs()
+  expect replies.sum(reply => if reply is :cluster(part) { part.changes.size } else { 0 }) == 2
+  expect replies.last() is some(:error(refusal)) and refusal.id == 3 and refusal.code == :canceled
+}
+
+test "schools take turns" {
+  var session = Session(), tickets = List<Int>()
+  session.open_three_clusters(1, max_changes: 3)
+  session.open_three_clusters(2, max_changes: 3)
+  while session.start_job() is some(job) {
+    tickets.push(job.ticket)
+    _ = session.finish_job(job.run())
+  }
+
+  expect tickets == [0, 1, 0, 1, 0, 1, 0, 1]
+}
+
+type Pick = Int where 0 <= it <= 5
+type Action = plan(Pick, u8) | close(Pick) | start | finish(Pick)
+type Actions = List<Action> where it.size <= 60
 
 // The proofs take it that each job is run once, and that its outcome reaches its own plan.
 test "however jobs and calls interleave, a plan is what it would be alone, or is canceled" (
@@ -307,7 +298,7 @@ test "however jobs and calls interleave, a plan is what it would be alone, or is
   for id, action in actions {
     match action {
       :plan(name, seed) => {
-        calls[id] = plan_call(id, name, seed)
+        calls[id] = plan_call(id, "s{name % 2}", samples.random_school(seed, 8))
         latest[name % 2] = id
         replies.append(session.answer(calls[id]))
       }
@@ -349,8 +340,7 @@ test "a cluster's before and after count just the measurements that involve its 
   seed: u32,
 ) {
   description = samples.random_school(seed, 12)
-  call = Call.plan(PlanCall { id: 1, school: "elm", description: format.Flat(description) })
-  for reply in replies_alone(call) {
+  for reply in replies_alone(plan_call(1, "pine", description)) {
     :cluster(part) = reply else continue
     var alone = copy description
     alone.measurements.retain(each => part.points.has(each.point) or part.points.has(each.hears))
@@ -515,7 +505,7 @@ fn Paper.start(edit self, id: Int, kept: [Name], replies: [Reply]) {
 // A job gives what it would with no limit in its way, unless that takes its plan over the limit.
 fn Paper.finish(edit self, edit session: Session, job: Job) {
   var unlimited = copy session
-  _ = unlimited.answer(limit_call(-1, "elm", Int.max_value()))
+  _ = unlimited.answer(limit_call(-1, "pine", Int.max_value()))
   unhindered = unlimited.finish_job(job.run())
   replies = session.finish_job(job.run())
   if @running is not none and @touched.union(Set.of(points_moved(unhindered))).size > @limit {
@@ -529,7 +519,7 @@ fn Paper.finish(edit self, edit session: Session, job: Job) {
 }
 
 fn Paper.set_limit(edit self, edit session: Session, limit: Int) {
-  call = limit_call(-1, "elm", limit)
+  call = limit_call(-1, "pine", limit)
   if limit < @changed(@points).size or (@running is not none and limit < @touched.size) {
     expect session.answer(call) fails Refusal { id: -1, code: :over_limit, .. }
     return
@@ -557,7 +547,7 @@ fn Paper.apply(
     width: if each.width == @points[@position(each.point)].width { none } else { each.width },
   })
 
-  call = ChangesCall { id: -1, school: "elm", changes: wanted, even_if_worse }
+  call = ChangesCall { id: -1, school: "pine", changes: wanted, even_if_worse }
   expect session.answer(:try_changes(call))
     == [:tried(Tried { id: -1, before, after, left, objection })]
   var replies = session.answer(:apply(call)) catch refusal {
@@ -583,12 +573,11 @@ fn work_through(seed: Int) {
       0 => {
         paper.points = sent.points
         paper.limit = sent.max_changes
-        call = PlanCall { id, school: "elm", description: format.Flat(sent) }
-        paper.start(id, [], session.answer(:plan(call)))
+        paper.start(id, [], session.answer(plan_call(id, "pine", sent)))
       }
       1..=3 => {
         keep = sent.points.filter(_ => rng.chance(0.15)).map(each => copy each.name)
-        paper.start(id, keep, session.answer(:replan(ReplanCall { id, school: "elm", keep })))
+        paper.start(id, keep, session.answer(:replan(ReplanCall { id, school: "pine", keep })))
       }
       4..=9 => _ = paper.apply(edit session, paper.random_changes(edit rng), rng.chance(0.6))
       10..=15 => {
@@ -607,7 +596,7 @@ fn work_through(seed: Int) {
     changed = paper.changed(paper.points)
     expect changed.size <= paper.limit and not changed.any(each => each.pinned)
     expect session.is_planning() == (paper.running is not none)
-    expect session.answer(:status(SchoolCall { id, school: "elm" })) == [
+    expect session.answer(:status(SchoolCall { id, school: "pine" })) == [
       :status(Status {
         id,
         before: paper.score(sent.points),
