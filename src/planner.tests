@@ -104,50 +104,6 @@ test "some of the clusters can be adopted, in any order" {
   expect plan.channels() == [1, 6, 1, 6] and standing.settings == plan.settings
 }
 
-// The lowest score of any plan that keeps the rules, found by trying them all from point `at` on.
-fn best_possible(school: School, edit settings: List<Setting>, at: Size, changes_left: Int) -> Int {
-  if at == settings.size { return school.score(settings) }
-  var best = best_possible(school, edit settings, at + 1, changes_left)
-  left = if school.free.has(at) { changes_left } else { changes_left - 1 }
-  if left < 0 { return best }
-  each = school.points[at]
-  for setting in school.allowed {
-    if each.pinned or setting.band != each.band or setting.width < each.min_width { continue }
-    settings[at] = setting
-    best = min(best, best_possible(school, edit settings, at + 1, left))
-  }
-
-  settings[at] = each.setting()
-  best
-}
-
-fn best_score(description: Description) -> Int { best_for(School(description)) }
-
-fn best_for(school: School) -> Int {
-  var settings = school.current_settings()
-  best_possible(school, edit settings, 0, school.max_changes)
-}
-
-test "a small cluster gets the best plan there is for its share" {
-  for seed in 0..3_000 {
-    description = samples.random_school(seed, 8)
-    school = School(description)
-    for assignment in survey(school, cluster.split(school)) {
-      var plan = Plan(Frozen.of(school)), alone = copy description
-      plan.adopt(solve(school, assignment))
-      alone.max_changes = assignment.share
-      for at, edit each in alone.points { each.pinned = not assignment.cluster.members.has(at) }
-      expect plan.score == best_score(alone)
-    }
-  }
-}
-
-// The shares come from the survey's greedy sketches, so now and then another division is better.
-test "nearly every small school gets the best plan there is" {
-  schools = List.filled_by(3_000, seed => samples.random_school(seed, 8))
-  expect schools.count(each => plan_for(each).score != best_score(each)) <= 6
-}
-
 // A school that had no interference, until some of its points were moved. Returns how many were.
 // Its links are as uneven as real ones, and there are just enough channels.
 fn disturbed_school(seed: Int) -> (Description, Int) {
@@ -314,28 +270,6 @@ test "with a change left for each unchanged point that can change, no further ch
   }
 }
 
-test "a small cluster gets the best replan there is for its share" {
-  for seed in 0..3_000 {
-    school = changed_school(seed, 8).restate([])
-    for assignment in survey(school, cluster.split(school)) {
-      var plan = Plan(Frozen.of(school)), others = List<Name>()
-      plan.adopt(solve(school, assignment))
-      for at, each in school.points {
-        if not assignment.cluster.members.has(at) { others.push(each.name) }
-      }
-
-      alone = school.resent(school.current_settings(), others, assignment.share, school.free)
-      expect plan.score == best_for(alone)
-    }
-  }
-}
-
-// As with a plan, now and then another division of the changes is better.
-test "nearly every small school gets the best replan there is" {
-  schools = List.filled_by(3_000, seed => changed_school(seed, 8).restate([]))
-  expect schools.count(each => plan_school(each).score != best_for(each)) <= 1
-}
-
 test "the last change isn't spent on a cluster that a free move would clear" {
   points = [point("exam", 6, load: 60), point("hall", 1), point("store", 1), point("shed", 1)]
   description = describe(points, [hears("exam", "hall"), hears("store", "shed")], max_changes: 2)
@@ -343,4 +277,63 @@ test "the last change isn't spent on a cluster that a free move would clear" {
   standing.apply([Change { point: 0, setting: points[1].setting() }], even_if_worse: true)
   plan = plan_school(standing.restate([]))
   expect plan.score == 0 and plan.change_count == 2 and plan.spent == 1
+}
+
+// The lowest score of any plan that keeps the rules and moves only these points, found by trying
+// them all.
+fn best_possible(
+  school: School,
+  edit settings: List<Setting>,
+  movable: [Size],
+  changes_left: Int,
+) -> Int {
+  at = movable.first() else return school.score(settings)
+  var best = best_possible(school, edit settings, movable[1..], changes_left)
+  left = if school.free.has(at) { changes_left } else { changes_left - 1 }
+  if left < 0 { return best }
+  each = school.points[at]
+  for setting in school.allowed {
+    if each.pinned or setting.band != each.band or setting.width < each.min_width { continue }
+    settings[at] = setting
+    best = min(best, best_possible(school, edit settings, movable[1..], left))
+  }
+
+  settings[at] = each.setting()
+  best
+}
+
+fn best_score(school: School, movable: [Size], max_changes: Int) -> Int {
+  var settings = school.current_settings()
+  best_possible(school, edit settings, movable, max_changes)
+}
+
+type CallKind = plan | replan
+
+// What that kind of call works on, for 3,000 schools that are small enough to try every plan.
+fn small_schools(kind: CallKind) -> List<School> {
+  List.filled_by(3_000, seed => match kind {
+    :plan => School(samples.random_school(seed, 8))
+    :replan => changed_school(seed, 8).restate([])
+  })
+}
+
+test "a small cluster gets the best plan or replan there is for its share" {
+  for school in small_schools(each(CallKind.all)) {
+    for assignment in survey(school, cluster.split(school)) {
+      var plan = Plan(Frozen.of(school))
+      plan.adopt(solve(school, assignment))
+      expect plan.score == best_score(school, assignment.cluster.members, assignment.share)
+    }
+  }
+}
+
+// The shares come from the survey's greedy sketches, so now and then another division is better.
+test "nearly every small school gets the best plan or replan there is" {
+  (kind, max_misses) = each((CallKind.plan, 6), (CallKind.replan, 1))
+  misses = small_schools(kind).count(school => {
+    all_points = List<Size>.filled_by(school.points.size, at => at)
+    plan_school(school).score != best_score(school, all_points, school.max_changes)
+  })
+
+  expect misses <= max_misses
 }
