@@ -9,35 +9,28 @@ const stage_count = 40
 // `effort` is about the number of moves to try. It isn't a time, so the same call always gets the
 // same plan. With `pull`, each member that's away from home counts as losing that many times the
 // temperature, though the best plan is still judged without it.
-pub fn run(
-  edit board: Board,
-  max_changes: Size,
-  hot: F64,
-  cold: F64,
-  effort: Int,
-  pull: F64 = 0.0,
-) {
-  require board.change_count() <= max_changes
-  claim board.improves_on(old board, max_changes)
+pub fn run(edit board: Board, share: Size, hot: F64, cold: F64, effort: Int, pull: F64 = 0.0) {
+  require board.paid_count() <= share
+  claim board.improves_on(old board, share)
 
   var rng = random.new(1), best = board.position(), best_gain = board.gain
   for stage in 0..stage_count {
     // Both the board and the best position seen keep to the share, and the best has lost nothing.
-    invariant identical(board.model, old board.model) and board.change_count() <= max_changes
-    invariant board.model.has_position(best) and board.model.change_count(best) <= max_changes
+    invariant identical(board.model, old board.model) and board.paid_count() <= share
+    invariant board.model.has_position(best) and board.model.paid_count(best) <= share
     invariant best_gain == board.model.gain(best) and best_gain >= old board.gain
     invariant if (old board).is_legal() { board.is_legal() and board.model.is_legal(best) }
 
     temperature = hot * (cold / hot).pow(F64(stage) / F64(stage_count - 1))
     var effort_left = effort / stage_count
     while effort_left > 0 {
-      invariant identical(board.model, old board.model) and board.change_count() <= max_changes
-      invariant board.model.has_position(best) and board.model.change_count(best) <= max_changes
+      invariant identical(board.model, old board.model) and board.paid_count() <= share
+      invariant board.model.has_position(best) and board.model.paid_count(best) <= share
       invariant best_gain == board.model.gain(best) and best_gain >= old board.gain
       invariant if (old board).is_legal() { board.is_legal() and board.model.is_legal(best) }
 
       effort_left -= 1
-      (move, undo) = propose(board, max_changes, edit rng) else continue
+      (move, undo) = propose(board, share, edit rng) else continue
       gain = if undo is some(other) { board.gain_of_pair(move, other) } else { board.gain_of(move) }
       leaving = departures(board, move)
         + if undo is some(other) { departures(board, other) } else { 0 }
@@ -53,15 +46,15 @@ pub fn run(
 }
 
 // Once all the changes are in use, a new one comes with a move that undoes another.
-fn propose(board: Board, max_changes: Size, edit rng: Rng) -> (Move, Move?)? {
+fn propose(board: Board, share: Size, edit rng: Rng) -> (Move, Move?)? {
   at = rng.below(board.members.size)
   member = board.members[at]
   move = Move { member: at, option: member.options[rng.below(member.options.size)] }
   if move.option == member.option { return none }
-  if member.is_paid_for() or board.change_count() < max_changes { return (move, none) }
-  if max_changes == 0 { return none }
+  if not member.must_pay_to_move() or board.paid_count() < share { return (move, none) }
+  if share == 0 { return none }
 
-  other = board.changed[rng.below(board.changed.size)]
+  other = board.paid_members[rng.below(board.paid_members.size)]
   (move, Move { member: other, option: board.members[other].home })
 }
 

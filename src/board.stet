@@ -32,7 +32,7 @@ pub data Neighbor { member: Size, weight: Int }
 pub type Board {
   pub readonly settings: List<Setting>,
   pub readonly members: List<Member>,
-  pub readonly changed: List<Size> = [],  // the members that are using a change
+  pub readonly paid_members: List<Size> = [],  // those that are changed, and aren't free
   pub readonly gain: Int = 0,  // how far the cost has fallen since the start
   overlaps: List<List<Int>>,  // by option and option
   costs: List<List<Int>>,  // by member and option, with the other members where they are now
@@ -46,8 +46,8 @@ pub type Board {
   // After any moves, the running totals are what the school's own links say.
   claim @gain == @model.gain(placed(@members))
   claim model.are_costs(@costs, @model, placed(@members))
-  claim @changed.size == @model.change_count(placed(@members))
-  claim model.lists_the_changed(@changed, @members)
+  claim @paid_members.size == @model.paid_count(placed(@members))
+  claim model.lists_the_paid(@paid_members, @members)
 
 pub spec fn Board.is_legal(self) -> Bool { @model.is_legal(placed(@members)) }
 
@@ -56,7 +56,7 @@ pub spec fn Board.is_legal(self) -> Bool { @model.is_legal(placed(@members)) }
 pub spec fn Board.improves_on(self, earlier: Board, share: Size) -> Bool {
   identical(@model, earlier.model)
     and @gain >= earlier.gain
-    and @changed.size <= share
+    and @paid_members.size <= share
     and (@is_legal() or not earlier.is_legal())
 }
 
@@ -72,7 +72,7 @@ pub fn Board.new(school: School, cluster: Cluster) -> Board {
 
   claim placed(result.members) == result.model.homes
     and result.gain == 0
-    and result.changed.is_empty()
+    and result.paid_members.is_empty()
 
   points = cluster.members.map(at => school.points[at])
   var settings = school.allowed.filter(setting => setting.band == points[0].band)
@@ -293,8 +293,8 @@ fn list_neighbors(weights: Map<Size, Int>) -> List<Neighbor> {
 
 pub fn Member.is_changed(self) -> Bool { @option != @home }
 
-// Whether it can move without using another of the cluster's changes.
-pub fn Member.is_paid_for(self) -> Bool { @is_free or @is_changed() }
+// Whether moving it would use another of the cluster's changes.
+pub fn Member.must_pay_to_move(self) -> Bool { not @is_free and not @is_changed() }
 
 // How far this move would lower the cost.
 pub fn Board.gain_of(self, move: Move) -> Int {
@@ -343,22 +343,26 @@ pub fn Board.play(edit self, move: Move) {
   }
 
   spec mover = (old @members)[move.member]
-  claim @changed.size
-    == (old @changed).size
+  claim @paid_members.size
+    == (old @paid_members).size
       + (if mover.is_free or move.option == mover.home { 0 } else { 1 })
       - (if mover.is_free or mover.option == mover.home { 0 } else { 1 })
 
   spec before_move = placed(@members)
   @gain += @gain_of(move)
   proof model.after_move(@model, before_move, move)
-  prove @changed.count(at => at != move.member) == @changed.size - @changed.count_of(move.member)
+  prove @paid_members.count(at => at != move.member)
+    == @paid_members.size - @paid_members.count_of(move.member)
   edit member = @members[move.member]
   before = @overlaps[member.option]
   after = @overlaps[move.option]
   shift_costs(edit @costs, member.neighbors, before, after)
 
-  if member.is_changed() and move.option == member.home { @changed.retain(at => at != move.member) }
-  if not member.is_paid_for() and move.option != member.home { @changed.push(move.member) }
+  if member.is_changed() and move.option == member.home {
+    @paid_members.retain(at => at != move.member)
+  }
+
+  if member.must_pay_to_move() and move.option != member.home { @paid_members.push(move.member) }
   member.option = move.option
 }
 
@@ -405,7 +409,7 @@ inline fn shift_costs(
   }
 }
 
-pub fn Board.change_count(self) -> Size { @changed.size }
+pub fn Board.paid_count(self) -> Size { @paid_members.size }
 
 // Each member's option.
 pub fn Board.position(self) -> List<Size> {
@@ -427,7 +431,7 @@ pub fn Board.restore(edit self, position: [Size]) {
 
 pub fn Board.changes(self) -> List<Change> {
   spec position = placed(@members)
-  claim paid_count(@model.free, result) == @changed.size
+  claim paid_count(@model.free, result) == @paid_members.size
   claim every j in 0..result.size {
     every i in 0..j { result[i].point < result[j].point }
   }

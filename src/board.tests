@@ -24,7 +24,7 @@ test "after any moves, the gain is what the school's own score says" (seed: u32)
       board.play(Move { member, option })
       changes = board.changes()
       expect board.gain == plain_cost(school, []) - plain_cost(school, changes)
-      expect board.change_count() == changes.size
+      expect board.paid_count() == changes.size
       expect changes.all(change => school.objection(change) is none)
     }
   }

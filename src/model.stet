@@ -84,13 +84,13 @@ pub spec fn Model.cost(self, position: [Size]) -> Int {
 
 pub spec fn Model.gain(self, position: [Size]) -> Int { @cost(@homes) - @cost(position) }
 
-// Whether the member uses one of the cluster's changes, if it's on this option.
+// Whether the member uses one of the cluster's share of changes, if it's on this option.
 pub spec fn Model.is_paid(self, member: Int, option: Int) -> Bool {
   point = @points.get(member) else return false
   not @free.has(point) and @homes.get(member) != option
 }
 
-pub spec fn Model.change_count(self, position: [Size]) -> Int {
+pub spec fn Model.paid_count(self, position: [Size]) -> Int {
   opaque
   range_list(0, position.size).count(member => @is_paid(member, position[member]))
 }
@@ -116,7 +116,7 @@ pub spec fn played(position: [Size], moves: [Move]) -> [Size] {
 // Whether playing these moves from the start is legal, keeps to this share and gains this much.
 pub spec fn Model.leads_to(self, moves: [Move], share: Int, gain: Int) -> Bool {
   position = played(@homes, moves)
-  @is_legal(position) and @change_count(position) <= share and @gain(position) == gain
+  @is_legal(position) and @paid_count(position) <= share and @gain(position) == gain
 }
 
 pub spec fn Model.is_opening(self, moves: [Move], share: Int) -> Bool {
@@ -202,9 +202,9 @@ pub spec fn are_costs(costs: [List<Int>], model: Model, position: [Size]) -> Boo
   }
 }
 
-pub spec fn lists_the_changed(changed: [Size], members: [Member]) -> Bool {
+pub spec fn lists_the_paid(paid: [Size], members: [Member]) -> Bool {
   every at: Size {
-    changed.count_of(at)
+    paid.count_of(at)
       == if at < members.size and members[at].is_changed() and not members[at].is_free {
         1
       } else {
@@ -261,8 +261,8 @@ pub proof fn after_move(model: Model, position: [Size], move: Move) {
     }
   }
 
-  claim model.change_count(next)
-    == model.change_count(position)
+  claim model.paid_count(next)
+    == model.paid_count(position)
       + (if model.is_paid(move.member, move.option) { 1 } else { 0 })
       - (if model.is_paid(move.member, was) { 1 } else { 0 })
 

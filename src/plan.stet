@@ -7,8 +7,8 @@ import ./terms
 pub type Plan {
   pub readonly school: Frozen<School>,
   pub readonly settings: Frozen<List<Setting>>,
-  pub readonly change_count: Size,
-  pub readonly spent: Size,  // on the changes to points that aren't free
+  pub readonly change_count: Size,  // every point that it moves
+  pub readonly paid_count: Size,    // those of them that aren't free, and so use `max_changes`
   pub readonly score: Int,
 }
   claim terms.fits(@school.points, @settings)
@@ -32,8 +32,8 @@ pub type Plan {
 
   // No more points change than the school allows, apart from its free ones.
   claim @change_count == count_differences(@settings, @school.current_settings(), Set())
-  claim @spent == count_differences(@settings, @school.current_settings(), @school.free)
-  claim @spent <= @school.max_changes
+  claim @paid_count == count_differences(@settings, @school.current_settings(), @school.free)
+  claim @paid_count <= @school.max_changes
 
   // The plan never scores worse than what the school has now.
   claim @score == terms.measure(@school.sent, @settings)
@@ -59,7 +59,7 @@ proof fn one_more_difference(
 // The plan that changes nothing.
 pub fn Plan.new(take school: Frozen<School>) -> Plan {
   settings = Frozen.of(school.current_settings())
-  Plan { score: school.score(settings), school, settings, change_count: 0, spent: 0 }
+  Plan { score: school.score(settings), school, settings, change_count: 0, paid_count: 0 }
 }
 
 pub type Violation = forbidden | changed_twice | no_change | too_many_changes | scores_worse
@@ -68,7 +68,7 @@ pub type Violation = forbidden | changed_twice | no_change | too_many_changes | 
 // and for no worse a score.
 pub spec fn Plan.has_room_for(self, changes: [Change]) -> Bool {
   current = terms.settings_after(@school.points, [])
-  @spent + paid_count(@school.free, changes) <= @school.max_changes
+  @paid_count + paid_count(@school.free, changes) <= @school.max_changes
     and (every change in changes {
       @school.accepts(change)
         and @settings[change.point] == current[change.point]
@@ -89,7 +89,7 @@ pub fn Plan.adopt(edit self, changes: [Change]) fails Violation {
   claim if succeeds {
     @score <= old @score
       and @change_count == old @change_count + changes.size
-      and @spent == old @spent + paid_count(@school.free, changes)
+      and @paid_count == old @paid_count + paid_count(@school.free, changes)
   }
 
   claim if succeeds {
@@ -105,14 +105,14 @@ pub fn Plan.adopt(edit self, changes: [Change]) fails Violation {
     setting == (old @settings)[at] or changes.has(Change { point: at, setting })
   }
 
-  paid = @school.count_paid(changes)
-  if paid > @school.max_changes - @spent { fail :too_many_changes }
+  paid = @school.paid_count(changes)
+  if paid > @school.max_changes - @paid_count { fail :too_many_changes }
   var settings = @settings.value
   for done, change in changes {
     // The draft has just the changes so far, and each of them moved another point.
     invariant count_differences(settings, @school.current_settings(), Set()) == @change_count + done
     invariant count_differences(settings, @school.current_settings(), @school.free)
-      == @spent + paid_count(@school.free, changes[..done])
+      == @paid_count + paid_count(@school.free, changes[..done])
     invariant settings == applied(@settings, changes[..done])
 
     // No later change overwrites one of these, since its point has left its current setting.
@@ -151,6 +151,6 @@ pub fn Plan.adopt(edit self, changes: [Change]) fails Violation {
   if score > @score { fail :scores_worse }
   @settings = Frozen.of(settings)
   @change_count += changes.size
-  @spent += paid
+  @paid_count += paid
   @score = score
 }

@@ -129,10 +129,11 @@ pub fn adopt_some(
   clusters = cluster.split(school)
   assignments = survey(school, clusters)
   var partial = Plan(school), is_adopted = List.filled(clusters.size, false)
-  spec var unspent = assignments.map(assignment => Int(assignment.share))
+  spec var unused = assignments.map(assignment => Int(assignment.share))
   for at in picks {
-    invariant unspent.size == clusters.size and partial.spent + unspent.sum() <= school.max_changes
-    invariant every i, share in unspent {
+    invariant unused.size == clusters.size
+      and partial.paid_count + unused.sum() <= school.max_changes
+    invariant every i, share in unused {
       share == if is_adopted[i] { 0 } else { assignments[i].share }
     }
 
@@ -143,7 +144,7 @@ pub fn adopt_some(
 
     if at >= clusters.size or is_adopted[at] { continue }
     changes = solve(school, assignments[at])
-    prove unspent[at] <= unspent.sum()
+    prove unused[at] <= unused.sum()
     proof solution_fits(partial, assignments[at], changes)
     spec earlier = partial
     partial.adopt(changes)
@@ -155,7 +156,7 @@ pub fn adopt_some(
 
     proof plan_is_accepted(old standing, keep, earlier, partial)
     standing.apply(changes, even_if_worse: false)
-    spec unspent = unspent.with_item_at(at, 0)
+    spec unused = unused.with_item_at(at, 0)
     is_adopted[at] = true
   }
 
@@ -182,11 +183,11 @@ proof fn plan_is_accepted(start: Standing, keep: [Name], before: Plan, after: Pl
 }
 
 // With a plan's changes made, no more points differ from what was sent than its free points and
-// what it has spent. So any limit that covers those is kept, whichever one the plan began under.
+// its paid changes. So any limit that covers those is kept, whichever one the plan began under.
 pub proof fn plan_keeps_limit(start: Standing, keep: [Name], plan: Plan) {
   require start.is_restated_by(plan.school, keep)
   claim terms.changed_points(start.school.points, plan.settings).size
-    <= plan.school.free.size + plan.spent
+    <= plan.school.free.size + plan.paid_count
 
   spec points = start.school.points
   prove plan.school.current_settings() == start.settings
@@ -220,7 +221,7 @@ spec fn is_untouched(part: Cluster, partial: Plan) -> Bool {
 proof fn solution_fits(partial: Plan, assignment: Assignment, changes: [Change]) {
   require assignment.cluster.is_part_of(partial.school), is_untouched(assignment.cluster, partial)
   require assignment.is_solved_by(partial.school, changes)
-  require partial.spent + assignment.share <= partial.school.max_changes
+  require partial.paid_count + assignment.share <= partial.school.max_changes
   claim partial.has_room_for(changes)
 
   spec current = settings_after(partial.school.points, [])

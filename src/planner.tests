@@ -236,10 +236,10 @@ test "a replan leaves no free move that would help, and spends no more changes t
   for seed in 0..1_000 {
     standing = changed_school(seed, 20)
     plan = plan_school(standing.restate([]))
-    var spent = 0
+    var paid_count = 0
     for at, each in standing.school.points {
       if standing.settings[at] == each.setting() {
-        if plan.settings[at] != each.setting() { spent += 1 }
+        if plan.settings[at] != each.setting() { paid_count += 1 }
         continue
       }
 
@@ -248,7 +248,7 @@ test "a replan leaves no free move that would help, and spends no more changes t
       }
     }
 
-    expect spent <= standing.left
+    expect paid_count <= standing.left
     if standing.left == 0 and plan.score < standing.score { with_none_left += 1 }
   }
 
@@ -276,7 +276,7 @@ test "the last change isn't spent on a cluster that a free move would clear" {
   var standing = Standing(Frozen.of(School(description)))
   standing.apply([Change { point: 0, setting: points[1].setting() }], even_if_worse: true)
   plan = plan_school(standing.restate([]))
-  expect plan.score == 0 and plan.change_count == 2 and plan.spent == 1
+  expect plan.score == 0 and plan.change_count == 2 and plan.paid_count == 1
 }
 
 // The lowest score of any plan that keeps the rules and moves only these points, found by trying

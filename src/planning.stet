@@ -8,9 +8,7 @@ import ./radio { Setting }
 import ./school {
   Change, Description, Point, School, applied, changes_are_local, paid_count, total_cost,
 }
-import ./terms {
-  is_permitted, keeps_the_rules, limited_count, permits, score_after, settings_after,
-}
+import ./terms { is_permitted, keeps_the_rules, permits, score_after, settings_after }
 
 // The slow steps. They need nothing but the school, so they can run anywhere.
 pub type Step = survey(List<Cluster>) | solve(Assignment)
@@ -38,7 +36,7 @@ pub type Planning {
   // The changes in the replies are the ones that the plan has adopted.
   claim @plan.settings == settings_after(@plan.school.points, @announced)
   claim @plan.change_count == @announced.size
-  claim @plan.spent == limited_count(@plan.school.points, @plan.school.free, @announced)
+  claim @plan.paid_count == terms.paid_count(@plan.school.points, @plan.school.free, @announced)
 
   // So after any reply, a technician who has applied them all is within the rules.
   claim keeps_the_rules(@plan.school.sent, @plan.school.free, @announced)
@@ -64,7 +62,7 @@ pub fn Planning.is_done(self) -> Bool { not @has_step_waiting() and @running == 
 
 // The lowest limit that covers the clusters that it has sent. A replan's free points are those that
 // were changed when it began.
-pub fn Planning.limit_needed(self) -> Int { @plan.school.free.size + @plan.spent }
+pub fn Planning.limit_needed(self) -> Int { @plan.school.free.size + @plan.paid_count }
 
 // Whether these changes are just those of some whole clusters that it has sent. No point is in two
 // clusters, so it's enough that the clusters in the list add up to its size.
@@ -88,7 +86,7 @@ pub spec fn changes_in(reply: Reply) -> [NewSetting] {
 // The lowest limit that covers the clusters in these replies, as well as those that it has sent.
 pub spec fn Planning.limit_needed_with(self, replies: [Reply]) -> Int {
   changes = @announced + replies.flat_map(reply => changes_in(reply))
-  @plan.school.free.size + limited_count(@plan.school.points, @plan.school.free, changes)
+  @plan.school.free.size + terms.paid_count(@plan.school.points, @plan.school.free, changes)
 }
 
 // Whether these are the totals of the changes in the replies.
@@ -213,8 +211,8 @@ pub proof fn names_are_faithful(
   claim every change in named { is_permitted(school.sent, change) }
   claim settings_after(school.points, earlier + named)
     == applied(settings_after(school.points, earlier), changes)
-  claim limited_count(school.points, school.free, earlier + named)
-    == limited_count(school.points, school.free, earlier) + paid_count(school.free, changes)
+  claim terms.paid_count(school.points, school.free, earlier + named)
+    == terms.paid_count(school.points, school.free, earlier) + paid_count(school.free, changes)
 
   if changes.size > 0 {
     names_are_faithful(school, earlier, named[..named.size - 1], changes[..changes.size - 1])

@@ -225,7 +225,7 @@ pub spec fn School.accepts(self, change: Change) -> Bool {
 }
 
 // How much of `max_changes` these use.
-pub fn School.count_paid(self, changes: [Change]) -> Size {
+pub fn School.paid_count(self, changes: [Change]) -> Size {
   claim result == paid_count(@free, changes)
 
   changes.count(change => not @free.has(change.point))

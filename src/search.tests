@@ -73,7 +73,7 @@ test "a floor is cleared with few changes, however many are allowed" {
     var board = opened(school, 96)
     improve(edit board, 96)
     astray = List.filled_by(96, at => school.points[at].channel != clear_channel(at))
-    expect score_of(school, board) == 0 and board.change_count() <= astray.count(each => each)
+    expect score_of(school, board) == 0 and board.paid_count() <= astray.count(each => each)
   }
 }
 

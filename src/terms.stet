@@ -102,8 +102,9 @@ pub spec fn is_permitted(sent: Description, change: NewSetting) -> Bool {
   })
 }
 
-// How many of these count toward the limit. A replan's `free` points don't, and a plan has none.
-pub spec fn limited_count(points: [Point], free: Set<Size>, changes: [NewSetting]) -> Int {
+// How many of these are paid, which means that they count toward the limit. A change to one of a
+// replan's `free` points doesn't, and a plan has none of those.
+pub spec fn paid_count(points: [Point], free: Set<Size>, changes: [NewSetting]) -> Int {
   claim if free.is_empty() { result == changes.size }
 
   changes.count(change => not (position(points, change.point) is some(at) and free.has(at)))
@@ -113,7 +114,7 @@ pub spec fn limited_count(points: [Point], free: Set<Size>, changes: [NewSetting
 // no worse.
 pub spec fn keeps_the_rules(sent: Description, free: Set<Size>, changes: [NewSetting]) -> Bool {
   (every change in changes { is_permitted(sent, change) })
-    and limited_count(sent.points, free, changes) <= sent.max_changes
+    and paid_count(sent.points, free, changes) <= sent.max_changes
     and score_after(sent, changes) <= score_after(sent, [])
 }
 
