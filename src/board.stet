@@ -14,7 +14,7 @@ const stranded_cost = 2
 // The cost of one point of score, which outweighs those preferences for a whole school.
 pub const score_cost = max_points * stranded_cost + 1
 
-// `member` is a position in the board's members, and `option` is one in its settings.
+// `member` is an index in the board's members, and `option` is one in its settings.
 pub data Move { member: Size, option: Size }
 
 pub data Member {
@@ -143,7 +143,7 @@ pub fn Board.new(school: School, cluster: Cluster) -> Board {
 pub spec fn is_open_to(school: School, at: Size, settings: [Setting], option: Size) -> Bool {
   point = school.points.get(at) else return false
   setting = settings.get(option) else return false
-  setting != point.setting() and permits(school.sent, point, setting)
+  setting != point.setting() and permits(school.description, point, setting)
 }
 
 fn preference(school: School, point: Point, setting: Setting) -> Int {
@@ -411,7 +411,7 @@ inline fn shift_costs(
 
 pub fn Board.paid_count(self) -> Size { @paid_members.size }
 
-// Each member's option.
+// A position is a list with each member's option.
 pub fn Board.position(self) -> List<Size> {
   claim result == placed(@members)
 

@@ -3,7 +3,7 @@ import graph { UnionFind }
 import ./radio { Setting }
 import ./school { Link, Point, School, total_cost }
 
-// `members` are positions in the school's points, and `links` are all the links that touch them.
+// `members` are indexes in the school's points, and `links` are all the links that touch them.
 pub type Cluster { pub readonly members: List<Size> = [], pub readonly links: List<Link> = [] }
   claim is_rising(@members)
 

@@ -27,7 +27,7 @@ pub type Plan {
   }
 
   claim every at, point in @school.points {
-    @settings[at] == point.setting() or terms.permits(@school.sent, point, @settings[at])
+    @settings[at] == point.setting() or terms.permits(@school.description, point, @settings[at])
   }
 
   // No more points change than the school allows, apart from its free ones.
@@ -36,8 +36,8 @@ pub type Plan {
   claim @paid_count <= @school.max_changes
 
   // The plan never scores worse than what the school has now.
-  claim @score == terms.measure(@school.sent, @settings)
-  claim @score <= terms.score_after(@school.sent, [])
+  claim @score == terms.measure(@school.description, @settings)
+  claim @score <= terms.score_after(@school.description, [])
 
 spec fn count_differences(a: [Setting], b: [Setting], left_out: Set<Size>) -> Int {
   opaque

@@ -42,7 +42,7 @@ pub spec fn Assignment.is_solved_by(self, school: School, changes: [Change]) -> 
 spec fn changeable_count(school: School, part: Cluster) -> Int {
   part.members.count(
     at => at < school.points.size
-      and can_change(school.sent, school.points[at])
+      and can_change(school.description, school.points[at])
       and not school.free.has(at)
   )
 }
@@ -113,7 +113,7 @@ pub fn solve(school: School, assignment: Assignment) -> List<Change> {
   board.changes()
 }
 
-// Plans a school as it stands, and adopts and applies just the clusters at these positions, in this
+// Plans a school as it stands, and adopts and applies just the clusters at these indexes, in this
 // order. The server doesn't call this. It's here for its claim, which with Plan's own says that any
 // of the clusters, in any order, keep all the rules. It also says that neither `Plan.adopt` nor
 // `Standing.apply` ever refuses what the search proposes.
@@ -167,16 +167,17 @@ pub fn adopt_some(
 proof fn plan_is_accepted(start: Standing, keep: [Name], before: Plan, after: Plan) {
   require start.is_restated_by(after.school, keep), identical(after.school, before.school)
   require after.score <= before.score
-  claim objection_to(start.school.sent, start.limit, before.settings, after.settings, false) is none
+  claim objection_to(start.school.description, start.limit, before.settings, after.settings, false)
+    is none
 
   spec points = start.school.points
   prove after.school.current_settings() == start.settings
   plan_keeps_limit(start, keep, after)
   prove terms.changed_points(points, after.settings).size <= start.limit
   prove terms.fits(points, after.settings) and terms.fits(points, before.settings)
-  prove terms.measure(start.school.sent, after.settings)
+  prove terms.measure(start.school.description, after.settings)
     == total_cost(start.school.links, after.settings)
-  prove terms.measure(start.school.sent, before.settings)
+  prove terms.measure(start.school.description, before.settings)
     == total_cost(start.school.links, before.settings)
   prove after.score == total_cost(start.school.links, after.settings)
   prove before.score == total_cost(start.school.links, before.settings)

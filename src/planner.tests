@@ -263,7 +263,7 @@ test "with a change left for each unchanged point that can change, no further ch
       if not school.free.has(at) and not choices(school, each).is_empty() { unchanged += 1 }
     }
 
-    plan = plan_school(school.resent(school.current_settings(), [], unchanged, school.free))
+    plan = plan_school(school.restated(school.current_settings(), [], unchanged, school.free))
     for at, each in school.points {
       for other in choices(school, each) { expect plan.score_if(at, other) >= plan.score }
     }

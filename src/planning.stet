@@ -31,7 +31,7 @@ pub type Planning {
   started: Size = 0,
   running: Size = 0,
 }
-  claim @current_score == score_after(@plan.school.sent, [])
+  claim @current_score == score_after(@plan.school.description, [])
 
   // The changes in the replies are the ones that the plan has adopted.
   claim @plan.settings == settings_after(@plan.school.points, @announced)
@@ -39,7 +39,7 @@ pub type Planning {
   claim @plan.paid_count == terms.paid_count(@plan.school.points, @plan.school.free, @announced)
 
   // So after any reply, a technician who has applied them all is within the rules.
-  claim keeps_the_rules(@plan.school.sent, @plan.school.free, @announced)
+  claim keeps_the_rules(@plan.school.description, @plan.school.free, @announced)
 
 // Returns the call's first reply too.
 pub fn start(call_id: Int, take school: Frozen<School>) -> (Planning, Reply) {
@@ -47,7 +47,7 @@ pub fn start(call_id: Int, take school: Frozen<School>) -> (Planning, Reply) {
   claim result.0.announced.is_empty()
   claim result.1 is :opened(opened)
     and opened.id == call_id
-    and opened.score == score_after(school.sent, [])
+    and opened.score == score_after(school.description, [])
 
   clusters = cluster.split(school)
   plan = Plan(school)
@@ -91,21 +91,24 @@ pub spec fn Planning.limit_needed_with(self, replies: [Reply]) -> Int {
 
 // Whether these are the totals of the changes in the replies.
 pub spec fn Planning.is_summed_up_by(self, totals: Done) -> Bool {
-  sent = @plan.school.sent
+  description = @plan.school.description
   totals.id == @call_id
-    and totals.before == score_after(sent, [])
-    and totals.after == score_after(sent, @announced)
+    and totals.before == score_after(description, [])
+    and totals.after == score_after(description, @announced)
     and totals.changed == @announced.size
-    and totals.not_allowed
-      == stranded(sent, settings_after(sent.points, @announced), sent.points.size)
+    and totals.not_allowed == stranded(
+      description,
+      settings_after(description.points, @announced),
+      description.points.size,
+    )
 }
 
 // The names of the unpinned points, of the first `count`, whose settings aren't allowed.
-spec fn stranded(sent: Description, settings: [Setting], count: Int) -> [Text] {
-  if not 0 < count <= min(sent.points.size, settings.size) { return [] }
-  point = sent.points[count - 1]
-  earlier = stranded(sent, settings, count - 1)
-  if point.pinned or permits(sent, point, settings[count - 1]) {
+spec fn stranded(description: Description, settings: [Setting], count: Int) -> [Text] {
+  if not 0 < count <= min(description.points.size, settings.size) { return [] }
+  point = description.points[count - 1]
+  earlier = stranded(description, settings, count - 1)
+  if point.pinned or permits(description, point, settings[count - 1]) {
     earlier
   } else {
     earlier + [point.name]
@@ -191,7 +194,7 @@ fn Planning.adopt(edit self, solved: Cluster, changes: [Change]) -> ClusterPlan 
   reply
 }
 
-// Whether these say the same as the changes, with names in place of positions.
+// Whether these say the same as the changes, with names in place of indexes.
 pub spec fn spell(named: [NewSetting], changes: [Change], points: [Point]) -> Bool {
   named.size == changes.size and every i, change in changes {
     change.point < points.size
@@ -208,7 +211,7 @@ pub proof fn names_are_faithful(
   changes: [Change],
 ) {
   require spell(named, changes, school.points), every change in changes { school.accepts(change) }
-  claim every change in named { is_permitted(school.sent, change) }
+  claim every change in named { is_permitted(school.description, change) }
   claim settings_after(school.points, earlier + named)
     == applied(settings_after(school.points, earlier), changes)
   claim terms.paid_count(school.points, school.free, earlier + named)
@@ -224,7 +227,7 @@ fn Planning.summary(self) -> Done {
 
   var not_allowed = List<Text>()
   for at, point in @plan.school.points {
-    invariant not_allowed == stranded(@plan.school.sent, @plan.settings, at)
+    invariant not_allowed == stranded(@plan.school.description, @plan.settings, at)
 
     if not point.pinned and not @plan.school.allows(point, @plan.settings[at]) {
       not_allowed.push(point.name)

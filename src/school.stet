@@ -2,7 +2,7 @@
 import json { Json }
 import ./radio { Band, Channel, Setting, Width }
 import ./terms {
-  fits, interference, is_listed, measure, permits, position, settings_after, shared_mhz,
+  fits, interference, is_listed, measure, permits, index_of, settings_after, shared_mhz,
 }
 
 pub const max_points = 2_000
@@ -48,8 +48,8 @@ pub data Invalid { reason: Text }
 
 pub type Weight = Int where 0 <= it <= 95 * 2_001
 
-// A measurement between two positions in a school's points. Each MHz that they share adds `weight`
-// to the score.
+// A measurement between two points, by their indexes in a school. Each MHz that they share adds
+// `weight` to the score.
 pub data Link { listener: Size, source: Size, weight: Weight } where listener != source
 
 // Empty rooms still count, since their points send beacons.
@@ -77,31 +77,35 @@ pub fn Link.cost(self, settings: [Setting]) -> Int {
   @weight * radio.overlap(settings[@listener], settings[@source])
 }
 
+// What a plan works on. A plan call's `description` is the one that was sent. A replan's is
+// restated from that, so its points have their present settings.
 pub type School {
   pub readonly points: List<Point>,
   pub readonly links: List<Link>,
   pub readonly allowed: List<Setting>,
   pub readonly max_changes: ChangeLimit,
   pub readonly free: Set<Size> = Set(),  // the points whose moves use none of `max_changes`
-  pub readonly sent: ProofOnly<Description>,
-  positions: Map<Text, Size>,
+  pub readonly description: ProofOnly<Description>,
+  indexes: Map<Text, Size>,
 }
-  claim @points == @sent.points and @max_changes == @sent.max_changes
+  claim @points == @description.points and @max_changes == @description.max_changes
   claim @points.size <= max_points
-  claim is_index(@positions, @points)
+  claim is_index(@indexes, @points)
   claim every link in @links { joins_two(link, @points) }
 
   // On any settings, the links add up to just what the measurements do.
-  claim stand_for(@links, @sent.points, @sent.measurements)
+  claim stand_for(@links, @description.points, @description.measurements)
 
   // The list has every setting that the technician allowed, and no other.
-  claim every setting: Setting { @allowed.has(setting) == is_listed(@sent.allowed, setting) }
+  claim every setting: Setting {
+    @allowed.has(setting) == is_listed(@description.allowed, setting)
+  }
   claim every setting: Setting { @allowed.count_of(setting) <= 1 }
 
-// Whether the points have different names, and `positions` has just those.
-spec fn is_index(positions: Map<Text, Size>, points: [Point]) -> Bool {
-  (every at, point in points { positions.get(point.name) == at })
-    and every name, at in positions { at < points.size and points[at].name == name }
+// Whether the points have different names, and `indexes` has just those.
+spec fn is_index(indexes: Map<Text, Size>, points: [Point]) -> Bool {
+  (every at, point in points { indexes.get(point.name) == at })
+    and every name, at in indexes { at < points.size and points[at].name == name }
 }
 
 pub spec fn joins_two(link: Link, points: [Point]) -> Bool {
@@ -117,26 +121,26 @@ spec fn stand_for(links: [Link], points: [Point], measurements: [Measurement]) -
 }
 
 pub fn School.new(description: Description) -> School fails Invalid {
-  claim if succeeds { result.sent == description and result.free.is_empty() }
+  claim if succeeds { result.description == description and result.free.is_empty() }
   claim if succeeds {
     result.points == description.points and result.max_changes == description.max_changes
   }
 
   Description { max_changes, allowed, points, measurements } = description
-  positions = index_points(points)
-  links = link_points(points, positions, measurements)
+  indexes = index_points(points)
+  links = link_points(points, indexes, measurements)
   School {
     points,
     links,
     allowed: list_settings(allowed),
     max_changes,
-    sent: proof_only(description),
-    positions,
+    description: proof_only(description),
+    indexes,
   }
 }
 
 // The school as if it had been sent with these settings and this limit, and with `keep` pinned too.
-pub fn School.resent(
+pub fn School.restated(
   self,
   settings: [Setting],
   keep: [Name],
@@ -145,7 +149,8 @@ pub fn School.resent(
 ) -> School fails Invalid {
   proved require fits(@points, settings)
   claim if succeeds {
-    terms.is_resent(result.sent, @sent, settings, keep) and result.links == @links
+    terms.is_restatement(result.description, @description, settings, keep)
+      and result.links == @links
   }
 
   claim if succeeds {
@@ -156,7 +161,7 @@ pub fn School.resent(
   for done, name in keep {
     invariant every at, point in @points { kept.has(at) == keep[..done].has(point.name) }
 
-    kept.add(find_point(@positions, name))
+    kept.add(find_point(@indexes, name))
   }
 
   points = List.filled_by(@points.size, at => Point {
@@ -172,26 +177,26 @@ pub fn School.resent(
     allowed: @allowed,
     max_changes,
     free,
-    sent: proof_only(Description { ..@sent, points, max_changes }),
-    positions: @positions,
+    description: proof_only(Description { ..@description, points, max_changes }),
+    indexes: @indexes,
   }
 }
 
 // Whether a setting is one that the technician allowed for this point. Its current one may not be.
 pub fn School.allows(self, point: Point, setting: Setting) -> Bool {
-  claim result == permits(@sent, point, setting)
+  claim result == permits(@description, point, setting)
 
   setting.band == point.band and setting.width >= point.min_width and @allowed.has(setting)
 }
 
 pub fn School.can_change(self, point: Point) -> Bool {
-  claim result == terms.can_change(@sent, point)
+  claim result == terms.can_change(@description, point)
 
   not point.pinned
     and @allowed.any(setting => setting != point.setting() and @allows(point, setting))
 }
 
-// A new setting for the point at this position in a school's points.
+// A new setting for the point at this index in a school's points.
 pub data Change { point: Size, setting: Setting }
 
 // The settings once these changes have been made, in order.
@@ -221,7 +226,7 @@ pub proof fn changes_are_local(a: [Setting], b: [Setting], changes: [Change]) {
 pub spec fn School.accepts(self, change: Change) -> Bool {
   change.point < @points.size
     and not @points[change.point].pinned
-    and permits(@sent, @points[change.point], change.setting)
+    and permits(@description, @points[change.point], change.setting)
 }
 
 // How much of `max_changes` these use.
@@ -252,7 +257,7 @@ pub fn School.parse_change(
 ) -> Change fails Invalid {
   proved require present.size == @points.size
   claim if succeeds {
-    position(@points, name) == result.point
+    index_of(@points, name) == result.point
       and result.setting == Setting {
         band: @points[result.point].band,
         channel,
@@ -260,7 +265,7 @@ pub fn School.parse_change(
       }
   }
 
-  at = find_point(@positions, name)
+  at = find_point(@indexes, name)
   setting = Setting { band: @points[at].band, channel, width: width else present[at].width }
   check_setting(name, setting)
   Change { point: at, setting }
@@ -287,7 +292,7 @@ pub fn School.score(self, settings: [Setting]) -> Int {
   claim result == total_cost(@links, settings)
 
   // It's README.md's formula, added up over the measurements that were sent.
-  claim if fits(@points, settings) { result == measure(@sent, settings) }
+  claim if fits(@points, settings) { result == measure(@description, settings) }
 
   // No overlap between neighbors goes uncounted, and none can cancel another.
   claim every link in @links {
@@ -305,14 +310,14 @@ pub proof fn overlaps_count(
   a: Size,
   b: Size,
 ) {
-  require fits(school.points, settings), school.sent.measurements.has(heard), heard.dbm > -95
-  require position(school.points, heard.point) == a, position(school.points, heard.hears) == b
+  require fits(school.points, settings), school.description.measurements.has(heard), heard.dbm > -95
+  require index_of(school.points, heard.point) == a, index_of(school.points, heard.hears) == b
   claim if school.score(settings) returns score { score >= shared_mhz(settings[a], settings[b]) }
 }
 
 pub fn School.score_with(self, present: [Setting], change: Change) -> Int {
   claim if fits(@points, present) and change.setting.band == @points[change.point].band {
-    result == measure(@sent, present.with_item_at(change.point, change.setting))
+    result == measure(@description, present.with_item_at(change.point, change.setting))
   }
 
   var settings = copy present
@@ -359,23 +364,20 @@ fn index_points(points: [Point]) -> Map<Text, Size> fails Invalid {
     fail Invalid { reason: "a school can have at most {max_points} points" }
   }
 
-  var positions = Map<Text, Size>()
+  var indexes = Map<Text, Size>()
   for at, point in points {
-    if positions.has(point.name) { fail Invalid { reason: "two points are named {point.name}" } }
+    if indexes.has(point.name) { fail Invalid { reason: "two points are named {point.name}" } }
     check_setting(point.name, point.setting())
-    positions[point.name] = at
+    indexes[point.name] = at
   }
 
-  positions
+  indexes
 }
 
 // Leaves out what can never interfere, which is a signal from another band or below the noise.
-fn link_points(
-  points: [Point],
-  positions: Map<Text, Size>,
-  measurements: [Measurement],
-) -> List<Link> fails Invalid {
-  proved require is_index(positions, points)
+fn link_points(points: [Point], indexes: Map<Text, Size>, measurements: [Measurement]) -> List<Link>
+    fails Invalid {
+  proved require is_index(indexes, points)
   claim if succeeds { stand_for(result, points, measurements) }
   claim if succeeds {
     every link in result { joins_two(link, points) }
@@ -389,10 +391,10 @@ fn link_points(
   for done, measurement in measurements {
     invariant stand_for(links, points, measurements[..done])
 
-    listener = find_point(positions, measurement.point)
-    source = find_point(positions, measurement.hears)
-    prove position(points, measurement.point) == listener
-    prove position(points, measurement.hears) == source
+    listener = find_point(indexes, measurement.point)
+    source = find_point(indexes, measurement.hears)
+    prove index_of(points, measurement.point) == listener
+    prove index_of(points, measurement.hears) == source
     if listener == source {
       fail Invalid { reason: "{measurement.point} can't hear itself" }
     }
@@ -410,8 +412,8 @@ fn link_points(
   links
 }
 
-fn find_point(positions: Map<Text, Size>, name: Str) -> Size fails Invalid {
-  positions.get(name) else fail Invalid { reason: "no point is named {name}" }
+fn find_point(indexes: Map<Text, Size>, name: Str) -> Size fails Invalid {
+  indexes.get(name) else fail Invalid { reason: "no point is named {name}" }
 }
 
 fn check_setting(name: Str, setting: Setting) fails Invalid {

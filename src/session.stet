@@ -8,7 +8,7 @@ import ./radio { Setting }
 import ./school { Invalid, School }
 import ./standing { Standing }
 import ./terms {
-  changed_points, measure, objection_to, permits, position, score_after, settings_after,
+  changed_points, measure, objection_to, permits, index_of, score_after, settings_after,
   settings_with,
 }
 
@@ -87,8 +87,8 @@ spec fn school_named(call: Call) -> Str {
 
 // Whether this is the reply that README.md promises for this call.
 pub spec fn is_scored(reply: Scored, call: ScoreCall, standing: Standing) -> Bool {
-  sent = standing.school.sent
-  at = position(sent.points, call.point) else return false
+  sent = standing.school.description
+  at = index_of(sent.points, call.point) else return false
   point = sent.points[at]
   width = call.width else standing.settings[at].width
   setting = Setting { band: point.band, channel: call.channel, width }
@@ -103,7 +103,7 @@ pub spec fn is_scored(reply: Scored, call: ScoreCall, standing: Standing) -> Boo
 
 // Whether this call had no objection, and took the school from `was` to `now`, as its reply says.
 pub spec fn is_applied(reply: Applied, call: ChangesCall, was: Standing, now: Standing) -> Bool {
-  sent = was.school.sent
+  sent = was.school.description
   identical(now.school, was.school)
     and now.limit == was.limit
     and now.settings == settings_with(sent.points, was.settings, call.changes)
@@ -115,7 +115,7 @@ pub spec fn is_applied(reply: Applied, call: ChangesCall, was: Standing, now: St
 }
 
 spec fn is_objected_to(refusal: Refusal, call: ChangesCall, standing: Standing) -> Bool {
-  sent = standing.school.sent
+  sent = standing.school.description
   next = settings_with(sent.points, standing.settings, call.changes)
   objection_to(sent, standing.limit, standing.settings, next, call.even_if_worse) is some(objection)
     and refusal.code.name == objection.name
@@ -123,7 +123,7 @@ spec fn is_objected_to(refusal: Refusal, call: ChangesCall, standing: Standing) 
 
 // Whether this says what `apply` would do with the same call.
 pub spec fn is_tried(reply: Tried, call: ChangesCall, standing: Standing) -> Bool {
-  sent = standing.school.sent
+  sent = standing.school.description
   next = settings_with(sent.points, standing.settings, call.changes)
   reply.id == call.id
     and reply.before == measure(sent, standing.settings)
@@ -134,7 +134,7 @@ pub spec fn is_tried(reply: Tried, call: ChangesCall, standing: Standing) -> Boo
 }
 
 pub spec fn is_status(reply: Status, call: SchoolCall, standing: Standing) -> Bool {
-  sent = standing.school.sent
+  sent = standing.school.description
   reply.id == call.id
     and reply.before == score_after(sent, [])
     and reply.after == measure(sent, standing.settings)
@@ -163,7 +163,7 @@ pub fn Session.answer(edit self, call: Call) -> List<Reply> fails Refusal {
   // A plan call opens its school just as it was sent, and plans that.
   claim if succeeds and call is :plan(plan_call) {
     @named(plan_call.school) is some(open)
-      and open.standing.school.sent == plan_call.description.value
+      and open.standing.school.description == plan_call.description.value
       and open.standing.settings == settings_after(plan_call.description.value.points, [])
       and open.standing.limit == plan_call.description.value.max_changes
       and open.standing.school.free.is_empty()
@@ -188,7 +188,7 @@ pub fn Session.answer(edit self, call: Call) -> List<Reply> fails Refusal {
       and was.standing.is_restated_by(running.plan.school, replan_call.keep)
       and result.last() is some(:opened(opened))
       and opened.id == replan_call.id
-      and opened.score == measure(was.standing.school.sent, was.standing.settings)
+      and opened.score == measure(was.standing.school.description, was.standing.settings)
   }
 
   // No call touches a school other than the one that it names.

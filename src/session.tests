@@ -369,13 +369,13 @@ data Paper {
   clusters: List<ClusterPlan> = [],  // the latest plan's, until something else is applied
 }
 
-fn Paper.position(self, name: Str) -> Size {
+fn Paper.index_of(self, name: Str) -> Size {
   @points.find_where(each => each.name == name) else panic("only known points are named")
 }
 
 fn Paper.score(self, points: [Point]) -> Int {
   @sent.measurements.sum(heard => {
-    (a, b) = (points[@position(heard.point)], points[@position(heard.hears)])
+    (a, b) = (points[@index_of(heard.point)], points[@index_of(heard.hears)])
     top = min(10 * a.channel + a.width, 10 * b.channel + b.width)
     bottom = max(10 * a.channel - a.width, 10 * b.channel - b.width)
     mhz = (top - bottom) / 2 + if a.band == :ghz_2_4 { 2 } else { 0 }
@@ -402,7 +402,7 @@ fn is_allowed(each: Point) -> Bool {
 fn Paper.after(self, changes: [NewSetting]) -> List<Point> {
   var points = copy @points
   for change in changes {
-    edit each = points[@position(change.point)]
+    edit each = points[@index_of(change.point)]
     each.channel = change.channel
     each.width = change.width
   }
@@ -544,7 +544,7 @@ fn Paper.apply(
   wanted = changes.map(each => WantedSetting {
     point: each.point,
     channel: each.channel,
-    width: if each.width == @points[@position(each.point)].width { none } else { each.width },
+    width: if each.width == @points[@index_of(each.point)].width { none } else { each.width },
   })
 
   call = ChangesCall { id: -1, school: "pine", changes: wanted, even_if_worse }

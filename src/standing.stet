@@ -19,15 +19,15 @@ pub type Standing {
   // No pinned point has moved, and any other is as it was sent or on a setting that's allowed.
   claim every at, point in @school.points {
     @settings[at] == point.setting()
-      or (not point.pinned and permits(@school.sent, point, @settings[at]))
+      or (not point.pinned and permits(@school.description, point, @settings[at]))
   }
 
   // No more points are changed than the limit allows.
   claim @left == @limit - changed_points(@school.points, @settings).size
   claim @left >= 0
 
-  claim @sent_score == score_after(@school.sent, [])
-  claim @score == measure(@school.sent, @settings)
+  claim @sent_score == score_after(@school.description, [])
+  claim @score == measure(@school.description, @settings)
 
 // The school as it was sent.
 pub fn Standing.new(take school: Frozen<School>) -> Standing {
@@ -64,10 +64,10 @@ pub data Trial { settings: List<Setting>, score: Int, left: Int, objection: Obje
 pub fn Standing.trial(self, changes: [Change], even_if_worse: Bool) -> Trial {
   proved require @school.has_points_for(changes)
   claim result.settings == applied(@settings, changes)
-  claim result.score == measure(@school.sent, result.settings)
+  claim result.score == measure(@school.description, result.settings)
   claim result.left == @limit - changed_points(@school.points, result.settings).size
   claim result.objection
-    == objection_to(@school.sent, @limit, @settings, result.settings, even_if_worse)
+    == objection_to(@school.description, @limit, @settings, result.settings, even_if_worse)
 
   var settings = @settings.value
   for change in changes { settings[change.point] = change.setting }
@@ -95,7 +95,8 @@ pub fn Standing.trial(self, changes: [Change], even_if_worse: Bool) -> Trial {
 pub fn Standing.apply(edit self, changes: [Change], even_if_worse: Bool) fails Objection {
   proved require @school.has_points_for(changes)
   spec next = applied(old @settings, changes)
-  spec expected = objection_to(old @school.sent, old @limit, old @settings, next, even_if_worse)
+  spec expected =
+    objection_to(old @school.description, old @limit, old @settings, next, even_if_worse)
   claim identical(@school, old @school) and @limit == old @limit
   claim if fails Objection(objection) { expected == objection and identical(self, old self) }
   claim if succeeds { expected is none and @settings == next }
@@ -155,7 +156,7 @@ pub fn Standing.changes(self) -> List<NewSetting> {
 // Whether this is the school as it stands, with the points in `keep` pinned, `left` as its limit,
 // and just the changed points free.
 pub spec fn Standing.is_restated_by(self, again: School, keep: [Name]) -> Bool {
-  terms.is_resent(again.sent, @school.sent, @settings, keep)
+  terms.is_restatement(again.description, @school.description, @settings, keep)
     and again.links == @school.links
     and again.max_changes == @left
     and again.free.size == changed_points(@school.points, @settings).size
@@ -167,9 +168,9 @@ pub spec fn Standing.is_restated_by(self, again: School, keep: [Name]) -> Bool {
 // The school that a replan works on.
 pub fn Standing.restate(self, keep: [Name]) -> School fails Invalid {
   claim if succeeds { @is_restated_by(result, keep) }
-  claim if succeeds { score_after(result.sent, []) == @score }
+  claim if succeeds { score_after(result.description, []) == @score }
 
-  @school.resent(@settings, keep, @left, Set.of(find_changed(@school, @settings)))
+  @school.restated(@settings, keep, @left, Set.of(find_changed(@school, @settings)))
 }
 
 fn find_changed(school: School, settings: [Setting]) -> List<Size> {

@@ -1,4 +1,4 @@
-// The words that the claims use, defined as README.md defines them, on what the technician sent.
+// The words that the claims use, defined as README.md defines them, on a school's description.
 // None of this is built. Don't share it with the code that it judges, or one slip would change
 // both.
 import ./protocol { NewSetting, WantedSetting }
@@ -15,7 +15,7 @@ pub spec fn shared_mhz(a: Setting, b: Setting) -> Int {
   max(top - bottom + if a.band == :ghz_2_4 { 2 } else { 0 }, 0)
 }
 
-pub spec fn position(points: [Point], name: Str) -> Int? {
+pub spec fn index_of(points: [Point], name: Str) -> Int? {
   points.find_where(point => point.name == name)
 }
 
@@ -28,16 +28,18 @@ pub spec fn fits(points: [Point], settings: [Setting]) -> Bool {
 pub spec fn interference(points: [Point], settings: [Setting], measurement: Measurement) -> Int {
   claim result >= 0
 
-  a = position(points, measurement.point) else return 0
-  b = position(points, measurement.hears) else return 0
+  a = index_of(points, measurement.point) else return 0
+  b = index_of(points, measurement.hears) else return 0
   if settings.size != points.size { return 0 }
   max(measurement.dbm + 95, 0) * (1 + points[a].load + points[b].load)
     * shared_mhz(settings[a], settings[b])
 }
 
 // The score that the school would have with these settings.
-pub spec fn measure(sent: Description, settings: [Setting]) -> Int {
-  sent.measurements.sum(measurement => interference(sent.points, settings, measurement))
+pub spec fn measure(description: Description, settings: [Setting]) -> Int {
+  description.measurements.sum(
+    measurement => interference(description.points, settings, measurement)
+  )
 }
 
 // The points' settings once these changes have been made, in order.
@@ -51,7 +53,7 @@ pub spec fn settings_after(points: [Point], changes: [NewSetting]) -> [Setting] 
   })
 
   earlier = settings_after(points, changes[..changes.size - 1])
-  at = position(points, last.point) else return earlier
+  at = index_of(points, last.point) else return earlier
   earlier.with_item_at(at, Setting {
     band: points[at].band,
     channel: last.channel,
@@ -60,8 +62,8 @@ pub spec fn settings_after(points: [Point], changes: [NewSetting]) -> [Setting] 
 }
 
 // The one measure that both quick calls and plans report.
-pub spec fn score_after(sent: Description, changes: [NewSetting]) -> Int {
-  measure(sent, settings_after(sent.points, changes))
+pub spec fn score_after(description: Description, changes: [NewSetting]) -> Int {
+  measure(description, settings_after(description.points, changes))
 }
 
 // Whether this names the setting's band, its width and all of its 20 MHz parts.
@@ -79,23 +81,24 @@ pub spec fn is_listed(allowed: [Allowance], setting: Setting) -> Bool {
 }
 
 // Whether the technician allowed this setting for this point.
-pub spec fn permits(sent: Description, point: Point, setting: Setting) -> Bool {
+pub spec fn permits(description: Description, point: Point, setting: Setting) -> Bool {
   setting.band == point.band
     and setting.width >= point.min_width
-    and is_listed(sent.allowed, setting)
+    and is_listed(description.allowed, setting)
 }
 
 // Whether the point is unpinned, and has an allowed setting other than the one that it's on.
-pub spec fn can_change(sent: Description, point: Point) -> Bool {
+pub spec fn can_change(description: Description, point: Point) -> Bool {
   current = Setting { band: point.band, channel: point.channel, width: point.width }
-  not point.pinned and any setting: Setting { setting != current and permits(sent, point, setting) }
+  not point.pinned
+    and any setting: Setting { setting != current and permits(description, point, setting) }
 }
 
 // Whether this moves an unpinned point to a setting that's allowed for it.
-pub spec fn is_permitted(sent: Description, change: NewSetting) -> Bool {
-  at = position(sent.points, change.point) else return false
-  point = sent.points[at]
-  not point.pinned and permits(sent, point, Setting {
+pub spec fn is_permitted(description: Description, change: NewSetting) -> Bool {
+  at = index_of(description.points, change.point) else return false
+  point = description.points[at]
+  not point.pinned and permits(description, point, Setting {
     band: point.band,
     channel: change.channel,
     width: change.width,
@@ -107,15 +110,19 @@ pub spec fn is_permitted(sent: Description, change: NewSetting) -> Bool {
 pub spec fn paid_count(points: [Point], free: Set<Size>, changes: [NewSetting]) -> Int {
   claim if free.is_empty() { result == changes.size }
 
-  changes.count(change => not (position(points, change.point) is some(at) and free.has(at)))
+  changes.count(change => not (index_of(points, change.point) is some(at) and free.has(at)))
 }
 
 // Whether a plan with these changes keeps the pins, the allowed settings and the limit, and scores
 // no worse.
-pub spec fn keeps_the_rules(sent: Description, free: Set<Size>, changes: [NewSetting]) -> Bool {
-  (every change in changes { is_permitted(sent, change) })
-    and paid_count(sent.points, free, changes) <= sent.max_changes
-    and score_after(sent, changes) <= score_after(sent, [])
+pub spec fn keeps_the_rules(
+  description: Description,
+  free: Set<Size>,
+  changes: [NewSetting],
+) -> Bool {
+  (every change in changes { is_permitted(description, change) })
+    and paid_count(description.points, free, changes) <= description.max_changes
+    and score_after(description, changes) <= score_after(description, [])
 }
 
 // The settings once an `apply` with this list has been recorded.
@@ -128,7 +135,7 @@ pub spec fn settings_with(
 
   last = wanted.last() else return present
   earlier = settings_with(points, present, wanted[..wanted.size - 1])
-  at = position(points, last.point) else return earlier
+  at = index_of(points, last.point) else return earlier
   if at >= present.size { return earlier }
   earlier.with_item_at(at, Setting {
     band: points[at].band,
@@ -170,7 +177,7 @@ pub spec fn objection_to(
 }
 
 // Whether `again` has the school that was sent, with these settings, and with `keep` pinned too.
-pub spec fn is_resent(
+pub spec fn is_restatement(
   again: Description,
   sent: Description,
   settings: [Setting],
