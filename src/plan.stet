@@ -20,13 +20,6 @@ pub type Plan {
 
   // A point either stays as it is, or moves to a setting that's allowed for it.
   claim every at, point in @school.points {
-    @settings[at] == point.setting()
-      or (@school.allowed.has(@settings[at])
-        and @settings[at].band == point.band
-        and @settings[at].width >= point.min_width)
-  }
-
-  claim every at, point in @school.points {
     @settings[at] == point.setting() or terms.permits(@school.description, point, @settings[at])
   }
 
