@@ -9,6 +9,7 @@ import ./model { placed, played }
 import ./radio { Setting }
 import ./school { Change, School, applied, paid_count, total_cost }
 import ./search
+import ./sketch { Sketch }
 import ./terms { can_change, settings_after }
 
 // A cluster, the most changes that it may make besides free ones, and the moves that its search
@@ -34,7 +35,7 @@ pub fn survey(school: School, clusters: [Cluster]) -> List<Assignment> {
   prove rooms.sum() == clusters.sum(part => changeable_count(school, part))
   max_changes = min(school.max_changes, rooms.sum())
   current = school.current_settings()
-  sketches = clusters.map(part => search.sketch(Board(school, part), max_changes))
+  sketches = clusters.map(part => Sketch(Board(school, part), max_changes))
   bids = List.filled_by(clusters.size, at => Bid {
     gains: sketches[at].gains,
     room: rooms[at],

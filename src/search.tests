@@ -4,6 +4,7 @@ import ./planner
 import ./radio { Channel, Setting }
 import ./samples
 import ./school { Allowance, Description, Measurement, Point, School }
+import ./sketch { Sketch }
 
 // These five channels keep each room apart from all those that it hears.
 fn clear_channel(room: Size) -> Channel { 36 + 4 * ((room % 12 + 2 * (room / 12)) % 5) }
@@ -40,7 +41,7 @@ fn floor(seed: Int, channels: [Channel], strays: Size, reach: Int = 2) -> School
 // The board that a search starts from.
 fn opened(school: School, share: Size) -> Board {
   var board = Board(school, cluster.split(school)[0])
-  for move in sketch(board, share).best_opening(share) { board.play(move) }
+  for move in Sketch(board, share).best_opening(share) { board.play(move) }
   board
 }
 
