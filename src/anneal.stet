@@ -2,17 +2,29 @@
 // which gets it out of plans that no single move improves.
 import random { Rng }
 import ./board { Board, Move }
+import ./schedule { Schedule }
 
 const stage_count = 40
 
-// Leaves the board on the best plan that it saw, which may be the one that it started from.
-// `effort` is about the number of moves to try. It isn't a time, so the same call always gets the
-// same plan. With `pull`, each member that's away from home counts as losing that many times the
-// temperature, though the best plan is still judged without it.
-pub fn run(edit board: Board, share: Size, hot: F64, cold: F64, effort: Int, pull: F64 = 0.0) {
+// Anneals with each schedule in turn.
+pub fn run(edit board: Board, share: Size, schedules: [Schedule]) {
   require board.paid_count() <= share
   claim board.improves_on(old board, share)
 
+  for schedule in schedules {
+    invariant board.improves_on(old board, share)
+
+    cool(edit board, share, schedule)
+  }
+}
+
+// Leaves the board on the best plan that it saw, which may be the one that it started from. That's
+// judged without the schedule's pull.
+fn cool(edit board: Board, share: Size, schedule: Schedule) {
+  require board.paid_count() <= share
+  claim board.improves_on(old board, share)
+
+  Schedule { hot, cold, effort, pull } = schedule
   var rng = random.new(1), best = board.position(), best_gain = board.gain
   for stage in 0..stage_count {
     // Both the board and the best position seen keep to the share, and the best has lost nothing.

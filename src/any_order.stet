@@ -3,9 +3,9 @@
 part of planner
 
 import ./plan { Plan }
-import ./school { Name, Objection, Point, changes_are_local }
+import ./school { Change, Name, Objection, Point, applied, changes_are_local, total_cost }
 import ./standing { Standing }
-import ./terms { is_changed, objection_to }
+import ./terms { is_changed, objection_to, settings_after }
 
 // Plans a school as it stands, and adopts and applies just the clusters at these indexes, in this
 // order. Its claim, with Plan's own, says that any of the clusters, in any order, keep all the
@@ -37,7 +37,7 @@ pub fn adopt_some(
       and standing.settings == partial.settings
 
     if at >= clusters.size or is_adopted[at] { continue }
-    changes = solve(school, assignments[at])
+    changes = search.solve(school, assignments[at])
     prove unused[at] <= unused.sum()
     proof solution_fits(partial, assignments[at], changes)
     spec earlier = partial

@@ -2,6 +2,7 @@ import random
 import ./radio { Setting }
 import ./samples { describe, hears, point }
 import ./school { Allowance, Description, Measurement }
+import ./search { solve }
 
 // Fails if the plan refuses one of the search's proposals.
 fn plan_for(description: Description) -> Plan { plan_school(School(description)) }

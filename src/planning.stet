@@ -2,12 +2,13 @@
 // sends.
 import ./cluster { Cluster }
 import ./plan { Plan }
-import ./planner { Assignment }
+import ./planner
 import ./protocol { ClusterPlan, Done, NewSetting, Opened, Reply }
 import ./radio { Setting }
 import ./school {
   Change, Description, Point, School, applied, changes_are_local, paid_count, total_cost,
 }
+import ./search { Assignment }
 import ./terms { is_permitted, keeps_the_rules, permits, score_after, settings_after }
 
 // The slow steps. They need nothing but the school, so they can run anywhere.
@@ -17,7 +18,7 @@ pub type Finding = surveyed(List<Assignment>) | solved(Cluster, List<Change>)
 pub fn Step.run(self, school: School) -> Finding {
   match self {
     :survey(clusters) => :surveyed(planner.survey(school, clusters))
-    :solve(assignment) => :solved(assignment.cluster, planner.solve(school, assignment))
+    :solve(assignment) => :solved(assignment.cluster, search.solve(school, assignment))
   }
 }
 

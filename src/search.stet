@@ -1,72 +1,78 @@
-// Looks for good settings in one cluster.
+// Looks for good settings in one cluster. There are two searches, and the better plan is taken. A
+// fresh one forgets where the members are now, so it may reshuffle a cluster that's nearly right,
+// and still score worse than putting back the few that are astray. A repair looks for those.
 import ./anneal
 import ./board { Board, Move }
 import ./cluster { Cluster }
-import ./school { School }
+import ./model { placed, played }
+import ./schedule
+import ./school { Change, School, applied, paid_count, total_cost }
+import ./terms { settings_after }
 
-const max_effort = 30_000_000  // a second or two
+// A cluster, the most changes that it may make besides free ones, and the moves that its search
+// starts from.
+pub data Assignment { cluster: Cluster, share: Size, opening: List<Move> }
 
-// Improves the board, with at most `share` members changed besides its free ones.
-pub fn improve(edit board: Board, share: Size) {
+pub fn solve(school: School, assignment: Assignment) -> List<Change> {
+  // The search keeps within its share and never loses score.
+  claim if assignment.is_for(school) and assignment.cluster.is_part_of(school) {
+    assignment.is_solved_by(school, result)
+  }
+
+  // This builds a board of its own. It comes first so that only one is in memory at a time.
+  repair = find_repair(school, assignment.cluster, assignment.share)
+
+  var board = Board(school, assignment.cluster)
+  spec ideal = board.model
+  for done, move in assignment.opening {
+    invariant placed(board.members) == played(ideal.homes, assignment.opening[..done])
+
+    board.play(move)
+  }
+
+  plan_afresh(edit board, assignment.share)
+  if repair is some(position) { try_repair(edit board, assignment.share, position) }
+  prove if assignment.is_for(school) { board.is_legal() and board.gain >= 0 }
+  board.changes()
+}
+
+fn plan_afresh(edit board: Board, share: Size) {
   require board.paid_count() <= share
   claim board.improves_on(old board, share)
 
   if not can_move(board, share) { return }
-  if typical_clash(board) is some(clash) {
-    effort = effort_for(board)
-    anneal.run(edit board, share, clash, clash / 100.0, effort)
-    shed_changes(edit board, share, effort / 4)
-  }
-
+  if schedule.for_fresh_plan(board) is some(schedules) { anneal.run(edit board, share, schedules) }
   polish(edit board, share)
 }
 
-// `improve` starts hot, and forgets where the members are now. So it may reshuffle a cluster that's
-// nearly right, and still score worse than putting back the few that are astray. This looks for
-// those, by annealing with a pull toward home, and returns each member's option. It counts all
-// links alike, or the loud ones would settle first, and lock in the clashes of the quiet ones.
-pub fn find_repair(school: School, cluster: Cluster, share: Size) -> List<Size>? {
+// Returns the repair's position. This counts all links alike, or the loud ones would settle first,
+// and lock in the clashes of the quiet ones.
+fn find_repair(school: School, cluster: Cluster, share: Size) -> List<Size>? {
   if cluster.members.size == 1 { return none }
   var board = Board(school, cluster.leveled())
   if not can_move(board, share) { return none }
-  clash = try typical_clash(board)
-
-  // No one pull suits every cluster. With each, a change costs a whole clash at first, and a sixth
-  // of one at the end.
-  for pull in [1.5, 2.5, 4.0] {
-    hot = clash / pull
-    anneal.run(edit board, share, hot, hot / 6.0, effort_for(board) / 6, pull)
-  }
-
+  schedules = try schedule.for_finding_repair(board)
+  anneal.run(edit board, share, schedules)
   board.position()
 }
 
 // Takes the repair in place of the board's plan, if that's better by the real weights. It's
 // annealed with those too, since where some clashes have to stay, it matters which.
-pub fn try_repair(edit board: Board, share: Size, repair: [Size]) {
+fn try_repair(edit board: Board, share: Size, repair: [Size]) {
   require board.paid_count() <= share, repair.size == board.members.size
   require every at, option in repair { board.members[at].options.has(option) }
   claim board.improves_on(old board, share)
 
-  (clash, effort) = (typical_clash(board) else return, effort_for(board))
+  schedules = schedule.for_refining_repair(board) else return
   (earlier, earlier_gain) = (board.position(), board.gain)
   board.restore(repair)
-  anneal.run(edit board, share, 1.25 * clash, clash / 20.0, effort / 4, pull: 2.0)
-  shed_changes(edit board, share, effort / 8)
+  anneal.run(edit board, share, schedules)
   polish(edit board, share)
   if board.gain <= earlier_gain { board.restore(earlier) }
 }
 
 fn can_move(board: Board, share: Size) -> Bool {
   share > 0 or board.members.any(member => member.is_free)
-}
-
-// This is too cold to give up any score, so it looks for the same score with fewer changes.
-fn shed_changes(edit board: Board, share: Size, effort: Int) {
-  require board.paid_count() <= share
-  claim board.improves_on(old board, share)
-
-  anneal.run(edit board, share, 0.5, 0.1, effort)
 }
 
 // Widening moves points, which can make room for one that has already had its turn. This ends,
@@ -81,20 +87,6 @@ fn polish(edit board: Board, share: Size) {
     widen(edit board)
     if board.position() == before { return }
   }
-}
-
-// Each option is tried more often in a larger cluster, where more depends on it.
-fn effort_for(board: Board) -> Int {
-  tries_per_option = 250 * min(board.members.size, 20)
-  min(tries_per_option * board.members.sum(member => member.options.size), max_effort)
-}
-
-// The average cost of two neighbors sharing 20 MHz. A lone member has none, and needs no annealing.
-fn typical_clash(board: Board) -> F64? {
-  count = board.members.sum(member => member.neighbors.size)
-  if count == 0 { return none }
-  total = board.members.sum(member => member.neighbors.sum(neighbor => neighbor.weight))
-  20.0 * F64(total) / F64(count)
 }
 
 // Makes moves that gain until none is left, which also undoes any change that does no good.
@@ -128,4 +120,25 @@ fn widen(edit board: Board) {
       else panic("staying put costs nothing")
     board.play(Move { member: at, option: widest })
   }
+}
+
+// Whether its opening keeps to its share and loses nothing, as those from `survey` do.
+pub spec fn Assignment.is_for(self, school: School) -> Bool {
+  if Board(school, @cluster) returns board { board.model.is_opening(@opening, @share) }
+}
+
+// Whether these are real and allowed changes to different points in the cluster, which keep to
+// its share and leave its score no worse.
+pub spec fn Assignment.is_solved_by(self, school: School, changes: [Change]) -> Bool {
+  current = settings_after(school.points, [])
+  paid_count(school.free, changes) <= @share
+    and (every change in changes {
+      @cluster.members.has(change.point)
+        and school.accepts(change)
+        and change.setting != current[change.point]
+    })
+    and (every j in 0..changes.size {
+      every i in 0..j { changes[i].point < changes[j].point }
+    })
+    and total_cost(@cluster.links, applied(current, changes)) <= total_cost(@cluster.links, current)
 }

@@ -58,7 +58,7 @@ test "annealing takes a crowded floor well past where greedy moves stop" {
       school = floor(seed, [36, 40, 44, 48], strays: 96)
       var greedy = opened(school, share), board = copy greedy
       settle(edit greedy, share)
-      improve(edit board, share)
+      plan_afresh(edit board, share)
       greedy_total += score_of(school, greedy)
       total += score_of(school, board)
     }
@@ -72,7 +72,7 @@ test "a floor is cleared with few changes, however many are allowed" {
   for seed in 0..4 {
     school = floor(seed, [36, 40, 44, 48, 52, 56, 60], strays: 64)
     var board = opened(school, 96)
-    improve(edit board, 96)
+    plan_afresh(edit board, 96)
     astray = List.filled_by(96, at => school.points[at].channel != clear_channel(at))
     expect score_of(school, board) == 0 and board.paid_count() <= astray.count(each => each)
   }
@@ -85,7 +85,7 @@ test "a floor that can't be cleared is still repaired, and not reshuffled" {
   current = school.current_settings()
   right = List.filled_by(96, at => Setting { ..current[at], channel: clear_channel(at) })
   [assignment] = planner.survey(school, cluster.split(school)) else panic("it's one cluster")
-  changes = planner.solve(school, assignment)
+  changes = solve(school, assignment)
 
   var settings = copy current
   for change in changes { settings[change.point] = change.setting }

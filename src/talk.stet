@@ -7,6 +7,7 @@ import server/listener
 import ./helper
 import ./planner
 import ./protocol { Call, Code, Refusal, Reply }
+import ./search
 import ./session { Outcome, Session }
 import ./workers { Bench, Workers }
 
@@ -43,7 +44,7 @@ pub fn handle_connection(edit connection: listener.Connection) {
 fn converse(edit connection: listener.Connection) {
   // The task that answers calls never searches.
   claim never uses planner.survey
-  claim never uses planner.solve
+  claim never uses search.solve
 
   var client = Client { idle_since: Clock.monotonic() }
   loop {
