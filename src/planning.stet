@@ -1,26 +1,14 @@
 // One plan or replan call from start to finish: the work that it has left, and the replies that it
 // sends.
 import ./cluster { Cluster }
+import ./job { Finding, Step }
 import ./plan { Plan }
-import ./planner
 import ./protocol { ClusterPlan, Done, NewSetting, Opened, Reply }
 import ./radio { Setting }
 import ./school {
   Change, Description, Point, School, applied, changes_are_local, paid_count, total_cost,
 }
-import ./search { Assignment }
 import ./terms { is_permitted, keeps_the_rules, permits, score_after, settings_after }
-
-// The slow steps. They need nothing but the school, so they can run anywhere.
-pub type Step = survey(List<Cluster>) | solve(Assignment)
-pub type Finding = surveyed(List<Assignment>) | solved(Cluster, List<Change>)
-
-pub fn Step.run(self, school: School) -> Finding {
-  match self {
-    :survey(clusters) => :surveyed(planner.survey(school, clusters))
-    :solve(assignment) => :solved(assignment.cluster, search.solve(school, assignment))
-  }
-}
 
 pub type Planning {
   pub readonly call_id: Int,

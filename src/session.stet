@@ -1,5 +1,6 @@
 // The schools that one connection has open, and what each call does to them. Nothing here waits.
-import ./planning { Finding, Planning, Step }
+import ./job { Job, Outcome }
+import ./planning { Planning }
 import ./protocol {
   Applied, Call, ChangesCall, Closed, LimitCall, Limited, PlanCall, Refusal, ReplanCall, Reply,
   SchoolCall, ScoreCall, Scored, Status, Tried,
@@ -13,19 +14,6 @@ import ./terms {
 }
 
 const max_schools = 64
-
-// Each plan or replan gets a new ticket, so a job that outlives its call can't be taken for a later
-// one's.
-pub data Job { ticket: Int, school: Frozen<School>, step: Frozen<Step> }
-
-// A job that ran out of memory has no finding.
-pub data Outcome { ticket: Int, finding: Frozen<Finding>? }
-
-pub fn Job.run(self) -> Outcome {
-  Outcome { ticket: @ticket, finding: Frozen.of(@step.run(@school)) }
-}
-
-pub fn Job.out_of_memory(self) -> Outcome { Outcome { ticket: @ticket, finding: none } }
 
 // `planning` is the plan or replan that's running, if one is.
 type OpenSchool {

@@ -100,8 +100,9 @@ test "a job that runs out of memory ends its own plan, and no other" {
   for _ in 1..=2 { _ = session.finish_job(session.must_start_job().run()) }
   jobs = List.filled_by(6, _ => session.must_start_job())
 
-  expect session.finish_job(jobs[0].out_of_memory()) == [:error(protocol.short_of_memory(1))]
-  expect session.finish_job(jobs[2].out_of_memory()) == []
+  expect session.finish_job(Outcome.out_of_memory(jobs[0].ticket))
+    == [:error(protocol.short_of_memory(1))]
+  expect session.finish_job(Outcome.out_of_memory(jobs[2].ticket)) == []
   expect session.find("s1") is none
 
   replies = [1, 3, 4, 5].flat_map(at => session.finish_job(jobs[at].run()))
@@ -137,7 +138,7 @@ test "any other apply that moves a point cancels the plan, whose jobs then count
 
   expect not session.is_planning()
   expect session.finish_job(jobs[1].run()) == []
-  expect session.finish_job(jobs[2].out_of_memory()) == []
+  expect session.finish_job(Outcome.out_of_memory(jobs[2].ticket)) == []
   expect session.find("pine") is not none
 }
 
@@ -158,7 +159,7 @@ test "a replan cancels the running plan, and gets nothing from its jobs" {
     and refusal.code == :canceled
 
   expect session.finish_job(jobs[0].run()) == []
-  expect session.finish_job(jobs[1].out_of_memory()) == []
+  expect session.finish_job(Outcome.out_of_memory(jobs[1].ticket)) == []
   expect session.run_jobs() is [:cluster(_), :cluster(_), :cluster(_), :done(done)] and done.id == 2
 }
 
@@ -171,7 +172,8 @@ test "a replan that runs out of memory leaves its school open, with its changes"
   _ = session.finish_job(session.must_start_job().run())
   later = List.filled_by(2, _ => session.must_start_job())
 
-  expect session.finish_job(later[0].out_of_memory()) == [:error(protocol.short_of_memory(3))]
+  expect session.finish_job(Outcome.out_of_memory(later[0].ticket))
+    == [:error(protocol.short_of_memory(3))]
   expect session.finish_job(later[1].run()) == []
   expect not session.is_planning() and session.start_job() is none
   expect session.answer(:status(SchoolCall { id: 4, school: "pine" })) is [:status(status)]

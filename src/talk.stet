@@ -5,10 +5,11 @@ import tasks
 import server/config
 import server/listener
 import ./helper
+import ./job { Outcome }
 import ./planner
 import ./protocol { Call, Code, Refusal, Reply }
 import ./search
-import ./session { Outcome, Session }
+import ./session { Session }
 import ./workers { Bench, Workers }
 
 const max_line_size = 16 << 20
@@ -184,7 +185,7 @@ fn refuse_as_full(line: [u8]) -> Refusal {
 fn advance_plans(edit connection: listener.Connection, edit session: Session) {
   while Workers.next_outcome() is some(outcome) {
     replies = on_draft(edit session, draft => draft.finish_job(outcome))
-      else Frozen.of(protocol.lines(session.finish_job(Outcome { ..outcome, finding: none })))
+      else Frozen.of(protocol.lines(session.finish_job(Outcome.out_of_memory(outcome.ticket))))
     send(edit connection, replies)
   }
 

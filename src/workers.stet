@@ -1,7 +1,7 @@
 // Runs one connection's jobs on helper threads, so that the connection can go on answering calls.
 import tasks
 import ./helper
-import ./session { Job, Outcome }
+import ./job { Job, Outcome }
 
 const worker_count = 4
 
@@ -58,7 +58,7 @@ pub fn run() {
     while Workers.changed().wait_for_item(() => Workers.next_job()) is :ok(job) {
       outcome = helper.run(() => job.run()) catch stop {
         if stop is :canceled { return }
-        job.out_of_memory()
+        Outcome.out_of_memory(job.ticket)
       }
 
       Workers.deliver(outcome)
