@@ -1,7 +1,7 @@
 // One plan or replan call from start to finish: the work that it has left, and the replies that it
 // sends.
 import ./cluster { Cluster }
-import ./job { Finding, Step }
+import ./job { Finding, Job, Step }
 import ./plan { Plan }
 import ./protocol { ClusterPlan, Done, NewSetting, Opened, Reply }
 import ./radio { Setting }
@@ -12,6 +12,8 @@ import ./terms { is_permitted, keeps_the_rules, permits, score_after, settings_a
 
 pub type Planning {
   pub readonly call_id: Int,
+  pub readonly is_replan: Bool,
+  pub readonly ticket: Int,  // on each of its jobs
   pub readonly plan: Plan,
   pub readonly current_score: Int,
   pub readonly announced: ProofOnly<List<NewSetting>> = proof_only([]),  // in its replies so far
@@ -31,8 +33,14 @@ pub type Planning {
   claim keeps_the_rules(@plan.school.description, @plan.school.free, @announced)
 
 // Returns the call's first reply too.
-pub fn start(call_id: Int, take school: Frozen<School>) -> (Planning, Reply) {
+pub fn start(
+  call_id: Int,
+  is_replan: Bool,
+  ticket: Int,
+  take school: Frozen<School>,
+) -> (Planning, Reply) {
   claim result.0.call_id == call_id and identical(result.0.plan.school, school)
+  claim result.0.is_replan == is_replan and result.0.ticket == ticket
   claim result.0.announced.is_empty()
   claim result.1 is :opened(opened)
     and opened.id == call_id
@@ -42,7 +50,17 @@ pub fn start(call_id: Int, take school: Frozen<School>) -> (Planning, Reply) {
   plan = Plan(school)
   opened = Opened { id: call_id, score: plan.score, clusters: clusters.size }
   steps: List<Frozen<Step>> = [Frozen.of(:survey(clusters))]
-  (Planning { call_id, current_score: plan.score, plan, steps: Frozen.of(steps) }, :opened(opened))
+  (
+    Planning {
+      call_id,
+      is_replan,
+      ticket,
+      current_score: plan.score,
+      plan,
+      steps: Frozen.of(steps),
+    },
+    :opened(opened),
+  )
 }
 
 pub fn Planning.has_step_waiting(self) -> Bool { @started < @steps.size }
@@ -61,11 +79,11 @@ pub fn Planning.has_sent_whole(self, changes: [Change]) -> Bool {
     == changes.size
 }
 
-pub fn Planning.start_step(edit self) -> Frozen<Step> {
+pub fn Planning.start_job(edit self) -> Job {
   step = @steps.get(@started) else panic("no step is waiting")
   @started += 1
   @running += 1
-  step
+  Job { ticket: @ticket, school: @plan.school, step }
 }
 
 pub spec fn changes_in(reply: Reply) -> [NewSetting] {

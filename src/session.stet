@@ -16,13 +16,7 @@ import ./terms {
 const max_schools = 64
 
 // `planning` is the plan or replan that's running, if one is.
-type OpenSchool {
-  name: Text,
-  standing: Standing,
-  ticket: Int,
-  planning: Planning?,
-  is_replan: Bool = false,
-}
+type OpenSchool { name: Text, standing: Standing, planning: Planning? = none }
   // The clusters that a running plan has sent are within the limit in force.
   claim if @planning is some(running) { running.limit_needed() <= @standing.limit }
 
@@ -30,16 +24,29 @@ type OpenSchool {
 // call, and has to stay small, so whatever grows with a school's size is in a Frozen.
 pub type Session { schools: List<OpenSchool> = [], next_ticket: Int = 0 }
   claim every j in 0..@schools.size {
-    every i in 0..j {
-      @schools[i].name != @schools[j].name and @schools[i].ticket != @schools[j].ticket
+    every i in 0..j { @schools[i].name != @schools[j].name }
+  }
+
+  // No two running plans have the same ticket, and the next one is new.
+  claim every j, later in @schools {
+    if later.planning is some(running) {
+      running.ticket < @next_ticket
+        and every i in 0..j { @schools[i].planning?.ticket != running.ticket }
     }
   }
-  claim every open in @schools { open.ticket < @next_ticket }
 
   // Handing out jobs never changes which schools are open, how they stand or what's being planned.
-  claim every method except [answer, open, replan, apply, limit, close, forget, finish_job] {
-    @has_schools_of(old self)
-  }
+  claim every method except [
+    answer,
+    open,
+    replan,
+    start_plan,
+    apply,
+    limit,
+    close,
+    forget,
+    finish_job,
+  ] { @has_schools_of(old self) }
 
 // Whether the same schools are open and stand as they did, and any plan is still of the same
 // school.
@@ -48,9 +55,10 @@ spec fn Session.has_schools_of(self, earlier: Session) -> Bool {
     any kept in @schools {
       kept.name == open.name
         and identical(kept.standing, open.standing)
-        and kept.is_replan == open.is_replan
         and if kept.planning is some(now) {
-          open.planning is some(was) and identical(now.plan.school, was.plan.school)
+          open.planning is some(was)
+            and identical(now.plan.school, was.plan.school)
+            and now.is_replan == was.is_replan
         }
     }
   }
@@ -171,8 +179,8 @@ pub fn Session.answer(edit self, call: Call) -> List<Reply> fails Refusal {
     (old self).named(replan_call.school) is some(was)
       and @named(replan_call.school) is some(now)
       and identical(now.standing, was.standing)
-      and now.is_replan
       and now.planning is some(running)
+      and running.is_replan
       and was.standing.is_restated_by(running.plan.school, replan_call.keep)
       and result.last() is some(:opened(opened))
       and opened.id == replan_call.id
@@ -264,8 +272,7 @@ pub fn Session.start_job(edit self) -> Job? {
   )
   var open = @schools.remove(at)
   edit running = open.planning else panic("this school has a step waiting")
-  step = running.start_step()
-  job = Job { ticket: open.ticket, school: running.plan.school, step }
+  job = running.start_job()
   @schools.push(open)
   job
 }
@@ -273,29 +280,28 @@ pub fn Session.start_job(edit self) -> Job? {
 pub fn Session.finish_job(edit self, outcome: Outcome) -> List<Reply> {
   // A job only touches its own school, and only closes that if a plan call ran out of memory.
   claim every open in old @schools {
-    open.ticket == outcome.ticket or any kept in @schools { identical(kept, open) }
+    (open.planning is some(running) and running.ticket == outcome.ticket)
+      or any kept in @schools { identical(kept, open) }
   }
 
   claim if outcome.finding is not none { @has_schools_of(old self) }
-  claim every open in old @schools {
-    if open.ticket == outcome.ticket and (open.is_replan or open.planning is none) {
-      @has_schools_of(old self)
-    }
+  claim @has_schools_of(old self) or any open in old @schools {
+    open.planning is some(running) and running.ticket == outcome.ticket and not running.is_replan
   }
 
   // With those that went before, no cluster that goes out takes its plan over the limit in force.
   claim every open in old @schools {
-    if open.ticket == outcome.ticket and open.planning is some(running) {
+    if open.planning is some(running) and running.ticket == outcome.ticket {
       running.limit_needed_with(result) <= open.standing.limit
     }
   }
 
   // The outcome is dropped if its plan has been canceled.
-  at = @schools.find_where(open => open.ticket == outcome.ticket) else return []
-  edit running = @schools[at].planning else return []
+  at = @schools.find_where(open => open.awaits(outcome.ticket)) else return []
+  edit running = @schools[at].planning else panic("this school awaits the outcome")
   call_id = running.call_id
   finding = outcome.finding else {
-    if @schools[at].is_replan { @schools[at].planning = none } else { @schools.remove(at) }
+    if running.is_replan { @schools[at].planning = none } else { @schools.remove(at) }
     return [:error(protocol.short_of_memory(call_id))]
   }
 
@@ -312,6 +318,10 @@ pub fn Session.finish_job(edit self, outcome: Outcome) -> List<Reply> {
   replies
 }
 
+fn OpenSchool.awaits(self, ticket: Int) -> Bool {
+  @planning is some(running) and running.ticket == ticket
+}
+
 fn Session.find(self, name: Str) -> Size? { @schools.find_where(open => open.name == name) }
 
 fn Session.require_open(self, id: Int, name: Str) -> Size fails Refusal {
@@ -326,31 +336,32 @@ fn Session.open(edit self, call: PlanCall) -> List<Reply> fails Refusal {
   }
 
   checked = Frozen.of(School(call.description.value)) catch e { fail invalid(call.id, e) }
-  var replies = if @find(call.school) is some(at) { @forget(at) } else { List<Reply>() }
-  (started, opened) = planning.start(call.id, checked)
-  @schools.push(OpenSchool {
-    name: call.school,
-    standing: Standing(checked),
-    ticket: @next_ticket,
-    planning: started,
-  })
-
-  @next_ticket += 1
-  replies.push(opened)
-  replies
+  canceled = if @find(call.school) is some(at) { @forget(at) } else { List<Reply>() }
+  @schools.push(OpenSchool { name: call.school, standing: Standing(checked) })
+  canceled + [@start_plan(@schools.size - 1, call.id, checked, is_replan: false)]
 }
 
 fn Session.replan(edit self, call: ReplanCall) -> List<Reply> fails Refusal {
-  edit open = @schools[@require_open(call.id, call.school)]
-  restated = open.standing.restate(call.keep) catch e { fail invalid(call.id, e) }
-  var replies = open.cancel_plan()
-  (started, opened) = planning.start(call.id, Frozen.of(restated))
-  open.planning = started
-  open.is_replan = true
-  open.ticket = @next_ticket
+  at = @require_open(call.id, call.school)
+  restated = @schools[at].standing.restate(call.keep) catch e { fail invalid(call.id, e) }
+  canceled = @schools[at].cancel_plan()
+  canceled + [@start_plan(at, call.id, Frozen.of(restated), is_replan: true)]
+}
+
+// Returns the plan's first reply.
+fn Session.start_plan(
+  edit self,
+  at: Size,
+  call_id: Int,
+  take school: Frozen<School>,
+  is_replan: Bool,
+) -> Reply {
+  proved require at < @schools.size and school.free.size <= @schools[at].standing.limit
+
+  (started, opened) = planning.start(call_id, is_replan, @next_ticket, school)
+  @schools[at].planning = started
   @next_ticket += 1
-  replies.push(opened)
-  replies
+  opened
 }
 
 fn Session.close(edit self, call: SchoolCall) -> List<Reply> fails Refusal {
