@@ -90,15 +90,6 @@ pub type Code =
 
 data Envelope is Json { id: Int }
 
-// The size of any byte-order marks at the start of a line, which some Windows tools put there.
-pub fn size_of_marks(line: [u8]) -> Size {
-  var rest = line
-  while rest.strip_prefix("\u{feff}") is some(after) { rest = after }
-  line.size - rest.size
-}
-
-pub fn is_blank(line: [u8]) -> Bool { line.all(byte => byte is ' ' | '\t' | '\r') }
-
 // Unknown fields are refused, or a misspelled "pinned" would leave its point free to change.
 pub fn parse(line: [u8]) -> Call fails Refusal {
   json.decode_strict<Call>(line) catch e {

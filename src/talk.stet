@@ -6,13 +6,13 @@ import server/config
 import server/listener
 import ./helper
 import ./job { Outcome }
+import ./lines { Line }
 import ./planner
 import ./protocol { Call, Code, Refusal, Reply }
 import ./search
 import ./session { Session }
 import ./workers { Bench, Workers }
 
-const max_line_size = 16 << 20
 const max_quick_line_size = 64 << 10
 
 pub const options: listener.Options = listener.Options {
@@ -25,11 +25,8 @@ pub const options: listener.Options = listener.Options {
   limits: tasks.Limits { cpu: :per_slice(30s), memory: 1 << 30 },
 }
 
-type Client {
-  session: Session = Session(),
-  has_called: Bool = false,   // even if the call was refused
-  idle_since: MonotonicTime,  // its last line or the end of its last plan, whichever is later
-}
+// A call counts for `has_called` even if it was refused.
+type Client { session: Session = Session(), has_called: Bool = false }
 
 pub fn handle_connection(edit connection: listener.Connection) {
   // A shutdown ends a read, but not a `wait_for`. So each of those is short, and follows a check.
@@ -47,57 +44,52 @@ fn converse(edit connection: listener.Connection) {
   claim never uses planner.survey
   claim never uses search.solve
 
-  var client = Client { idle_since: Clock.monotonic() }
+  var client = Client {}
   loop {
-    was_planning = client.session.is_planning()
-    advance_plans(edit connection, edit client.session)
-    if was_planning { client.idle_since = Clock.monotonic() }
-
-    line = read_line(edit connection, client) catch :closed {
-      return finish_plans(edit connection, edit client)
-    }
-
-    if not answer(edit connection, edit client, line else continue) { return }
-    client.idle_since = Clock.monotonic()
+    line = wait_for_line(edit connection, edit client)
+    if not answer(edit connection, edit client, line) { return }
+    if line.is_last { return finish_plans(edit connection, edit client.session) }
   }
 }
 
-// Returns none if it stops before it has a whole line, as it does for a job's outcome.
-fn read_line(edit connection: listener.Connection, client: Client) -> List<u8>? {
+// Keeps the plans going until a line comes. Idle time counts from when this begins, which is after
+// the client's last line, or from the end of its last plan if that's later.
+fn wait_for_line(edit connection: listener.Connection, edit client: Client) -> Line {
   // The listener counts idle time from the last input, but a client that's waiting for a plan has
   // no reason to speak. One that has never called is left to the listener, so that it can be
   // evicted.
   if client.has_called { connection.idle_timeout = forever }
-  if client.has_called and not client.session.is_planning() {
-    time_left = options.idle_timeout - (Clock.monotonic() - client.idle_since)
-    ending = connection.wait_for_input_or(Workers.changed(), time_left, () => Workers.has_outcome())
-    if ending is :timed_out { fail listener.EndReason.idle }
-  }
 
-  connection.read_line_or(
-    max_line_size,
-    Workers.changed(),
-    () => Workers.has_outcome(),
-  ) catch :too_long {
-    // The line may fit without its marks.
-    size = protocol.size_of_marks(connection.buffered())
-    if size == 0 { fail listener.EndReason.too_long }
-    connection.skip(size)
-    none
+  var idle_since = Clock.monotonic()
+  loop {
+    was_planning = client.session.is_planning()
+    advance_plans(edit connection, edit client.session)
+    if was_planning { idle_since = Clock.monotonic() }
+
+    if client.has_called and not client.session.is_planning() {
+      time_left = options.idle_timeout - (Clock.monotonic() - idle_since)
+      ending = connection.wait_for_input_or(
+        Workers.changed(),
+        time_left,
+        () => Workers.has_outcome(),
+      ) catch :closed {
+        return Line { bytes: [], is_last: true }
+      }
+
+      if ending is :timed_out { fail listener.EndReason.idle }
+    }
+
+    if lines.read(edit connection, Workers.changed(), () => Workers.has_outcome()) is some(line) {
+      return line
+    }
   }
 }
 
 // A client that has closed its sending side, as netcat does, still gets the rest of its replies.
-fn finish_plans(edit connection: listener.Connection, edit client: Client) {
-  connection.skip(protocol.size_of_marks(connection.buffered()))
-  last_line = copy connection.buffered()  // It may have no newline.
-  connection.skip(last_line.size)
-  if last_line.size > max_line_size { fail listener.EndReason.too_long }
-  if not answer(edit connection, edit client, last_line) { return }
-
+fn finish_plans(edit connection: listener.Connection, edit session: Session) {
   loop {
-    advance_plans(edit connection, edit client.session)
-    if not client.session.is_planning() { return }
+    advance_plans(edit connection, edit session)
+    if not session.is_planning() { return }
     if listener.is_draining() { fail listener.EndReason.draining }
     _ = connection.wait_for(Workers.changed(), 100ms, () => Workers.has_outcome())
   }
@@ -105,10 +97,9 @@ fn finish_plans(edit connection: listener.Connection, edit client: Client) {
 
 // Returns false if the client has never called and this line is neither blank nor a call, since it
 // may speak some other protocol.
-fn answer(edit connection: listener.Connection, edit client: Client, sent: [u8]) -> Bool {
-  line = sent[protocol.size_of_marks(sent)..]
-  if protocol.is_blank(line) { return true }
-  replies = try_to_answer(edit client.session, line) catch Refusal(refusal) {
+fn answer(edit connection: listener.Connection, edit client: Client, line: Line) -> Bool {
+  if line.is_blank() { return true }
+  replies = try_to_answer(edit client.session, line.bytes) catch Refusal(refusal) {
     if refusal.id is not none { client.has_called = true }
     send(edit connection, Reply.error(refusal).line())
     return client.has_called
@@ -131,7 +122,7 @@ fn on_draft<E: Copy>(
   edit session: Session,
   step: concurrent fn(edit Session) -> List<Reply> fails E,
 ) -> Frozen<Text>? {
-  (next, lines) = helper.isolate(() => {
+  (next, text) = helper.isolate(() => {
     var draft = copy session
     replies = step(edit draft)
     (draft, Frozen.of(protocol.lines(replies)))
@@ -143,7 +134,7 @@ fn on_draft<E: Copy>(
   }
 
   session = next
-  lines
+  text
 }
 
 fn admit(session: Session, line: [u8]) -> Call {
@@ -194,8 +185,8 @@ fn advance_plans(edit connection: listener.Connection, edit session: Session) {
 }
 
 // A client may send a whole district's calls before it reads a reply, so this goes on reading.
-fn send(edit connection: listener.Connection, lines: Str) {
-  if not lines.is_empty() { connection.send_while_reading(lines, max_line_size) }
+fn send(edit connection: listener.Connection, replies: Str) {
+  if not replies.is_empty() { connection.send_while_reading(replies, lines.max_size) }
 }
 
 pub fn send_goodbye(socket: net.Conn, reason: listener.EndReason) {
@@ -203,7 +194,7 @@ pub fn send_goodbye(socket: net.Conn, reason: listener.EndReason) {
     :full => (Code.full, "the server is full")
     :idle => (Code.idle, "the connection was silent for too long")
     :draining => (Code.shutting_down, "the server is shutting down")
-    :too_long => (Code.too_long, "a line can have at most {max_line_size} bytes")
+    :too_long => (Code.too_long, "a line can have at most {lines.max_size} bytes")
     :stopped(_) | :closed | :aborted => return
   }
 
