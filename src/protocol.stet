@@ -110,15 +110,6 @@ pub fn short_of_memory(id: Int) -> Refusal {
   Refusal { id, code: :full, message: "the server is short of memory" }
 }
 
-// A line with no id isn't a call, however much memory there is.
-pub fn no_room_for(line: [u8]) -> Refusal {
-  short_of_memory(find_id(line) else return not_a_call())
-}
-
-pub fn not_a_call() -> Refusal {
-  Refusal { id: none, code: :invalid, message: "a call must be JSON with an integer id" }
-}
-
 // `point` is the first in the list that the objection fits, if it's an objection to a point.
 pub fn objected(id: Int, objection: Objection, point: Str?) -> Refusal {
   claim result.id == id and result.code.name == objection.name

@@ -206,11 +206,9 @@ fn Session.limit(edit self, call: LimitCall) -> Limited fails Refusal {
 
 pub fn Session.is_planning(self) -> Bool { @schools.any(open => open.planning is not none) }
 
-// A replan makes up to about ten copies of its school, as it splits it and hands out the clusters.
-// This leaves out the search, which can be stopped by itself.
-pub fn Session.memory_to_replan(self, name: Str) -> Int? {
-  school = @schools[try @find(name)].standing.school
-  10 * (100 * school.points.size + 30 * school.links.size)
+// The school that's open under this name, as it was sent.
+pub fn Session.school(self, name: Str) -> Frozen<School>? {
+  @schools[try @find(name)].standing.school
 }
 
 // Schools take turns, so a large one doesn't hold up the rest.

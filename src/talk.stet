@@ -1,19 +1,14 @@
 // Handles one connection: it answers each call, and sends each cluster's plan when it's ready.
-import cores
 import net
 import tasks
-import server/config
 import server/listener
-import ./helper
-import ./job { Outcome }
 import ./lines { Line }
+import ./memory
 import ./planner
-import ./protocol { Call, Code, Refusal, Reply }
+import ./protocol { Code, Refusal, Reply }
 import ./search
 import ./session { Session }
 import ./workers { Bench, Workers }
-
-const max_quick_line_size = 64 << 10
 
 pub const options: listener.Options = listener.Options {
   idle_timeout: 30m,  // A technician may think for a while between quick calls.
@@ -99,7 +94,7 @@ fn finish_plans(edit connection: listener.Connection, edit session: Session) {
 // may speak some other protocol.
 fn answer(edit connection: listener.Connection, edit client: Client, line: Line) -> Bool {
   if line.is_blank() { return true }
-  replies = try_to_answer(edit client.session, line.bytes) catch Refusal(refusal) {
+  replies = memory.answer(edit client.session, line.bytes) catch Refusal(refusal) {
     if refusal.id is not none { client.has_called = true }
     send(edit connection, Reply.error(refusal).line())
     return client.has_called
@@ -110,74 +105,10 @@ fn answer(edit connection: listener.Connection, edit client: Client, line: Line)
   true
 }
 
-fn try_to_answer(edit session: Session, line: [u8]) -> Frozen<Text> {
-  on_draft(edit session, draft => draft.answer(admit(draft, line))) else fail refuse_as_full(line)
-}
-
-// Near the memory limit, any task that holds much is stopped when it asks for more. If that were
-// the connection's own, its schools would be lost. So whatever may need much memory is done here,
-// in a task of its own, and leaves all that's large in a Frozen, which isn't counted as a task's.
-// Returns the replies' lines, or none if memory ran out, in which case the session is as it was.
-fn on_draft<E: Copy>(
-  edit session: Session,
-  step: concurrent fn(edit Session) -> List<Reply> fails E,
-) -> Frozen<Text>? {
-  (next, text) = helper.isolate(() => {
-    var draft = copy session
-    replies = step(edit draft)
-    (draft, Frozen.of(protocol.lines(replies)))
-  }) catch helper.Stop(stop) {
-    match stop {
-      :short_of_memory => return none
-      :canceled => fail listener.EndReason.draining  // Only a shutdown cancels a connection's task.
-    }
-  }
-
-  session = next
-  text
-}
-
-fn admit(session: Session, line: [u8]) -> Call {
-  call = if line.size <= max_quick_line_size { protocol.parse(line) } else { parse_large(line) }
-
-  // Open schools and running plans must leave room to answer the next call.
-  if call is :plan(plan_call) and not has_room_to_parse(line) {
-    fail protocol.short_of_memory(plan_call.id)
-  }
-
-  if call is :replan(replan_call)
-      and session.memory_to_replan(replan_call.school) is some(bytes)
-      and not config.has_memory_for_growth(bytes) {
-    fail protocol.short_of_memory(replan_call.id)
-  }
-
-  call
-}
-
-// A large call is parsed on a helper thread, so that other clients' quick calls don't wait for it.
-fn parse_large(line: [u8]) -> Call {
-  // A refusal has its call's id.
-  claim if fails Refusal(refusal) { refusal.id == protocol.find_id(line) }
-
-  if not has_room_to_parse(line) { fail protocol.no_room_for(line) }
-  cores.compute(() => protocol.parse(line)) else fail listener.EndReason.draining
-}
-
-// Parsing a call takes about 12 times its size.
-fn has_room_to_parse(line: [u8]) -> Bool { config.has_memory_for_growth(12 * line.size) }
-
-// Finding the id only takes much memory in a line that couldn't be a call, such as one that's
-// nested very deeply.
-fn refuse_as_full(line: [u8]) -> Refusal {
-  helper.isolate(() => protocol.no_room_for(line)) catch helper.Stop(_) { protocol.not_a_call() }
-}
-
 // Sends what the workers have found, and gives them more to do.
 fn advance_plans(edit connection: listener.Connection, edit session: Session) {
   while Workers.next_outcome() is some(outcome) {
-    replies = on_draft(edit session, draft => draft.finish_job(outcome))
-      else Frozen.of(protocol.lines(session.finish_job(Outcome.out_of_memory(outcome.ticket))))
-    send(edit connection, replies)
+    send(edit connection, memory.finish_job(edit session, outcome))
   }
 
   while Workers.has_room() { Workers.assign(session.start_job() else break) }

@@ -1,7 +1,7 @@
 // Runs one connection's jobs on helper threads, so that the connection can go on answering calls.
 import tasks
-import ./helper
 import ./job { Job, Outcome }
+import ./memory
 
 const worker_count = 4
 
@@ -56,12 +56,7 @@ fn Bench.next_outcome(edit self) -> Outcome? {
 pub fn run() {
   tasks.each_index(worker_count, _ => {
     while Workers.changed().wait_for_item(() => Workers.next_job()) is :ok(job) {
-      outcome = helper.run(() => job.run()) catch stop {
-        if stop is :canceled { return }
-        Outcome.out_of_memory(job.ticket)
-      }
-
-      Workers.deliver(outcome)
+      Workers.deliver(memory.run_job(job) else return)
     }
   })
 }
