@@ -30,6 +30,18 @@ type Stop = short_of_memory | canceled
 
 // Answers the call in this line, and returns its replies' lines.
 pub fn answer(edit session: Session, line: [u8]) -> Frozen<Text> {
+  // The session that the call leaves is the one that's kept. A refusal keeps the one before it.
+  claim if succeeds { is_answered(line, old session, session, result) }
+  claim if fails { identical(session, old session) }
+
+  // A call that's refused as it's parsed, or that runs out of memory at any point, has its line's
+  // id, unless the task that looks for that is stopped too.
+  claim if fails Refusal(refusal) {
+    refusal.id == protocol.find_id(line)
+      or find_refusal failed _
+      or (parse returned _ and not on_draft returned none)
+  }
+
   on_draft(edit session, draft => {
     call = parse(line)
     check_room_to_start(call, line.size, draft)
@@ -48,12 +60,22 @@ pub fn run_job(job: Job) -> Outcome? {
 
 // Records a job's outcome, and returns its replies' lines.
 pub fn finish_job(edit session: Session, outcome: Outcome) -> Frozen<Text> {
+  // The session that the job leaves is the one that's kept, or else the job ran out of memory.
+  claim if succeeds {
+    is_recorded(outcome, old session, session, result)
+      or is_recorded(Outcome.out_of_memory(outcome.ticket), old session, session, result)
+  }
+
   on_draft(edit session, draft => draft.finish_job(outcome))
     else Frozen.of(protocol.lines(session.finish_job(Outcome.out_of_memory(outcome.ticket))))
 }
 
 // A long line is parsed on a helper thread, so that other clients' quick calls don't wait for it.
 fn parse(line: [u8]) -> Call {
+  claim if succeeds {
+    protocol.parse(line) returns call and identical(result, call)
+  }
+
   // A refusal has its call's id.
   claim if fails Refusal(refusal) { refusal.id == protocol.find_id(line) }
 
@@ -90,8 +112,10 @@ fn refuse_as_full(line: [u8]) -> Refusal {
 // Finding the id only takes much memory in a line that couldn't be a call, such as one that's
 // nested very deeply.
 fn refuse_after_running_out(line: [u8]) -> Refusal {
-  isolate(() => refuse_as_full(line)) catch Stop(_) { not_a_call() }
+  find_refusal(line) catch Stop(_) { not_a_call() }
 }
+
+fn find_refusal(line: [u8]) -> Refusal fails Stop { isolate(() => refuse_as_full(line)) }
 
 fn not_a_call() -> Refusal {
   Refusal { id: none, code: :invalid, message: "a call must be JSON with an integer id" }
@@ -134,4 +158,29 @@ fn isolate<R: Copy + Owned, E: Copy>(work: concurrent fn() -> R fails E) -> R fa
       }
     }
   }
+}
+
+// The rest of this file is only for the claims.
+
+// Whether this session and text are what the call in this line gives, with no draft in between.
+spec fn is_answered(line: [u8], before: Session, after: Session, text: Str) -> Bool {
+  protocol.parse(line) returns call
+    and after_call(before, call) returns (next, replies)
+    and identical(after, next)
+    and text == protocol.lines(replies)
+}
+
+spec fn is_recorded(outcome: Outcome, before: Session, after: Session, text: Str) -> Bool {
+  (next, replies) = after_job(before, outcome)
+  identical(after, next) and text == protocol.lines(replies)
+}
+
+fn after_call(take session: Session, call: Call) -> (Session, List<Reply>) fails Refusal {
+  replies = session.answer(call)
+  (session, replies)
+}
+
+fn after_job(take session: Session, outcome: Outcome) -> (Session, List<Reply>) {
+  replies = session.finish_job(outcome)
+  (session, replies)
 }
