@@ -1,5 +1,8 @@
 // How each annealing of a search is tuned. A temperature is a loss that's readily accepted, so most
 // are set from the cost of a typical clash. Changing any number here changes the plans.
+//
+// The efforts only divide up the time, with most for the fresh plan. Most of the other numbers are
+// rough too, and can be halved or doubled without failing a test in src/. A comment says where not.
 import ./board { Board }
 
 const max_effort = 30_000_000  // a second or two
@@ -9,14 +12,17 @@ const max_effort = 30_000_000  // a second or two
 // counts as losing `pull` times the temperature.
 pub data Schedule { hot: F64, cold: F64, effort: Int, pull: F64 = 0.0 }
 
-// Looks for the best plan anywhere. It starts hot enough to forget where the members are.
+// Looks for the best plan anywhere. It starts hot enough to forget where the members are. It's
+// what takes a crowded floor past greedy moves in search.tests. With `cold` halved, the floor there
+// that can't be cleared fails.
 pub fn for_fresh_plan(board: Board) -> List<Schedule>? {
   (clash, effort) = (try typical_clash(board), effort_for(board))
   [Schedule { hot: clash, cold: clash / 100.0, effort }, to_shed_changes(effort / 4)]
 }
 
 // Looks for a plan that's close to home. No one pull suits every cluster. With each, a change costs
-// a whole clash at first, and a sixth of one at the end.
+// a whole clash at first, and a sixth of one at the end. The nearly right schools in test/plans.py
+// need this.
 pub fn for_finding_repair(board: Board) -> List<Schedule>? {
   (clash, effort) = (try typical_clash(board), effort_for(board))
   [1.5, 2.5, 4.0].map(pull => {
@@ -26,6 +32,8 @@ pub fn for_finding_repair(board: Board) -> List<Schedule>? {
 }
 
 // Chooses which clashes stay, where a repair can't clear them all. The pull keeps it close to home.
+// This one is finely tuned to the floor that can't be cleared in search.tests, which fails if `hot`
+// or `pull` is doubled, or `cold` is halved.
 pub fn for_refining_repair(board: Board) -> List<Schedule>? {
   (clash, effort) = (try typical_clash(board), effort_for(board))
   [
