@@ -86,42 +86,6 @@ pub fn Planning.start_job(edit self) -> Job {
   Job { ticket: @ticket, school: @plan.school, step }
 }
 
-pub spec fn changes_in(reply: Reply) -> [NewSetting] {
-  if reply is :cluster(part) { part.changes } else { [] }
-}
-
-// The lowest limit that covers the clusters in these replies, as well as those that it has sent.
-pub spec fn Planning.limit_needed_with(self, replies: [Reply]) -> Int {
-  changes = @announced + replies.flat_map(reply => changes_in(reply))
-  @plan.school.free.size + terms.paid_count(@plan.school.points, @plan.school.free, changes)
-}
-
-// Whether these are the totals of the changes in the replies.
-pub spec fn Planning.is_summed_up_by(self, totals: Done) -> Bool {
-  description = @plan.school.description
-  totals.id == @call_id
-    and totals.before == score_after(description, [])
-    and totals.after == score_after(description, @announced)
-    and totals.changed == @announced.size
-    and totals.not_allowed == stranded(
-      description,
-      settings_after(description.points, @announced),
-      description.points.size,
-    )
-}
-
-// The names of the unpinned points, of the first `count`, whose settings aren't allowed.
-spec fn stranded(description: Description, settings: [Setting], count: Int) -> [Text] {
-  if not 0 < count <= min(description.points.size, settings.size) { return [] }
-  point = description.points[count - 1]
-  earlier = stranded(description, settings, count - 1)
-  if point.pinned or permits(description, point, settings[count - 1]) {
-    earlier
-  } else {
-    earlier + [point.name]
-  }
-}
-
 pub fn Planning.finish_step(edit self, finding: Finding) -> List<Reply> {
   claim @call_id == old @call_id and identical(@plan.school, old @plan.school)
   claim @announced == old @announced + result.flat_map(reply => changes_in(reply))
@@ -201,6 +165,65 @@ fn Planning.adopt(edit self, solved: Cluster, changes: [Change]) -> ClusterPlan 
   reply
 }
 
+fn Planning.summary(self) -> Done {
+  claim @is_summed_up_by(result)
+
+  var not_allowed = List<Text>()
+  for at, point in @plan.school.points {
+    invariant not_allowed == stranded(@plan.school.description, @plan.settings, at)
+
+    if not point.pinned and not @plan.school.allows(point, @plan.settings[at]) {
+      not_allowed.push(point.name)
+    }
+  }
+
+  Done {
+    id: @call_id,
+    before: @current_score,
+    after: @plan.score,
+    changed: @plan.change_count,
+    not_allowed,
+  }
+}
+
+// The rest of this file is only for the claims.
+
+pub spec fn changes_in(reply: Reply) -> [NewSetting] {
+  if reply is :cluster(part) { part.changes } else { [] }
+}
+
+// The lowest limit that covers the clusters in these replies, as well as those that it has sent.
+pub spec fn Planning.limit_needed_with(self, replies: [Reply]) -> Int {
+  changes = @announced + replies.flat_map(reply => changes_in(reply))
+  @plan.school.free.size + terms.paid_count(@plan.school.points, @plan.school.free, changes)
+}
+
+// Whether these are the totals of the changes in the replies.
+pub spec fn Planning.is_summed_up_by(self, totals: Done) -> Bool {
+  description = @plan.school.description
+  totals.id == @call_id
+    and totals.before == score_after(description, [])
+    and totals.after == score_after(description, @announced)
+    and totals.changed == @announced.size
+    and totals.not_allowed == stranded(
+      description,
+      settings_after(description.points, @announced),
+      description.points.size,
+    )
+}
+
+// The names of the unpinned points, of the first `count`, whose settings aren't allowed.
+spec fn stranded(description: Description, settings: [Setting], count: Int) -> [Text] {
+  if not 0 < count <= min(description.points.size, settings.size) { return [] }
+  point = description.points[count - 1]
+  earlier = stranded(description, settings, count - 1)
+  if point.pinned or permits(description, point, settings[count - 1]) {
+    earlier
+  } else {
+    earlier + [point.name]
+  }
+}
+
 // Whether these say the same as the changes, with names in place of indexes.
 pub spec fn spell(named: [NewSetting], changes: [Change], points: [Point]) -> Bool {
   named.size == changes.size and every i, change in changes {
@@ -226,26 +249,5 @@ pub proof fn names_are_faithful(
 
   if changes.size > 0 {
     names_are_faithful(school, earlier, named[..named.size - 1], changes[..changes.size - 1])
-  }
-}
-
-fn Planning.summary(self) -> Done {
-  claim @is_summed_up_by(result)
-
-  var not_allowed = List<Text>()
-  for at, point in @plan.school.points {
-    invariant not_allowed == stranded(@plan.school.description, @plan.settings, at)
-
-    if not point.pinned and not @plan.school.allows(point, @plan.settings[at]) {
-      not_allowed.push(point.name)
-    }
-  }
-
-  Done {
-    id: @call_id,
-    before: @current_score,
-    after: @plan.score,
-    changed: @plan.change_count,
-    not_allowed,
   }
 }

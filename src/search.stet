@@ -122,6 +122,8 @@ fn widen(edit board: Board) {
   }
 }
 
+// The rest of this file is only for the claims.
+
 // Whether its opening keeps to its share and loses nothing, as those from `survey` do.
 pub spec fn Assignment.is_for(self, school: School) -> Bool {
   if Board(school, @cluster) returns board { board.model.is_opening(@opening, @share) }

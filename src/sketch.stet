@@ -99,6 +99,8 @@ fn best_new_change(board: Board) -> Move? {
   best
 }
 
+// The rest of this file is only for the claims.
+
 pub spec fn Sketch.is_true_of(self, ideal: Model) -> Bool {
   @gains.size > 0 and @gains[0] >= 0 and @has_true_stops(ideal)
 }
