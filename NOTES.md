@@ -40,19 +40,11 @@ None.
   point is changed just to widen it.
 - Pinned points don't join clusters together. Interference between two of them is in the school's score,
   but in no cluster's.
-- A repeated measurement, a point that hears itself and a channel that doesn't exist are refused.
-  Channel 14 and 320 MHz channels count as not existing.
-- `score` objects to a pinned point, or to a setting that isn't allowed, even if that's the setting that
-  I sent.
 - An `apply` is made up of whole clusters if its entries, in any order, are just the `changes` of some
   clusters that the running plan has sent. One that I've applied already still counts. Any other entry
   spoils that, even one that moves nothing.
 - `keep` may name a point twice, or a pinned one. `not_allowed` doesn't name a kept point.
-- A point that a running replan moves back to the setting that I sent still counts toward the limit that
-  the replan needs.
 - A connection's schools take turns, and each starts its smallest clusters first.
 - Canceling a plan doesn't interrupt the clusters that are being searched, so the next plan may wait a
   few seconds for them.
-- A client that closes its sending side still gets its plans. A shutdown doesn't wait for a plan to finish.
-- A client that stops reading its replies for a minute is dropped.
-- There's no memory quota, so one client can fill memory for everyone.
+- A shutdown doesn't wait for a plan to finish.
