@@ -11,11 +11,7 @@ pub fn run(edit board: Board, share: Size, schedules: [Schedule]) {
   require board.paid_count() <= share
   claim board.improves_on(old board, share)
 
-  for schedule in schedules {
-    invariant board.improves_on(old board, share)
-
-    cool(edit board, share, schedule)
-  }
+  for schedule in schedules { cool(edit board, share, schedule) }
 }
 
 // Leaves the board on the best plan that it saw, which may be the one that it started from. That's

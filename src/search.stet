@@ -31,6 +31,8 @@ pub fn solve(school: School, assignment: Assignment) -> List<Change> {
   }
 
   plan_afresh(edit board, assignment.share)
+
+  // allow(slow-guard): The repair's options are only checked once for each cluster.
   if repair is some(position) { try_repair(edit board, assignment.share, position) }
   prove if assignment.is_for(school) { board.is_legal() and board.gain >= 0 }
   board.changes()
